@@ -1,0 +1,34 @@
+// slang --listen HOST:PORT
+//
+// A dictionary of living slang, which speaks lines of JSON over TCP. README.md lists the requests.
+// It keeps its data in the folder that DATA names, or else in ./data.
+import cli
+import net
+import system
+import tasks
+import server/listener
+import server/saved_state
+import ./state { database }
+import ./talk
+
+data Options is cli.Cli {
+  listen: net.Address,  // where clients connect
+}
+
+fn serve(address: net.Address) {
+  has_listened = listener.serve(
+    address.host,
+    address.port,
+    talk.options,
+    port => Console.line("listening on {address.line_with_port(port)}"),
+    connection => talk.handle_connection(edit connection),
+    talk.send_goodbye,
+  )
+  if not has_listened { tasks.quit(1) }
+}
+
+fn main() {
+  system.private_file_modes()  // so that this machine's other users can't read what it saves
+  options = cli.read<Options>("slang")
+  with saved_state.Store = database.open() { database.upkeep().run(() => serve(options.listen)) }
+}

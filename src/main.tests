@@ -1,0 +1,68 @@
+// These tests run the real main on a simulated network, disk and clock.
+import json
+import server/scenarios { checkpoint, power_loss, send_sigterm, set_disk_fault, start, write_bytes }
+
+with scenarios
+
+const ok = `{"reply":"ok"}`
+
+fn with_server(scenario: fn()) {
+  scenarios.run(main, settings: ["--listen", "127.0.0.1:8090"], scenario)
+}
+
+// Sends a request on the named connection, which stays open. Returns the reply, which is empty if
+// there wasn't one.
+fn send(connection: Str, request: Str) -> Text {
+  write_bytes(connection, "{request}\n", 10s).bytes().utf8_lossy().trim_end()
+}
+
+// Sends a request that should be refused, and returns the error's code.
+fn refusal(connection: Str, request: Str) -> Text {
+  json.parse(send(connection, request)).at("code").text()
+}
+
+// ## Connections
+
+test "a confirmed spelling survives a power failure" {
+  with_server(() => {
+    expect send("rita", `{"op":"add_spelling","spelling":"Ma-ta-tu"}`) == ok
+    power_loss()
+    start([])
+    expect send("reader", `{"op":"word","spelling":"matatu"}`)
+      == `{"reply":"word","spellings":["ma-ta-tu"]}`
+  })
+}
+
+test "a write that can't be saved isn't visible" {
+  with_server(() => {
+    set_disk_fault(:full)
+    expect refusal("rita", `{"op":"add_spelling","spelling":"do-o"}`) == "unavailable"
+    expect refusal("reader", `{"op":"word","spelling":"doo"}`) == "missing"
+  })
+}
+
+test "a mistake in a request leaves the connection open" {
+  with_server(() => {
+    for request in [`{"op":"sing"}`, `{"op":"word"}`, `{"op":"word","spelling":"a","b":1}`, `{"`] {
+      expect refusal("reader", request) == "invalid"
+    }
+  })
+}
+
+test "a line of another protocol closes the connection, and the lines after it aren't run" {
+  with_server(() => {
+    reply = write_bytes("stranger", "HELO\n" + `{"op":"word","spelling":"doo"}` + "\n", 1s)
+    expect json.parse(reply.bytes()).at("code").text() == "invalid"
+    expect reply.is_closed()
+  })
+}
+
+test "a shutdown doesn't wait for an idle client" {
+  with_server(() => {
+    expect refusal("reader", `{"op":"word","spelling":"doo"}`) == "missing"
+    since = checkpoint()
+    send_sigterm()
+    expect since.exit_codes() == [0]
+    expect checkpoint().at - since.at < 1000
+  })
+}

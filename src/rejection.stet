@@ -1,0 +1,12 @@
+// Why a request was refused. A refused request changes nothing.
+import json { Json }
+
+pub type Code =
+  | invalid      // The request is malformed, or a value is out of range.
+  | missing      // It names something that doesn't exist.
+  | limit        // It would go over one of the server's quotas.
+  | unavailable  // The server has no room for it now, so it can be sent again later.
+
+pub data Rejection is Json { code: Code, message: Text }
+
+pub fn Rejection.new(code: Code, message: Str) -> Rejection { Rejection { code, message } }

@@ -1,0 +1,36 @@
+// How words are written. Whatever a client types is brought to one form here, so that "Ng’ombe" and
+// "ng'ombe" are the same spelling.
+import unicode
+import ./rejection { Rejection }
+
+const max_spelling_bytes = 48
+const max_syllables = 8
+
+pub type Spelling = Text where 1 <= it.size <= max_spelling_bytes
+pub type Syllables = List<Text> where 1 <= it.size <= max_syllables
+
+// Digits count as letters, since "ma3" is a common way to write "matatu".
+fn read_letters(typed: Str) -> Text {
+  letters = unicode.name_key(typed).replace("’", "'")
+  if not letters.char_list().all(c => unicode.is_letter(c) or c.is_digit() or c == '\'') {
+    fail Rejection(:invalid, "a spelling can only have letters, digits and apostrophes")
+  }
+
+  letters
+}
+
+// Ignores any syllable breaks.
+pub fn read_spelling(typed: Str) -> Spelling {
+  Spelling.of(read_letters(typed.replace("-", "")))
+    else fail Rejection(:invalid, "a spelling has 1 to {max_spelling_bytes} bytes")
+}
+
+// Reads a spelling with hyphens between its syllables, such as "ma-ta-tu".
+pub fn read_syllables(typed: Str) -> Syllables {
+  parts = typed.trim().split('-').list().map(part => read_letters(part))
+  if parts.any(part => part.is_empty()) or parts.join("") != read_spelling(typed) {
+    fail Rejection(:invalid, "a syllable break has to come between two letters")
+  }
+
+  Syllables.of(parts) else fail Rejection(:invalid, "a spelling has 1 to {max_syllables} syllables")
+}

@@ -1,0 +1,17 @@
+test "case, breaks, and how an accent or an apostrophe was typed don't change a spelling" {
+  expect read_spelling(" Ng’o-MBE ") == "ng'ombe"
+  expect read_spelling("mu\u{303}ndu") == read_spelling("mũndu")
+  expect read_syllables("Ma-3") == ["ma", "3"]
+}
+
+test "a spelling is one word of a limited size" {
+  expect read_spelling("a".repeat(48)).size == 48
+  expect read_spelling("a".repeat(49)) fails Rejection { code: :invalid, .. }
+  expect read_spelling(each("", "-", "kula fare", "doo!")) fails Rejection { code: :invalid, .. }
+}
+
+test "syllables can't be empty, or too many" {
+  expect read_syllables("a-b-c-d-e-f-g-h").size == 8
+  typed = each("", "-ma", "ma-", "ma--tu", "ma - tu", "a-b-c-d-e-f-g-h-i")
+  expect read_syllables(typed) fails Rejection { code: :invalid, .. }
+}

@@ -1,0 +1,46 @@
+// Handles one connection: it reads each line, and sends the reply.
+import net
+import server/listener
+import ./protocol { Reply }
+import ./rejection { Rejection }
+import ./session
+
+const max_line_bytes = 1 << 20
+
+pub const options: listener.Options = listener.Options {
+  idle_timeout: 30m,
+  request_read_timeout: 30s,
+  shutdown_timeout: 4s,
+  files_per_connection: 0,
+  memory_per_connection: max_line_bytes,
+}
+
+pub fn handle_connection(edit connection: listener.Connection) {
+  loop {
+    connection.mark_idle()  // A shutdown doesn't wait for a connection that is between requests.
+    line = connection.read_line(max_line_bytes)
+    if line.trim().is_empty() { continue }
+
+    // The client may be speaking another protocol, so its later lines mustn't run as requests.
+    if not line.trim().starts_with("\{") {
+      return connection.send(error_line(:invalid, "a request is a JSON object on one line"))
+    }
+
+    connection.send(session.respond(line).line())
+  }
+}
+
+// The listener calls this whenever a connection ends, unless handle_connection returned normally.
+pub fn send_goodbye(socket: net.Conn, reason: listener.EndReason) {
+  goodbye = match reason {
+    :full => error_line(:unavailable, "the server is full")
+    :too_long => error_line(:limit, "a request has at most {max_line_bytes} bytes")
+    :draining | :idle | :stopped(_) | :closed | :aborted => return
+  }
+
+  _ = Net.write(socket, goodbye)
+}
+
+fn error_line(code: rejection.Code, message: Str) -> Text {
+  Reply.error(Rejection(code, message)).line()
+}

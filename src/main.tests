@@ -6,8 +6,25 @@ with scenarios
 
 const ok = `{"reply":"ok"}`
 
+const settings: List<Str> = [
+  "--listen",
+  "127.0.0.1:8090",
+  "RESEARCHERS=rita:the-token-of-rita",
+  "EDITORS=edna:the-token-of-edna,eric:the-token-of-eric",
+]
+
+// Rita the researcher is signed in when the scenario begins.
 fn with_server(scenario: fn()) {
-  scenarios.run(main, settings: ["--listen", "127.0.0.1:8090"], scenario)
+  scenarios.run(main, settings: settings, () => {
+    sign_in("rita")
+    scenario()
+  })
+}
+
+// Signs in on the connection that has this person's name.
+fn sign_in(name: Str) {
+  request = json.object().put("op", "sign_in").put("token", "the-token-of-{name}").finish()
+  expect send(name, request).starts_with(`{"reply":"signed_in"`)
 }
 
 // Sends a request on the named connection, which stays open. Returns the reply, which is empty if
@@ -64,5 +81,24 @@ test "a shutdown doesn't wait for an idle client" {
     send_sigterm()
     expect since.exit_codes() == [0]
     expect checkpoint().at - since.at < 1000
+  })
+}
+
+// ## Roles
+
+test "a reader can't write until they sign in" {
+  with_server(() => {
+    expect refusal("guest", `{"op":"add_spelling","spelling":"do-o"}`) == "forbidden"
+    expect send("guest", `{"op":"sign_in","token":"the-token-of-edna"}`)
+      == `{"reply":"signed_in","role":"editor"}`
+    expect send("guest", `{"op":"add_spelling","spelling":"do-o"}`) == ok
+  })
+}
+
+test "a wrong token closes the connection" {
+  with_server(() => {
+    reply = write_bytes("guest", `{"op":"sign_in","token":"a-guess"}` + "\n", 1s)
+    expect json.parse(reply.bytes()).at("code").text() == "bad_token"
+    expect reply.is_closed()
   })
 }

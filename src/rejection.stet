@@ -3,6 +3,8 @@ import json { Json }
 
 pub type Code =
   | invalid      // The request is malformed, or a value is out of range.
+  | bad_token    // The token isn't known. The server then closes the connection.
+  | forbidden    // The client's role doesn't allow it.
   | missing      // It names something that doesn't exist.
   | limit        // It would go over one of the server's quotas.
   | unavailable  // The server has no room for it now, so it can be sent again later.

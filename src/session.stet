@@ -1,13 +1,18 @@
 // Carries out one client's requests. A write is answered only once it's on disk.
 import error
 import server/rules
+import ./access { Role }
 import ./protocol { Reply, Request }
 import ./rejection { Rejection }
 import ./spellings { read_spelling }
 import ./state { database, State }
 
-pub fn respond(line: [u8]) -> Reply {
-  run(protocol.parse(line)) catch e {
+pub type Session { role: Role = :reader }
+
+pub fn Session.new() -> Session { Session {} }
+
+pub fn Session.respond(edit self, line: [u8], check_token: fn(Str) -> Role?) -> Reply {
+  @run(protocol.parse(line), check_token) catch e {
     match e {
       Rejection(reason) => :error(reason)
       error.Error(failure) => {
@@ -19,8 +24,17 @@ pub fn respond(line: [u8]) -> Reply {
   }
 }
 
-fn run(request: Request) -> Reply {
+fn Session.run(edit self, request: Request, check_token: fn(Str) -> Role?) -> Reply {
+  needed = request.needed_role()
+  if not access.includes(@role, needed) {
+    fail Rejection(:forbidden, "that needs the role of {needed.name}")
+  }
+
   match request {
+    :sign_in(given) => {
+      @role = check_token(given.token) else fail Rejection(:bad_token, "that token wasn't accepted")
+      :signed_in(protocol.SignedIn { role: @role })
+    }
     :add_spelling(given) => save(state => state.lexicon.add_spelling(given.spelling))
     :word(given) => {
       form = database.state().lexicon.form(read_spelling(given.spelling))

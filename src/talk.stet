@@ -1,9 +1,10 @@
 // Handles one connection: it reads each line, and sends the reply.
 import net
 import server/listener
+import ./access { Staff }
 import ./protocol { Reply }
 import ./rejection { Rejection }
-import ./session
+import ./session { Session }
 
 const max_line_bytes = 1 << 20
 
@@ -15,7 +16,8 @@ pub const options: listener.Options = listener.Options {
   memory_per_connection: max_line_bytes,
 }
 
-pub fn handle_connection(edit connection: listener.Connection) {
+pub fn handle_connection(edit connection: listener.Connection, staff: Staff) {
+  var client = Session()
   loop {
     connection.mark_idle()  // A shutdown doesn't wait for a connection that is between requests.
     line = connection.read_line(max_line_bytes)
@@ -26,7 +28,9 @@ pub fn handle_connection(edit connection: listener.Connection) {
       return connection.send(error_line(:invalid, "a request is a JSON object on one line"))
     }
 
-    connection.send(session.respond(line).line())
+    reply = client.respond(line, token => staff.role_of(connection.socket, token))
+    connection.send(reply.line())
+    if reply is :error(Rejection { code: :bad_token, .. }) { return }
   }
 }
 

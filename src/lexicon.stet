@@ -1,15 +1,26 @@
-// The spellings that researchers have heard.
+// The spellings that researchers have heard, and the sounds that can stand for each other.
 import server/store
 import ./rejection { Rejection }
-import ./spellings { Spelling, Syllables }
+import ./spellings { Sound, Spelling, Syllables }
+
+const max_substitutions = 1_000
+
+// The lower a substitution's cost, the more alike its sounds are.
+pub type Cost = Int where 1 <= it <= 100
+pub data Substitution { from: Sound, to: Sound, cost: Cost }
 
 pub data Form { syllables: Syllables }
 
-pub type Lexicon { forms: store.Table<Spelling, Form> = store.Table() }
+pub type Lexicon {
+  forms: store.Table<Spelling, Form> = store.Table(),
+  substitutions: store.Table<(Sound, Sound), Cost> = store.Table(),  // by `sound_pair`
+}
 
 pub Lexicon is store.Tables
 
 pub fn Lexicon.new() -> Lexicon { Lexicon {} }
+
+// ## Spellings
 
 pub fn Lexicon.form(self, spelling: Spelling) -> Form {
   @forms.get(spelling) else fail Rejection(:missing, "there's no spelling {spelling}")
@@ -18,4 +29,50 @@ pub fn Lexicon.form(self, spelling: Spelling) -> Form {
 // Adds a spelling such as "ma-ta-tu", or corrects the syllable breaks of one that's known.
 pub fn Lexicon.add_spelling(edit self, typed: Str) {
   @forms.put(spellings.read_spelling(typed), Form { syllables: spellings.read_syllables(typed) })
+}
+
+pub fn Lexicon.has(self, spelling: Spelling) -> Bool { @forms.has(spelling) }
+
+pub fn Lexicon.has_prefix(self, prefix: Str) -> Bool {
+  var rows = @forms.all().with_prefix(prefix)
+  rows.next() is not none
+}
+
+// ## Substitutions
+
+// A substitution works both ways, so its key has the two sounds in alphabetical order.
+fn sound_pair(first: Str, second: Str) -> (Sound, Sound) {
+  a = spellings.read_sound(first)
+  b = spellings.read_sound(second)
+  if a == b {
+    fail Rejection(:invalid, "a substitution needs two different sounds")
+  }
+
+  if a < b { (a, b) } else { (b, a) }
+}
+
+pub fn Lexicon.set_substitution(edit self, first: Str, second: Str, cost: Cost) {
+  pair = sound_pair(first, second)
+  if @substitutions.size() >= max_substitutions and not @substitutions.has(pair) {
+    fail Rejection(:limit, "there can be at most {max_substitutions} substitutions")
+  }
+
+  @substitutions.put(pair, cost)
+}
+
+pub fn Lexicon.remove_substitution(edit self, first: Str, second: Str) {
+  pair = sound_pair(first, second)
+  if not @substitutions.has(pair) { fail Rejection(:missing, "there's no such substitution") }
+  @substitutions.remove(pair)
+}
+
+// Returns each substitution twice, once for each direction.
+pub fn Lexicon.all_substitutions(self) -> List<Substitution> {
+  var both_ways = List<Substitution>()
+  for ((a, b), cost) in @substitutions.all().to_list() {
+    both_ways.push(Substitution { from: a, to: b, cost })
+    both_ways.push(Substitution { from: b, to: a, cost })
+  }
+
+  both_ways
 }

@@ -102,3 +102,18 @@ test "a wrong token closes the connection" {
     expect reply.is_closed()
   })
 }
+
+// ## Searching
+
+test "a search explains each match" {
+  with_server(() => {
+    expect send("rita", `{"op":"add_spelling","spelling":"ma-the"}`) == ok
+    expect send("rita", `{"op":"set_substitution","sounds":["th","dh"],"cost":10}`) == ok
+    expect send("reader", `{"op":"search","query":"Madhe"}`)
+      == `{"reply":"matches","matches":[{"spelling":"mathe","cost":10,"steps":[`
+        + `{"step":"substitute","from":"dh","to":"th","gives":"mathe","cost":10}]}]}`
+
+    expect send("rita", `{"op":"remove_substitution","sounds":["dh","th"]}`) == ok
+    expect send("reader", `{"op":"search","query":"madhe"}`) == `{"reply":"matches","matches":[]}`
+  })
+}

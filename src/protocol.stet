@@ -1,37 +1,49 @@
 // What goes over the wire. Each request and each reply is one line of JSON.
 import json { Json }
 import ./access { Role }
+import ./lexicon
 import ./rejection { Rejection }
+import ./search
 
 pub type Request =
   // Reading
   | sign_in(SignIn)
+  | search(Search)
   | word(OneSpelling)
   // Fieldwork
   | add_spelling(OneSpelling)
+  | set_substitution(SetSubstitution)
+  | remove_substitution(RemoveSubstitution)
 
 pub Request is Json { tag = :member("op") }
 
 pub fn Request.needed_role(self) -> Role {
   match self {
-    :sign_in(_) | :word(_) => :reader
-    :add_spelling(_) => :researcher
+    :sign_in(_) | :search(_) | :word(_) => :reader
+    :add_spelling(_) | :set_substitution(_) | :remove_substitution(_) => :researcher
   }
 }
 
+pub type PageSize = Int where 1 <= it <= 100
+
 pub data SignIn { token: Text }
 pub data OneSpelling { spelling: Text }
+pub data Search { query: Text, max_cost: search.MaxCost = 100, limit: PageSize = 20 }
+pub data SetSubstitution { sounds: (Text, Text), cost: lexicon.Cost }
+pub data RemoveSubstitution { sounds: (Text, Text) }
 
 pub type Reply =
   | ok
   | error(Rejection)
   | unconfirmed  // Saving failed partway, so the change may or may not have been kept.
   | signed_in(SignedIn)
+  | matches(Matches)
   | word(Word)
 
 pub Reply is Json { tag = :member("reply") }
 
 pub data SignedIn { role: Role }
+pub data Matches { matches: List<search.Match> }
 
 // Each spelling has hyphens between its syllables.
 pub data Word { spellings: List<Text> }

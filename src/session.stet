@@ -1,9 +1,11 @@
 // Carries out one client's requests. A write is answered only once it's on disk.
+import cores
 import error
 import server/rules
 import ./access { Role }
 import ./protocol { Reply, Request }
 import ./rejection { Rejection }
+import ./search
 import ./spellings { read_spelling }
 import ./state { database, State }
 
@@ -35,12 +37,27 @@ fn Session.run(edit self, request: Request, check_token: fn(Str) -> Role?) -> Re
       @role = check_token(given.token) else fail Rejection(:bad_token, "that token wasn't accepted")
       :signed_in(protocol.SignedIn { role: @role })
     }
-    :add_spelling(given) => save(state => state.lexicon.add_spelling(given.spelling))
+    :search(given) => {
+      query = read_spelling(given.query)
+      matches = look_up(state => search.find(state.lexicon, query, given.max_cost, given.limit))
+      :matches(protocol.Matches { matches })
+    }
     :word(given) => {
       form = database.state().lexicon.form(read_spelling(given.spelling))
       :word(protocol.Word { spellings: [form.syllables.join("-")] })
     }
+    :add_spelling(given) => save(state => state.lexicon.add_spelling(given.spelling))
+    :set_substitution(given) =>
+      save(state => state.lexicon.set_substitution(given.sounds.0, given.sounds.1, given.cost))
+    :remove_substitution(given) =>
+      save(state => state.lexicon.remove_substitution(given.sounds.0, given.sounds.1))
   }
+}
+
+// Runs `query` on the saved state. Other clients are served meanwhile.
+fn look_up<T: Copy + Owned>(query: pure fn(State) -> T fails Rejection uses nothing) -> T {
+  saved = database.state()
+  cores.compute(() => query(saved)) else fail Rejection(:unavailable, "the server is busy")
 }
 
 // If `apply` fails, none of its edits are kept.

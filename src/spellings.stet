@@ -5,9 +5,13 @@ import ./rejection { Rejection }
 
 const max_spelling_bytes = 48
 const max_syllables = 8
+const max_sound_bytes = 8
 
 pub type Spelling = Text where 1 <= it.size <= max_spelling_bytes
 pub type Syllables = List<Text> where 1 <= it.size <= max_syllables
+
+// One side of a substitution. It's empty if the other side is a sound that may be dropped.
+pub type Sound = Text where it.size <= max_sound_bytes
 
 // Digits count as letters, since "ma3" is a common way to write "matatu".
 fn read_letters(typed: Str) -> Text {
@@ -33,4 +37,9 @@ pub fn read_syllables(typed: Str) -> Syllables {
   }
 
   Syllables.of(parts) else fail Rejection(:invalid, "a spelling has 1 to {max_syllables} syllables")
+}
+
+pub fn read_sound(typed: Str) -> Sound {
+  Sound.of(read_letters(typed))
+    else fail Rejection(:invalid, "a sound has at most {max_sound_bytes} bytes")
 }

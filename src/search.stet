@@ -1,0 +1,104 @@
+// Finds the spellings that are related to a query, and says how to get from the query to each.
+//
+// This is a shortest-path search. It rewrites the query from left to right, copying a letter or
+// substituting a sound, and drops a rewrite as soon as nothing in the lexicon begins that way. So
+// its work depends on how many spellings are near the query, and not on how many there are.
+import json { Json }
+import ./lexicon { Lexicon, Substitution }
+import ./rejection { Rejection }
+import ./spellings { Spelling }
+
+// The quota of rewrites that one search may try.
+const max_rewrites = 200_000
+
+pub type MaxCost = Int where 0 <= it <= 1_000
+
+// `gives` is the whole word as it reads after the step.
+pub type Step = substitute(Substituted)
+pub data Substituted { from: Text, to: Text, gives: Text, cost: Int }
+
+pub Step is Json { tag = :member("step") }
+
+pub data Match { spelling: Spelling, cost: Int, steps: List<Step> }
+
+// The first `done` bytes of the query have become `written`.
+data Rewrite { done: Size, written: Text, cost: Int, steps: List<Step> }
+
+type Search {
+  query: Spelling,
+  max_cost: MaxCost,
+  substitutions: List<Substitution>,
+  rewrites: Heap<Rewrite> = Heap(),
+  matches: Heap<Match> = Heap(),
+  extended: Set<(Size, Text)> = Set(),
+  rewrites_tried: Int = 0,
+}
+
+// Returns the cheapest match for each spelling, in order of cost and then of spelling.
+pub fn find(words: Lexicon, query: Spelling, max_cost: MaxCost, limit: Size) -> List<Match> {
+  substitutions = words.all_substitutions().filter(rule => query.contains(rule.from))
+  var search = Search { query, max_cost, substitutions }, found = Map<Spelling, Match>()
+  search.add_rewrite(words, Rewrite { done: 0, written: "", cost: 0, steps: [] })
+  while found.size < limit {
+    next = search.next_match(words) else break
+    if found.has(next.spelling) { continue }
+    found[next.spelling] = next
+  }
+
+  found.values()
+}
+
+fn is_cheaper(a: Rewrite, b: Rewrite) -> Bool { a.cost < b.cost }
+
+fn ranks_before(a: Match, b: Match) -> Bool { (a.cost, a.spelling[..]) < (b.cost, b.spelling[..]) }
+
+// A match comes out only when no rewrite is left that could beat it or tie with it.
+fn Search.next_match(edit self, words: Lexicon) -> Match? {
+  while @rewrites.peek() is some(cheapest) {
+    if @matches.peek() is some(best) and best.cost < cheapest.cost { break }
+    rewrite = @rewrites.pop(is_cheaper) else panic("the heap has a first item")
+    if @extended.add((rewrite.done, rewrite.written)) { @extend(words, rewrite) }
+  }
+
+  @matches.pop(ranks_before)
+}
+
+fn Search.extend(edit self, words: Lexicon, rewrite: Rewrite) {
+  rest: Text = @query[rewrite.done..]
+  if rest.decode_char(0) is some((letter, size)) {
+    written = "{rewrite.written}{letter}"
+    @add_rewrite(words, Rewrite { ..rewrite, done: rewrite.done + size, written })
+  } else {
+    @finish(words, rewrite)
+  }
+
+  for rule in @substitutions.filter(rule => rest.starts_with(rule.from)) {
+    written = rewrite.written + rule.to
+    gives = written + rest[rule.from.size..]
+    step = Step.substitute(Substituted { from: rule.from, to: rule.to, gives, cost: rule.cost })
+    @add_rewrite(words, Rewrite {
+      done: rewrite.done + rule.from.size,
+      written,
+      cost: rewrite.cost + rule.cost,
+      steps: rewrite.steps + [step],
+    })
+  }
+}
+
+fn Search.add_rewrite(edit self, words: Lexicon, take rewrite: Rewrite) {
+  @rewrites_tried += 1
+  if @rewrites_tried > max_rewrites {
+    fail Rejection(:limit, "that search is too broad, so try a lower max_cost")
+  }
+
+  if rewrite.cost <= @max_cost and words.has_prefix(rewrite.written) {
+    @rewrites.push(rewrite, is_cheaper)
+  }
+}
+
+// Adds the matches for a rewrite of the whole query.
+fn Search.finish(edit self, words: Lexicon, rewrite: Rewrite) {
+  if Spelling.of(rewrite.written) is some(spelling) and words.has(spelling) {
+    @matches.push(Match { spelling, cost: rewrite.cost, steps: rewrite.steps }, ranks_before)
+  }
+}

@@ -2,6 +2,7 @@
 import server/store
 import ./rejection { Rejection }
 import ./spellings { Sound, Spelling, Syllables }
+import ./swaps
 
 const max_substitutions = 1_000
 
@@ -11,8 +12,17 @@ pub data Substitution { from: Sound, to: Sound, cost: Cost }
 
 pub data Form { syllables: Syllables }
 
+// A form is listed under every arrangement of its syllables, so a search needn't try any.
+data FormIndexes { arrangement: store.Index<Text> }
+
+FormIndexes is store.Indexes<Spelling, Form> {
+  fn add_keys(edit self, _spelling: Spelling, form: Form) {
+    for spelled, _ in swaps.arrangements(form.syllables) { @arrangement.add(spelled) }
+  }
+}
+
 pub type Lexicon {
-  forms: store.Table<Spelling, Form> = store.Table(),
+  forms: store.Table<Spelling, Form, store.InMemory, FormIndexes> = store.Table(),
   substitutions: store.Table<(Sound, Sound), Cost> = store.Table(),  // by `sound_pair`
 }
 
@@ -31,10 +41,14 @@ pub fn Lexicon.add_spelling(edit self, typed: Str) {
   @forms.put(spellings.read_spelling(typed), Form { syllables: spellings.read_syllables(typed) })
 }
 
-pub fn Lexicon.has(self, spelling: Spelling) -> Bool { @forms.has(spelling) }
+// Returns the forms whose syllables can be arranged to spell `letters`.
+pub fn Lexicon.arranged_as(self, letters: Str) -> List<(Spelling, Form)> {
+  @forms.all_with_key(it => it.arrangement, letters).to_list()
+}
 
+// Returns whether any arrangement of any form begins this way.
 pub fn Lexicon.has_prefix(self, prefix: Str) -> Bool {
-  var rows = @forms.all().with_prefix(prefix)
+  var rows = @forms.all_by(it => it.arrangement).with_prefix(prefix)
   rows.next() is not none
 }
 

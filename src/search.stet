@@ -1,12 +1,16 @@
 // Finds the spellings that are related to a query, and says how to get from the query to each.
 //
 // This is a shortest-path search. It rewrites the query from left to right, copying a letter or
-// substituting a sound, and drops a rewrite as soon as nothing in the lexicon begins that way. So
-// its work depends on how many spellings are near the query, and not on how many there are.
+// substituting a sound, and drops a rewrite as soon as no arrangement of any word's syllables
+// begins that way. So its work depends on how many spellings are near the query, and not on how
+// many there are.
 import json { Json }
 import ./lexicon { Lexicon, Substitution }
 import ./rejection { Rejection }
 import ./spellings { Spelling }
+import ./swaps
+
+const swap_cost = 30
 
 // The quota of rewrites that one search may try.
 const max_rewrites = 200_000
@@ -14,8 +18,9 @@ const max_rewrites = 200_000
 pub type MaxCost = Int where 0 <= it <= 1_000
 
 // `gives` is the whole word as it reads after the step.
-pub type Step = substitute(Substituted)
+pub type Step = substitute(Substituted) | swap(Swapped)
 pub data Substituted { from: Text, to: Text, gives: Text, cost: Int }
+pub data Swapped { syllables: (Text, Text), gives: Text, cost: Int }
 
 pub Step is Json { tag = :member("step") }
 
@@ -98,7 +103,25 @@ fn Search.add_rewrite(edit self, words: Lexicon, take rewrite: Rewrite) {
 
 // Adds the matches for a rewrite of the whole query.
 fn Search.finish(edit self, words: Lexicon, rewrite: Rewrite) {
-  if Spelling.of(rewrite.written) is some(spelling) and words.has(spelling) {
-    @matches.push(Match { spelling, cost: rewrite.cost, steps: rewrite.steps }, ranks_before)
+  for (spelling, form) in words.arranged_as(rewrite.written) {
+    arrangements = swaps.arrangements(form.syllables)
+    heard = arrangements.get(rewrite.written) else panic("the index lists only arrangements")
+    cost = rewrite.cost + swap_cost * heard.swaps.size
+    @add_match(Match { spelling, cost, steps: rewrite.steps + explain_swaps(heard) })
   }
+}
+
+fn Search.add_match(edit self, take found: Match) {
+  if found.cost <= @max_cost { @matches.push(found, ranks_before) }
+}
+
+fn explain_swaps(heard: swaps.Arrangement) -> List<Step> {
+  var parts = copy heard.syllables, steps = List<Step>()
+  for places in heard.swaps {
+    syllables: (Text, Text) = (parts[places.first], parts[places.second])
+    parts.swap(places.first, places.second)
+    steps.push(:swap(Swapped { syllables, gives: parts.join("-"), cost: swap_cost }))
+  }
+
+  steps
 }

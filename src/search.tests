@@ -51,3 +51,139 @@ test "a removed substitution no longer applies in either direction" {
   words.remove_substitution("l", "r")
   expect costs(words, "la") == "la 0" and costs(words, "ra") == "ra 0"
 }
+
+test "a swap is explained after the substitutions, with the syllables in their new order" {
+  words = lexicon_of(["fe-gi"], [("g", "k", 10)])
+  [found] = find(words, "kife", 100, 20) else panic("one match")
+  expect found.cost == 40
+  expect found.steps == [
+    :substitute(Substituted { from: "k", to: "g", gives: "gife", cost: 10 }),
+    :swap(Swapped { syllables: ("gi", "fe"), gives: "fe-gi", cost: 30 }),
+  ]
+}
+
+test "a match can take two swaps, but not three" {
+  expect costs(lexicon_of(["ki-ta-bu"]), "tabuki") == "kitabu 60"
+  expect costs(lexicon_of(["a-b-c-d"]), "bcda", max_cost: 1_000) == ""
+}
+
+test "only whole syllables swap, so correcting the breaks changes what's found" {
+  var words = lexicon_of(["nyum-ba"])
+  expect costs(words, "mbanyu") == "" and costs(words, "banyum") == "nyumba 30"
+  words.add_spelling("nyu-mba")
+  expect costs(words, "mbanyu") == "nyumba 30" and costs(words, "banyum") == ""
+}
+
+// ## A slow model, which tries every rewrite against every order of every word
+
+// With so few pieces, generated words and sounds often overlap.
+type Piece = a | b | c | ab | ba
+type Pieces = List<Piece> where 1 <= it.size <= 4
+data Rule { first: Piece, second: Piece?, cost: lexicon.Cost }
+
+// Returns every text that `rest` can be rewritten to with at most `room` letters, at its least
+// cost.
+fn all_rewrites(rest: Str, rules: Map<(Text, Text), Int>, room: Int) -> Map<Text, Int> {
+  var reached = Map<(Int, Text), Int>(), pending: List<(Int, Text, Int)> = [(0, "", 0)]
+  var whole = Map<Text, Int>()
+  while not pending.is_empty() {
+    for (at, text, cost) in replace(edit pending, []) {
+      if text.size > room or cost > 100 { continue }
+      if reached.get((at, text)) is some(known) and known <= cost { continue }
+      reached[(at, text)] = cost
+      if at == rest.size { whole[text] = cost }
+      if at < rest.size { pending.push((at + 1, text + rest[at..at + 1], cost)) }
+      for (from, to), price in rules {
+        if rest[at..].starts_with(from) { pending.push((at + from.size, text + to, cost + price)) }
+      }
+    }
+  }
+
+  whole
+}
+
+fn least_cost(parts: [Text], rewrites: Map<Text, Int>, swaps_left: Int) -> Int? {
+  var options = List<Int>()
+  if rewrites.get(parts.join("")) is some(cost) { options.push(cost) }
+  if swaps_left == 0 { return options.min() }
+  for i in 0..parts.size {
+    for j in 0..i {
+      var swapped = copy parts
+      swapped.swap(i, j)
+      if least_cost(swapped, rewrites, swaps_left - 1) is some(cost) { options.push(cost + 30) }
+    }
+  }
+
+  options.min()
+}
+
+// Follows a match's steps from the query, as a reader would.
+fn expect_sound_steps(query: Str, found: Match, rules: Map<(Text, Text), Int>, breaks: [Text]) {
+  var word: Text = query, total = 0
+  for step in found.steps {
+    match step {
+      :substitute(Substituted { from, to, gives, cost }) => {
+        expect rules.get((from, to)) == some(cost)
+        expect List.filled_by(word.size + 1, at => at).any(at => {
+          word[at..].starts_with(from) and "{word[..at]}{to}{word[at + from.size..]}" == gives
+        })
+
+        word = gives
+        total += cost
+      }
+      :swap(Swapped { syllables, gives, cost }) => {
+        parts = gives.split('-').map(part => copy part)
+        expect parts.sorted() == breaks.sorted()
+        expect swaps_back_to(parts, syllables, word)
+        word = parts.join("")
+        total += cost
+      }
+    }
+  }
+
+  expect word == found.spelling and total == found.cost
+}
+
+fn swaps_back_to(parts: [Text], pair: (Text, Text), word: Str) -> Bool {
+  for i in 0..parts.size {
+    for j in 0..i {
+      var earlier = copy parts
+      earlier.swap(i, j)
+      if earlier[j] == pair.0 and earlier[i] == pair.1 and earlier.join("") == word { return true }
+    }
+  }
+
+  false
+}
+
+test "a search agrees with the model" (typed: List<Pieces>, given: [Rule; 3], heard: Pieces) {
+  var words = Lexicon(), known = Map<Text, List<Text>>(), rules = Map<(Text, Text), Int>()
+  for pieces in typed {
+    parts = pieces.map(piece => copy piece.name)
+    words.add_spelling(parts.join("-"))
+    known[parts.join("")] = parts
+  }
+
+  for rule in given.filter(rule => rule.second != some(rule.first)) {
+    first: Text = rule.first.name
+    second: Text = rule.second?.name else ""
+    words.set_substitution(first, second, rule.cost)
+    rules[(first, second)] = rule.cost
+    rules[(second, first)] = rule.cost
+  }
+
+  query = spellings.read_spelling(heard.map(piece => piece.name).join(""))
+  rewrites = all_rewrites(query, rules, 8)
+  var expected = List<(Int, Text)>()
+  for spelling, parts in known {
+    if least_cost(parts, rewrites, 2) is some(cost) and cost <= 100 {
+      expected.push((cost, spelling))
+    }
+  }
+
+  expect costs(words, query, limit: 1_000)
+    == expected.sorted().map(((cost, spelling)) => "{spelling} {cost}").join(", ")
+  for found in find(words, query, 100, 1_000) {
+    expect_sound_steps(query, found, rules, known.get(found.spelling) else panic("it's known"))
+  }
+}

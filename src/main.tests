@@ -38,6 +38,36 @@ fn refusal(connection: Str, request: Str) -> Text {
   json.parse(send(connection, request)).at("code").text()
 }
 
+fn example_request(id: Str, meaning: Str, speaker: Str, consent: Str = "public") -> Text {
+  json.object()
+    .put("op", "add_example")
+    .put("id", id)
+    .put("meaning", meaning)
+    .put("spelling", "mbao")
+    .put("text", "words of {id}")
+    .put("speaker", speaker)
+    .put("neighborhood", "Kibera")
+    .put("year", 2020)
+    .put("consent", consent)
+    .finish()
+}
+
+// Two speakers used "mbao" for a coin, and one for wood.
+fn with_mbao(scenario: fn()) {
+  with_server(() => {
+    requests: List<Text> = [
+      `{"op":"add_spelling","spelling":"mba-o"}`,
+      `{"op":"add_meaning","id":"coin","spelling":"mbao","gloss":"20 shillings"}`,
+      `{"op":"add_meaning","id":"wood","spelling":"mbao","gloss":"timber"}`,
+      example_request("e1", "coin", "otis"),
+      example_request("e2", "coin", "shiku"),
+      example_request("e3", "wood", "otis"),
+    ]
+    for request in requests { expect send("rita", request) == ok }
+    scenario()
+  })
+}
+
 // ## Connections
 
 test "a confirmed spelling survives a power failure" {
@@ -115,5 +145,20 @@ test "a search explains each match" {
 
     expect send("rita", `{"op":"remove_substitution","sounds":["dh","th"]}`) == ok
     expect send("reader", `{"op":"search","query":"madhe"}`) == `{"reply":"matches","matches":[]}`
+  })
+}
+
+// ## Fieldwork
+
+test "an example that's sent twice is recorded once, and a bad one isn't recorded" {
+  with_mbao(() => {
+    request = example_request("e4", "coin", "kevo")
+    expect refusal("rita", request.replace(`,"consent":"public"`, "")) == "invalid"
+    expect refusal("rita", request.replace("kevo", "Kevo")) == "invalid"
+    expect refusal("rita", request.replace("2020", "20")) == "invalid"
+    expect refusal("rita", request.replace("Kibera", " ")) == "invalid"
+    expect refusal("rita", request.replace("mbao", "mbau")) == "missing"
+    expect send("rita", request) == ok
+    expect refusal("rita", request) == "exists"
   })
 }

@@ -1,9 +1,12 @@
 // What goes over the wire. Each request and each reply is one line of JSON.
 import json { Json }
 import ./access { Role }
+import ./corpus { Meaning }
+import ./examples { Consent, Example, ExampleId, MeaningId, Prose, Speaker, Usage, Year }
 import ./lexicon
 import ./rejection { Rejection }
 import ./search
+import ./spellings { read_spelling }
 
 pub type Request =
   // Reading
@@ -14,6 +17,8 @@ pub type Request =
   | add_spelling(OneSpelling)
   | set_substitution(SetSubstitution)
   | remove_substitution(RemoveSubstitution)
+  | add_meaning(AddMeaning)
+  | add_example(AddExample)
 
 pub Request is Json { tag = :member("op") }
 
@@ -21,6 +26,7 @@ pub fn Request.needed_role(self) -> Role {
   match self {
     :sign_in(_) | :search(_) | :word(_) => :reader
     :add_spelling(_) | :set_substitution(_) | :remove_substitution(_) => :researcher
+    :add_meaning(_) | :add_example(_) => :researcher
   }
 }
 
@@ -31,6 +37,34 @@ pub data OneSpelling { spelling: Text }
 pub data Search { query: Text, max_cost: search.MaxCost = 100, limit: PageSize = 20 }
 pub data SetSubstitution { sounds: (Text, Text), cost: lexicon.Cost }
 pub data RemoveSubstitution { sounds: (Text, Text) }
+pub data AddMeaning { id: MeaningId, spelling: Text, gloss: Prose }
+
+pub fn AddMeaning.to_meaning(self) -> Meaning {
+  Meaning { spelling: read_spelling(@spelling), gloss: @gloss }
+}
+
+pub data AddExample {
+  id: ExampleId,
+  meaning: MeaningId,
+  spelling: Text,
+  text: Prose,
+  speaker: Speaker,
+  neighborhood: Text,
+  year: Year,
+  consent: Consent,
+}
+
+pub fn AddExample.to_example(self) -> Example {
+  usage = Usage {
+    spelling: read_spelling(@spelling),
+    text: @text,
+    speaker: @speaker,
+    neighborhood: examples.read_neighborhood(@neighborhood),
+    year: @year,
+  }
+
+  Example { meaning: @meaning, consent: @consent, usage }
+}
 
 pub type Reply =
   | ok

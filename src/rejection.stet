@@ -6,6 +6,7 @@ pub type Code =
   | bad_token    // The token isn't known. The server then closes the connection.
   | forbidden    // The client's role doesn't allow it.
   | missing      // It names something that doesn't exist.
+  | exists       // The id is already in use.
   | limit        // It would go over one of the server's quotas.
   | unavailable  // The server has no room for it now, so it can be sent again later.
 

@@ -51,6 +51,8 @@ fn Session.run(edit self, request: Request, check_token: fn(Str) -> Role?) -> Re
       save(state => state.lexicon.set_substitution(given.sounds.0, given.sounds.1, given.cost))
     :remove_substitution(given) =>
       save(state => state.lexicon.remove_substitution(given.sounds.0, given.sounds.1))
+    :add_meaning(given) => save(state => state.add_meaning(given.id, given.to_meaning()))
+    :add_example(given) => save(state => state.add_example(given.id, given.to_example()))
   }
 }
 

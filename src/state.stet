@@ -1,14 +1,29 @@
 // The stored data, and the rules that every change to it has to follow.
 import server/saved_state
 import server/store
+import ./corpus { Corpus, Meaning }
+import ./examples { Example, ExampleId, MeaningId }
 import ./lexicon { Lexicon }
 
-pub data State { lexicon: Lexicon = Lexicon.new() }
+pub data State { lexicon: Lexicon = Lexicon.new(), corpus: Corpus = Corpus.new() }
 
 pub State is store.Tables
 
 pub const database = saved_state.Database<State>.new()
 
 pub State is saved_state.Stored {
-  fn rules(_before: State, _after: State, edit _tx: saved_state.Tx) {}
+  fn rules(before: State, after: State, edit tx: saved_state.Tx) {
+    corpus.check_rules(before.corpus, after.corpus, edit tx)
+  }
+}
+
+pub fn State.add_meaning(edit self, id: MeaningId, meaning: Meaning) {
+  _ = @lexicon.form(meaning.spelling)
+  @corpus.add_meaning(id, meaning)
+}
+
+// The example's spelling needn't be its meaning's, since a variant is heard before it's grouped.
+pub fn State.add_example(edit self, id: ExampleId, example: Example) {
+  _ = @lexicon.form(example.usage.spelling)
+  @corpus.add_example(id, example)
 }

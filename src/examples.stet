@@ -1,0 +1,42 @@
+// An example is one time that someone was heard using a word.
+import json { Json }
+import unicode
+import ./rejection { Rejection }
+import ./spellings { Spelling }
+
+// Clients choose the ids. A label has just one way to be written, so that one speaker can't be
+// counted as both "Otis" and "otis".
+pub type Label = Text where is_label(it), "must be 1 to 64 of a-z, 0-9, '.', '_' and '-'"
+
+pub type MeaningId = Label
+pub type ExampleId = Label
+pub type Speaker = Label
+
+fn is_label(text: Str) -> Bool {
+  1 <= text.size <= 64 and text.bytes.all(c => c is 'a'..='z' | '0'..='9' | '.' | '_' | '-')
+}
+
+pub type Prose = Text where 1 <= it.size <= 1_000
+pub type Neighborhood = Text where 1 <= it.size <= 64
+pub type Year = Int where 1000 <= it <= 9999
+
+// Who the speaker lets read an example: anyone, or only researchers and editors.
+pub type Consent = public | research
+
+pub Consent is Json
+
+// What was heard, which never changes once it's recorded.
+pub data Usage {
+  spelling: Spelling,
+  text: Prose,
+  speaker: Speaker,
+  neighborhood: Neighborhood,
+  year: Year,
+}
+
+pub data Example { meaning: MeaningId, consent: Consent, usage: Usage }
+
+pub fn read_neighborhood(typed: Str) -> Neighborhood {
+  Neighborhood.of(unicode.name_key(typed).replace("’", "'"))
+    else fail Rejection(:invalid, "a neighborhood has 1 to 64 bytes")
+}

@@ -162,3 +162,44 @@ test "an example that's sent twice is recorded once, and a bad one isn't recorde
     expect refusal("rita", request) == "exists"
   })
 }
+
+// ## Reading evidence
+
+// Returns the id, speakers and examples of each meaning in a reply.
+fn counts(reply: Str) -> Text {
+  var lines = List<Text>()
+  page = json.parse(reply)
+  for item in page.at("meanings").items() {
+    lines.push("{item.at("id").text()} {item.at("speakers").int()}/{item.at("examples").int()}")
+  }
+
+  lines.join(", ")
+}
+
+fn ranks(connection: Str) -> Text { counts(send(connection, `{"op":"meanings"}`)) }
+
+test "only staff are shown speakers, and examples that were shared for research" {
+  with_mbao(() => {
+    request = `{"op":"examples","meaning":"wood"}`
+    expect send("rita", example_request("e4", "wood", "kevo", "research")) == ok
+    expect send("reader", request)
+      == `{"reply":"examples","examples":[{"id":"e3","spelling":"mbao","text":"words of e3",`
+        + `"neighborhood":"kibera","year":2020,"consent":"public"}]}`
+    expect send("rita", request).contains(`"text":"words of e4","speaker":"kevo"`)
+    expect ranks("reader") == "coin 2/2, wood 1/1"
+    expect ranks("rita") == "coin 2/2, wood 2/2"
+  })
+}
+
+test "a filter ignores a neighborhood's case, and its years have to be in order" {
+  with_mbao(() => {
+    request = `{"op":"meanings","spelling":"mbao","filter":{"neighborhood":" KIBERA"}}`
+    expect counts(send("reader", request)) == "coin 2/2, wood 1/1"
+    expect counts(send("reader", request.replace("KIBERA", "Dandora"))) == ""
+    expect counts(send("reader", `{"op":"meanings","filter":{"from_year":2021}}`)) == ""
+    expect counts(send("reader", `{"op":"meanings","filter":{"to_year":2019}}`)) == ""
+    expect counts(send("rita", `{"op":"meanings","filter":{"consent":"research"}}`)) == ""
+    backward = `{"op":"meanings","filter":{"from_year":2021,"to_year":2020}}`
+    expect refusal("reader", backward) == "invalid"
+  })
+}

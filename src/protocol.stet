@@ -2,17 +2,21 @@
 import json { Json }
 import ./access { Role }
 import ./corpus { Meaning }
+import ./evidence { Quote, Scope }
 import ./examples { Consent, Example, ExampleId, MeaningId, Prose, Speaker, Usage, Year }
 import ./lexicon
 import ./rejection { Rejection }
 import ./search
 import ./spellings { read_spelling }
+import ./views { Ranked }
 
 pub type Request =
   // Reading
   | sign_in(SignIn)
   | search(Search)
   | word(OneSpelling)
+  | meanings(ListMeanings)
+  | examples(ListExamples)
   // Fieldwork
   | add_spelling(OneSpelling)
   | set_substitution(SetSubstitution)
@@ -24,7 +28,7 @@ pub Request is Json { tag = :member("op") }
 
 pub fn Request.needed_role(self) -> Role {
   match self {
-    :sign_in(_) | :search(_) | :word(_) => :reader
+    :sign_in(_) | :search(_) | :word(_) | :meanings(_) | :examples(_) => :reader
     :add_spelling(_) | :set_substitution(_) | :remove_substitution(_) => :researcher
     :add_meaning(_) | :add_example(_) => :researcher
   }
@@ -35,6 +39,33 @@ pub type PageSize = Int where 1 <= it <= 100
 pub data SignIn { token: Text }
 pub data OneSpelling { spelling: Text }
 pub data Search { query: Text, max_cost: search.MaxCost = 100, limit: PageSize = 20 }
+
+pub data ListMeanings {
+  spelling: Text?,
+  filter: Filter = Filter {},
+  min_speakers: Size = 1,
+  limit: PageSize = 20,
+}
+
+pub data ListExamples { meaning: MeaningId, filter: Filter = Filter {}, limit: PageSize = 20 }
+
+pub data Filter {
+  neighborhood: Text? = none,
+  from_year: Year? = none,
+  to_year: Year? = none,
+  consent: Consent? = none,
+}
+
+pub fn Filter.scope_for(self, role: Role) -> Scope {
+  Filter { from_year, to_year, consent, .. } = self
+  if from_year is some(first) and to_year is some(last) and first > last {
+    fail Rejection(:invalid, "from_year is after to_year")
+  }
+
+  neighborhood = @neighborhood.map(typed => examples.read_neighborhood(typed))
+  Scope { role, filter: evidence.Filter { neighborhood, from_year, to_year, consent } }
+}
+
 pub data SetSubstitution { sounds: (Text, Text), cost: lexicon.Cost }
 pub data RemoveSubstitution { sounds: (Text, Text) }
 pub data AddMeaning { id: MeaningId, spelling: Text, gloss: Prose }
@@ -73,11 +104,15 @@ pub type Reply =
   | signed_in(SignedIn)
   | matches(Matches)
   | word(Word)
+  | meanings(MeaningPage)
+  | examples(ExamplePage)
 
 pub Reply is Json { tag = :member("reply") }
 
 pub data SignedIn { role: Role }
 pub data Matches { matches: List<search.Match> }
+pub data MeaningPage { meanings: List<Ranked> }
+pub data ExamplePage { examples: List<Quote> }
 
 // Each spelling has hyphens between its syllables.
 pub data Word { spellings: List<Text> }

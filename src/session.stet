@@ -8,6 +8,7 @@ import ./rejection { Rejection }
 import ./search
 import ./spellings { read_spelling }
 import ./state { database, State }
+import ./views { ExampleView, Ranking }
 
 pub type Session { role: Role = :reader }
 
@@ -45,6 +46,22 @@ fn Session.run(edit self, request: Request, check_token: fn(Str) -> Role?) -> Re
     :word(given) => {
       form = database.state().lexicon.form(read_spelling(given.spelling))
       :word(protocol.Word { spellings: [form.syllables.join("-")] })
+    }
+    :meanings(given) => {
+      scope = given.filter.scope_for(@role)
+      spelling = given.spelling.map(typed => read_spelling(typed))
+      look_up(state => {
+        ranking = Ranking(state.corpus, state.meanings_of(spelling), scope, given.min_speakers)
+        page = ranking.page(state.corpus, 0, given.limit)
+        Reply.meanings(protocol.MeaningPage { meanings: page.items })
+      })
+    }
+    :examples(given) => {
+      scope = given.filter.scope_for(@role)
+      look_up(state => {
+        page = ExampleView(state.corpus, given.meaning, scope).page(state.corpus, 0, given.limit)
+        Reply.examples(protocol.ExamplePage { examples: page.items })
+      })
     }
     :add_spelling(given) => save(state => state.lexicon.add_spelling(given.spelling))
     :set_substitution(given) =>

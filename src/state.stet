@@ -4,6 +4,7 @@ import server/store
 import ./corpus { Corpus, Meaning }
 import ./examples { Example, ExampleId, MeaningId }
 import ./lexicon { Lexicon }
+import ./spellings { Spelling }
 
 pub data State { lexicon: Lexicon = Lexicon.new(), corpus: Corpus = Corpus.new() }
 
@@ -26,4 +27,11 @@ pub fn State.add_meaning(edit self, id: MeaningId, meaning: Meaning) {
 pub fn State.add_example(edit self, id: ExampleId, example: Example) {
   _ = @lexicon.form(example.usage.spelling)
   @corpus.add_example(id, example)
+}
+
+// With no spelling, this is every meaning in the dictionary.
+pub fn State.meanings_of(self, spelling: Spelling?) -> List<MeaningId> {
+  wanted = spelling else return @corpus.meanings.all().keys()
+  _ = @lexicon.form(wanted)
+  @corpus.meanings_of(wanted)
 }

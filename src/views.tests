@@ -1,0 +1,56 @@
+import ./evidence { Filter }
+import ./samples { corpus_of, example }
+
+const anyone: Scope = Scope { role: :reader }
+
+fn ranking_of(sample: Corpus, scope: Scope = anyone, min_speakers: Size = 1) -> Ranking {
+  Ranking(sample, ["wood", "fare", "coin"], scope, min_speakers)
+}
+
+// Returns each meaning's id, speakers and examples.
+fn counts(page: Page<Ranked>) -> Text {
+  page.items.map(item => "{item.id} {item.speakers}/{item.examples}").join(", ")
+}
+
+fn ranks(sample: Corpus, scope: Scope = anyone, min_speakers: Size = 1) -> Text {
+  counts(ranking_of(sample, scope, min_speakers).page(sample, 0, 100))
+}
+
+test "two speakers outrank one who said it five times" {
+  often = List.filled(5, example("coin", "otis"))
+  sample = corpus_of(often + [example("wood", "otis"), example("wood", "shiku")])
+  expect ranks(sample) == "wood 2/2, coin 1/5"
+  expect ranks(sample, min_speakers: 2) == "wood 2/2"
+  expect ranks(sample, min_speakers: 0) == "wood 2/2, coin 1/5, fare 0/0"
+  expect ranking_of(sample).page(sample, 0, 9).items.map(item => item.quotes.size) == [2, 3]
+}
+
+test "a tie goes by id, and not by who talked more" {
+  sample = corpus_of([example("wood", "otis"), example("wood", "otis"), example("coin", "kevo")])
+  expect ranks(sample) == "coin 1/1, wood 1/2"
+}
+
+test "only the examples that pass every filter count" {
+  sample = corpus_of([
+    example("coin", "otis", neighborhood: "dandora", year: 2010),
+    example("coin", "shiku", year: 2011),
+    example("wood", "kevo", year: 2012),
+  ])
+  cases = [
+    (Filter { neighborhood: "dandora" }, "coin 1/1"),
+    (Filter { from_year: 2011 }, "coin 1/1, wood 1/1"),
+    (Filter { to_year: 2011 }, "coin 2/2"),
+    (Filter { neighborhood: "dandora", from_year: 2011 }, ""),
+  ]
+  for (filter, expected) in cases { expect ranks(sample, Scope { ..anyone, filter }) == expected }
+}
+
+test "the public can't count or read an example for research, even by asking for those" {
+  sample = corpus_of([example("coin", "otis", :research), example("wood", "shiku")])
+  filter = Filter { consent: :research }
+  expect ranks(sample) == "wood 1/1"
+  expect ranks(sample, Scope { role: :reader, filter }) == ""
+  expect ExampleView(sample, "coin", anyone).page(sample, 0, 9).items.is_empty()
+  expect ranks(sample, Scope { role: :researcher }) == "coin 1/1, wood 1/1"
+  expect ranks(sample, Scope { role: :researcher, filter }) == "coin 1/1"
+}

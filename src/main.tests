@@ -203,3 +203,39 @@ test "a filter ignores a neighborhood's case, and its years have to be in order"
     expect refusal("reader", backward) == "invalid"
   })
 }
+
+// ## Cursors
+
+const first_meaning = `{"op":"meanings","limit":1}`
+const next_page = `{"op":"next","cursor":1}`
+
+test "a cursor keeps its view while new examples change the ranks" {
+  with_mbao(() => {
+    first = send("reader", first_meaning)
+    expect counts(first) == "coin 2/2" and first.ends_with(`"cursor":1}`)
+    expect send("rita", example_request("e4", "wood", "kevo")) == ok
+    expect send("rita", example_request("e5", "wood", "shiku")) == ok
+    expect ranks("reader") == "wood 3/3, coin 2/2"
+
+    last = send("reader", next_page)
+    expect counts(last) == "wood 1/1" and not last.contains("cursor")
+    expect refusal("reader", next_page) == "missing"
+  })
+}
+
+test "a cursor belongs to its connection" {
+  with_mbao(() => {
+    expect counts(send("rita", first_meaning)) == "coin 2/2"
+    expect refusal("reader", next_page) == "missing"
+  })
+}
+
+test "closing a cursor makes room for another" {
+  with_mbao(() => {
+    for _ in 0..8 { expect counts(send("reader", first_meaning)) == "coin 2/2" }
+    expect refusal("reader", first_meaning) == "limit"
+    expect send("reader", `{"op":"close","cursor":1}`) == ok
+    expect send("reader", first_meaning).ends_with(`"cursor":9}`)
+    expect refusal("reader", next_page) == "missing"
+  })
+}

@@ -17,6 +17,8 @@ pub type Request =
   | word(OneSpelling)
   | meanings(ListMeanings)
   | examples(ListExamples)
+  | next(NextPage)
+  | close(CloseCursor)
   // Fieldwork
   | add_spelling(OneSpelling)
   | set_substitution(SetSubstitution)
@@ -28,13 +30,15 @@ pub Request is Json { tag = :member("op") }
 
 pub fn Request.needed_role(self) -> Role {
   match self {
-    :sign_in(_) | :search(_) | :word(_) | :meanings(_) | :examples(_) => :reader
+    :sign_in(_) | :search(_) | :word(_) | :meanings(_) | :examples(_) | :next(_) | :close(_) =>
+      :reader
     :add_spelling(_) | :set_substitution(_) | :remove_substitution(_) => :researcher
     :add_meaning(_) | :add_example(_) => :researcher
   }
 }
 
 pub type PageSize = Int where 1 <= it <= 100
+pub type CursorId = Int
 
 pub data SignIn { token: Text }
 pub data OneSpelling { spelling: Text }
@@ -48,6 +52,8 @@ pub data ListMeanings {
 }
 
 pub data ListExamples { meaning: MeaningId, filter: Filter = Filter {}, limit: PageSize = 20 }
+pub data NextPage { cursor: CursorId, limit: PageSize = 20 }
+pub data CloseCursor { cursor: CursorId }
 
 pub data Filter {
   neighborhood: Text? = none,
@@ -111,8 +117,10 @@ pub Reply is Json { tag = :member("reply") }
 
 pub data SignedIn { role: Role }
 pub data Matches { matches: List<search.Match> }
-pub data MeaningPage { meanings: List<Ranked> }
-pub data ExamplePage { examples: List<Quote> }
+
+// The last page has no cursor.
+pub data MeaningPage { meanings: List<Ranked>, cursor: CursorId? }
+pub data ExamplePage { examples: List<Quote>, cursor: CursorId? }
 
 // Each spelling has hyphens between its syllables.
 pub data Word { spellings: List<Text> }

@@ -1,16 +1,16 @@
 // Carries out one client's requests. A write is answered only once it's on disk.
-import cores
 import error
 import server/rules
 import ./access { Role }
+import ./cursors { Cursors, View }
 import ./protocol { Reply, Request }
 import ./rejection { Rejection }
 import ./search
 import ./spellings { read_spelling }
-import ./state { database, State }
+import ./state { database, look_up, Query, State }
 import ./views { ExampleView, Ranking }
 
-pub type Session { role: Role = :reader }
+pub type Session { role: Role = :reader, cursors: Cursors = Cursors.new() }
 
 pub fn Session.new() -> Session { Session {} }
 
@@ -50,18 +50,18 @@ fn Session.run(edit self, request: Request, check_token: fn(Str) -> Role?) -> Re
     :meanings(given) => {
       scope = given.filter.scope_for(@role)
       spelling = given.spelling.map(typed => read_spelling(typed))
-      look_up(state => {
-        ranking = Ranking(state.corpus, state.meanings_of(spelling), scope, given.min_speakers)
-        page = ranking.page(state.corpus, 0, given.limit)
-        Reply.meanings(protocol.MeaningPage { meanings: page.items })
+      @open_view(given.limit, state => {
+        :meanings(Ranking(state.corpus, state.meanings_of(spelling), scope, given.min_speakers))
       })
     }
     :examples(given) => {
       scope = given.filter.scope_for(@role)
-      look_up(state => {
-        page = ExampleView(state.corpus, given.meaning, scope).page(state.corpus, 0, given.limit)
-        Reply.examples(protocol.ExamplePage { examples: page.items })
-      })
+      @open_view(given.limit, state => :examples(ExampleView(state.corpus, given.meaning, scope)))
+    }
+    :next(given) => @cursors.next(given.cursor, given.limit)
+    :close(given) => {
+      @cursors.close(given.cursor)
+      :ok
     }
     :add_spelling(given) => save(state => state.lexicon.add_spelling(given.spelling))
     :set_substitution(given) =>
@@ -73,10 +73,9 @@ fn Session.run(edit self, request: Request, check_token: fn(Str) -> Role?) -> Re
   }
 }
 
-// Runs `query` on the saved state. Other clients are served meanwhile.
-fn look_up<T: Copy + Owned>(query: pure fn(State) -> T fails Rejection uses nothing) -> T {
-  saved = database.state()
-  cores.compute(() => query(saved)) else fail Rejection(:unavailable, "the server is busy")
+fn Session.open_view(edit self, limit: Size, make_view: Query<View>) -> Reply {
+  view = look_up(state => Frozen.of(make_view(state)))
+  @cursors.open(view, limit)
 }
 
 // If `apply` fails, none of its edits are kept.

@@ -1,9 +1,11 @@
 // The stored data, and the rules that every change to it has to follow.
+import cores
 import server/saved_state
 import server/store
 import ./corpus { Corpus, Meaning }
 import ./examples { Example, ExampleId, MeaningId }
 import ./lexicon { Lexicon }
+import ./rejection { Rejection }
 import ./spellings { Spelling }
 
 pub data State { lexicon: Lexicon = Lexicon.new(), corpus: Corpus = Corpus.new() }
@@ -16,6 +18,14 @@ pub State is saved_state.Stored {
   fn rules(before: State, after: State, edit tx: saved_state.Tx) {
     corpus.check_rules(before.corpus, after.corpus, edit tx)
   }
+}
+
+pub type Query<T: Any> = pure fn(State) -> T fails Rejection uses nothing
+
+// Runs `query` on the saved state. Other clients are served meanwhile.
+pub fn look_up<T: Copy + Owned>(query: Query<T>) -> T {
+  saved = database.state()
+  cores.compute(() => query(saved)) else fail Rejection(:unavailable, "the server is busy")
 }
 
 pub fn State.add_meaning(edit self, id: MeaningId, meaning: Meaning) {

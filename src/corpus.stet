@@ -2,7 +2,7 @@
 // its meaning, so it can't be under two.
 import server/saved_state
 import server/store
-import ./examples { Example, ExampleId, MeaningId, Prose }
+import ./examples { Consent, Example, ExampleId, MeaningId, Prose, Speaker }
 import ./rejection { Rejection }
 import ./spellings { Spelling }
 
@@ -14,10 +14,13 @@ pub MeaningIndexes is store.Indexes<MeaningId, Meaning> {
   fn add_keys(edit self, _id: MeaningId, meaning: Meaning) { @spelling.add(meaning.spelling) }
 }
 
-pub data ExampleIndexes { meaning: store.Index<MeaningId> }
+pub data ExampleIndexes { meaning: store.Index<MeaningId>, speaker: store.Index<Speaker> }
 
 pub ExampleIndexes is store.Indexes<ExampleId, Example> {
-  fn add_keys(edit self, _id: ExampleId, example: Example) { @meaning.add(example.meaning) }
+  fn add_keys(edit self, _id: ExampleId, example: Example) {
+    @meaning.add(example.meaning)
+    @speaker.add(example.usage.speaker)
+  }
 }
 
 pub type Meanings = store.Table<MeaningId, Meaning, store.InMemory, MeaningIndexes>
@@ -26,6 +29,10 @@ pub type Examples = store.Table<ExampleId, Example, store.InMemory, ExampleIndex
 pub type Corpus {
   pub readonly meanings: Meanings = store.Table(),
   pub readonly examples: Examples = store.Table(),
+
+  // All that's left of a withdrawn example is its id and the time, so that importing the same
+  // fieldwork again can't bring it back.
+  pub readonly withdrawn: store.Table<ExampleId, Moment> = store.Table(),
 }
 
 pub Corpus is store.Tables
@@ -40,6 +47,26 @@ pub fn check_rules(before: Corpus, after: Corpus, edit tx: saved_state.Tx) {
     id => after.meanings.has(id),
   )
   tx.guard_rule("an example is only put under a meaning that exists", meanings_exist)
+
+  examples_are_kept = after.examples.all_changes(
+    before.examples,
+    (id, was, now) => match (was, now) {
+      (some(earlier), some(later)) => earlier.usage == later.usage
+      (some(_), none) => after.withdrawn.has(id)
+      (none, _) => true
+    },
+  )
+  tx.guard_rule(
+    "an example is never rewritten, and only a withdrawal removes it",
+    examples_are_kept,
+  )
+
+  withdrawals_are_final = after.withdrawn.all_old_rows(before.withdrawn, _ => false)
+    and after.examples.all_changes(
+      before.examples,
+      (id, was, _) => was is not none or not before.withdrawn.has(id),
+    )
+  tx.guard_rule("a withdrawn example never comes back", withdrawals_are_final)
 }
 
 // ## Reading
@@ -64,7 +91,38 @@ pub fn Corpus.add_meaning(edit self, id: MeaningId, take meaning: Meaning) {
 }
 
 pub fn Corpus.add_example(edit self, id: ExampleId, take example: Example) {
+  @check_not_withdrawn(id)
   if @examples.has(id) { fail Rejection(:exists, "there's already an example {id}") }
   _ = @meaning(example.meaning)
   @examples.insert(id, example)
+}
+
+// ## Consent
+
+fn no_such_example(id: ExampleId) -> Rejection { Rejection(:missing, "there's no example {id}") }
+
+fn Corpus.check_not_withdrawn(self, id: ExampleId) {
+  if @withdrawn.has(id) { fail Rejection(:withdrawn, "the example {id} was withdrawn") }
+}
+
+pub fn Corpus.set_consent(edit self, id: ExampleId, consent: Consent) {
+  @check_not_withdrawn(id)
+  if not @examples.update(id, example => { example.consent = consent }) { fail no_such_example(id) }
+}
+
+// Erases an example. It's safe to repeat.
+pub fn Corpus.withdraw(edit self, id: ExampleId, now: Moment) {
+  if not @examples.has(id) and not @withdrawn.has(id) { fail no_such_example(id) }
+  @examples.remove(id)
+  if not @withdrawn.has(id) { @withdrawn.insert(id, now) }
+}
+
+// Fails if the speaker has no examples, so that a mistyped code doesn't pass for a withdrawal.
+pub fn Corpus.withdraw_speaker(edit self, speaker: Speaker, now: Moment) {
+  ids = @examples.all_with_key(it => it.speaker, speaker).keys()
+  if ids.is_empty() {
+    fail Rejection(:missing, "there's no example from {speaker}")
+  }
+
+  for id in ids { @withdraw(id, now) }
 }

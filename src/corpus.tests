@@ -7,10 +7,28 @@ test "an example needs a new id, and a meaning that exists" {
   expect sample.examples.all().values() == [example("coin", "otis")]
 }
 
+test "a withdrawal can be repeated, and can't be undone" {
+  var sample = corpus_of([example("coin", "otis")])
+  for _ in 0..2 { sample.withdraw("e0", Moment.epoch()) }
+  expect sample.add_example("e0", example("coin", "otis")) fails Rejection { code: :withdrawn, .. }
+  expect sample.set_consent("e0", :public) fails Rejection { code: :withdrawn, .. }
+  expect sample.withdraw("e1", Moment.epoch()) fails Rejection { code: :missing, .. }
+  expect sample.examples.size() == 0
+}
+
+test "a speaker withdraws from every meaning, and takes nobody else's examples" {
+  var sample =
+    corpus_of([example("coin", "otis"), example("coin", "otis2"), example("wood", "otis")])
+  sample.withdraw_speaker("otis", Moment.epoch())
+  expect sample.examples.all().keys() == ["e1"]
+  expect sample.withdraw_speaker("oti", Moment.epoch()) fails Rejection { code: :missing, .. }
+}
+
 // ## The rules, which these tests break on purpose
 
 fn is_allowed(make_edit: fn(edit Corpus) fails Rejection) -> Bool {
-  before = corpus_of([example("coin", "otis")])
+  var before = corpus_of([example("coin", "otis"), example("coin", "shiku")])
+  before.withdraw("e1", Moment.epoch())
   var after = copy before, tx = saved_state.fake_tx("", Moment.epoch())
   make_edit(edit after)
   check_rules(before, after, edit tx)
@@ -20,4 +38,15 @@ fn is_allowed(make_edit: fn(edit Corpus) fails Rejection) -> Bool {
 test "an example can't be left without a meaning" {
   expect is_allowed(sample => sample.examples.put("e0", example("wood", "otis")))
   expect not is_allowed(sample => sample.examples.put("e0", example("hat", "otis")))
+}
+
+test "an example can't be dropped or rewritten" {
+  expect is_allowed(sample => sample.withdraw("e0", Moment.epoch()))
+  expect not is_allowed(sample => sample.examples.remove("e0"))
+  expect not is_allowed(sample => sample.examples.put("e0", example("coin", "kevo")))
+}
+
+test "a withdrawn example can't be put back" {
+  expect not is_allowed(sample => sample.examples.put("e1", example("coin", "shiku")))
+  expect not is_allowed(sample => sample.withdrawn.remove("e1"))
 }

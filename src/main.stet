@@ -13,6 +13,9 @@ import ./access { Staff }
 import ./state { database }
 import ./talk
 
+// This is how long a withdrawn example's words can stay in the store's files.
+const store_options: saved_state.Options = saved_state.Options { erase_within: 1h }
+
 data Options is cli.Cli {
   listen: net.Address,  // where clients connect
 }
@@ -33,7 +36,7 @@ fn main() {
   system.private_file_modes()  // so that this machine's other users can't read what it saves
   options = cli.read<Options>("slang")
   staff = Staff.from_env()
-  with saved_state.Store = database.open() {
+  with saved_state.Store = database.open(store_options) {
     database.upkeep().run(() => serve(options.listen, staff))
   }
 }

@@ -239,3 +239,43 @@ test "closing a cursor makes room for another" {
     expect refusal("reader", next_page) == "missing"
   })
 }
+
+// ## Consent
+
+test "an example disappears from open cursors, however its consent is taken away" {
+  change_of_mind = each(
+    `{"op":"withdraw","example":"e4"}`,
+    `{"op":"withdraw_speaker","speaker":"kevo"}`,
+    `{"op":"set_consent","example":"e4","consent":"research"}`,
+  )
+  with_mbao(() => {
+    expect send("rita", example_request("e4", "wood", "kevo")) == ok
+    expect counts(send("browser", first_meaning)) == "coin 2/2"
+    expect send("quoter", `{"op":"examples","meaning":"wood","limit":1}`).ends_with(`"cursor":1}`)
+    expect refusal("browser", change_of_mind) == "forbidden"
+    expect send("rita", change_of_mind) == ok
+
+    page = send("browser", next_page)
+    expect counts(page) == "wood 1/1" and not page.contains("e4")
+    expect send("quoter", next_page) == `{"reply":"examples","examples":[]}`
+  })
+}
+
+test "whatever fails, a confirmed withdrawal is kept" {
+  with_mbao(() => {
+    reply = simulate(() => send("rita", `{"op":"withdraw_speaker","speaker":"otis"}`))
+    left = ranks("reader")
+    expect left == "coin 1/1" or (left == "coin 2/2, wood 1/1" and reply != ok)
+  })
+}
+
+test "withdrawn words and their speaker are erased from the files within an hour" {
+  with_mbao(() => {
+    expect scenarios.count_files_containing("words of e2") > 0
+    expect send("rita", `{"op":"withdraw","example":"e2"}`) == ok
+    scenarios.wait(1h)
+    for remnant in ["words of e2", "shiku"] {
+      expect scenarios.count_files_containing(remnant) == 0
+    }
+  })
+}

@@ -25,6 +25,10 @@ pub type Request =
   | remove_substitution(RemoveSubstitution)
   | add_meaning(AddMeaning)
   | add_example(AddExample)
+  // Consent
+  | set_consent(SetConsent)
+  | withdraw(Withdraw)
+  | withdraw_speaker(WithdrawSpeaker)
 
 pub Request is Json { tag = :member("op") }
 
@@ -34,6 +38,7 @@ pub fn Request.needed_role(self) -> Role {
       :reader
     :add_spelling(_) | :set_substitution(_) | :remove_substitution(_) => :researcher
     :add_meaning(_) | :add_example(_) => :researcher
+    :set_consent(_) | :withdraw(_) | :withdraw_speaker(_) => :researcher
   }
 }
 
@@ -102,6 +107,10 @@ pub fn AddExample.to_example(self) -> Example {
 
   Example { meaning: @meaning, consent: @consent, usage }
 }
+
+pub data SetConsent { example: ExampleId, consent: Consent }
+pub data Withdraw { example: ExampleId }
+pub data WithdrawSpeaker { speaker: Speaker }
 
 pub type Reply =
   | ok

@@ -7,6 +7,7 @@ pub type Code =
   | forbidden    // The client's role doesn't allow it.
   | missing      // It names something that doesn't exist.
   | exists       // The id is already in use.
+  | withdrawn    // The example's consent was withdrawn, which is final.
   | limit        // It would go over one of the server's quotas.
   | unavailable  // The server has no room for it now, so it can be sent again later.
 

@@ -2,6 +2,7 @@
 import error
 import server/rules
 import ./access { Role }
+import ./corpus { Corpus }
 import ./cursors { Cursors, View }
 import ./protocol { Reply, Request }
 import ./rejection { Rejection }
@@ -70,6 +71,11 @@ fn Session.run(edit self, request: Request, check_token: fn(Str) -> Role?) -> Re
       save(state => state.lexicon.remove_substitution(given.sounds.0, given.sounds.1))
     :add_meaning(given) => save(state => state.add_meaning(given.id, given.to_meaning()))
     :add_example(given) => save(state => state.add_example(given.id, given.to_example()))
+    :set_consent(given) =>
+      save_consent((saved, _) => saved.set_consent(given.example, given.consent))
+    :withdraw(given) => save_consent((saved, now) => saved.withdraw(given.example, now))
+    :withdraw_speaker(given) =>
+      save_consent((saved, now) => saved.withdraw_speaker(given.speaker, now))
   }
 }
 
@@ -81,5 +87,15 @@ fn Session.open_view(edit self, limit: Size, make_view: Query<View>) -> Reply {
 // If `apply` fails, none of its edits are kept.
 fn save(apply: pure fn(edit State) fails Rejection uses nothing) -> Reply {
   database.change(rules.no_caller(), (state, _) => apply(edit state))
+  :ok
+}
+
+// A speaker can change their mind even when the server has no room for new data.
+fn save_consent(apply: pure fn(edit Corpus, Moment) fails Rejection uses nothing) -> Reply {
+  database.change(rules.no_caller(), (state, tx) => {
+    tx.allow_when_full()
+    apply(edit state.corpus, tx.now)
+  })
+
   :ok
 }

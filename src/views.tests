@@ -54,3 +54,17 @@ test "the public can't count or read an example for research, even by asking for
   expect ranks(sample, Scope { role: :researcher }) == "coin 1/1, wood 1/1"
   expect ranks(sample, Scope { role: :researcher, filter }) == "coin 1/1"
 }
+
+test "a withdrawal lowers the counts in an open ranking, but doesn't reorder it" {
+  var sample = corpus_of([
+    example("coin", "otis"),
+    example("coin", "shiku"),
+    example("wood", "kevo"),
+    example("wood", "kevo"),
+    example("wood", "shiku"),
+  ])
+  ranking = ranking_of(sample)
+  for id in ["e0", "e2"] { sample.withdraw(id, Moment.epoch()) }
+  expect counts(ranking.page(sample, 0, 9)) == "coin 1/1, wood 2/2"
+  expect ranks(sample) == "wood 2/2, coin 1/1"
+}

@@ -10,14 +10,16 @@ const max_substitutions = 1_000
 pub type Cost = Int where 1 <= it <= 100
 pub data Substitution { from: Sound, to: Sound, cost: Cost }
 
-pub data Form { syllables: Syllables }
+// Spellings that share a headword are variants of one word.
+pub data Form { syllables: Syllables, headword: Spelling }
 
 // A form is listed under every arrangement of its syllables, so a search needn't try any.
-data FormIndexes { arrangement: store.Index<Text> }
+data FormIndexes { arrangement: store.Index<Text>, headword: store.Index<Spelling> }
 
 FormIndexes is store.Indexes<Spelling, Form> {
   fn add_keys(edit self, _spelling: Spelling, form: Form) {
     for spelled, _ in swaps.arrangements(form.syllables) { @arrangement.add(spelled) }
+    @headword.add(form.headword)
   }
 }
 
@@ -38,7 +40,9 @@ pub fn Lexicon.form(self, spelling: Spelling) -> Form {
 
 // Adds a spelling such as "ma-ta-tu", or corrects the syllable breaks of one that's known.
 pub fn Lexicon.add_spelling(edit self, typed: Str) {
-  @forms.put(spellings.read_spelling(typed), Form { syllables: spellings.read_syllables(typed) })
+  spelling = spellings.read_spelling(typed)
+  headword = @forms.get(spelling)?.headword else spelling
+  @forms.put(spelling, Form { syllables: spellings.read_syllables(typed), headword })
 }
 
 // Returns the forms whose syllables can be arranged to spell `letters`.
@@ -50,6 +54,32 @@ pub fn Lexicon.arranged_as(self, letters: Str) -> List<(Spelling, Form)> {
 pub fn Lexicon.has_prefix(self, prefix: Str) -> Bool {
   var rows = @forms.all_by(it => it.arrangement).with_prefix(prefix)
   rows.next() is not none
+}
+
+// ## Words
+
+// Returns all the spellings of this one's word, in alphabetical order.
+pub fn Lexicon.variants(self, spelling: Spelling) -> List<Spelling> {
+  @forms.all_with_key(it => it.headword, @form(spelling).headword).keys()
+}
+
+// Joins two words, which take the headword of `into`.
+pub fn Lexicon.group(edit self, spelling: Spelling, into: Spelling) {
+  @set_headword(@variants(spelling), @form(into).headword)
+}
+
+// Makes a spelling a word of its own.
+pub fn Lexicon.ungroup(edit self, spelling: Spelling) {
+  others = @variants(spelling).filter(other => other != spelling)
+  if @form(spelling).headword == spelling and others.first() is some(successor) {
+    @set_headword(others, successor)
+  }
+
+  @set_headword([spelling], spelling)
+}
+
+fn Lexicon.set_headword(edit self, members: [Spelling], headword: Spelling) {
+  for member in members { @forms.put(member, Form { ..@form(member), headword }) }
 }
 
 // ## Substitutions

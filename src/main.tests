@@ -76,7 +76,7 @@ test "a confirmed spelling survives a power failure" {
     power_loss()
     start([])
     expect send("reader", `{"op":"word","spelling":"matatu"}`)
-      == `{"reply":"word","spellings":["ma-ta-tu"]}`
+      == `{"reply":"word","headword":"matatu","spellings":["ma-ta-tu"]}`
   })
 }
 
@@ -277,5 +277,52 @@ test "withdrawn words and their speaker are erased from the files within an hour
     for remnant in ["words of e2", "shiku"] {
       expect scenarios.count_files_containing(remnant) == 0
     }
+  })
+}
+
+// ## Editing
+
+const begin = `{"op":"begin"}`
+const commit = `{"op":"commit"}`
+const rollback = `{"op":"rollback"}`
+
+// Signs in an editor, who makes these edits in a transaction and leaves it open.
+fn draft(editor: Str, edits: [Str]) {
+  sign_in(editor)
+  expect send(editor, begin) == ok
+  for request in edits { expect send(editor, request) == ok }
+}
+
+test "a grouping is private until it's committed" {
+  ending = each(commit, rollback)
+  with_mbao(() => {
+    request = `{"op":"meanings","spelling":"mbau"}`
+    expect send("rita", `{"op":"add_spelling","spelling":"mba-u"}`) == ok
+    draft("edna", [`{"op":"group","spelling":"mbau","into":"mbao"}`])
+    expect counts(send("edna", request)) == "coin 2/2, wood 1/1"
+    expect send("edna", `{"op":"word","spelling":"mbau"}`)
+      == `{"reply":"word","headword":"mbao","spellings":["mba-o","mba-u"]}`
+    expect counts(send("reader", request)) == ""
+
+    expect send("edna", ending) == ok
+    expected = if ending == commit { "coin 2/2, wood 1/1" } else { "" }
+    for name in ["edna", "reader"] { expect counts(send(name, request)) == expected }
+  })
+}
+
+test "only an editor has transactions, and they hold only edits" {
+  with_mbao(() => {
+    expect refusal("rita", begin) == "forbidden"
+    sign_in("edna")
+    for request in [commit, rollback, `{"op":"ungroup","spelling":"mbao"}`] {
+      expect refusal("edna", request) == "transaction"
+    }
+
+    expect send("edna", begin) == ok
+    expect refusal("edna", begin) == "transaction"
+    expect refusal("edna", example_request("e4", "coin", "kevo")) == "transaction"
+    expect send("edna", `{"op":"withdraw","example":"e3"}`) == ok
+    expect send("edna", rollback) == ok
+    expect ranks("reader") == "coin 2/2"
   })
 }

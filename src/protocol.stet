@@ -2,6 +2,7 @@
 import json { Json }
 import ./access { Role }
 import ./corpus { Meaning }
+import ./editing
 import ./evidence { Quote, Scope }
 import ./examples { Consent, Example, ExampleId, MeaningId, Prose, Speaker, Usage, Year }
 import ./lexicon
@@ -29,16 +30,30 @@ pub type Request =
   | set_consent(SetConsent)
   | withdraw(Withdraw)
   | withdraw_speaker(WithdrawSpeaker)
+  // Editing
+  | begin
+  | group(editing.Group)
+  | ungroup(editing.Ungroup)
+  | commit
+  | rollback
 
 pub Request is Json { tag = :member("op") }
 
-pub fn Request.needed_role(self) -> Role {
+pub table Kind | needed_role: Role {
+  reading      | :reader
+  fieldwork    | :researcher
+  consent      | :researcher
+  editing      | :editor
+}
+
+pub fn Request.kind(self) -> Kind {
   match self {
-    :sign_in(_) | :search(_) | :word(_) | :meanings(_) | :examples(_) | :next(_) | :close(_) =>
-      :reader
-    :add_spelling(_) | :set_substitution(_) | :remove_substitution(_) => :researcher
-    :add_meaning(_) | :add_example(_) => :researcher
-    :set_consent(_) | :withdraw(_) | :withdraw_speaker(_) => :researcher
+    :sign_in(_) | :search(_) | :word(_) => :reading
+    :meanings(_) | :examples(_) | :next(_) | :close(_) => :reading
+    :add_spelling(_) | :set_substitution(_) | :remove_substitution(_) => :fieldwork
+    :add_meaning(_) | :add_example(_) => :fieldwork
+    :set_consent(_) | :withdraw(_) | :withdraw_speaker(_) => :consent
+    :begin | :commit | :rollback | :group(_) | :ungroup(_) => :editing
   }
 }
 
@@ -132,7 +147,7 @@ pub data MeaningPage { meanings: List<Ranked>, cursor: CursorId? }
 pub data ExamplePage { examples: List<Quote>, cursor: CursorId? }
 
 // Each spelling has hyphens between its syllables.
-pub data Word { spellings: List<Text> }
+pub data Word { headword: Text, spellings: List<Text> }
 
 pub fn parse(line: [u8]) -> Request {
   json.decode_strict<Request>(line) catch e { fail Rejection(:invalid, "{e}") }

@@ -8,6 +8,8 @@ pub type Code =
   | missing      // It names something that doesn't exist.
   | exists       // The id is already in use.
   | withdrawn    // The example's consent was withdrawn, which is final.
+  | transaction  // It needs a transaction and none is open, or the other way around.
+  | conflict     // Another editor committed first. Roll back, and begin again.
   | limit        // It would go over one of the server's quotas.
   | unavailable  // The server has no room for it now, so it can be sent again later.
 

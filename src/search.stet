@@ -11,6 +11,7 @@ import ./spellings { Spelling }
 import ./swaps
 
 const swap_cost = 30
+const variant_cost = 5
 
 // The quota of rewrites that one search may try.
 const max_rewrites = 200_000
@@ -18,9 +19,10 @@ const max_rewrites = 200_000
 pub type MaxCost = Int where 0 <= it <= 1_000
 
 // `gives` is the whole word as it reads after the step.
-pub type Step = substitute(Substituted) | swap(Swapped)
+pub type Step = substitute(Substituted) | swap(Swapped) | variant(Variant)
 pub data Substituted { from: Text, to: Text, gives: Text, cost: Int }
 pub data Swapped { syllables: (Text, Text), gives: Text, cost: Int }
+pub data Variant { headword: Text, gives: Text, cost: Int }
 
 pub Step is Json { tag = :member("step") }
 
@@ -36,6 +38,7 @@ type Search {
   rewrites: Heap<Rewrite> = Heap(),
   matches: Heap<Match> = Heap(),
   extended: Set<(Size, Text)> = Set(),
+  headwords_seen: Set<Spelling> = Set(),
   rewrites_tried: Int = 0,
 }
 
@@ -48,6 +51,7 @@ pub fn find(words: Lexicon, query: Spelling, max_cost: MaxCost, limit: Size) -> 
     next = search.next_match(words) else break
     if found.has(next.spelling) { continue }
     found[next.spelling] = next
+    search.add_variants(words, next)
   }
 
   found.values()
@@ -108,6 +112,17 @@ fn Search.finish(edit self, words: Lexicon, rewrite: Rewrite) {
     heard = arrangements.get(rewrite.written) else panic("the index lists only arrangements")
     cost = rewrite.cost + swap_cost * heard.swaps.size
     @add_match(Match { spelling, cost, steps: rewrite.steps + explain_swaps(heard) })
+  }
+}
+
+// Adds the spellings that an editor has grouped with a match. A word's first match is its cheapest,
+// so the later ones have nothing to add.
+fn Search.add_variants(edit self, words: Lexicon, found: Match) {
+  headword = words.form(found.spelling).headword
+  if not @headwords_seen.add(headword) { return }
+  for spelling in words.variants(found.spelling) {
+    step = Step.variant(Variant { headword, gives: spelling, cost: variant_cost })
+    @add_match(Match { spelling, cost: found.cost + variant_cost, steps: found.steps + [step] })
   }
 }
 

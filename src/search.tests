@@ -74,6 +74,15 @@ test "only whole syllables swap, so correcting the breaks changes what's found" 
   expect costs(words, "mbanyu") == "nyumba 30" and costs(words, "banyum") == ""
 }
 
+test "a match brings the spellings that are grouped with it" {
+  var words = lexicon_of(["ma-ta-tu", "ma-3"])
+  words.group("ma3", "matatu")
+  expect costs(words, "tamatu") == "matatu 30, ma3 35"
+  expect costs(words, "tamatu", max_cost: 34) == "matatu 30"
+  expect find(words, "ma3", 100, 20)[1].steps
+    == [:variant(Variant { headword: "matatu", gives: "matatu", cost: 5 })]
+}
+
 // ## A slow model, which tries every rewrite against every order of every word
 
 // With so few pieces, generated words and sounds often overlap.
@@ -131,6 +140,7 @@ fn expect_sound_steps(query: Str, found: Match, rules: Map<(Text, Text), Int>, b
         word = gives
         total += cost
       }
+      :variant(_) => panic("the model groups no spellings")
       :swap(Swapped { syllables, gives, cost }) => {
         parts = gives.split('-').map(part => copy part)
         expect parts.sorted() == breaks.sorted()

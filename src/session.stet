@@ -4,6 +4,7 @@ import server/rules
 import ./access { Role }
 import ./corpus { Corpus }
 import ./cursors { Cursors, View }
+import ./editing { Edit, Transaction }
 import ./protocol { Reply, Request }
 import ./rejection { Rejection }
 import ./search
@@ -11,7 +12,11 @@ import ./spellings { read_spelling }
 import ./state { database, look_up, Query, State }
 import ./views { ExampleView, Ranking }
 
-pub type Session { role: Role = :reader, cursors: Cursors = Cursors.new() }
+pub type Session {
+  role: Role = :reader,
+  cursors: Cursors = Cursors.new(),
+  transaction: Transaction? = none,
+}
 
 pub fn Session.new() -> Session { Session {} }
 
@@ -28,12 +33,19 @@ pub fn Session.respond(edit self, line: [u8], check_token: fn(Str) -> Role?) -> 
   }
 }
 
-fn Session.run(edit self, request: Request, check_token: fn(Str) -> Role?) -> Reply {
-  needed = request.needed_role()
-  if not access.includes(@role, needed) {
-    fail Rejection(:forbidden, "that needs the role of {needed.name}")
+fn Session.check_allowed(self, kind: protocol.Kind) {
+  if not access.includes(@role, kind.needed_role) {
+    fail Rejection(:forbidden, "that needs the role of {kind.needed_role.name}")
   }
 
+  // An editor would take it to be private. A change of consent isn't refused, as it mustn't wait.
+  if kind is :fieldwork and @transaction is not none {
+    fail Rejection(:transaction, "fieldwork is saved at once, so it can't be part of a transaction")
+  }
+}
+
+fn Session.run(edit self, request: Request, check_token: fn(Str) -> Role?) -> Reply {
+  @check_allowed(request.kind())
   match request {
     :sign_in(given) => {
       @role = check_token(given.token) else fail Rejection(:bad_token, "that token wasn't accepted")
@@ -41,13 +53,10 @@ fn Session.run(edit self, request: Request, check_token: fn(Str) -> Role?) -> Re
     }
     :search(given) => {
       query = read_spelling(given.query)
-      matches = look_up(state => search.find(state.lexicon, query, given.max_cost, given.limit))
+      matches = @see(state => search.find(state.lexicon, query, given.max_cost, given.limit))
       :matches(protocol.Matches { matches })
     }
-    :word(given) => {
-      form = database.state().lexicon.form(read_spelling(given.spelling))
-      :word(protocol.Word { spellings: [form.syllables.join("-")] })
-    }
+    :word(given) => :word(@see(state => describe_word(state, given.spelling)))
     :meanings(given) => {
       scope = given.filter.scope_for(@role)
       spelling = given.spelling.map(typed => read_spelling(typed))
@@ -76,13 +85,72 @@ fn Session.run(edit self, request: Request, check_token: fn(Str) -> Role?) -> Re
     :withdraw(given) => save_consent((saved, now) => saved.withdraw(given.example, now))
     :withdraw_speaker(given) =>
       save_consent((saved, now) => saved.withdraw_speaker(given.speaker, now))
+    :begin => @begin()
+    :group(given) => @add_edit(:group(given))
+    :ungroup(given) => @add_edit(:ungroup(given))
+    :commit => @commit()
+    :rollback => @end_transaction()
+  }
+}
+
+// ## Reading
+
+// Runs `query` on what this client sees, which is the saved state with its own edits.
+fn Session.see<T: Copy + Owned>(self, query: Query<T>) -> T {
+  transaction = @transaction else return look_up(query)
+  look_up(saved => query(transaction.preview(saved)))
+}
+
+fn describe_word(state: State, typed: Str) -> protocol.Word {
+  words = state.lexicon
+  spelling = read_spelling(typed)
+  protocol.Word {
+    headword: words.form(spelling).headword,
+    spellings: words.variants(spelling).map(variant => words.form(variant).syllables.join("-")),
   }
 }
 
 fn Session.open_view(edit self, limit: Size, make_view: Query<View>) -> Reply {
-  view = look_up(state => Frozen.of(make_view(state)))
+  view = @see(state => Frozen.of(make_view(state)))
   @cursors.open(view, limit)
 }
+
+// ## Editing
+
+fn Session.begin(edit self) -> Reply {
+  if @transaction is not none {
+    fail Rejection(:transaction, "a transaction is already open")
+  }
+
+  @transaction = Transaction(database.state())
+  :ok
+}
+
+fn Session.open_transaction(self) -> read Transaction {
+  @transaction else fail Rejection(:transaction, "no transaction is open")
+}
+
+fn Session.add_edit(edit self, next: Edit) -> Reply {
+  transaction = @open_transaction()
+  @transaction = look_up(saved => transaction.plus(next, saved))
+  :ok
+}
+
+// If this fails, the transaction stays open. Committing it again can't make its edits twice, since
+// it would conflict with itself.
+fn Session.commit(edit self) -> Reply {
+  transaction = @open_transaction()
+  _ = save(state => transaction.commit(edit state))
+  @end_transaction()
+}
+
+fn Session.end_transaction(edit self) -> Reply {
+  _ = @open_transaction()
+  @transaction = none
+  :ok
+}
+
+// ## Saving
 
 // If `apply` fails, none of its edits are kept.
 fn save(apply: pure fn(edit State) fails Rejection uses nothing) -> Reply {

@@ -8,7 +8,17 @@ import ./lexicon { Lexicon }
 import ./rejection { Rejection }
 import ./spellings { Spelling }
 
-pub data State { lexicon: Lexicon = Lexicon.new(), corpus: Corpus = Corpus.new() }
+// Something that editors can conflict over, such as "spelling mbao" or "meaning coin".
+pub type Subject = Text
+
+pub data State {
+  lexicon: Lexicon = Lexicon.new(),
+  corpus: Corpus = Corpus.new(),
+  commits: Int = 0,
+
+  // The number of the latest commit that edited each subject.
+  last_commit: store.Table<Subject, Int> = store.Table(),
+}
 
 pub State is store.Tables
 
@@ -39,9 +49,8 @@ pub fn State.add_example(edit self, id: ExampleId, example: Example) {
   @corpus.add_example(id, example)
 }
 
-// With no spelling, this is every meaning in the dictionary.
+// Returns the meanings of all of a spelling's variants, or with none, of the whole dictionary.
 pub fn State.meanings_of(self, spelling: Spelling?) -> List<MeaningId> {
   wanted = spelling else return @corpus.meanings.all().keys()
-  _ = @lexicon.form(wanted)
-  @corpus.meanings_of(wanted)
+  @lexicon.variants(wanted).flat_map(variant => @corpus.meanings_of(variant))
 }

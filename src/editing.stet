@@ -1,0 +1,91 @@
+// Editors' private transactions.
+//
+// A transaction is only a list of edits. Its editor's reads replay them on a copy of the latest
+// saved state, and a commit replays them on the real one. As it keeps no examples of its own, it
+// can't lose one that was added meanwhile, or bring back one that was withdrawn.
+import ./rejection { Rejection }
+import ./spellings { read_spelling }
+import ./state { State, Subject }
+
+const max_edits = 200
+
+pub type Edit = group(Group) | ungroup(Ungroup)
+
+pub data Group { spelling: Text, into: Text }
+pub data Ungroup { spelling: Text }
+
+fn Edit.apply(self, edit state: State) {
+  match self {
+    :group(given) => state.lexicon.group(read_spelling(given.spelling), read_spelling(given.into))
+    :ungroup(given) => state.lexicon.ungroup(read_spelling(given.spelling))
+  }
+}
+
+// Two transactions conflict if their edits share a subject.
+fn Edit.subjects(self, state: State) -> List<Subject> {
+  match self {
+    :group(given) => word_subjects(state, given.spelling) + word_subjects(state, given.into)
+    :ungroup(given) => word_subjects(state, given.spelling)
+  }
+}
+
+fn word_subjects(state: State, typed: Str) -> List<Subject> {
+  state.lexicon.variants(read_spelling(typed)).map(spelling => "spelling {spelling}")
+}
+
+pub type Transaction { commits_before: Int, edits: List<Edit> = [] }
+
+pub fn Transaction.new(saved: State) -> Transaction {
+  Transaction { commits_before: saved.commits }
+}
+
+// Returns the transaction with one more edit, or fails if that edit can't be made.
+pub fn Transaction.plus(self, next: Edit, saved: State) -> Transaction {
+  if @edits.size >= max_edits {
+    fail Rejection(:limit, "a transaction can have at most {max_edits} edits")
+  }
+
+  var draft = @preview(saved)
+
+  // allow(lost-edit): This only tries the edit.
+  _ = @make_edit(next, edit draft)
+  Transaction { ..self, edits: @edits + [next] }
+}
+
+// Returns the state as the editor sees it. A copy of a table shares its rows, so it's cheap.
+pub fn Transaction.preview(self, saved: State) -> State {
+  var draft = copy saved
+  _ = @replay(edit draft)
+  draft
+}
+
+// If this fails, discard `state`, since some of the edits may have been made.
+pub fn Transaction.commit(self, edit state: State) {
+  subjects = @replay(edit state)
+  state.commits += 1
+  for subject in subjects { state.last_commit.put(subject, state.commits) }
+}
+
+// Returns the edits' subjects.
+fn Transaction.replay(self, edit state: State) -> List<Subject> {
+  var subjects = List<Subject>()
+  for next in @edits {
+    // Each edit worked when it was added, so only someone else's change can have broken it.
+    touched = @make_edit(next, edit state) catch e { fail Rejection(:conflict, e.message) }
+    subjects.append(touched)
+  }
+
+  subjects
+}
+
+fn Transaction.make_edit(self, next: Edit, edit state: State) -> List<Subject> {
+  subjects = next.subjects(state)
+  for subject in subjects {
+    if state.last_commit.get(subject) is some(number) and number > @commits_before {
+      fail Rejection(:conflict, "the {subject} was edited after this transaction began")
+    }
+  }
+
+  next.apply(edit state)
+  subjects
+}

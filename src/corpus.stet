@@ -48,6 +48,12 @@ pub fn check_rules(before: Corpus, after: Corpus, edit tx: saved_state.Tx) {
   )
   tx.guard_rule("an example is only put under a meaning that exists", meanings_exist)
 
+  none_left_behind = after.meanings.all_changes(
+    before.meanings,
+    (id, _, _) => after.meanings.has(id) or after.examples.count_by(it => it.meaning, id) == 0,
+  )
+  tx.guard_rule("a meaning isn't removed while it has examples", none_left_behind)
+
   examples_are_kept = after.examples.all_changes(
     before.examples,
     (id, was, now) => match (was, now) {
@@ -125,4 +131,44 @@ pub fn Corpus.withdraw_speaker(edit self, speaker: Speaker, now: Moment) {
   }
 
   for id in ids { @withdraw(id, now) }
+}
+
+// ## Editing
+
+pub fn Corpus.reword(edit self, id: MeaningId, gloss: Prose) {
+  @meanings.put(id, Meaning { ..@meaning(id), gloss })
+}
+
+// Moves some of a meaning's examples to a new meaning of the same spelling.
+pub fn Corpus.split(edit self, from: MeaningId, into: MeaningId, gloss: Prose, ids: [ExampleId]) {
+  @add_meaning(into, Meaning { ..@meaning(from), gloss })
+  @reassign(from, into, ids)
+}
+
+// Moves all of a meaning's examples to another, and removes it.
+pub fn Corpus.merge(edit self, from: MeaningId, into: MeaningId) {
+  @reassign(from, into, @examples_of(from))
+  @meanings.remove(from)
+}
+
+// Passes over an example that was withdrawn, since that can happen after an editor has chosen it.
+pub fn Corpus.reassign(edit self, from: MeaningId, into: MeaningId, ids: [ExampleId]) {
+  if from == into {
+    fail Rejection(:invalid, "the two meanings have to be different")
+  }
+
+  _ = @meaning(from)
+  _ = @meaning(into)
+  if ids.first_where(id => not @can_leave(id, from)) is some(stray) {
+    fail Rejection(:missing, "the meaning {from} has no example {stray}")
+  }
+
+  for id in ids {
+    _ = @examples.update(id, example => { example.meaning = into })
+  }
+}
+
+fn Corpus.can_leave(self, id: ExampleId, meaning: MeaningId) -> Bool {
+  example = @examples.get(id) else return @withdrawn.has(id)
+  example.meaning == meaning
 }

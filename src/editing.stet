@@ -3,22 +3,47 @@
 // A transaction is only a list of edits. Its editor's reads replay them on a copy of the latest
 // saved state, and a commit replays them on the real one. As it keeps no examples of its own, it
 // can't lose one that was added meanwhile, or bring back one that was withdrawn.
+import ./examples { ExampleId, MeaningId, Prose }
 import ./rejection { Rejection }
 import ./spellings { read_spelling }
 import ./state { State, Subject }
 
 const max_edits = 200
 
-pub type Edit = group(Group) | ungroup(Ungroup)
+pub type Edit =
+  | group(Group)
+  | ungroup(Ungroup)
+  | split(Split)
+  | merge(Merge)
+  | reassign(Reassign)
+  | reword(Reword)
 
 pub data Group { spelling: Text, into: Text }
 pub data Ungroup { spelling: Text }
+pub data Split { meaning: MeaningId, into: MeaningId, gloss: Prose, examples: List<ExampleId> }
+pub data Merge { meaning: MeaningId, into: MeaningId }
+pub data Reassign { meaning: MeaningId, into: MeaningId, examples: List<ExampleId> }
+pub data Reword { meaning: MeaningId, gloss: Prose }
 
 fn Edit.apply(self, edit state: State) {
   match self {
     :group(given) => state.lexicon.group(read_spelling(given.spelling), read_spelling(given.into))
     :ungroup(given) => state.lexicon.ungroup(read_spelling(given.spelling))
+    :split(given) => state.corpus.split(given.meaning, given.into, given.gloss, given.examples)
+    :merge(given) => {
+      if headword_of(state, given.meaning) != headword_of(state, given.into) {
+        fail Rejection(:invalid, "those are meanings of different words, so group the words first")
+      }
+
+      state.corpus.merge(given.meaning, given.into)
+    }
+    :reassign(given) => state.corpus.reassign(given.meaning, given.into, given.examples)
+    :reword(given) => state.corpus.reword(given.meaning, given.gloss)
   }
+}
+
+fn headword_of(state: State, id: MeaningId) -> Text {
+  state.lexicon.form(state.corpus.meaning(id).spelling).headword
 }
 
 // Two transactions conflict if their edits share a subject.
@@ -26,6 +51,10 @@ fn Edit.subjects(self, state: State) -> List<Subject> {
   match self {
     :group(given) => word_subjects(state, given.spelling) + word_subjects(state, given.into)
     :ungroup(given) => word_subjects(state, given.spelling)
+    :split(Split { meaning, into, .. })
+      | :merge(Merge { meaning, into })
+      | :reassign(Reassign { meaning, into, .. }) => ["meaning {meaning}", "meaning {into}"]
+    :reword(given) => ["meaning {given.meaning}"]
   }
 }
 

@@ -1,3 +1,6 @@
+import ./corpus { Meaning }
+import ./samples { corpus_of, example }
+
 fn state_with(typed: [Str]) -> State {
   var saved = State {}
   for spelling in typed { saved.lexicon.add_spelling(spelling) }
@@ -38,4 +41,78 @@ test "transactions conflict over one word, but not over different ones" {
   expect rival.commit(edit saved) fails Rejection { code: :conflict, .. }
   unrelated.commit(edit saved)
   expect headwords(saved) == "bbdd"
+}
+
+// ## Meanings
+
+// The examples e0 and e1 are under "coin", and e2 is under "wood".
+fn mbao() -> State {
+  var saved = state_with(["mba-o"])
+  saved.corpus =
+    corpus_of([example("coin", "otis"), example("coin", "kevo"), example("wood", "otis")])
+  saved
+}
+
+fn split(meaning: MeaningId, into: MeaningId, ids: List<ExampleId>) -> Edit {
+  :split(Split { meaning, into, gloss: "new", examples: ids })
+}
+
+fn merge(meaning: MeaningId, into: MeaningId) -> Edit { :merge(Merge { meaning, into }) }
+
+fn places(saved: State) -> Text {
+  saved.corpus.examples.all().map(row => "{row.key()} {row.value().meaning}").join(", ")
+}
+
+test "an example that a split names twice moves once" {
+  var saved = mbao()
+  commit(edit saved, [split("coin", "note", ["e1", "e1"])])
+  expect places(saved) == "e0 coin, e1 note, e2 wood"
+  expect saved.corpus.meaning("note") == Meaning { spelling: "mbao", gloss: "new" }
+}
+
+test "an edit that makes no sense is refused" {
+  cases: List<(Edit, rejection.Code)> = [
+    (split("coin", "note", ["e2"]), :missing),
+    (split("coin", "note", ["e9"]), :missing),
+    (split("coin", "wood", []), :exists),
+    (merge("coin", "coin"), :invalid),
+    (merge("coin", "hat"), :missing),
+  ]
+  for (bad, code) in cases {
+    _ = transaction_of(mbao(), [bad]) catch e {
+      expect e.code == code
+      continue
+    }
+
+    panic("the edit was accepted")
+  }
+}
+
+test "the meanings of two words merge only once the words are grouped" {
+  var saved = mbao()
+  saved.lexicon.add_spelling("mba-u")
+  saved.add_meaning("twenty", Meaning { spelling: "mbau", gloss: "20" })
+  expect commit(edit saved, [merge("coin", "twenty")]) fails Rejection { code: :invalid, .. }
+  commit(edit saved, [group("mbau", "mbao"), merge("coin", "twenty")])
+  expect places(saved) == "e0 twenty, e1 twenty, e2 wood"
+}
+
+test "a commit keeps what was added meanwhile, and doesn't restore what was withdrawn" {
+  var saved = mbao()
+  transaction = transaction_of(saved, [split("coin", "note", ["e0", "e1"]), merge("wood", "note")])
+  saved.add_example("e3", example("wood", "shiku"))
+  saved.corpus.withdraw("e0", Moment.epoch())
+  expect places(transaction.preview(saved)) == "e1 note, e2 note, e3 note"
+  expect places(saved) == "e1 coin, e2 wood, e3 wood"
+  transaction.commit(edit saved)
+  expect places(saved) == "e1 note, e2 note, e3 note"
+  expect transaction.commit(edit saved) fails Rejection { code: :conflict, .. }
+}
+
+test "a new meaning isn't mistaken for an old one that had its id" {
+  var saved = mbao()
+  late = transaction_of(saved, [:reword(Reword { meaning: "fare", gloss: "bus fare" })])
+  commit(edit saved, [merge("fare", "coin")])
+  saved.add_meaning("fare", Meaning { spelling: "mbao", gloss: "food" })
+  expect late.commit(edit saved) fails Rejection { code: :conflict, .. }
 }

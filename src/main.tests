@@ -1,5 +1,6 @@
 // These tests run the real main on a simulated network, disk and clock.
 import json
+import tasks
 import server/scenarios { checkpoint, power_loss, send_sigterm, set_disk_fault, start, write_bytes }
 
 with scenarios
@@ -324,5 +325,52 @@ test "only an editor has transactions, and they hold only edits" {
     expect send("edna", `{"op":"withdraw","example":"e3"}`) == ok
     expect send("edna", rollback) == ok
     expect ranks("reader") == "coin 2/2"
+  })
+}
+
+const split_coin =
+  `{"op":"split","meaning":"coin","into":"note","gloss":"a note","examples":["e2"]}`
+
+const merge_wood = `{"op":"merge","meaning":"wood","into":"coin"}`
+
+test "a merge counts a shared speaker once, and an open cursor doesn't see it" {
+  with_mbao(() => {
+    expect counts(send("reader", first_meaning)) == "coin 2/2"
+    draft("edna", [merge_wood])
+    expect send("edna", commit) == ok
+    expect ranks("reader") == "coin 2/3"
+    expect counts(send("reader", next_page)) == "wood 1/1"
+  })
+}
+
+test "a refused edit leaves the transaction as it was, and a lost connection discards it" {
+  with_mbao(() => {
+    draft("edna", [merge_wood])
+    expect refusal("edna", split_coin.replace("e2", "e9")) == "missing"
+    expect send("edna", split_coin) == ok
+    expect ranks("edna") == "coin 1/2, note 1/1"
+    scenarios.close("edna")
+    expect ranks("edna") == "coin 2/2, wood 1/1"
+  })
+}
+
+test "when rival editors commit as a speaker withdraws, one editor wins and the withdrawal holds" {
+  with_mbao(() => {
+    draft("edna", [split_coin])
+    draft("eric", [merge_wood])
+    requests = [("edna", commit), ("eric", commit), ("rita", `{"op":"withdraw","example":"e2"}`)]
+    replies = simulate(only: [], () => tasks.map(requests, ((name, line)) => send(name, line)))
+    expect replies.count(reply => reply == ok) == 2
+    expect replies[..2].count(reply => reply.contains(`"code":"conflict"`)) == 1
+    expect ranks("reader") == if replies[0] == ok { "coin 1/1, wood 1/1" } else { "coin 1/2" }
+  })
+}
+
+test "whatever fails, a transaction is saved whole or not at all, and a confirmed one is kept" {
+  with_mbao(() => {
+    draft("edna", [split_coin, merge_wood])
+    reply = simulate(() => send("edna", commit))
+    seen = ranks("reader")
+    expect seen == "coin 1/2, note 1/1" or (seen == "coin 2/2, wood 1/1" and reply != ok)
   })
 }

@@ -34,6 +34,10 @@ pub type Request =
   | begin
   | group(editing.Group)
   | ungroup(editing.Ungroup)
+  | split(editing.Split)
+  | merge(editing.Merge)
+  | reassign(editing.Reassign)
+  | reword(editing.Reword)
   | commit
   | rollback
 
@@ -54,6 +58,7 @@ pub fn Request.kind(self) -> Kind {
     :add_meaning(_) | :add_example(_) => :fieldwork
     :set_consent(_) | :withdraw(_) | :withdraw_speaker(_) => :consent
     :begin | :commit | :rollback | :group(_) | :ungroup(_) => :editing
+    :split(_) | :merge(_) | :reassign(_) | :reword(_) => :editing
   }
 }
 

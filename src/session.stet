@@ -88,6 +88,10 @@ fn Session.run(edit self, request: Request, check_token: fn(Str) -> Role?) -> Re
     :begin => @begin()
     :group(given) => @add_edit(:group(given))
     :ungroup(given) => @add_edit(:ungroup(given))
+    :split(given) => @add_edit(:split(given))
+    :merge(given) => @add_edit(:merge(given))
+    :reassign(given) => @add_edit(:reassign(given))
+    :reword(given) => @add_edit(:reword(given))
     :commit => @commit()
     :rollback => @end_transaction()
   }

@@ -13,8 +13,10 @@ import ./access { Staff }
 import ./state { database }
 import ./talk
 
-// This is how long a withdrawn example's words can stay in the store's files.
-const store_options: saved_state.Options = saved_state.Options { erase_within: 1h }
+const store_options: saved_state.Options = saved_state.Options {
+  erase_within: 1h,  // A withdrawn example's words can stay in the store's files for this long.
+  max_change_bytes: system.no_limit,  // A merge is one change, however many examples it moves.
+}
 
 data Options is cli.Cli {
   listen: net.Address,  // where clients connect

@@ -11,7 +11,7 @@ pub type Code =
   | transaction  // It needs a transaction and none is open, or the other way around.
   | conflict     // Another editor committed first. Roll back, and begin again.
   | limit        // It would go over one of the server's quotas.
-  | unavailable  // The server has no room for it now, so it can be sent again later.
+  | unavailable  // The server has no room for it, or couldn't save it.
 
 pub data Rejection is Json { code: Code, message: Text }
 

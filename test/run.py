@@ -1,0 +1,150 @@
+#!/usr/bin/env python3
+"""Tries the built server on real sockets, with many clients and the largest requests.
+
+The test runner starts this in an empty folder, and sets PROGRAM and PORT.
+"""
+import itertools
+import json
+import os
+import random
+import socket
+import subprocess
+import time
+from concurrent.futures import ThreadPoolExecutor
+from contextlib import contextmanager
+
+PORT = int(os.environ["PORT"])
+SIZE = int(os.environ.get("SIZE", 20_000))  # how many spellings to send, and how many examples
+TOKEN = os.urandom(16).hex()
+OK = {"reply": "ok"}
+
+
+class Client:
+    def __init__(self, token=None):
+        self.file = socket.create_connection(("127.0.0.1", PORT), timeout=120).makefile("rwb")
+        if token:
+            assert self.ask("sign_in", token=token)["role"] == "editor"
+
+    def ask(self, op, **fields):
+        self.file.write(json.dumps({"op": op, **fields}).encode() + b"\n")
+        self.file.flush()
+        return json.loads(self.file.readline())
+
+    def do(self, op, **fields):
+        reply = self.ask(op, **fields)
+        assert reply == OK, (op, reply)
+
+    def ranks(self):
+        meanings = self.ask("meanings")["meanings"]
+        return [(each["id"], each["speakers"], each["examples"]) for each in meanings]
+
+
+@contextmanager
+def server():
+    settings = {"EDITORS": f"edna:{TOKEN}", "RESEARCHERS": f"rita:{os.urandom(16).hex()}"}
+    command = [os.environ["PROGRAM"], "--listen", f"127.0.0.1:{PORT}"]
+    process = subprocess.Popen(command, env={**os.environ, **settings}, stdout=subprocess.PIPE)
+    try:
+        assert process.stdout.readline().startswith(b"listening")
+        yield process
+    finally:
+        process.kill()
+        process.wait()
+
+
+@contextmanager
+def timed(name):
+    start = time.monotonic()
+    yield
+    print(f"{name}: {time.monotonic() - start:.3f} s", flush=True)
+
+
+def send_from_many_clients(op, requests):
+    def send_share(first):
+        client = Client(TOKEN)
+        for fields in requests[first::50]:
+            client.do(op, **fields)
+
+    with timed(f"{len(requests)} of {op}"), ThreadPoolExecutor(50) as pool:
+        list(pool.map(send_share, range(50)))
+
+
+def try_searches(editor, reader):
+    rng = random.Random(1)
+    syllables = [c + v for c in "b ch d dh f g k l m mb n r s t th".split() for v in "aeiou"]
+    words = ["-".join(rng.choices(syllables, k=rng.randint(2, 4))) for _ in range(SIZE)]
+    longest = [letter * 6 for letter in "abcdefgh"]
+    send_from_many_clients("add_spelling", [{"spelling": w} for w in words + ["-".join(longest)]])
+    for pair in [("r", "l"), ("dh", "th"), ("g", "k"), ("mb", "b"), ("h", ""), ("e", "i")]:
+        editor.do("set_substitution", sounds=pair, cost=10)
+
+    with timed("1000 searches"):
+        for word in words[:1000]:
+            assert reader.ask("search", query=word)["matches"][0]["cost"] == 0
+
+    # The most substitutions there can be, each as cheap as it can be.
+    sounds = [""] + list("abcdefghijklmnopqrstuvwxyz") + syllables[:19]
+    pairs = list(itertools.combinations(sounds, 2))[:998]
+    send_from_many_clients("set_substitution", [{"sounds": pair, "cost": 1} for pair in pairs])
+    assert editor.ask("set_substitution", sounds=["zz", "z"], cost=1)["code"] == "limit"
+    with timed("the broadest search"):
+        reply = reader.ask("search", query="".join(longest), max_cost=1000, limit=100)
+        assert reply["code"] == "limit", reply
+
+
+def example_id(number):
+    return f"{number:064}"
+
+
+def add_examples(editor):
+    editor.do("add_spelling", spelling="mba-o")
+    for meaning in ["coin", "wood"]:
+        editor.do("add_meaning", id=meaning, spelling="mbao", gloss="g" * 1000)
+
+    common = dict(meaning="coin", spelling="mbao", text="t" * 1000, neighborhood="n" * 64,
+                  year=2020, consent="public")
+    send_from_many_clients(
+        "add_example", [dict(common, id=example_id(n), speaker=f"s{n % 100}") for n in range(SIZE)])
+
+
+def try_editing(editor, reader):
+    page = reader.ask("examples", meaning="coin", limit=1)
+    editor.do("begin")
+    with timed("198 small edits"):
+        for n in range(198):
+            editor.do("reword", meaning="wood", gloss=f"wording {n}")
+    with timed("a split of nearly 1 MiB, and a merge of the rest"):
+        ids = [example_id(n) for n in range(15_000)]
+        editor.do("split", meaning="coin", into="note", gloss="a note", examples=ids)
+        editor.do("merge", meaning="coin", into="wood")
+    assert editor.ask("reword", meaning="wood", gloss="one too many")["code"] == "limit"
+    with timed("the commit"):
+        editor.do("commit")
+    with timed("a ranking"):
+        assert reader.ranks() == [("note", 100, 15_000), ("wood", 100, SIZE - 15_000)]
+
+    editor.do("withdraw_speaker", speaker="s7")
+    with timed("paging through the old view"):
+        seen = page["examples"]
+        while "cursor" in page:
+            page = reader.ask("next", cursor=page["cursor"], limit=100)
+            seen += page["examples"]
+    assert [each["id"] for each in seen] == [example_id(n) for n in range(SIZE) if n % 100 != 7]
+
+
+def main():
+    with server():
+        editor, reader = Client(TOKEN), Client()
+        try_searches(editor, reader)
+        add_examples(editor)
+        try_editing(editor, reader)
+        assert Client().ask("search", query="a" * (1 << 20))["code"] == "limit"
+        before_kill = reader.ranks()
+
+    with timed("a restart"), server() as process:
+        assert Client().ranks() == before_kill
+        process.terminate()
+        assert process.wait(30) == 0
+
+
+main()

@@ -118,6 +118,9 @@ pub fn Corpus.set_consent(edit self, id: ExampleId, consent: Consent) {
 
 // Erases an example. It's safe to repeat.
 pub fn Corpus.withdraw(edit self, id: ExampleId, now: Moment) {
+  claim if (old @examples).row(id) is not none { succeeds }
+  claim @examples.row(id) is none and @examples.differs_only_at(old @examples, id)
+
   if not @examples.has(id) and not @withdrawn.has(id) { fail no_such_example(id) }
   @examples.remove(id)
   if not @withdrawn.has(id) { @withdrawn.insert(id, now) }
@@ -125,6 +128,12 @@ pub fn Corpus.withdraw(edit self, id: ExampleId, now: Moment) {
 
 // Fails if the speaker has no examples, so that a mistyped code doesn't pass for a withdrawal.
 pub fn Corpus.withdraw_speaker(edit self, speaker: Speaker, now: Moment) {
+  claim if succeeds {
+    every id: ExampleId {
+      if @examples.row(id) is some(example) { example.usage.speaker != speaker }
+    }
+  }
+
   ids = @examples.all_with_key(it => it.speaker, speaker).keys()
   if ids.is_empty() {
     fail Rejection(:missing, "there's no example from {speaker}")
@@ -135,24 +144,78 @@ pub fn Corpus.withdraw_speaker(edit self, speaker: Speaker, now: Moment) {
 
 // ## Editing
 
+// The same examples are there, and at most their meanings differ.
+pub spec fn has_same_examples(before: Corpus, after: Corpus) -> Bool {
+  every id: ExampleId {
+    match (before.examples.row(id), after.examples.row(id)) {
+      (some(was), some(now)) => was.usage == now.usage and was.consent == now.consent
+      (none, none) => true
+      else => false
+    }
+  }
+}
+
+spec fn Corpus.is_under(self, id: ExampleId, meaning: MeaningId) -> Bool {
+  @examples.row(id) is some(example) and example.meaning == meaning
+}
+
 pub fn Corpus.reword(edit self, id: MeaningId, gloss: Prose) {
   @meanings.put(id, Meaning { ..@meaning(id), gloss })
 }
 
 // Moves some of a meaning's examples to a new meaning of the same spelling.
 pub fn Corpus.split(edit self, from: MeaningId, into: MeaningId, gloss: Prose, ids: [ExampleId]) {
+  claim has_same_examples(old self, self)
+  claim if succeeds {
+    @meanings.row(from) is not none and @meanings.row(into) is not none
+  }
+
+  claim if succeeds {
+    every id: ExampleId {
+      if (old @examples).row(id) is some(was) {
+        @is_under(id, if ids.has(id) { into } else { was.meaning })
+      }
+    }
+  }
+
   @add_meaning(into, Meaning { ..@meaning(from), gloss })
   @reassign(from, into, ids)
 }
 
 // Moves all of a meaning's examples to another, and removes it.
 pub fn Corpus.merge(edit self, from: MeaningId, into: MeaningId) {
+  claim has_same_examples(old self, self)
+  claim if succeeds {
+    @meanings.row(from) is none and @meanings.row(into) is not none
+  }
+
+  claim if succeeds {
+    every id: ExampleId {
+      if (old @examples).row(id) is some(was) {
+        @is_under(id, if was.meaning == from { into } else { was.meaning })
+      }
+    }
+  }
+
   @reassign(from, into, @examples_of(from))
   @meanings.remove(from)
 }
 
 // Passes over an example that was withdrawn, since that can happen after an editor has chosen it.
 pub fn Corpus.reassign(edit self, from: MeaningId, into: MeaningId, ids: [ExampleId]) {
+  claim has_same_examples(old self, self)
+  claim if succeeds {
+    @meanings.row(from) is not none and @meanings.row(into) is not none
+  }
+
+  claim if succeeds {
+    every id: ExampleId {
+      if (old @examples).row(id) is some(was) {
+        @is_under(id, if ids.has(id) { into } else { was.meaning })
+      }
+    }
+  }
+
   if from == into {
     fail Rejection(:invalid, "the two meanings have to be different")
   }

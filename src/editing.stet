@@ -3,6 +3,7 @@
 // A transaction is only a list of edits. Its editor's reads replay them on a copy of the latest
 // saved state, and a commit replays them on the real one. As it keeps no examples of its own, it
 // can't lose one that was added meanwhile, or bring back one that was withdrawn.
+import ./corpus
 import ./examples { ExampleId, MeaningId, Prose }
 import ./rejection { Rejection }
 import ./spellings { read_spelling }
@@ -83,6 +84,8 @@ pub fn Transaction.plus(self, next: Edit, saved: State) -> Transaction {
 
 // Returns the state as the editor sees it. A copy of a table shares its rows, so it's cheap.
 pub fn Transaction.preview(self, saved: State) -> State {
+  claim if succeeds { corpus.has_same_examples(saved.corpus, result.corpus) }
+
   var draft = copy saved
   _ = @replay(edit draft)
   draft
@@ -90,6 +93,8 @@ pub fn Transaction.preview(self, saved: State) -> State {
 
 // If this fails, discard `state`, since some of the edits may have been made.
 pub fn Transaction.commit(self, edit state: State) {
+  claim corpus.has_same_examples(old state.corpus, state.corpus)
+
   subjects = @replay(edit state)
   state.commits += 1
   for subject in subjects { state.last_commit.put(subject, state.commits) }

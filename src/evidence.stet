@@ -21,7 +21,26 @@ table may_read(role: Role, consent: Consent) -> Bool {
   :reader                | :research => false
 }
 
+spec fn Scope.covers(self, example: Example) -> Bool {
+  year = example.usage.year
+  (example.consent is :public or @role is not :reader)
+    and (@filter.consent is none or @filter.consent == some(example.consent))
+    and (@filter.neighborhood is none or @filter.neighborhood == some(example.usage.neighborhood))
+    and (@filter.from_year else year) <= year <= (@filter.to_year else year)
+}
+
+// This is none if the example is out of scope, or is no longer in the corpus.
+spec fn Scope.speaker_of(self, source: Corpus, id: ExampleId) -> Speaker? {
+  if source.examples.row(id) is some(example) and @covers(example) {
+    example.usage.speaker
+  } else {
+    none
+  }
+}
+
 fn Scope.admits(self, example: Example) -> Bool {
+  claim result == @covers(example)
+
   if @filter.neighborhood is some(place) and place != example.usage.neighborhood { return false }
   if @filter.from_year is some(first) and example.usage.year < first { return false }
   if @filter.to_year is some(last) and example.usage.year > last { return false }
@@ -45,11 +64,33 @@ pub data Tally { speakers: Int, examples: Int }
 
 // Counts those of `ids` that are in scope.
 pub fn Scope.tally(self, source: Corpus, ids: [ExampleId]) -> Tally {
+  spec heard = ids.filter_map(id => @speaker_of(source, id))
+  claim result.speakers == first_appearances(heard) and result.examples == heard.size
+
   speakers = ids.filter_map(id => @example(source, id).map(example => example.usage.speaker))
   Tally { speakers: count_different(speakers), examples: speakers.size }
 }
 
-fn count_different(speakers: [Speaker]) -> Int { Set.of(speakers).size }
+fn count_different(speakers: [Speaker]) -> Int {
+  claim result == first_appearances(speakers)
+
+  var seen = Set<Speaker>()
+  for at, speaker in speakers {
+    invariant seen.size == first_appearances(speakers[..at])
+    invariant every other: Speaker { seen.has(other) == speakers[..at].has(other) }
+
+    seen.add(speaker)
+  }
+
+  seen.size
+}
+
+// A speaker adds one the first time that they're heard, and nothing after that.
+spec fn first_appearances(speakers: [Speaker]) -> Int {
+  latest = speakers.last() else return 0
+  earlier = speakers[..speakers.size - 1]
+  first_appearances(earlier) + if earlier.has(latest) { 0 } else { 1 }
+}
 
 // ## Quoting
 
@@ -64,8 +105,18 @@ pub data Quote {
   consent: Consent,
 }
 
+// The example is still in the corpus, and the public gets it only with consent, and unattributed.
+pub spec fn Quote.is_safe_for(self, role: Role, current: Corpus) -> Bool {
+  current.examples.row(@id) is some(example)
+    and @text == example.usage.text
+    and (role is not :reader or (example.consent is :public and @speaker is none))
+}
+
 // Returns none unless the example is in scope.
 pub fn Scope.quote(self, source: Corpus, id: ExampleId) -> Quote? {
+  claim (result is none) == (@speaker_of(source, id) is none)
+  claim if result is some(quote) { quote.id == id and quote.is_safe_for(@role, source) }
+
   Example { consent, usage, .. } = try @example(source, id)
   Quote {
     id,

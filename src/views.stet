@@ -22,6 +22,8 @@ pub fn ExampleView.new(source: Corpus, meaning: MeaningId, scope: Scope) -> Exam
 }
 
 pub fn ExampleView.page(self, current: Corpus, start: Size, limit: Size) -> Page<Quote> {
+  claim every quote in result.items { quote.is_safe_for(@scope.role, current) }
+
   quote_page(current, @scope, @ids, start, limit)
 }
 
@@ -32,6 +34,8 @@ fn quote_page(
   start: Size,
   limit: Size,
 ) -> Page<Quote> {
+  claim every quote in result.items { quote.is_safe_for(scope.role, current) }
+
   var items = List<Quote>()
   for at in start..ids.size {
     quote = scope.quote(current, ids[at]) else continue
@@ -78,6 +82,10 @@ pub fn Ranking.new(source: Corpus, ids: [MeaningId], scope: Scope, min_speakers:
 }
 
 pub fn Ranking.page(self, current: Corpus, start: Size, limit: Size) -> Page<Ranked> {
+  claim every item in result.items {
+    every quote in item.quotes { quote.is_safe_for(@scope.role, current) }
+  }
+
   var items = List<Ranked>()
   for at in start..@entries.size {
     ranked = @entries[at].show(current, @scope)

@@ -1,6 +1,5 @@
 // The meanings, and the examples that are evidence for them. Each example is stored once and names
 // its meaning, so it can't be under two.
-import server/saved_state
 import server/store
 import ./examples { Consent, Example, ExampleId, MeaningId, Prose, Speaker }
 import ./rejection { Rejection }
@@ -38,42 +37,6 @@ pub type Corpus {
 pub Corpus is store.Tables
 
 pub fn Corpus.new() -> Corpus { Corpus {} }
-
-// This runs after every change, and nothing is saved if a rule is broken.
-pub fn check_rules(before: Corpus, after: Corpus, edit tx: saved_state.Tx) {
-  meanings_exist = after.examples.all_new_values(
-    before.examples,
-    example => example.meaning,
-    id => after.meanings.has(id),
-  )
-  tx.guard_rule("an example is only put under a meaning that exists", meanings_exist)
-
-  none_left_behind = after.meanings.all_changes(
-    before.meanings,
-    (id, _, _) => after.meanings.has(id) or after.examples.count_by(it => it.meaning, id) == 0,
-  )
-  tx.guard_rule("a meaning isn't removed while it has examples", none_left_behind)
-
-  examples_are_kept = after.examples.all_changes(
-    before.examples,
-    (id, was, now) => match (was, now) {
-      (some(earlier), some(later)) => earlier.usage == later.usage
-      (some(_), none) => after.withdrawn.has(id)
-      (none, _) => true
-    },
-  )
-  tx.guard_rule(
-    "an example is never rewritten, and only a withdrawal removes it",
-    examples_are_kept,
-  )
-
-  withdrawals_are_final = after.withdrawn.all_old_rows(before.withdrawn, _ => false)
-    and after.examples.all_changes(
-      before.examples,
-      (id, was, _) => was is not none or not before.withdrawn.has(id),
-    )
-  tx.guard_rule("a withdrawn example never comes back", withdrawals_are_final)
-}
 
 // ## Reading
 
@@ -116,10 +79,18 @@ pub fn Corpus.set_consent(edit self, id: ExampleId, consent: Consent) {
   if not @examples.update(id, example => { example.consent = consent }) { fail no_such_example(id) }
 }
 
+spec fn keeps_withdrawals(before: Corpus, after: Corpus) -> Bool {
+  every id: ExampleId {
+    if before.withdrawn.row(id) is some(time) { after.withdrawn.row(id) == some(time) }
+  }
+}
+
 // Erases an example. It's safe to repeat.
 pub fn Corpus.withdraw(edit self, id: ExampleId, now: Moment) {
   claim if (old @examples).row(id) is not none { succeeds }
   claim @examples.row(id) is none and @examples.differs_only_at(old @examples, id)
+  claim if succeeds { @withdrawn.row(id) is not none }
+  claim keeps_withdrawals(old self, self)
 
   if not @examples.has(id) and not @withdrawn.has(id) { fail no_such_example(id) }
   @examples.remove(id)
@@ -128,18 +99,32 @@ pub fn Corpus.withdraw(edit self, id: ExampleId, now: Moment) {
 
 // Fails if the speaker has no examples, so that a mistyped code doesn't pass for a withdrawal.
 pub fn Corpus.withdraw_speaker(edit self, speaker: Speaker, now: Moment) {
-  claim if succeeds {
-    every id: ExampleId {
-      if @examples.row(id) is some(example) { example.usage.speaker != speaker }
+  claim every id: ExampleId {
+    if (old @examples).row(id) is some(was) and was.usage.speaker == speaker {
+      @examples.row(id) is none and @withdrawn.row(id) is not none
+    } else {
+      identical(@examples.row(id), (old @examples).row(id))
     }
   }
+
+  claim keeps_withdrawals(old self, self)
 
   ids = @examples.all_with_key(it => it.speaker, speaker).keys()
   if ids.is_empty() {
     fail Rejection(:missing, "there's no example from {speaker}")
   }
 
-  for id in ids { @withdraw(id, now) }
+  for done, id in ids {
+    invariant every other: ExampleId {
+      if ids[..done].has(other) {
+        @examples.row(other) is none and @withdrawn.row(other) is not none
+      } else {
+        identical(@examples.row(other), (old @examples).row(other))
+      }
+    }
+
+    @withdraw(id, now)
+  }
 }
 
 // ## Editing
@@ -155,6 +140,15 @@ pub spec fn has_same_examples(before: Corpus, after: Corpus) -> Bool {
   }
 }
 
+// No example is under a meaning that doesn't exist, unless it already was.
+pub spec fn strands_no_example(before: Corpus, after: Corpus) -> Bool {
+  every id: ExampleId {
+    if after.examples.row(id) is some(example) and after.meanings.row(example.meaning) is none {
+      before.is_under(id, example.meaning) and before.meanings.row(example.meaning) is none
+    }
+  }
+}
+
 spec fn Corpus.is_under(self, id: ExampleId, meaning: MeaningId) -> Bool {
   @examples.row(id) is some(example) and example.meaning == meaning
 }
@@ -166,6 +160,7 @@ pub fn Corpus.reword(edit self, id: MeaningId, gloss: Prose) {
 // Moves some of a meaning's examples to a new meaning of the same spelling.
 pub fn Corpus.split(edit self, from: MeaningId, into: MeaningId, gloss: Prose, ids: [ExampleId]) {
   claim has_same_examples(old self, self)
+  claim strands_no_example(old self, self)
   claim if succeeds {
     @meanings.row(from) is not none and @meanings.row(into) is not none
   }
@@ -185,6 +180,7 @@ pub fn Corpus.split(edit self, from: MeaningId, into: MeaningId, gloss: Prose, i
 // Moves all of a meaning's examples to another, and removes it.
 pub fn Corpus.merge(edit self, from: MeaningId, into: MeaningId) {
   claim has_same_examples(old self, self)
+  claim strands_no_example(old self, self)
   claim if succeeds {
     @meanings.row(from) is none and @meanings.row(into) is not none
   }
@@ -204,6 +200,7 @@ pub fn Corpus.merge(edit self, from: MeaningId, into: MeaningId) {
 // Passes over an example that was withdrawn, since that can happen after an editor has chosen it.
 pub fn Corpus.reassign(edit self, from: MeaningId, into: MeaningId, ids: [ExampleId]) {
   claim has_same_examples(old self, self)
+  claim strands_no_example(old self, self)
   claim if succeeds {
     @meanings.row(from) is not none and @meanings.row(into) is not none
   }

@@ -1,4 +1,6 @@
+import server/saved_state
 import ./samples { corpus_of, example }
+import ./state { State }
 
 test "an example needs a new id, and a meaning that exists" {
   var sample = corpus_of([example("coin", "otis")])
@@ -27,17 +29,19 @@ test "a speaker withdraws from every meaning, and takes nobody else's examples" 
 // ## The rules, which these tests break on purpose
 
 fn is_allowed(make_edit: fn(edit Corpus) fails Rejection) -> Bool {
-  var before = corpus_of([example("coin", "otis"), example("coin", "shiku")])
-  before.withdraw("e1", Moment.epoch())
+  var before = State { corpus: corpus_of([example("coin", "otis"), example("coin", "shiku")]) }
+  before.corpus.withdraw("e1", Moment.epoch())
   var after = copy before, tx = saved_state.fake_tx("", Moment.epoch())
-  make_edit(edit after)
-  check_rules(before, after, edit tx)
+  make_edit(edit after.corpus)
+  saved_state.run_rules(before, after, edit tx)
   tx.broken_rule is none
 }
 
 test "an example can't be left without a meaning" {
   expect is_allowed(sample => sample.examples.put("e0", example("wood", "otis")))
   expect not is_allowed(sample => sample.examples.put("e0", example("hat", "otis")))
+  expect is_allowed(sample => sample.meanings.remove("wood"))
+  expect not is_allowed(sample => sample.meanings.remove("coin"))
 }
 
 test "an example can't be dropped or rewritten" {

@@ -27,6 +27,9 @@ pub data Reassign { meaning: MeaningId, into: MeaningId, examples: List<ExampleI
 pub data Reword { meaning: MeaningId, gloss: Prose }
 
 fn Edit.apply(self, edit state: State) {
+  claim corpus.has_same_examples(old state.corpus, state.corpus)
+  claim corpus.strands_no_example(old state.corpus, state.corpus)
+
   match self {
     :group(given) => state.lexicon.group(read_spelling(given.spelling), read_spelling(given.into))
     :ungroup(given) => state.lexicon.ungroup(read_spelling(given.spelling))
@@ -94,6 +97,7 @@ pub fn Transaction.preview(self, saved: State) -> State {
 // If this fails, discard `state`, since some of the edits may have been made.
 pub fn Transaction.commit(self, edit state: State) {
   claim corpus.has_same_examples(old state.corpus, state.corpus)
+  claim corpus.strands_no_example(old state.corpus, state.corpus)
 
   subjects = @replay(edit state)
   state.commits += 1
@@ -102,6 +106,9 @@ pub fn Transaction.commit(self, edit state: State) {
 
 // Returns the edits' subjects.
 fn Transaction.replay(self, edit state: State) -> List<Subject> {
+  claim corpus.has_same_examples(old state.corpus, state.corpus)
+  claim corpus.strands_no_example(old state.corpus, state.corpus)
+
   var subjects = List<Subject>()
   for next in @edits {
     // Each edit worked when it was added, so only someone else's change can have broken it.

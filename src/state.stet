@@ -25,8 +25,48 @@ pub State is store.Tables
 pub const database = saved_state.Database<State>.new()
 
 pub State is saved_state.Stored {
+  // This runs after every change, and nothing is saved if a rule is broken.
   fn rules(before: State, after: State, edit tx: saved_state.Tx) {
-    corpus.check_rules(before.corpus, after.corpus, edit tx)
+    meanings_exist = after.corpus.examples.all_new_values(
+      before.corpus.examples,
+      example => example.meaning,
+      id => after.corpus.meanings.has(id),
+    )
+    kept_meanings_exist =
+      tx.keeps_rule("an example is only put under a meaning that exists", meanings_exist)
+    proved require kept_meanings_exist
+
+    none_left_behind = after.corpus.meanings.all_changes(
+      before.corpus.meanings,
+      (id, _, _) => after.corpus.meanings.has(id)
+        or after.corpus.examples.count_by(it => it.meaning, id) == 0,
+    )
+    kept_none_left_behind =
+      tx.keeps_rule("a meaning isn't removed while it has examples", none_left_behind)
+    proved require kept_none_left_behind
+
+    examples_are_kept = after.corpus.examples.all_changes(
+      before.corpus.examples,
+      (id, was, now) => match (was, now) {
+        (some(earlier), some(later)) => earlier.usage == later.usage
+        (some(_), none) => after.corpus.withdrawn.has(id)
+        (none, _) => true
+      },
+    )
+    kept_examples_are_kept = tx.keeps_rule(
+      "an example is never rewritten, and only a withdrawal removes it",
+      examples_are_kept,
+    )
+    proved require kept_examples_are_kept
+
+    withdrawals_are_final = after.corpus.withdrawn.all_old_rows(before.corpus.withdrawn, _ => false)
+      and after.corpus.examples.all_changes(
+        before.corpus.examples,
+        (id, was, _) => was is not none or not before.corpus.withdrawn.has(id),
+      )
+    kept_withdrawals_are_final =
+      tx.keeps_rule("a withdrawn example never comes back", withdrawals_are_final)
+    proved require kept_withdrawals_are_final
   }
 }
 

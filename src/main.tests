@@ -126,6 +126,32 @@ test "a reader can't write until they sign in" {
   })
 }
 
+test "every write needs its role" {
+  with_mbao(() => {
+    fieldwork: List<Text> = [
+      `{"op":"set_substitution","sounds":["r","l"],"cost":1}`,
+      `{"op":"remove_substitution","sounds":["r","l"]}`,
+      `{"op":"add_meaning","id":"fare","spelling":"mbao","gloss":"fare"}`,
+      example_request("e4", "coin", "kevo"),
+    ]
+    edits = [
+      begin,
+      commit,
+      rollback,
+      split_coin,
+      merge_wood,
+      reassign_e2,
+      reword_wood,
+      `{"op":"group","spelling":"mbao","into":"mbao"}`,
+      `{"op":"ungroup","spelling":"mbao"}`,
+    ]
+    for request in fieldwork { expect refusal("guest", request) == "forbidden" }
+    for request in edits {
+      for name in ["guest", "rita"] { expect refusal(name, request) == "forbidden" }
+    }
+  })
+}
+
 test "a wrong token closes the connection" {
   with_server(() => {
     reply = write_bytes("guest", `{"op":"sign_in","token":"a-guess"}` + "\n", 1s)
@@ -332,6 +358,20 @@ const split_coin =
   `{"op":"split","meaning":"coin","into":"note","gloss":"a note","examples":["e2"]}`
 
 const merge_wood = `{"op":"merge","meaning":"wood","into":"coin"}`
+const reassign_e2 = `{"op":"reassign","meaning":"coin","into":"wood","examples":["e2"]}`
+const reword_wood = `{"op":"reword","meaning":"wood","gloss":"a plank"}`
+
+test "an example that moves to a later page isn't shown twice, and the old gloss stays" {
+  with_mbao(() => {
+    expect counts(send("reader", first_meaning)) == "coin 2/2"
+    draft("edna", [reassign_e2, reword_wood])
+    expect send("edna", commit) == ok
+    old_view = send("reader", next_page)
+    expect counts(old_view) == "wood 1/1" and old_view.contains("timber")
+    new_view = send("reader", first_meaning)
+    expect counts(new_view) == "wood 2/2" and new_view.contains("a plank")
+  })
+}
 
 test "a merge counts a shared speaker once, and an open cursor doesn't see it" {
   with_mbao(() => {

@@ -15,3 +15,8 @@ test "syllables can't be empty, or too many" {
   typed = each("", "-ma", "ma-", "ma--tu", "ma - tu", "a-b-c-d-e-f-g-h-i")
   expect read_syllables(typed) fails Rejection { code: :invalid, .. }
 }
+
+test "a spelling that's accepted reads back as itself" (typed: Text) {
+  spelling = read_spelling(typed) catch _ { return }
+  expect read_spelling(spelling) == spelling
+}

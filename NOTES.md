@@ -1,14 +1,31 @@
 # Notes
 
 ## Open questions
-- **What are the levels of consent?** SPEC.md filters by consent, but names no levels. Here an example is `public` (anyone may read it) or `research` (only researchers and editors may).
-- **Does a withdrawal rerank an open cursor?** The view has to be stable, and the example has to disappear. Here the counts drop and the order stays, so that no meaning is skipped or repeated.
+- **What are the levels of consent?** SPEC.md filters by consent, but names no levels. Here an example is `public` (anyone may read it) or `research` (only researchers and editors may). Spellings and glosses are always public.
+- **Does a withdrawal rerank an open cursor?** The view has to be stable, and the example has to disappear. Here the counts drop and the order stays, so that no meaning is skipped or repeated. A meaning that falls below `min_speakers` is left out.
+- **May a speaker who withdrew be recorded again?** Here they may, under new example ids, since barring them would mean keeping their code. The ids that they withdrew are barred for good.
+- **Are phrases wanted?** Here a spelling is one word, with no spaces.
 
 ## Rules that must always hold
 1. Splitting or merging meanings never loses or duplicates an example.
 2. A speaker counts once toward a meaning, however often they said it.
-3. Once I withdraw my consent, nobody is shown my example or counts it again, even through a cursor or a transaction that was already open.
+3. Once my withdrawal is confirmed, no later request shows or counts my example, even through a cursor or a transaction that was already open.
 4. What I shared only for research never reaches the public, and nor does my speaker code.
 5. Nobody sees my edits until I commit. Then they're saved all together or not at all, and never over another editor's.
 6. As I page through a view, nothing is repeated, skipped or reordered, whatever others add or edit.
 7. Every match is explained by steps that really lead from what I typed to the spelling that was found.
+
+## Other rules
+- Spellings and neighborhoods are kept in lower case, with ’ read as '. A spelling has letters, digits and apostrophes, and is never removed.
+- A sound that was substituted isn't substituted again in the same match.
+- Matches of equal cost go by spelling, and meanings with equally many speakers go by id. A meaning's quotes are its first three examples by id.
+- A year has four digits, and a filter includes both of its years.
+- An example's spelling has to be known, but needn't be grouped with its meaning's.
+- A withdrawn example leaves only its id and the time. The rest is erased from the store's files within an hour, though not from backups.
+- A transaction sees the latest saved data with its own edits on top. An example that's added meanwhile follows a merge, and stays behind in a split.
+- Of two transactions that edit the same meaning or regroup the same word, the first to commit wins. The other gets `conflict` for its edits, its commit and any new read, until it rolls back.
+- Adding spellings, substitutions, meanings or examples is refused inside a transaction. A change of consent is saved at once even there, and a rollback doesn't undo it.
+- Cursors and transactions end with their connection. That's closed after 30 idle minutes, a wrong token, or a line that's too long or doesn't begin with `{`.
+- Sizes: a request has up to 1 MiB, a spelling 48 bytes and 8 syllables, a sound 8 bytes, a neighborhood 64 bytes, and a gloss or an example's text 1,000 bytes.
+- Quotas: 1,000 substitutions, 200 edits in a transaction, 8 open cursors on a connection, and 200,000 rewrites in a search. A search that needs more is refused, and never cut short.
+- All clients' cursors share the server's spare memory. When that's used up, a list that needs a cursor gets `unavailable`.

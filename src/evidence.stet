@@ -76,6 +76,7 @@ fn count_different(speakers: [Speaker]) -> Int {
 
   var seen = Set<Speaker>()
   for at, speaker in speakers {
+    // The set grows exactly when a speaker appears for the first time.
     invariant seen.size == first_appearances(speakers[..at])
     invariant every other: Speaker { seen.has(other) == speakers[..at].has(other) }
 

@@ -22,6 +22,7 @@
 - A year has four digits, and a filter includes both of its years.
 - An example's spelling has to be known, but needn't be grouped with its meaning's.
 - A withdrawn example leaves only its id and the time. The rest is erased from the store's files within an hour, though not from backups.
+- A change of consent is saved even when memory or the disk has no room for new data. If memory is short, `withdraw_speaker` erases 100 examples at a time, so after `unconfirmed` or no reply some may be left. Send it again until it gets `ok` or `missing`.
 - A transaction sees the latest saved data with its own edits on top. An example that's added meanwhile follows a merge, and stays behind in a split.
 - Of two transactions that edit the same meaning or regroup the same word, the first to commit wins. The other gets `conflict` for its edits, its commit and any new read, until it rolls back.
 - Adding spellings, substitutions, meanings or examples is refused inside a transaction. A change of consent is saved at once even there, and a rollback doesn't undo it.

@@ -1,5 +1,6 @@
 // The meanings, and the examples that are evidence for them. Each example is stored once and names
 // its meaning, so it can't be under two.
+import system
 import server/store
 import ./examples { Consent, Example, ExampleId, MeaningId, Prose, Speaker }
 import ./rejection { Rejection }
@@ -52,6 +53,10 @@ pub fn Corpus.examples_of(self, meaning: MeaningId) -> List<ExampleId> {
   @examples.all_with_key(it => it.meaning, meaning).keys()
 }
 
+pub fn Corpus.count_examples_by(self, speaker: Speaker) -> Int {
+  @examples.count_by(it => it.speaker, speaker)
+}
+
 // ## Fieldwork
 
 pub fn Corpus.add_meaning(edit self, id: MeaningId, take meaning: Meaning) {
@@ -97,27 +102,36 @@ pub fn Corpus.withdraw(edit self, id: ExampleId, now: Moment) {
   if not @withdrawn.has(id) { @withdrawn.insert(id, now) }
 }
 
-// Fails if the speaker has no examples, so that a mistyped code doesn't pass for a withdrawal.
-pub fn Corpus.withdraw_speaker(edit self, speaker: Speaker, now: Moment) {
+// Erases up to `at_most` of a speaker's examples, and returns whether that was all of them. Fails
+// if they have none, so that a mistyped code doesn't pass for a withdrawal.
+pub fn Corpus.withdraw_speaker(
+  edit self,
+  speaker: Speaker,
+  now: Moment,
+  at_most: Size = system.no_limit,
+) -> Bool {
   claim every id: ExampleId {
-    if (old @examples).row(id) is some(was) and was.usage.speaker == speaker {
-      @examples.row(id) is none and @withdrawn.row(id) is not none
-    } else {
-      identical(@examples.row(id), (old @examples).row(id))
+    identical(@examples.row(id), (old @examples).row(id))
+      or ((old self).is_by(id, speaker) and @is_erased(id))
+  }
+
+  claim if fails or result or at_most == system.no_limit {
+    every id: ExampleId {
+      if (old self).is_by(id, speaker) { @is_erased(id) }
     }
   }
 
   claim keeps_withdrawals(old self, self)
 
-  ids = @examples.all_with_key(it => it.speaker, speaker).keys()
-  if ids.is_empty() {
+  ids = @examples.all_with_key(it => it.speaker, speaker).limit(at_most).keys()
+  if @count_examples_by(speaker) == 0 {
     fail Rejection(:missing, "there's no example from {speaker}")
   }
 
   for done, id in ids {
     invariant every other: ExampleId {
       if ids[..done].has(other) {
-        @examples.row(other) is none and @withdrawn.row(other) is not none
+        @is_erased(other)
       } else {
         identical(@examples.row(other), (old @examples).row(other))
       }
@@ -125,6 +139,16 @@ pub fn Corpus.withdraw_speaker(edit self, speaker: Speaker, now: Moment) {
 
     @withdraw(id, now)
   }
+
+  @count_examples_by(speaker) == 0
+}
+
+spec fn Corpus.is_by(self, id: ExampleId, speaker: Speaker) -> Bool {
+  @examples.row(id) is some(example) and example.usage.speaker == speaker
+}
+
+spec fn Corpus.is_erased(self, id: ExampleId) -> Bool {
+  @examples.row(id) is none and @withdrawn.row(id) is not none
 }
 
 // ## Editing

@@ -21,9 +21,17 @@ test "a withdrawal can be repeated, and can't be undone" {
 test "a speaker withdraws from every meaning, and takes nobody else's examples" {
   var sample =
     corpus_of([example("coin", "otis"), example("coin", "otis2"), example("wood", "otis")])
-  sample.withdraw_speaker("otis", Moment.epoch())
+  expect sample.withdraw_speaker("otis", Moment.epoch())
   expect sample.examples.all().keys() == ["e1"]
   expect sample.withdraw_speaker("oti", Moment.epoch()) fails Rejection { code: :missing, .. }
+}
+
+test "a speaker's examples can be erased a few at a time" {
+  var sample = corpus_of(List.filled(4, example("coin", "otis")) + [example("coin", "kevo")])
+  expect not sample.withdraw_speaker("otis", Moment.epoch(), at_most: 2)
+  expect sample.examples.size() == 3
+  expect sample.withdraw_speaker("otis", Moment.epoch(), at_most: 2)
+  expect sample.examples.all().keys() == ["e4"]
 }
 
 // ## The rules, which these tests break on purpose

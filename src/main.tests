@@ -296,6 +296,57 @@ test "whatever fails, a confirmed withdrawal is kept" {
   })
 }
 
+test "whatever fails, a confirmed change of consent is kept" {
+  (change_of_mind, changed) = each(
+    (`{"op":"set_consent","example":"e2","consent":"research"}`, "coin 2/2, wood 1/1"),
+    (`{"op":"withdraw","example":"e2"}`, "coin 1/1, wood 1/1"),
+  )
+  with_mbao(() => {
+    reply = simulate(() => send("rita", change_of_mind))
+    power_loss()
+    start([])
+    sign_in("edna")
+    seen = [ranks("reader"), ranks("edna")]
+    expect seen == ["coin 1/1, wood 1/1", changed]
+      or (seen.all(one => one == "coin 2/2, wood 1/1") and reply != ok)
+  })
+}
+
+// Each of these hides e2 from the public.
+fn change_of_mind_about_e2() -> Text {
+  each(
+    `{"op":"withdraw","example":"e2"}`,
+    `{"op":"withdraw_speaker","speaker":"shiku"}`,
+    `{"op":"set_consent","example":"e2","consent":"research"}`,
+  )
+}
+
+test "a change of consent is saved when the disk has no room for new data" {
+  change_of_mind = change_of_mind_about_e2()
+  is_first_write = each(false, true)
+  with_mbao(() => {
+    fieldwork = example_request("e4", "coin", "kevo")
+    scenarios.main_host().edit_disk(disk => { disk.free_bytes = 0 })
+    if not is_first_write { expect refusal("rita", fieldwork) == "unavailable" }
+    expect send("rita", change_of_mind) == ok
+    expect refusal("rita", fieldwork) == "unavailable"
+    expect ranks("reader") == "coin 1/1, wood 1/1"
+
+    power_loss()
+    start([])
+    expect ranks("newcomer") == "coin 1/1, wood 1/1"
+  })
+}
+
+test "a change of consent isn't confirmed while the disk fails every write" {
+  change_of_mind = change_of_mind_about_e2()
+  with_mbao(() => {
+    set_disk_fault(:full)
+    expect refusal("rita", change_of_mind) == "unavailable"
+    expect ranks("reader") == "coin 2/2, wood 1/1"
+  })
+}
+
 test "withdrawn words and their speaker are erased from the files within an hour" {
   with_mbao(() => {
     expect scenarios.count_files_containing("words of e2") > 0

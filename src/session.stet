@@ -1,16 +1,24 @@
 // Carries out one client's requests. A write is answered only once it's on disk.
 import error
+import system
+import server/config
 import server/rules
 import ./access { Role }
 import ./corpus { Corpus }
 import ./cursors { Cursors, View }
 import ./editing { Edit, Transaction }
+import ./examples { Speaker }
 import ./protocol { Reply, Request }
 import ./rejection { Rejection }
 import ./search
 import ./spellings { read_spelling }
 import ./state { database, look_up, Query, State }
 import ./views { ExampleView, Ranking }
+
+// Erasing an example was measured to take about 2 KB until the change is saved. A full server with
+// 64 MB allows a request 900 KB.
+const bytes_per_erasure = 5_000
+const erasures_when_full = 100
 
 pub type Session {
   role: Role = :reader,
@@ -80,11 +88,15 @@ fn Session.run(edit self, request: Request, check_token: fn(Str) -> Role?) -> Re
       save(state => state.lexicon.remove_substitution(given.sounds.0, given.sounds.1))
     :add_meaning(given) => save(state => state.add_meaning(given.id, given.to_meaning()))
     :add_example(given) => save(state => state.add_example(given.id, given.to_example()))
-    :set_consent(given) =>
+    :set_consent(given) => {
       save_consent((saved, _) => saved.set_consent(given.example, given.consent))
-    :withdraw(given) => save_consent((saved, now) => saved.withdraw(given.example, now))
-    :withdraw_speaker(given) =>
-      save_consent((saved, now) => saved.withdraw_speaker(given.speaker, now))
+      :ok
+    }
+    :withdraw(given) => {
+      save_consent((saved, now) => saved.withdraw(given.example, now))
+      :ok
+    }
+    :withdraw_speaker(given) => withdraw_speaker(given.speaker)
     :begin => @begin()
     :group(given) => @add_edit(:group(given))
     :ungroup(given) => @add_edit(:ungroup(given))
@@ -163,11 +175,32 @@ fn save(apply: pure fn(edit State) fails Rejection uses nothing) -> Reply {
 }
 
 // A speaker can change their mind even when the server has no room for new data.
-fn save_consent(apply: pure fn(edit Corpus, Moment) fails Rejection uses nothing) -> Reply {
+fn save_consent<T: Copy + Owned>(
+  apply: pure fn(edit Corpus, Moment) -> T fails Rejection uses nothing,
+) -> T {
   database.change(rules.no_caller(), (state, tx) => {
     tx.allow_when_full()
     apply(edit state.corpus, tx.now)
   })
+}
+
+// A change needs memory for each example that it erases, and a full server ends a connection that
+// asks for much. So without room for one change, this makes many small ones.
+fn withdraw_speaker(speaker: Speaker) -> Reply {
+  needed = database.state().corpus.count_examples_by(speaker) * bytes_per_erasure
+  at_most = if config.has_memory_for_growth(needed) { system.no_limit } else { erasures_when_full }
+  var is_done = save_consent((saved, now) => saved.withdraw_speaker(speaker, now, at_most))
+  while not is_done {
+    is_done = save_consent((saved, now) => saved.withdraw_speaker(speaker, now, at_most)) catch e {
+      match e {
+        Rejection(_) => true  // Another client has erased the rest.
+        error.Error(failure) => {
+          Log.line("can't finish a withdrawal: {failure}")
+          return :unconfirmed
+        }
+      }
+    }
+  }
 
   :ok
 }

@@ -1,5 +1,5 @@
 #!/usr/bin/env python3
-"""Tries the built server on real sockets, with many clients and the largest requests.
+"""Tries the built server on real sockets, with many clients, the largest requests and full memory.
 
 The test runner starts this in an empty folder, and sets PROGRAM and PORT.
 """
@@ -38,10 +38,13 @@ class Client:
         meanings = self.ask("meanings")["meanings"]
         return [(each["id"], each["speakers"], each["examples"]) for each in meanings]
 
+    def example_ids(self, meaning):
+        return [each["id"] for each in self.ask("examples", meaning=meaning)["examples"]]
+
 
 @contextmanager
-def server():
-    settings = {"EDITORS": f"edna:{TOKEN}", "RESEARCHERS": f"rita:{os.urandom(16).hex()}"}
+def server(**settings):
+    settings |= {"EDITORS": f"edna:{TOKEN}", "RESEARCHERS": f"rita:{os.urandom(16).hex()}"}
     command = [os.environ["PROGRAM"], "--listen", f"127.0.0.1:{PORT}"]
     process = subprocess.Popen(command, env={**os.environ, **settings}, stdout=subprocess.PIPE)
     try:
@@ -96,15 +99,21 @@ def example_id(number):
     return f"{number:064}"
 
 
-def add_examples(editor):
+def example(id, meaning, speaker):
+    return dict(id=id, meaning=meaning, spelling="mbao", text="t" * 1000, speaker=speaker,
+                neighborhood="n" * 64, year=2020, consent="public")
+
+
+def add_meanings(editor):
     editor.do("add_spelling", spelling="mba-o")
     for meaning in ["coin", "wood"]:
         editor.do("add_meaning", id=meaning, spelling="mbao", gloss="g" * 1000)
 
-    common = dict(meaning="coin", spelling="mbao", text="t" * 1000, neighborhood="n" * 64,
-                  year=2020, consent="public")
+
+def add_examples(editor):
+    add_meanings(editor)
     send_from_many_clients(
-        "add_example", [dict(common, id=example_id(n), speaker=f"s{n % 100}") for n in range(SIZE)])
+        "add_example", [example(example_id(n), "coin", f"s{n % 100}") for n in range(SIZE)])
 
 
 def try_editing(editor, reader):
@@ -132,6 +141,44 @@ def try_editing(editor, reader):
     assert [each["id"] for each in seen] == [example_id(n) for n in range(SIZE) if n % 100 != 7]
 
 
+def fill_memory():
+    """Adds examples until they're refused. Half are by "otis", scattered among the others."""
+    def send_share(share):
+        client = Client(TOKEN)
+        for _ in range(10_000):
+            fields = example(os.urandom(32).hex(), "coin", ["otis", "kevo"][share % 2])
+            reply = client.ask("add_example", **fields)
+            if reply != OK:
+                return reply["code"]
+
+    with timed("filling the memory"), ThreadPoolExecutor(20) as pool:
+        assert set(pool.map(send_share, range(20))) == {"unavailable"}
+
+
+def try_consent_when_full():
+    small = dict(DATA="full", STET_MEMORY="64M")
+    with server(**small):
+        editor, reader = Client(TOKEN), Client()
+        add_meanings(editor)
+        for id, speaker in [("w1", "shiku"), ("w2", "shiku"), ("w3", "shiku"), ("w4", "otis")]:
+            editor.do("add_example", **example(id, "wood", speaker))
+
+        for op, fields, left in [
+            ("set_consent", dict(example="w1", consent="research"), ["w2", "w3", "w4"]),
+            ("withdraw", dict(example="w2"), ["w3", "w4"]),
+            ("withdraw_speaker", dict(speaker="otis"), ["w3"]),
+        ]:
+            fill_memory()
+            with timed(f"{op} on a full server"):
+                Client(TOKEN).do(op, **fields)
+            assert reader.example_ids("wood") == left
+
+    with server(**small):
+        assert Client().example_ids("wood") == ["w3"]
+        assert Client(TOKEN).example_ids("wood") == ["w1", "w3"]
+        assert Client(TOKEN).ask("withdraw_speaker", speaker="otis")["code"] == "missing"
+
+
 def main():
     with server():
         editor, reader = Client(TOKEN), Client()
@@ -145,6 +192,8 @@ def main():
         assert Client().ranks() == before_kill
         process.terminate()
         assert process.wait(30) == 0
+
+    try_consent_when_full()
 
 
 main()

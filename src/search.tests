@@ -90,6 +90,36 @@ type Piece = a | b | c | ab | ba
 type Pieces = List<Piece> where 1 <= it.size <= 4
 data Rule { first: Piece, second: Piece?, cost: lexicon.Cost }
 
+// Groups two of the spellings, or with no `into`, ungroups one. The numbers wrap around the list.
+data Regrouping { spelling: u8, into: u8? }
+
+data Model {
+  breaks: Map<Text, List<Text>> = Map(),  // each spelling's syllables
+  headwords: Map<Text, Text> = Map(),
+  rules: Map<(Text, Text), Int> = Map(),
+}
+
+fn Model.headword(self, spelling: Str) -> Text { @headwords.get(spelling) else panic("it's known") }
+
+// Returns the spellings of a word, in order.
+fn Model.word(self, spelling: Str) -> List<Text> {
+  @headwords.keys().filter(other => @headword(other) == @headword(spelling)).sorted()
+}
+
+fn Model.group(edit self, spelling: Str, into: Str) {
+  headword = @headword(into)
+  for member in @word(spelling) { @headwords[member] = headword }
+}
+
+fn Model.ungroup(edit self, spelling: Str) {
+  others = @word(spelling).filter(other => other != spelling)
+  if @headword(spelling) == spelling {
+    for other in others { @headwords[other] = others[0] }
+  }
+
+  @headwords[spelling] = spelling
+}
+
 // Returns every text that `rest` can be rewritten to with at most `room` letters, at its least
 // cost.
 fn all_rewrites(rest: Str, rules: Map<(Text, Text), Int>, room: Int) -> Map<Text, Int> {
@@ -97,7 +127,7 @@ fn all_rewrites(rest: Str, rules: Map<(Text, Text), Int>, room: Int) -> Map<Text
   var whole = Map<Text, Int>()
   while not pending.is_empty() {
     for (at, text, cost) in replace(edit pending, []) {
-      if text.size > room or cost > 100 { continue }
+      if text.size > room { continue }
       if reached.get((at, text)) is some(known) and known <= cost { continue }
       reached[(at, text)] = cost
       if at == rest.size { whole[text] = cost }
@@ -126,13 +156,42 @@ fn least_cost(parts: [Text], rewrites: Map<Text, Int>, swaps_left: Int) -> Int? 
   options.min()
 }
 
+// Returns every spelling that can be reached at any cost, with that cost, in order.
+fn Model.matches(self, query: Str) -> List<(Int, Text)> {
+  rewrites = all_rewrites(query, @rules, 8)
+  var direct = Map<Text, Int>(), ranked = List<(Int, Text)>()
+  for spelling, parts in @breaks {
+    if least_cost(parts, rewrites, 2) is some(cost) { direct[spelling] = cost }
+  }
+
+  for spelling in @breaks.keys() {
+    routes = @word(spelling).filter_map(via => {
+      direct.get(via).map(cost => if via == spelling { cost } else { cost + 5 })
+    })
+
+    if routes.min() is some(cost) { ranked.push((cost, spelling)) }
+  }
+
+  ranked.sorted()
+}
+
+// Returns the syllables that a match's swaps have to use, which are those of the spelling that the
+// last swap gives.
+fn Model.swapped_syllables(self, found: Match) -> List<Text> {
+  some(:swap(last)) = found.steps.last_where(step => step is :swap(_)) else return []
+  breaks = @breaks.get(last.gives.replace("-", "")) else panic("swaps end at a known spelling")
+  expect last.gives == breaks.join("-")
+  breaks
+}
+
 // Follows a match's steps from the query, as a reader would.
-fn expect_sound_steps(query: Str, found: Match, rules: Map<(Text, Text), Int>, breaks: [Text]) {
+fn Model.expect_sound_steps(self, query: Str, found: Match) {
   var word: Text = query, total = 0
+  breaks = @swapped_syllables(found)
   for step in found.steps {
     match step {
       :substitute(Substituted { from, to, gives, cost }) => {
-        expect rules.get((from, to)) == some(cost)
+        expect @rules.get((from, to)) == some(cost)
         expect List.filled_by(word.size + 1, at => at).any(at => {
           word[at..].starts_with(from) and "{word[..at]}{to}{word[at + from.size..]}" == gives
         })
@@ -140,10 +199,15 @@ fn expect_sound_steps(query: Str, found: Match, rules: Map<(Text, Text), Int>, b
         word = gives
         total += cost
       }
-      :variant(_) => panic("the model groups no spellings")
+      :variant(Variant { headword, gives, cost }) => {
+        expect gives != word and cost == 5
+        expect headword == @headword(word) and headword == @headword(gives)
+        word = gives
+        total += cost
+      }
       :swap(Swapped { syllables, gives, cost }) => {
         parts = gives.split('-').map(part => copy part)
-        expect parts.sorted() == breaks.sorted()
+        expect parts.sorted() == breaks.sorted() and cost == 30
         expect swaps_back_to(parts, syllables, word)
         word = parts.join("")
         total += cost
@@ -166,34 +230,72 @@ fn swaps_back_to(parts: [Text], pair: (Text, Text), word: Str) -> Bool {
   false
 }
 
-test "a search agrees with the model" (typed: List<Pieces>, given: [Rule; 3], heard: Pieces) {
-  var words = Lexicon(), known = Map<Text, List<Text>>(), rules = Map<(Text, Text), Int>()
+fn lexicon_and_model(
+  typed: [Pieces],
+  regroupings: [Regrouping],
+  given: [Rule],
+) -> (Lexicon, Model) {
+  var words = Lexicon(), model = Model {}
   for pieces in typed {
     parts = pieces.map(piece => copy piece.name)
     words.add_spelling(parts.join("-"))
-    known[parts.join("")] = parts
+    model.breaks[parts.join("")] = parts
+    model.headwords[parts.join("")] = parts.join("")
+  }
+
+  known = model.breaks.keys().map(spelling => spellings.read_spelling(spelling))
+  for regrouping in regroupings {
+    if known.is_empty() { break }
+    spelling = known[Int(regrouping.spelling) % known.size]
+    if regrouping.into.map(number => known[Int(number) % known.size]) is some(into) {
+      words.group(spelling, into)
+      model.group(spelling, into)
+    } else {
+      words.ungroup(spelling)
+      model.ungroup(spelling)
+    }
   }
 
   for rule in given.filter(rule => rule.second != some(rule.first)) {
     first: Text = rule.first.name
     second: Text = rule.second?.name else ""
     words.set_substitution(first, second, rule.cost)
-    rules[(first, second)] = rule.cost
-    rules[(second, first)] = rule.cost
+    model.rules[(first, second)] = rule.cost
+    model.rules[(second, first)] = rule.cost
   }
 
+  (words, model)
+}
+
+fn listed(matches: [(Int, Text)]) -> Text {
+  matches.map(((cost, spelling)) => "{spelling} {cost}").join(", ")
+}
+
+test "a search agrees with the model" (
+  typed: List<Pieces>,
+  regroupings: List<Regrouping>,
+  given: [Rule; 3],
+  heard: Pieces,
+) {
+  (words, model) = lexicon_and_model(typed, regroupings, given)
   query = spellings.read_spelling(heard.map(piece => piece.name).join(""))
-  rewrites = all_rewrites(query, rules, 8)
-  var expected = List<(Int, Text)>()
-  for spelling, parts in known {
-    if least_cost(parts, rewrites, 2) is some(cost) and cost <= 100 {
-      expected.push((cost, spelling))
+  expected = model.matches(query).filter(((cost, _)) => cost <= 1_000)
+  for found in find(words, query, 1_000, 1_000) { model.expect_sound_steps(query, found) }
+
+  // A `max_cost` or a `limit` can only go wrong at a match, so this cuts at each of them.
+  var cuts: List<MaxCost> = [100, 1_000]
+  for (cost, _) in expected {
+    for cut in [cost - 1, cost].filter_map(each_cost => MaxCost.of(each_cost)) {
+      cuts.push_unique(cut)
     }
   }
 
-  expect costs(words, query, limit: 1_000)
-    == expected.sorted().map(((cost, spelling)) => "{spelling} {cost}").join(", ")
-  for found in find(words, query, 100, 1_000) {
-    expect_sound_steps(query, found, rules, known.get(found.spelling) else panic("it's known"))
+  for max_cost in cuts {
+    expect costs(words, query, max_cost, 1_000)
+      == listed(expected.filter(((cost, _)) => cost <= max_cost))
+  }
+
+  for limit in 1..=expected.size {
+    expect costs(words, query, 1_000, limit) == listed(expected[..limit])
   }
 }

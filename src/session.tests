@@ -1,0 +1,203 @@
+// Several clients take turns at random on one store, and every reply has to be the model's.
+import json
+import system { FakeDisk, FakeEnv }
+import server/saved_state
+import ./examples { Consent }
+import ./model { Book, Entry, Heard, Person, Sense, Sieve, Sifter, Tape, Word }
+import ./rejection { Code }
+
+with Env = FakeEnv {}, Fs, Disk, FileInfo, FileControl = FakeDisk.new()
+
+table Name | role: Role {
+  guest    | :reader
+  rita     | :researcher
+  edna     | :editor
+  eric     | :editor
+}
+
+type Limit = Int where 1 <= it <= 2
+type MinSpeakers = Int where 0 <= it <= 2
+
+type Listing = meanings(Word?, Sieve, MinSpeakers) | examples(Sense, Sieve)
+
+type Write =
+  | define(Sense, Word)
+  | record(Tape, Heard)
+  | set_consent(Tape, Consent)
+  | withdraw(Tape)
+  | withdraw_speaker(Person)
+
+type Event =
+  | write(Name, Write)
+  | set_every_consent(Consent)  // This is sure to reach whatever a cursor holds.
+
+// Everyone opens the listing, the events happen, and everyone reads a page from each of their
+// cursors.
+data Round { listing: Listing, events: [Event; 3], limit: Limit }
+
+// ## Requests
+
+fn filter_of(sieve: Sieve) -> protocol.Filter {
+  sifter = Sifter(sieve)
+  protocol.Filter {
+    neighborhood: sifter.place.map(place => copy place.name),
+    from_year: sifter.since?.year,
+    to_year: sifter.until?.year,
+    consent: sifter.only,
+  }
+}
+
+fn Listing.request(self, limit: protocol.PageSize) -> Request {
+  match self {
+    :meanings(word, sieve, min_speakers) => :meanings(protocol.ListMeanings {
+      spelling: word.map(wanted => copy wanted.name),
+      filter: filter_of(sieve),
+      min_speakers,
+      limit,
+    })
+    :examples(sense, sieve) =>
+      :examples(protocol.ListExamples { meaning: sense.name, filter: filter_of(sieve), limit })
+  }
+}
+
+fn Write.request(self) -> Request {
+  match self {
+    :define(sense, word) =>
+      :add_meaning(protocol.AddMeaning { id: sense.name, spelling: word.name, gloss: "first" })
+    :record(tape, row) => :add_example(protocol.AddExample {
+      id: tape.name,
+      meaning: row.sense.name,
+      spelling: "mbao",
+      text: "words of {tape.name}",
+      speaker: row.person.name,
+      neighborhood: row.place.name,
+      year: row.season.year,
+      consent: row.consent,
+    })
+    :set_consent(tape, consent) => :set_consent(protocol.SetConsent { example: tape.name, consent })
+    :withdraw(tape) => :withdraw(protocol.Withdraw { example: tape.name })
+    :withdraw_speaker(person) =>
+      :withdraw_speaker(protocol.WithdrawSpeaker { speaker: person.name })
+  }
+}
+
+// A client's real session, and what the model keeps for it.
+type Client {
+  session: Session = Session(),
+  views: Map<Int, model.View> = Map(),
+  last_cursor: Int = 0,
+}
+
+fn Client.ask(edit self, request: Request) -> Reply {
+  @session.respond(json.encode(request), token => Role.from_name(token))
+}
+
+// A refusal's message isn't compared.
+fn expect_reply(reply: Reply, expected: fn() -> Reply fails Code) {
+  wanted = expected() catch code {
+    expect reply is :error(reason) and reason.code == code
+    return
+  }
+
+  expect reply.line() == wanted.line()
+}
+
+// ## The server beside the model
+
+type World { clients: List<Client>, saved: Book = Book {} }
+
+// Signs everyone in, and adds three meanings and the fieldwork. Until there's a "note", its
+// examples go to "coin", which then has enough for several pages.
+fn World.new(fieldwork: [Heard; 8]) -> World {
+  var world = World { clients: Name.all.map(_ => Client {}) }
+  for name in [Name.rita, :edna, :eric] {
+    request = Request.sign_in(protocol.SignIn { token: name.role.name })
+    expect world.clients[Int(name)].ask(request) is :signed_in(_)
+  }
+
+  for word in Word.all {
+    added = Request.add_spelling(protocol.OneSpelling { spelling: word.name })
+    expect world.clients[Int(Name.rita)].ask(added) is :ok
+  }
+
+  for (sense, word) in [(Sense.coin, Word.mbao), (:fare, :mbao), (:wood, :mbau)] {
+    world.write(:rita, :define(sense, word))
+  }
+
+  for at, row in fieldwork {
+    sense = if row.sense is :note { Sense.coin } else { row.sense }
+    world.write(:rita, :record(Tape.all[at], Heard { ..row, sense }))
+  }
+
+  world
+}
+
+fn World.write(edit self, name: Name, write: Write) {
+  reply = @clients[Int(name)].ask(write.request())
+  expect_reply(reply, () => {
+    if name.role is :reader { fail Code.forbidden }
+    match write {
+      :define(sense, word) => @saved.define(sense, Entry { word, gloss: "first" })
+      :record(tape, row) => @saved.record(tape, row)
+      :set_consent(tape, consent) => @saved.set_consent(tape, consent)
+      :withdraw(tape) => @saved.withdraw(tape)
+      :withdraw_speaker(person) => @saved.withdraw_speaker(person)
+    }
+
+    :ok
+  })
+}
+
+fn World.open(edit self, name: Name, listing: Listing, limit: protocol.PageSize) {
+  edit client = @clients[Int(name)]
+  expect_reply(client.ask(listing.request(limit)), () => {
+    var view = match listing {
+      :meanings(word, sieve, least) => @saved.meanings(name.role, word, Sifter(sieve), least)
+      :examples(sense, sieve) => @saved.examples(name.role, sense, Sifter(sieve))
+    }
+
+    page = view.turn(@saved, limit, client.last_cursor + 1)
+    if view.is_finished() { return page }
+    if client.views.size == 8 { fail Code.limit }
+    client.last_cursor += 1
+    client.views[client.last_cursor] = view
+    page
+  })
+}
+
+fn World.turn_pages(edit self, limit: Limit) {
+  for edit client in @clients {
+    for cursor in client.views.keys() {
+      expect_reply(client.ask(:next(protocol.NextPage { cursor, limit })), () => {
+        edit view = client.views.get(cursor) else panic("it's open")
+        view.turn(@saved, limit, cursor)
+      })
+    }
+
+    client.views.retain((_, view) => not view.is_finished())
+  }
+}
+
+fn World.play(edit self, event: Event) {
+  match event {
+    :write(name, write) => @write(name, write)
+    :set_every_consent(consent) => for tape in Tape.all {
+      @write(:rita, :set_consent(tape, consent))
+    }
+  }
+
+  for name in Name.all { @open(name, :meanings(none, [], 0), 100) }
+}
+
+test "every reply agrees with the model" (fieldwork: [Heard; 8], rounds: [Round; 8]) {
+  with saved_state.Store = database.open_in("data") {
+    var world = World(fieldwork)
+    for round in rounds {
+      for name in Name.all { world.open(name, round.listing, 1) }
+      for event in round.events { world.play(event) }
+      world.turn_pages(round.limit)
+    }
+
+    while world.clients.any(client => not client.views.is_empty()) { world.turn_pages(1) }
+  }
+}

@@ -27,9 +27,15 @@ pub data Heard { sense: Sense, person: Person, consent: Consent, place: Place, s
 pub data Entry { word: Word, gloss: Text }
 
 pub data Book {
+  headwords: [Word; 3] = [:bao, :mbao, :mbau],  // by `Int(word)`
   senses: Map<Sense, Entry> = Map(),
   heard: Map<Tape, Heard> = Map(),
   withdrawn: Set<Tape> = Set(),
+  commits: List<List<Topic>> = [],  // what each one edited
+}
+
+pub fn Book.variants(self, word: Word) -> List<Word> {
+  Word.all.filter(other => @headwords[Int(other)] == @headwords[Int(word)])
 }
 
 pub fn Book.define(edit self, sense: Sense, entry: Entry) {
@@ -66,6 +72,92 @@ pub fn Book.tapes_where(self, is_wanted: fn(Heard) -> Bool) -> List<Tape> {
   Tape.all.filter(tape => @heard.get(tape) is some(row) and is_wanted(row))
 }
 
+// ## Editing
+
+pub type Change =
+  | group(Word, Word)
+  | ungroup(Word)
+  | split(Sense, Sense, List<Tape>)
+  | merge(Sense, Sense)
+  | reassign(Sense, Sense, List<Tape>)
+  | reword(Sense, Text)
+
+pub type Topic = word(Word) | sense(Sense)
+
+fn Book.topics(self, change: Change) -> List<Topic> {
+  match change {
+    :group(word, into) => (@variants(word) + @variants(into)).map(one => Topic.word(one))
+    :ungroup(word) => @variants(word).map(one => Topic.word(one))
+    :split(from, into, _) | :merge(from, into) | :reassign(from, into, _) => [
+      :sense(from),
+      :sense(into),
+    ]
+    :reword(sense, _) => [:sense(sense)]
+  }
+}
+
+fn Book.entry(self, sense: Sense) -> Entry { @senses.get(sense) else fail Code.missing }
+
+fn Book.apply(edit self, change: Change) {
+  match change {
+    :group(word, into) => {
+      headword = @headwords[Int(into)]
+      for member in @variants(word) { @headwords[Int(member)] = headword }
+    }
+    :ungroup(word) => {
+      others = @variants(word).filter(other => other != word)
+      if @headwords[Int(word)] == word {
+        for other in others { @headwords[Int(other)] = others[0] }
+      }
+
+      @headwords[Int(word)] = word
+    }
+    :split(from, into, tapes) => {
+      @define(into, Entry { word: @entry(from).word, gloss: "split" })
+      @move(from, into, tapes)
+    }
+    :merge(from, into) => {
+      if not @variants(@entry(from).word).has(@entry(into).word) { fail Code.invalid }
+      @move(from, into, @tapes_where(row => row.sense == from))
+      _ = @senses.swap_remove(from)
+    }
+    :reassign(from, into, tapes) => @move(from, into, tapes)
+    :reword(sense, gloss) => @senses[sense] = Entry { ..@entry(sense), gloss }
+  }
+}
+
+fn Book.move(edit self, from: Sense, into: Sense, tapes: [Tape]) {
+  if from == into { fail Code.invalid }
+  if not @senses.has(from) or not @senses.has(into) { fail Code.missing }
+  kept = tapes.filter(tape => not @withdrawn.has(tape))
+  if kept.any(tape => @heard.get(tape)?.sense != some(from)) { fail Code.missing }
+  for tape, edit row in @heard {
+    if kept.has(tape) { row.sense = into }
+  }
+}
+
+// An editor's transaction, which began after this many commits.
+pub data Draft { commits_before: Size, changes: List<Change> = [] }
+
+// Makes the change on top of the draft's earlier ones, and returns what it edits.
+pub fn Draft.try_change(self, edit book: Book, change: Change) -> List<Topic> {
+  topics = book.topics(change)
+  rivals = book.commits[@commits_before..]
+  if rivals.any(edited => topics.any(topic => edited.has(topic))) { fail Code.conflict }
+  book.apply(change)
+  topics
+}
+
+// Returns the book as the editor sees it, and what they've edited.
+pub fn Draft.on_top_of(self, saved: Book) -> (Book, List<Topic>) {
+  var book = copy saved, topics = List<Topic>()
+  for change in @changes {
+    topics.append(@try_change(edit book, change) catch _ { fail Code.conflict })
+  }
+
+  (book, topics)
+}
+
 // ## Reading
 
 pub type Narrowing = at(Place) | since(Season) | until(Season) | only(Consent)
@@ -94,7 +186,7 @@ pub fn Sifter.new(sieve: Sieve) -> Sifter {
   sifter
 }
 
-fn Sifter.check(self) {
+pub fn Sifter.check(self) {
   if (@since else :early).year > (@until else :late).year { fail Code.invalid }
 }
 
@@ -115,11 +207,10 @@ fn Book.voices(self, tapes: [Tape]) -> Int {
 }
 
 pub fn Book.meanings(self, role: Role, word: Word?, sifter: Sifter, min_speakers: Int) -> View {
-  sifter.check()
   var ranked = List<(Int, Item)>()
   for sense in Sense.all {
     entry = @senses.get(sense) else continue
-    if word is some(wanted) and entry.word != wanted { continue }
+    if word is some(wanted) and not @variants(wanted).has(entry.word) { continue }
     tapes = @tapes_where(row => row.sense == sense and sifter.passes(row, role))
     if @voices(tapes) >= min_speakers {
       ranked.push((@voices(tapes), :meaning(sense, entry, tapes)))
@@ -130,7 +221,6 @@ pub fn Book.meanings(self, role: Role, word: Word?, sifter: Sifter, min_speakers
 }
 
 pub fn Book.examples(self, role: Role, sense: Sense, sifter: Sifter) -> View {
-  sifter.check()
   if not @senses.has(sense) { fail Code.missing }
   tapes = @tapes_where(row => row.sense == sense and sifter.passes(row, role))
   View { role, sifter, min_speakers: none, items: tapes.map(tape => Item.example(tape)) }

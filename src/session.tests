@@ -3,7 +3,7 @@ import json
 import system { FakeDisk, FakeEnv }
 import server/saved_state
 import ./examples { Consent }
-import ./model { Book, Entry, Heard, Person, Sense, Sieve, Sifter, Tape, Word }
+import ./model { Book, Change, Draft, Entry, Heard, Person, Sense, Sieve, Sifter, Tape, Word }
 import ./rejection { Code }
 
 with Env = FakeEnv {}, Fs, Disk, FileInfo, FileControl = FakeDisk.new()
@@ -27,13 +27,29 @@ type Write =
   | withdraw(Tape)
   | withdraw_speaker(Person)
 
+// An edit that moves examples takes that person's, as the editor sees them, and perhaps a stray
+// one.
+type Wish =
+  | group(Word, Word)
+  | ungroup(Word)
+  | split(Sense, Sense, Person, stray: Tape?)
+  | merge(Sense, Sense)
+  | reassign(Sense, Sense, Person, stray: Tape?)
+  | reword(Sense)
+
+type Editor = Name where it is :edna | :eric
+
 type Event =
   | write(Name, Write)
   | set_every_consent(Consent)  // This is sure to reach whatever a cursor holds.
+  | draft(Editor, Wish, Wish)   // This begins a transaction, unless one is open.
+  | rivals(Wish, Wish)          // Each editor drafts one.
+  | commit(Editor, rolls_back_if_refused: Bool)
+  | rollback(Editor)
 
 // Everyone opens the listing, the events happen, and everyone reads a page from each of their
 // cursors.
-data Round { listing: Listing, events: [Event; 3], limit: Limit }
+data Round { listing: Listing, events: [Event; 4], limit: Limit }
 
 // ## Requests
 
@@ -81,11 +97,53 @@ fn Write.request(self) -> Request {
   }
 }
 
+fn request_for(change: Change) -> Request {
+  match change {
+    :group(word, into) => :group(editing.Group { spelling: word.name, into: into.name })
+    :ungroup(word) => :ungroup(editing.Ungroup { spelling: word.name })
+    :split(from, into, tapes) => :split(editing.Split {
+      meaning: from.name,
+      into: into.name,
+      gloss: "split",
+      examples: ids_of(tapes),
+    })
+    :merge(from, into) => :merge(editing.Merge { meaning: from.name, into: into.name })
+    :reassign(from, into, tapes) =>
+      :reassign(editing.Reassign { meaning: from.name, into: into.name, examples: ids_of(tapes) })
+    :reword(sense, gloss) => :reword(editing.Reword { meaning: sense.name, gloss })
+  }
+}
+
+fn ids_of(tapes: [Tape]) -> List<examples.ExampleId> { tapes.map(tape => copy tape.name) }
+
+fn Wish.change(self, editor: Name, seen: Book) -> Change {
+  match self {
+    :group(word, into) => :group(word, into)
+    :ungroup(word) => :ungroup(word)
+    :split(from, into, person, stray) => :split(from, into, chosen(seen, from, person, stray))
+    :merge(from, into) => :merge(from, into)
+    :reassign(from, into, person, stray) => :reassign(from, into, chosen(seen, from, person, stray))
+    :reword(sense) => :reword(sense, "{editor.name}'s after {seen.commits.size}")
+  }
+}
+
+fn chosen(seen: Book, sense: Sense, person: Person, stray: Tape?) -> List<Tape> {
+  var tapes = seen.tapes_where(row => row.sense == sense and row.person == person)
+  if stray is some(tape) { tapes.push(tape) }
+  tapes
+}
+
 // A client's real session, and what the model keeps for it.
 type Client {
   session: Session = Session(),
   views: Map<Int, model.View> = Map(),
   last_cursor: Int = 0,
+  draft: Draft? = none,
+}
+
+fn Client.sees(self, saved: Book) -> Book {
+  draft = @draft else return saved
+  draft.on_top_of(saved).0
 }
 
 fn Client.ask(edit self, request: Request) -> Reply {
@@ -136,6 +194,8 @@ fn World.write(edit self, name: Name, write: Write) {
   reply = @clients[Int(name)].ask(write.request())
   expect_reply(reply, () => {
     if name.role is :reader { fail Code.forbidden }
+    is_fieldwork = write is :define(_, _) | :record(_, _)
+    if is_fieldwork and @clients[Int(name)].draft is not none { fail Code.transaction }
     match write {
       :define(sense, word) => @saved.define(sense, Entry { word, gloss: "first" })
       :record(tape, row) => @saved.record(tape, row)
@@ -151,9 +211,15 @@ fn World.write(edit self, name: Name, write: Write) {
 fn World.open(edit self, name: Name, listing: Listing, limit: protocol.PageSize) {
   edit client = @clients[Int(name)]
   expect_reply(client.ask(listing.request(limit)), () => {
+    sifter = match listing {
+      :meanings(_, sieve, _) | :examples(_, sieve) => Sifter(sieve)
+    }
+
+    sifter.check()
+    seen = client.sees(@saved)
     var view = match listing {
-      :meanings(word, sieve, least) => @saved.meanings(name.role, word, Sifter(sieve), least)
-      :examples(sense, sieve) => @saved.examples(name.role, sense, Sifter(sieve))
+      :meanings(word, _, least) => seen.meanings(name.role, word, sifter, least)
+      :examples(sense, _) => seen.examples(name.role, sense, sifter)
     }
 
     page = view.turn(@saved, limit, client.last_cursor + 1)
@@ -178,15 +244,72 @@ fn World.turn_pages(edit self, limit: Limit) {
   }
 }
 
+fn World.look_up(edit self, name: Name, word: Word) {
+  edit client = @clients[Int(name)]
+  expect_reply(client.ask(:word(protocol.OneSpelling { spelling: word.name })), () => {
+    seen = client.sees(@saved)
+    :word(protocol.Word {
+      headword: seen.headwords[Int(word)].name,
+      spellings: seen.variants(word).map(variant => copy variant.name),
+    })
+  })
+}
+
+fn World.draft(edit self, editor: Editor, wish: Wish) {
+  edit client = @clients[Int(editor)]
+  if client.draft is none { expect client.ask(:begin) is :ok }
+  client.draft = client.draft else Draft { commits_before: @saved.commits.size }
+  change = wish.change(editor, client.sees(@saved) catch _ { copy @saved })
+  expect_reply(client.ask(request_for(change)), () => {
+    var seen = client.sees(@saved)
+    edit draft = client.draft else panic("it has begun")
+    _ = draft.try_change(edit seen, change)
+    draft.changes.push(change)
+    :ok
+  })
+}
+
+fn World.commit(edit self, editor: Editor) {
+  edit client = @clients[Int(editor)]
+  expect_reply(client.ask(:commit), () => {
+    (book, topics) = (client.draft else fail Code.transaction).on_top_of(@saved)
+    @saved = Book { ..book, commits: book.commits + [topics] }
+    client.draft = none
+    :ok
+  })
+}
+
+fn World.rollback(edit self, editor: Editor) {
+  edit client = @clients[Int(editor)]
+  expect_reply(client.ask(:rollback), () => {
+    if client.draft.take() is none { fail Code.transaction }
+    :ok
+  })
+}
+
 fn World.play(edit self, event: Event) {
   match event {
     :write(name, write) => @write(name, write)
     :set_every_consent(consent) => for tape in Tape.all {
       @write(:rita, :set_consent(tape, consent))
     }
+    :draft(editor, first, second) => for wish in [first, second] { @draft(editor, wish) }
+    :rivals(ednas, erics) => {
+      @draft(:edna, ednas)
+      @draft(:eric, erics)
+    }
+    :commit(editor, rolls_back_if_refused) => {
+      @commit(editor)
+      if rolls_back_if_refused { @rollback(editor) }
+    }
+    :rollback(editor) => @rollback(editor)
   }
 
-  for name in Name.all { @open(name, :meanings(none, [], 0), 100) }
+  // Each client then sees what's saved, with their own edits and nobody else's.
+  for name in Name.all {
+    @open(name, :meanings(none, [], 0), 100)
+    for word in Word.all { @look_up(name, word) }
+  }
 }
 
 test "every reply agrees with the model" (fieldwork: [Heard; 8], rounds: [Round; 8]) {

@@ -27,9 +27,9 @@ test "grouping joins whole words, and a word outlives its headword" {
   expect headwords(saved) == "cccd"
   saved.lexicon.add_spelling("a")
   expect headwords(saved) == "cccd"
-  commit(edit saved, [:ungroup(Ungroup { spelling: "c" })])
+  commit(edit saved, [ungroup("c")])
   expect headwords(saved) == "aacd"
-  commit(edit saved, [:ungroup(Ungroup { spelling: "b" })])
+  commit(edit saved, [ungroup("b")])
   expect headwords(saved) == "abcd"
 }
 
@@ -41,6 +41,19 @@ test "transactions conflict over one word, but not over different ones" {
   expect rival.commit(edit saved) fails Rejection { code: :conflict, .. }
   unrelated.commit(edit saved)
   expect headwords(saved) == "bbdd"
+}
+
+fn ungroup(spelling: Str) -> Edit { :ungroup(Ungroup { spelling }) }
+
+test "ungrouping conflicts with any other regrouping of that word, whichever commits first" {
+  pair = [ungroup("b"), each(ungroup("a"), ungroup("b"), ungroup("c"), group("d", "c"))]
+  first = each(0, 1)
+  var saved = state_with(["a", "b", "c", "d"])
+  commit(edit saved, [group("b", "a"), group("c", "a")])
+  rival = transaction_of(saved, [pair[1 - first]])
+  commit(edit saved, [pair[first]])
+  expect rival.preview(saved) fails Rejection { code: :conflict, .. }
+  expect rival.commit(edit saved) fails Rejection { code: :conflict, .. }
 }
 
 // ## Meanings
@@ -115,4 +128,38 @@ test "a new meaning isn't mistaken for an old one that had its id" {
   commit(edit saved, [merge("fare", "coin")])
   saved.add_meaning("fare", Meaning { spelling: "mbao", gloss: "food" })
   expect late.commit(edit saved) fails Rejection { code: :conflict, .. }
+}
+
+fn reassign(meaning: MeaningId, into: MeaningId, ids: List<ExampleId>) -> Edit {
+  :reassign(Reassign { meaning, into, examples: ids })
+}
+
+test "reassigning conflicts with an edit of either meaning, whichever commits first" {
+  other = each(
+    reassign("coin", "fare", ["e1"]),
+    reassign("fare", "wood", []),
+    split("wood", "note", []),
+    merge("fare", "coin"),
+    :reword(Reword { meaning: "wood", gloss: "a plank" }),
+  )
+  pair = [reassign("coin", "wood", ["e0"]), other]
+  first = each(0, 1)
+  var saved = mbao()
+  rival = transaction_of(saved, [pair[1 - first]])
+  commit(edit saved, [pair[first]])
+  expect rival.commit(edit saved) fails Rejection { code: :conflict, .. }
+}
+
+test "an edit that someone else has made impossible is a conflict" {
+  var saved = mbao()
+  saved.lexicon.add_spelling("mba-u")
+  saved.add_meaning("twenty", Meaning { spelling: "mbau", gloss: "20" })
+  commit(edit saved, [group("mbau", "mbao")])
+  merging = transaction_of(saved, [merge("coin", "twenty")])
+  splitting = transaction_of(saved, [split("coin", "note", ["e0"])])
+
+  commit(edit saved, [ungroup("mbau")])
+  saved.add_meaning("note", Meaning { spelling: "mbao", gloss: "a letter" })
+  expect merging.commit(edit saved) fails Rejection { code: :conflict, .. }
+  expect splitting.commit(edit saved) fails Rejection { code: :conflict, .. }
 }

@@ -257,6 +257,16 @@ test "a cursor belongs to its connection" {
   })
 }
 
+test "a cursor keeps the role that opened it" {
+  with_mbao(() => {
+    expect send("rita", example_request("e4", "wood", "kevo", "research")) == ok
+    expect counts(send("edna", first_meaning)) == "coin 2/2"
+    sign_in("edna")
+    page = send("edna", next_page)
+    expect counts(page) == "wood 1/1" and not page.contains("otis")
+  })
+}
+
 test "closing a cursor makes room for another" {
   with_mbao(() => {
     for _ in 0..8 { expect counts(send("reader", first_meaning)) == "coin 2/2" }
@@ -442,6 +452,25 @@ test "a refused edit leaves the transaction as it was, and a lost connection dis
     expect ranks("edna") == "coin 1/2, note 1/1"
     scenarios.close("edna")
     expect ranks("edna") == "coin 2/2, wood 1/1"
+  })
+}
+
+test "an example disappears from cursors that were opened inside a transaction" {
+  withdrawer = each("rita", "edna")
+  ending = each("", commit, rollback)
+  with_mbao(() => {
+    draft("edna", [split_coin, merge_wood])
+    expect counts(send("edna", first_meaning)) == "coin 1/2"
+    expect send("edna", `{"op":"examples","meaning":"coin","limit":1}`).ends_with(`"cursor":2}`)
+    for id in ["e2", "e3"] {
+      request = json.object().put("op", "withdraw").put("example", id).finish()
+      expect send(withdrawer, request) == ok
+    }
+
+    if ending != "" { expect send("edna", ending) == ok }
+    expect send("edna", next_page) == `{"reply":"meanings","meanings":[]}`
+    expect send("edna", `{"op":"next","cursor":2}`) == `{"reply":"examples","examples":[]}`
+    expect ranks("edna") == "coin 1/1"
   })
 }
 

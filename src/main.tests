@@ -218,6 +218,20 @@ test "only staff are shown speakers, and examples that were shared for research"
   })
 }
 
+test "an example's words and speaker stay out of the log, even when it's refused" {
+  with_mbao(() => {
+    since = checkpoint()
+    request = example_request("e4", "wood", "kevo", "research")
+    expect refusal("rita", request.replace("2020", "20")) == "invalid"
+    expect send("rita", request) == ok
+    set_disk_fault(:full)
+    expect refusal("rita", request.replace(`"e4"`, `"e5"`)) == "unavailable"
+    expect refusal("rita", `{"op":"withdraw_speaker","speaker":"kevo"}`) == "unavailable"
+    expect since.places_reached("can't save a change") == [:log]
+    for secret in ["words of e4", "kevo"] { expect since.places_reached(secret).is_empty() }
+  })
+}
+
 test "a filter ignores a neighborhood's case, and its years have to be in order" {
   with_mbao(() => {
     request = `{"op":"meanings","spelling":"mbao","filter":{"neighborhood":" KIBERA"}}`

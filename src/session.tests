@@ -139,6 +139,7 @@ type Client {
   views: Map<Int, model.View> = Map(),
   last_cursor: Int = 0,
   draft: Draft? = none,
+  received: List<Text> = [],
 }
 
 fn Client.sees(self, saved: Book) -> Book {
@@ -147,7 +148,9 @@ fn Client.sees(self, saved: Book) -> Book {
 }
 
 fn Client.ask(edit self, request: Request) -> Reply {
-  @session.respond(json.encode(request), token => Role.from_name(token))
+  reply = @session.respond(json.encode(request), token => Role.from_name(token))
+  @received.push(reply.line())
+  reply
 }
 
 // A refusal's message isn't compared.
@@ -164,9 +167,8 @@ fn expect_reply(reply: Reply, expected: fn() -> Reply fails Code) {
 
 type World { clients: List<Client>, saved: Book = Book {} }
 
-// Signs everyone in, and adds three meanings and the fieldwork. Until there's a "note", its
-// examples go to "coin", which then has enough for several pages.
-fn World.new(fieldwork: [Heard; 8]) -> World {
+// Signs everyone in, and adds the spellings and three meanings.
+fn World.new() -> World {
   var world = World { clients: Name.all.map(_ => Client {}) }
   for name in [Name.rita, :edna, :eric] {
     request = Request.sign_in(protocol.SignIn { token: name.role.name })
@@ -182,12 +184,13 @@ fn World.new(fieldwork: [Heard; 8]) -> World {
     world.write(:rita, :define(sense, word))
   }
 
-  for at, row in fieldwork {
-    sense = if row.sense is :note { Sense.coin } else { row.sense }
-    world.write(:rita, :record(Tape.all[at], Heard { ..row, sense }))
-  }
-
   world
+}
+
+// There's no "note" yet, so its examples go to "coin", which then has enough for several pages.
+fn World.begin_with(edit self, tape: Tape, row: Heard) {
+  sense = if row.sense is :note { Sense.coin } else { row.sense }
+  @write(:rita, :record(tape, Heard { ..row, sense }))
 }
 
 fn World.write(edit self, name: Name, write: Write) {
@@ -314,7 +317,8 @@ fn World.play(edit self, event: Event) {
 
 test "every reply agrees with the model" (fieldwork: [Heard; 8], rounds: [Round; 8]) {
   with saved_state.Store = database.open_in("data") {
-    var world = World(fieldwork)
+    var world = World()
+    for at, row in fieldwork { world.begin_with(Tape.all[at], row) }
     for round in rounds {
       for name in Name.all { world.open(name, round.listing, 1) }
       for event in round.events { world.play(event) }
@@ -323,4 +327,84 @@ test "every reply agrees with the model" (fieldwork: [Heard; 8], rounds: [Round;
 
     while world.clients.any(client => not client.views.is_empty()) { world.turn_pages(1) }
   }
+}
+
+// ## Two worlds, which the public mustn't be able to tell apart
+
+// `secret` and `erics_draft` only happen in the world that has secrets.
+data Day { listing: Listing, taken_back: Tape?, committed: Wish, secret: Secret, erics_draft: Wish }
+
+type Secret = record(Tape, Heard) | withdraw(Tape)
+
+// In the world with secrets, everyone has another's code.
+fn code_of(person: Person, has_secrets: Bool) -> Person {
+  if has_secrets { Person.all[(Int(person) + 1) % Person.all.size] } else { person }
+}
+
+fn Wish.in_world(self, has_secrets: Bool) -> Wish {
+  match self {
+    :split(from, into, person, _) => :split(from, into, code_of(person, has_secrets), none)
+    :reassign(from, into, person, _) => :reassign(from, into, code_of(person, has_secrets), none)
+    else => self
+  }
+}
+
+fn World.add_secret(edit self, secret: Secret) {
+  match secret {
+    :record(tape, row) => @write(:rita, :record(tape, Heard { ..row, consent: :research }))
+    :withdraw(tape) => if @saved.heard.get(tape)?.consent == :research {
+      @write(:rita, :withdraw(tape))
+    }
+  }
+}
+
+// The guest tries each request that names an example or a speaker.
+fn World.pry(edit self, row: Heard) {
+  for person in Person.all { @write(:guest, :withdraw_speaker(person)) }
+  for tape in Tape.all {
+    for write in [Write.record(tape, row), :withdraw(tape), :set_consent(tape, :public)] {
+      @write(:guest, write)
+    }
+  }
+}
+
+// Returns every line that the guest was sent. The world without secrets never hears the research
+// examples, and what's kept for research in the other is withdrawn there.
+fn guest_transcript(fieldwork: [Heard; 10], days: [Day], has_secrets: Bool) -> List<Text> {
+  with saved_state.Store = database.open_in("{has_secrets}") {
+    var world = World()
+    for at, row in fieldwork {
+      if row.consent is :research and not has_secrets { continue }
+      world.begin_with(Tape.all[at], Heard { ..row, person: code_of(row.person, has_secrets) })
+    }
+
+    for day in days {
+      world.open(:guest, day.listing, 1)
+      if day.taken_back is some(tape) {
+        world.write(
+          :rita,
+          if has_secrets { :set_consent(tape, :research) } else { :withdraw(tape) },
+        )
+      }
+
+      if has_secrets {
+        world.add_secret(day.secret)
+        world.draft(:eric, day.erics_draft)
+      }
+
+      world.draft(:edna, day.committed.in_world(has_secrets))
+      world.play(:commit(:edna, true))
+      world.turn_pages(1)
+    }
+
+    world.pry(fieldwork[0])
+    copy world.clients[Int(Name.guest)].received
+  }
+}
+
+test "the public gets the same bytes, whatever research examples, codes and drafts are held" (
+  fieldwork: [Heard; 10],
+  days: [Day; 4],
+) {
+  expect guest_transcript(fieldwork, days, true) == guest_transcript(fieldwork, days, false)
 }

@@ -173,7 +173,7 @@ pub spec fn strands_no_example(before: Corpus, after: Corpus) -> Bool {
   }
 }
 
-spec fn Corpus.is_under(self, id: ExampleId, meaning: MeaningId) -> Bool {
+pub spec fn Corpus.is_under(self, id: ExampleId, meaning: MeaningId) -> Bool {
   @examples.row(id) is some(example) and example.meaning == meaning
 }
 

@@ -30,7 +30,7 @@ spec fn Scope.covers(self, example: Example) -> Bool {
 }
 
 // This is none if the example is out of scope, or is no longer in the corpus.
-spec fn Scope.speaker_of(self, source: Corpus, id: ExampleId) -> Speaker? {
+pub spec fn Scope.speaker_of(self, source: Corpus, id: ExampleId) -> Speaker? {
   if source.examples.row(id) is some(example) and @covers(example) {
     example.usage.speaker
   } else {
@@ -53,8 +53,16 @@ fn Scope.example(self, source: Corpus, id: ExampleId) -> Example? {
   if @admits(example) { example } else { none }
 }
 
-// Returns the ids of a meaning's examples that are in scope, in order.
+// `ids` has each of the meaning's examples that's in scope, once and in order, and no others.
+pub spec fn Scope.is_evidence(self, ids: [ExampleId], source: Corpus, meaning: MeaningId) -> Bool {
+  ids.strictly_sorted((a, b) => a < b) and every id: ExampleId {
+    ids.has(id) == (source.is_under(id, meaning) and @speaker_of(source, id) is not none)
+  }
+}
+
 pub fn Scope.evidence_for(self, source: Corpus, meaning: MeaningId) -> List<ExampleId> {
+  claim @is_evidence(result, source, meaning)
+
   source.examples_of(meaning).filter(id => @example(source, id) is not none)
 }
 
@@ -62,10 +70,15 @@ pub fn Scope.evidence_for(self, source: Corpus, meaning: MeaningId) -> List<Exam
 
 pub data Tally { speakers: Int, examples: Int }
 
+// The speaker of each of `ids` that's in scope.
+pub spec fn Scope.heard(self, source: Corpus, ids: [ExampleId]) -> [Speaker] {
+  ids.filter_map(id => @speaker_of(source, id))
+}
+
 // Counts those of `ids` that are in scope.
 pub fn Scope.tally(self, source: Corpus, ids: [ExampleId]) -> Tally {
-  spec heard = ids.filter_map(id => @speaker_of(source, id))
-  claim result.speakers == first_appearances(heard) and result.examples == heard.size
+  claim result.speakers == first_appearances(@heard(source, ids))
+  claim result.examples == @heard(source, ids).size
 
   speakers = ids.filter_map(id => @example(source, id).map(example => example.usage.speaker))
   Tally { speakers: count_different(speakers), examples: speakers.size }
@@ -87,7 +100,7 @@ fn count_different(speakers: [Speaker]) -> Int {
 }
 
 // A speaker adds one the first time that they're heard, and nothing after that.
-spec fn first_appearances(speakers: [Speaker]) -> Int {
+pub spec fn first_appearances(speakers: [Speaker]) -> Int {
   latest = speakers.last() else return 0
   earlier = speakers[..speakers.size - 1]
   first_appearances(earlier) + if earlier.has(latest) { 0 } else { 1 }

@@ -3,7 +3,7 @@
 // A view holds the ids of its examples, and nothing that a speaker said. Each page looks those ids
 // up in the corpus as it is by then, so it follows the speakers' current consent.
 import ./corpus { Corpus, Meaning }
-import ./evidence { Quote, Scope }
+import ./evidence { first_appearances, Quote, Scope }
 import ./examples { ExampleId, MeaningId, Prose }
 import ./spellings { Spelling }
 
@@ -12,17 +12,41 @@ const quotes_per_meaning = 3
 // `next` is where the following page starts, or none at the end of the view.
 pub data Page<T> { items: List<T>, next: Size? }
 
+// The page has just what's shown of the rows from `start` up to `next`, in order. It's full unless
+// it's the last, and there's a next page only if that has something to show.
+spec fn is_page_of<R: Exact, T: Exact + Equal>(
+  items: [T],
+  next: Int?,
+  rows: [R],
+  start: Int,
+  limit: Int,
+  shown: fn(R) -> T?,
+) -> Bool {
+  first = min(start, rows.size)
+  end = next else return items == rows[first..].filter_map(shown) and items.size <= limit
+  first <= end < rows.size
+    and items == rows[first..end].filter_map(shown)
+    and items.size == limit
+    and shown(rows[end]) is not none
+}
+
 // ## Examples
 
 pub type ExampleView { scope: Scope, ids: List<ExampleId> }
 
 pub fn ExampleView.new(source: Corpus, meaning: MeaningId, scope: Scope) -> ExampleView {
+  claim fails == (source.meanings.row(meaning) is none)
+  claim if succeeds {
+    result.scope == scope and scope.is_evidence(result.ids, source, meaning)
+  }
+
   _ = source.meaning(meaning)
   ExampleView { scope, ids: scope.evidence_for(source, meaning) }
 }
 
 pub fn ExampleView.page(self, current: Corpus, start: Size, limit: Size) -> Page<Quote> {
   claim every quote in result.items { quote.is_safe_for(@scope.role, current) }
+  claim is_page_of(result.items, result.next, @ids, start, limit, id => @scope.quote(current, id))
 
   quote_page(current, @scope, @ids, start, limit)
 }
@@ -35,9 +59,14 @@ fn quote_page(
   limit: Size,
 ) -> Page<Quote> {
   claim every quote in result.items { quote.is_safe_for(scope.role, current) }
+  claim is_page_of(result.items, result.next, ids, start, limit, id => scope.quote(current, id))
 
   var items = List<Quote>()
   for at in start..ids.size {
+    invariant items.size <= limit
+    invariant items
+      == ids[min(start, ids.size)..min(at, ids.size)].filter_map(id => scope.quote(current, id))
+
     quote = scope.quote(current, ids[at]) else continue
     if items.size == limit { return Page { items, next: at } }
     items.push(quote)
@@ -64,21 +93,39 @@ pub data Ranked {
 
 // Puts the meanings with the most speakers first, and breaks ties by id.
 pub fn Ranking.new(source: Corpus, ids: [MeaningId], scope: Scope, min_speakers: Size) -> Ranking {
-  var entries = List<Entry>()
-  for id in ids {
-    found = scope.evidence_for(source, id)
-    speakers = scope.tally(source, found).speakers
-    if speakers < min_speakers { continue }
-    entries.push(Entry {
-      id,
-      meaning: source.meaning(id),
-      evidence: found,
-      speakers_at_first: speakers,
-    })
+  claim result.scope == scope and result.min_speakers == min_speakers
+  claim every entry in result.entries { ids.has(entry.id) and entry.is_for(scope, source) }
+  claim every id in ids {
+    if Entry.of(source, id, scope, min_speakers) is some(entry) { result.entries.has(entry) }
   }
 
+  claim every i in 1..result.entries.size {
+    result.entries[i - 1].speakers_at_first >= result.entries[i].speakers_at_first
+  }
+
+  var entries = ids.filter_map(id => Entry.of(source, id, scope, min_speakers))
   entries.sort_by(entry => (-entry.speakers_at_first, entry.id[..]))
   Ranking { scope, min_speakers, entries }
+}
+
+spec fn Entry.is_for(self, scope: Scope, source: Corpus) -> Bool {
+  source.meanings.row(@id) == some(@meaning)
+    and scope.is_evidence(@evidence, source, @id)
+    and @speakers_at_first == first_appearances(scope.heard(source, @evidence))
+}
+
+// Returns none unless the meaning exists and has enough speakers.
+fn Entry.of(source: Corpus, id: MeaningId, scope: Scope, min_speakers: Size) -> Entry? {
+  claim if result is some(entry) { entry.id == id and entry.is_for(scope, source) }
+  spec heard = scope.heard(source, scope.evidence_for(source, id))
+  claim (result is none)
+    == (source.meanings.row(id) is none or first_appearances(heard) < min_speakers)
+
+  meaning = try source.meanings.get(id)
+  found = scope.evidence_for(source, id)
+  speakers = scope.tally(source, found).speakers
+  if speakers < min_speakers { return none }
+  Entry { id, meaning, evidence: found, speakers_at_first: speakers }
 }
 
 pub fn Ranking.page(self, current: Corpus, start: Size, limit: Size) -> Page<Ranked> {
@@ -86,10 +133,23 @@ pub fn Ranking.page(self, current: Corpus, start: Size, limit: Size) -> Page<Ran
     every quote in item.quotes { quote.is_safe_for(@scope.role, current) }
   }
 
+  claim is_page_of(
+    result.items,
+    result.next,
+    @entries,
+    start,
+    limit,
+    entry => @show(entry, current),
+  )
+
   var items = List<Ranked>()
   for at in start..@entries.size {
-    ranked = @entries[at].show(current, @scope)
-    if ranked.speakers < @min_speakers { continue }
+    invariant items.size <= limit
+    invariant items == @entries[min(start, @entries.size)..min(at, @entries.size)].filter_map(
+      entry => @show(entry, current)
+    )
+
+    ranked = @show(@entries[at], current) else continue
     if items.size == limit { return Page { items, next: at } }
     items.push(ranked)
   }
@@ -97,14 +157,25 @@ pub fn Ranking.page(self, current: Corpus, start: Size, limit: Size) -> Page<Ran
   Page { items, next: none }
 }
 
-fn Entry.show(self, current: Corpus, scope: Scope) -> Ranked {
-  tally = scope.tally(current, @evidence)
+// Returns none if too few of the meaning's speakers are left.
+fn Ranking.show(self, entry: Entry, current: Corpus) -> Ranked? {
+  spec heard = @scope.heard(current, entry.evidence)
+  claim (result is none) == (first_appearances(heard) < @min_speakers)
+  claim if result is some(item) {
+    item.id == entry.id
+      and item.speakers == first_appearances(heard)
+      and item.examples == heard.size
+      and every quote in item.quotes { quote.is_safe_for(@scope.role, current) }
+  }
+
+  tally = @scope.tally(current, entry.evidence)
+  if tally.speakers < @min_speakers { return none }
   Ranked {
-    id: @id,
-    spelling: @meaning.spelling,
-    gloss: @meaning.gloss,
+    id: entry.id,
+    spelling: entry.meaning.spelling,
+    gloss: entry.meaning.gloss,
     speakers: tally.speakers,
     examples: tally.examples,
-    quotes: quote_page(current, scope, @evidence, 0, quotes_per_meaning).items,
+    quotes: quote_page(current, @scope, entry.evidence, 0, quotes_per_meaning).items,
   }
 }

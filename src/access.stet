@@ -8,6 +8,9 @@ pub type Role = reader | researcher | editor
 
 pub Role is Json
 
+// A token never makes a client a reader again, who might still have a researcher's cursors.
+pub type StaffRole = Role where it is not :reader
+
 // Each role may do all that the ones before it may.
 pub table includes(role: Role, needed: Role) -> Bool {
   _           | :reader     => true
@@ -25,7 +28,7 @@ pub fn Staff.from_env() -> Staff {
   }
 }
 
-pub fn Staff.role_of(self, socket: net.Conn, token: Str) -> Role? {
+pub fn Staff.role_of(self, socket: net.Conn, token: Str) -> StaffRole? {
   if auth_throttle.verify_token_text(socket, token, @editors) is :valid(_) { return :editor }
   if auth_throttle.verify_token_text(socket, token, @researchers) is :valid(_) {
     return :researcher

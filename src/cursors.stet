@@ -1,25 +1,62 @@
 // One connection's open cursors. A cursor is a view, and how far into it the reader has got.
 import server/config
+import server/saved_state { Database }
+import ./access { Role }
 import ./corpus { Corpus }
-import ./protocol { CursorId, ExamplePage, MeaningPage, Reply }
+import ./protocol { CursorId, ExamplePage, ListExamples, ListMeanings, MeaningPage, Reply }
 import ./rejection { Rejection }
-import ./state { look_up }
+import ./spellings { read_spelling }
+import ./state { look_up, State }
 import ./views { ExampleView, Ranking }
 
 const max_open_cursors = 8
 
 pub type View = meanings(Ranking) | examples(ExampleView)
+pub type Listing = meanings(ListMeanings) | examples(ListExamples)
+
+pub fn View.new(state: State, listing: Listing, role: Role) -> View {
+  claim if succeeds { result.role() == role }
+
+  match listing {
+    :meanings(given) => {
+      scope = given.filter.scope_for(role)
+      ids = state.meanings_of(given.spelling.map(typed => read_spelling(typed)))
+      :meanings(Ranking(state.corpus, ids, scope, given.min_speakers))
+    }
+    :examples(given) =>
+      :examples(ExampleView(state.corpus, given.meaning, given.filter.scope_for(role)))
+  }
+}
+
+pub spec fn View.role(self) -> Role {
+  match self {
+    :meanings(ranking) => ranking.scope.role
+    :examples(listing) => listing.scope.role
+  }
+}
 
 data Cursor { view: Frozen<View>, start: Size }
 
-pub type Cursors { by_id: Map<CursorId, Cursor> = Map(), last_id: CursorId = 0 }
+pub type Cursors { by_id: Map<CursorId, Cursor> = Map(), pub readonly last_id: CursorId = 0 }
 
 pub fn Cursors.new() -> Cursors { Cursors {} }
 
+pub spec fn Cursors.are_public(self) -> Bool {
+  every _, cursor in @by_id { cursor.view.role() is :reader }
+}
+
 // Returns the view's first page, and keeps a cursor if there's more.
 pub fn Cursors.open(edit self, take view: Frozen<View>, limit: Size) -> Reply {
+  spec new_id = old @last_id + 1
+  claim if succeeds {
+    last Database<State>.state returned saved
+      and view.page(saved.corpus, new_id, 0, limit) is (page, rest)
+      and result == page
+      and if rest is some(start) { @by_id.get(new_id) == some(Cursor { view, start }) }
+  }
+
   id = @last_id + 1
-  (reply, next) = look_up(state => view.page(state.corpus, id, 0, limit))
+  (reply, next) = view.latest_page(id, 0, limit)
   start = next else return reply
   if @by_id.size >= max_open_cursors {
     fail Rejection(:limit, "a connection can have at most {max_open_cursors} open cursors")
@@ -36,8 +73,30 @@ pub fn Cursors.open(edit self, take view: Frozen<View>, limit: Size) -> Reply {
 
 // The last page closes the cursor.
 pub fn Cursors.next(edit self, id: CursorId, limit: Size) -> Reply {
+  // The page begins where the last one ended, and the cursor moves to where this one ends.
+  claim if succeeds {
+    (old @by_id).get(id) is some(was)
+      and last Database<State>.state returned saved
+      and was.view.page(saved.corpus, id, was.start, limit) is (page, rest)
+      and identical(result, page)
+      and rest == @by_id.get(id)?.start
+  }
+
+  claim if succeeds {
+    (old @by_id).get(id) is some(was)
+      and last Database<State>.state returned saved
+      and result.is_safe_for(was.view.role(), saved.corpus)
+  }
+
+  // No view changes, and no other cursor moves.
+  claim every other, cursor in @by_id {
+    (old @by_id).get(other) is some(was)
+      and cursor.view == was.view
+      and (other == id or cursor.start == was.start)
+  }
+
   cursor = @by_id.get(id) else fail not_open(id)
-  (reply, next) = look_up(state => cursor.view.page(state.corpus, id, cursor.start, limit))
+  (reply, next) = cursor.view.latest_page(id, cursor.start, limit)
   if next is some(start) { @by_id[id] = Cursor { ..cursor, start } } else { @close(id) }
   reply
 }
@@ -48,8 +107,24 @@ pub fn Cursors.close(edit self, id: CursorId) {
 
 fn not_open(id: CursorId) -> Rejection { Rejection(:missing, "there's no open cursor {id}") }
 
+// The page is built from the saved data as it is now, however old the view is.
+fn View.latest_page(self, id: CursorId, start: Size, limit: Size) -> (Reply, Size?) {
+  claim if succeeds {
+    last Database<State>.state returned saved
+      and identical(result, @page(saved.corpus, id, start, limit))
+      and result.0.is_safe_for(@role(), saved.corpus)
+  }
+
+  page = look_up(state => @page(state.corpus, id, start, limit))
+  prove last Database<State>.state returned saved
+    and identical(page, @page(saved.corpus, id, start, limit))
+  page
+}
+
 // Returns the reply, and where the next page starts.
-fn View.page(self, current: Corpus, id: CursorId, start: Size, limit: Size) -> (Reply, Size?) {
+pub fn View.page(self, current: Corpus, id: CursorId, start: Size, limit: Size) -> (Reply, Size?) {
+  claim result.0.is_safe_for(@role(), current)
+
   match self {
     :meanings(ranking) => {
       page = ranking.page(current, start, limit)

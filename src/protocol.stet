@@ -1,7 +1,7 @@
 // What goes over the wire. Each request and each reply is one line of JSON.
 import json { Json }
 import ./access { Role }
-import ./corpus { Meaning }
+import ./corpus { Corpus, Meaning }
 import ./editing
 import ./evidence { Quote, Scope }
 import ./examples { Consent, Example, ExampleId, MeaningId, Prose, Speaker, Usage, Year }
@@ -153,6 +153,17 @@ pub data ExamplePage { examples: List<Quote>, cursor: CursorId? }
 
 // Each spelling has hyphens between its syllables.
 pub data Word { headword: Text, spellings: List<Text> }
+
+// Every quote in the reply is of an example in `current`, which this role may read.
+pub spec fn Reply.is_safe_for(self, role: Role, current: Corpus) -> Bool {
+  match self {
+    :meanings(page) => every item in page.meanings {
+      every quote in item.quotes { quote.is_safe_for(role, current) }
+    }
+    :examples(page) => every quote in page.examples { quote.is_safe_for(role, current) }
+    :ok | :error(_) | :unconfirmed | :signed_in(_) | :matches(_) | :word(_) => true
+  }
+}
 
 pub fn parse(line: [u8]) -> Request {
   json.decode_strict<Request>(line) catch e { fail Rejection(:invalid, "{e}") }

@@ -3,7 +3,8 @@ import error
 import system
 import server/config
 import server/rules
-import ./access { Role }
+import server/saved_state { Database }
+import ./access { Role, StaffRole }
 import ./corpus { Corpus }
 import ./cursors { Cursors, View }
 import ./editing { Edit, Transaction }
@@ -13,7 +14,6 @@ import ./rejection { Rejection }
 import ./search
 import ./spellings { read_spelling }
 import ./state { database, look_up, Query, State }
-import ./views { ExampleView, Ranking }
 
 // Erasing an example was measured to take about 2 KB until the change is saved. A full server with
 // 64 MB allows a request 900 KB.
@@ -25,10 +25,16 @@ pub type Session {
   cursors: Cursors = Cursors.new(),
   transaction: Transaction? = none,
 }
+  claim if @role is :reader { @cursors.are_public() and @transaction is none }
 
 pub fn Session.new() -> Session { Session {} }
 
-pub fn Session.respond(edit self, line: [u8], check_token: fn(Str) -> Role?) -> Reply {
+pub fn Session.respond(edit self, line: [u8], check_token: fn(Str) -> StaffRole?) -> Reply {
+  // A page is checked against data that was read during this request, and for the client's role.
+  claim if result is :meanings(_) | :examples(_) {
+    last Database<State>.state returned saved and result.is_safe_for(old @role, saved.corpus)
+  }
+
   @run(protocol.parse(line), check_token) catch e {
     match e {
       Rejection(reason) => :error(reason)
@@ -52,7 +58,24 @@ fn Session.check_allowed(self, kind: protocol.Kind) {
   }
 }
 
-fn Session.run(edit self, request: Request, check_token: fn(Str) -> Role?) -> Reply {
+fn Session.run(edit self, request: Request, check_token: fn(Str) -> StaffRole?) -> Reply {
+  // The public saves nothing, and an editor's edits are only saved by their commit.
+  claim before Database.change {
+    match request {
+      :commit => old @role is :editor
+      :add_spelling(_) | :set_substitution(_) | :remove_substitution(_) => old @role is not :reader
+      :add_meaning(_) | :add_example(_) => old @role is not :reader
+      :set_consent(_) | :withdraw(_) | :withdraw_speaker(_) => old @role is not :reader
+      else => false
+    }
+  }
+
+  claim if succeeds and result is :meanings(_) | :examples(_) {
+    last Database<State>.state returned saved and result.is_safe_for(old @role, saved.corpus)
+  }
+
+  claim @role == old @role or request is :sign_in(_)
+
   @check_allowed(request.kind())
   match request {
     :sign_in(given) => {
@@ -65,17 +88,8 @@ fn Session.run(edit self, request: Request, check_token: fn(Str) -> Role?) -> Re
       :matches(protocol.Matches { matches })
     }
     :word(given) => :word(@see(state => describe_word(state, given.spelling)))
-    :meanings(given) => {
-      scope = given.filter.scope_for(@role)
-      spelling = given.spelling.map(typed => read_spelling(typed))
-      @open_view(given.limit, state => {
-        :meanings(Ranking(state.corpus, state.meanings_of(spelling), scope, given.min_speakers))
-      })
-    }
-    :examples(given) => {
-      scope = given.filter.scope_for(@role)
-      @open_view(given.limit, state => :examples(ExampleView(state.corpus, given.meaning, scope)))
-    }
+    :meanings(given) => @open_view(:meanings(given), given.limit)
+    :examples(given) => @open_view(:examples(given), given.limit)
     :next(given) => @cursors.next(given.cursor, given.limit)
     :close(given) => {
       @cursors.close(given.cursor)
@@ -126,14 +140,28 @@ fn describe_word(state: State, typed: Str) -> protocol.Word {
   }
 }
 
-fn Session.open_view(edit self, limit: Size, make_view: Query<View>) -> Reply {
-  view = @see(state => Frozen.of(make_view(state)))
+fn Session.open_view(edit self, listing: cursors.Listing, limit: Size) -> Reply {
+  claim if succeeds {
+    last Database<State>.state returned saved and result.is_safe_for(@role, saved.corpus)
+  }
+
+  claim if succeeds and @transaction is none {
+    any Database<State>.state returned opened {
+      View(opened, listing, @role) returns view
+        and last Database<State>.state returned saved
+        and result == view.page(saved.corpus, old @cursors.last_id + 1, 0, limit).0
+    }
+  }
+
+  view = @see(state => Frozen.of(View(state, listing, @role)))
   @cursors.open(view, limit)
 }
 
 // ## Editing
 
 fn Session.begin(edit self) -> Reply {
+  proved require @role is :editor
+
   if @transaction is not none {
     fail Rejection(:transaction, "a transaction is already open")
   }

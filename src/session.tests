@@ -148,7 +148,7 @@ fn Client.sees(self, saved: Book) -> Book {
 }
 
 fn Client.ask(edit self, request: Request) -> Reply {
-  reply = @session.respond(json.encode(request), token => Role.from_name(token))
+  reply = @session.respond(json.encode(request), token => StaffRole.of(try Role.from_name(token)))
   @received.push(reply.line())
   reply
 }
@@ -218,8 +218,8 @@ fn World.open(edit self, name: Name, listing: Listing, limit: protocol.PageSize)
       :meanings(_, sieve, _) | :examples(_, sieve) => Sifter(sieve)
     }
 
-    sifter.check()
     seen = client.sees(@saved)
+    sifter.check()
     var view = match listing {
       :meanings(word, _, least) => seen.meanings(name.role, word, sifter, least)
       :examples(sense, _) => seen.examples(name.role, sense, sifter)

@@ -32,7 +32,7 @@ spec fn is_page_of<R: Exact, T: Exact + Equal>(
 
 // ## Examples
 
-pub type ExampleView { scope: Scope, ids: List<ExampleId> }
+pub type ExampleView { pub readonly scope: Scope, ids: List<ExampleId> }
 
 pub fn ExampleView.new(source: Corpus, meaning: MeaningId, scope: Scope) -> ExampleView {
   claim fails == (source.meanings.row(meaning) is none)
@@ -79,7 +79,7 @@ fn quote_page(
 
 data Entry { id: MeaningId, meaning: Meaning, evidence: List<ExampleId>, speakers_at_first: Int }
 
-pub type Ranking { scope: Scope, min_speakers: Size, entries: List<Entry> }
+pub type Ranking { pub readonly scope: Scope, min_speakers: Size, entries: List<Entry> }
 
 // A meaning as it's sent to a client.
 pub data Ranked {

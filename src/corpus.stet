@@ -3,6 +3,7 @@
 import system
 import server/store
 import ./examples { Consent, Example, ExampleId, MeaningId, Prose, Speaker }
+import ./privacy { look_alike }
 import ./rejection { Rejection }
 import ./spellings { Spelling }
 
@@ -65,6 +66,8 @@ pub fn Corpus.add_meaning(edit self, id: MeaningId, take meaning: Meaning) {
 }
 
 pub fn Corpus.add_example(edit self, id: ExampleId, take example: Example) {
+  claim if (old example).consent is :research { look_alike(old self, self) }
+
   @check_not_withdrawn(id)
   if @examples.has(id) { fail Rejection(:exists, "there's already an example {id}") }
   _ = @meaning(example.meaning)
@@ -80,6 +83,13 @@ fn Corpus.check_not_withdrawn(self, id: ExampleId) {
 }
 
 pub fn Corpus.set_consent(edit self, id: ExampleId, consent: Consent) {
+  claim @examples.differs_only_at(old @examples, id)
+  claim if succeeds {
+    @examples.row(id) is some(example) and example.consent == consent
+  }
+
+  claim if (old @examples).row(id) is not none and (old @withdrawn).row(id) is none { succeeds }
+
   @check_not_withdrawn(id)
   if not @examples.update(id, example => { example.consent = consent }) { fail no_such_example(id) }
 }
@@ -95,6 +105,7 @@ pub fn Corpus.withdraw(edit self, id: ExampleId, now: Moment) {
   claim if (old @examples).row(id) is not none { succeeds }
   claim @examples.row(id) is none and @examples.differs_only_at(old @examples, id)
   claim if succeeds { @withdrawn.row(id) is not none }
+  claim if (old @examples).row(id)?.consent == :research { look_alike(old self, self) }
   claim keeps_withdrawals(old self, self)
 
   if not @examples.has(id) and not @withdrawn.has(id) { fail no_such_example(id) }

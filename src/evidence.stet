@@ -101,6 +101,8 @@ fn count_different(speakers: [Speaker]) -> Int {
 
 // A speaker adds one the first time that they're heard, and nothing after that.
 pub spec fn first_appearances(speakers: [Speaker]) -> Int {
+  claim 0 <= result <= speakers.size
+
   latest = speakers.last() else return 0
   earlier = speakers[..speakers.size - 1]
   first_appearances(earlier) + if earlier.has(latest) { 0 } else { 1 }

@@ -9,6 +9,7 @@ import ./corpus { Corpus }
 import ./cursors { Cursors, View }
 import ./editing { Edit, Transaction }
 import ./examples { Speaker }
+import ./lexicon { Lexicon }
 import ./protocol { Reply, Request }
 import ./rejection { Rejection }
 import ./search
@@ -87,7 +88,7 @@ fn Session.run(edit self, request: Request, check_token: fn(Str) -> StaffRole?) 
       matches = @see(state => search.find(state.lexicon, query, given.max_cost, given.limit))
       :matches(protocol.Matches { matches })
     }
-    :word(given) => :word(@see(state => describe_word(state, given.spelling)))
+    :word(given) => :word(@see(state => describe_word(state.lexicon, given.spelling)))
     :meanings(given) => @open_view(:meanings(given), given.limit)
     :examples(given) => @open_view(:examples(given), given.limit)
     :next(given) => @cursors.next(given.cursor, given.limit)
@@ -131,8 +132,7 @@ fn Session.see<T: Copy + Owned>(self, query: Query<T>) -> T {
   look_up(saved => query(transaction.preview(saved)))
 }
 
-fn describe_word(state: State, typed: Str) -> protocol.Word {
-  words = state.lexicon
+fn describe_word(words: Lexicon, typed: Str) -> protocol.Word {
   spelling = read_spelling(typed)
   protocol.Word {
     headword: words.form(spelling).headword,

@@ -2,9 +2,12 @@
 //
 // A view holds the ids of its examples, and nothing that a speaker said. Each page looks those ids
 // up in the corpus as it is by then, so it follows the speakers' current consent.
+part proofs/views
+
 import ./corpus { Corpus, Meaning }
 import ./evidence { first_appearances, Quote, Scope }
 import ./examples { ExampleId, MeaningId, Prose }
+import ./privacy { look_alike }
 import ./spellings { Spelling }
 
 const quotes_per_meaning = 3
@@ -18,8 +21,8 @@ spec fn is_page_of<R: Exact, T: Exact + Equal>(
   items: [T],
   next: Int?,
   rows: [R],
-  start: Int,
-  limit: Int,
+  start: Size,
+  limit: Size,
   shown: fn(R) -> T?,
 ) -> Bool {
   first = min(start, rows.size)
@@ -91,7 +94,6 @@ pub data Ranked {
   quotes: List<Quote>,
 }
 
-// Puts the meanings with the most speakers first, and breaks ties by id.
 pub fn Ranking.new(source: Corpus, ids: [MeaningId], scope: Scope, min_speakers: Size) -> Ranking {
   claim result.scope == scope and result.min_speakers == min_speakers
   claim every entry in result.entries { ids.has(entry.id) and entry.is_for(scope, source) }
@@ -103,9 +105,14 @@ pub fn Ranking.new(source: Corpus, ids: [MeaningId], scope: Scope, min_speakers:
     result.entries[i - 1].speakers_at_first >= result.entries[i].speakers_at_first
   }
 
-  var entries = ids.filter_map(id => Entry.of(source, id, scope, min_speakers))
+  entries = ids.filter_map(id => Entry.of(source, id, scope, min_speakers))
+  Ranking { scope, min_speakers, entries: by_rank(entries) }
+}
+
+// Puts the meanings with the most speakers first, and breaks ties by id.
+fn by_rank(take entries: List<Entry>) -> List<Entry> {
   entries.sort_by(entry => (-entry.speakers_at_first, entry.id[..]))
-  Ranking { scope, min_speakers, entries }
+  entries
 }
 
 spec fn Entry.is_for(self, scope: Scope, source: Corpus) -> Bool {
@@ -139,14 +146,14 @@ pub fn Ranking.page(self, current: Corpus, start: Size, limit: Size) -> Page<Ran
     @entries,
     start,
     limit,
-    entry => @show(entry, current),
+    entry => @shown(entry, current),
   )
 
   var items = List<Ranked>()
   for at in start..@entries.size {
     invariant items.size <= limit
     invariant items == @entries[min(start, @entries.size)..min(at, @entries.size)].filter_map(
-      entry => @show(entry, current)
+      entry => @shown(entry, current)
     )
 
     ranked = @show(@entries[at], current) else continue
@@ -157,15 +164,24 @@ pub fn Ranking.page(self, current: Corpus, start: Size, limit: Size) -> Page<Ran
   Page { items, next: none }
 }
 
-// Returns none if too few of the meaning's speakers are left.
+// What a page has for an entry, which is none if too few of its speakers are left.
+spec fn Ranking.shown(self, entry: Entry, current: Corpus) -> Ranked? {
+  heard = @scope.heard(current, entry.evidence)
+  if first_appearances(heard) < @min_speakers { return none }
+  Ranked {
+    id: entry.id,
+    spelling: entry.meaning.spelling,
+    gloss: entry.meaning.gloss,
+    speakers: first_appearances(heard),
+    examples: heard.size,
+    quotes: entry.evidence.filter_map(id => @scope.quote(current, id)).first_items(3),
+  }
+}
+
 fn Ranking.show(self, entry: Entry, current: Corpus) -> Ranked? {
-  spec heard = @scope.heard(current, entry.evidence)
-  claim (result is none) == (first_appearances(heard) < @min_speakers)
+  claim result == @shown(entry, current)
   claim if result is some(item) {
-    item.id == entry.id
-      and item.speakers == first_appearances(heard)
-      and item.examples == heard.size
-      and every quote in item.quotes { quote.is_safe_for(@scope.role, current) }
+    every quote in item.quotes { quote.is_safe_for(@scope.role, current) }
   }
 
   tally = @scope.tally(current, entry.evidence)

@@ -1,0 +1,162 @@
+// The steps of privacy.stet's proof that have to look inside a view.
+part of views
+
+proof fn shows_more<R: Exact, T: Exact>(rows: [R], at: Int, shown: fn(R) -> T?) {
+  require 0 <= at < rows.size, shown(rows[at]) is not none
+
+  claim rows.filter_map(shown).size > rows[..at].filter_map(shown).size
+}
+
+proof fn same_page<R: Exact, T: Exact + Equal>(
+  rows: [R],
+  start: Size,
+  limit: Size,
+  items_a: [T],
+  next_a: Int?,
+  in_a: fn(R) -> T?,
+  items_b: [T],
+  next_b: Int?,
+  in_b: fn(R) -> T?,
+) {
+  require every row in rows { identical(in_a(row), in_b(row)) }
+  require is_page_of(items_a, next_a, rows, start, limit, in_a)
+  require is_page_of(items_b, next_b, rows, start, limit, in_b)
+
+  claim items_a == items_b and next_a == next_b
+
+  first = min(start, rows.size)
+  end_a = next_a else rows.size
+  end_b = next_b else rows.size
+  prove rows[first..end_a].filter_map(in_a) == rows[first..end_a].filter_map(in_b)
+  if end_a < end_b { shows_more(rows[first..end_b], end_a - first, in_b) }
+  if end_b < end_a { shows_more(rows[first..end_a], end_b - first, in_a) }
+  prove rows[first..end_b].filter_map(in_a) == rows[first..end_b].filter_map(in_b)
+}
+
+proof fn same_quote_page(
+  a: Corpus,
+  b: Corpus,
+  scope: Scope,
+  ids: [ExampleId],
+  start: Size,
+  limit: Size,
+) {
+  require look_alike(a, b), scope.role is :reader
+
+  claim identical(quote_page(a, scope, ids, start, limit), quote_page(b, scope, ids, start, limit))
+
+  prove every id in ids { identical(scope.quote(a, id), scope.quote(b, id)) } by {
+    privacy.same_quote(a, b, scope, id)
+  }
+
+  x = quote_page(a, scope, ids, start, limit)
+  y = quote_page(b, scope, ids, start, limit)
+  same_page(
+    ids,
+    start,
+    limit,
+    x.items,
+    x.next,
+    id => scope.quote(a, id),
+    y.items,
+    y.next,
+    id => scope.quote(b, id),
+  )
+}
+
+pub proof fn same_example_page(a: Corpus, b: Corpus, view: ExampleView, start: Size, limit: Size) {
+  require look_alike(a, b), view.scope.role is :reader
+
+  claim identical(view.page(a, start, limit), view.page(b, start, limit))
+
+  same_quote_page(a, b, view.scope, view.ids, start, limit)
+}
+
+proof fn same_item(a: Corpus, b: Corpus, view: Ranking, entry: Entry) {
+  require look_alike(a, b), view.scope.role is :reader
+
+  claim identical(view.shown(entry, a), view.shown(entry, b))
+
+  privacy.same_counts(a, b, view.scope, entry.evidence)
+  prove every id in entry.evidence {
+    identical(view.scope.quote(a, id), view.scope.quote(b, id))
+  } by {
+    privacy.same_quote(a, b, view.scope, id)
+  }
+}
+
+pub proof fn same_ranking_page(a: Corpus, b: Corpus, view: Ranking, start: Size, limit: Size) {
+  require look_alike(a, b), view.scope.role is :reader
+
+  claim identical(view.page(a, start, limit), view.page(b, start, limit))
+
+  prove every entry in view.entries { identical(view.shown(entry, a), view.shown(entry, b)) } by {
+    same_item(a, b, view, entry)
+  }
+
+  x = view.page(a, start, limit)
+  y = view.page(b, start, limit)
+  same_page(
+    view.entries,
+    start,
+    limit,
+    x.items,
+    x.next,
+    entry => view.shown(entry, a),
+    y.items,
+    y.next,
+    entry => view.shown(entry, b),
+  )
+}
+
+pub proof fn same_evidence_found(a: Corpus, b: Corpus, meaning: MeaningId, scope: Scope) {
+  require look_alike(a, b), scope.role is :reader
+
+  claim identical(scope.evidence_for(a, meaning), scope.evidence_for(b, meaning))
+
+  privacy.same_evidence(
+    a,
+    b,
+    scope,
+    meaning,
+    scope.evidence_for(a, meaning),
+    scope.evidence_for(b, meaning),
+  )
+}
+
+proof fn same_entry(a: Corpus, b: Corpus, id: MeaningId, scope: Scope, min_speakers: Size) {
+  require look_alike(a, b), scope.role is :reader
+
+  claim if Entry.of(a, id, scope, min_speakers) returns x
+      and Entry.of(b, id, scope, min_speakers) returns y {
+    identical(x, y)
+  }
+
+  same_evidence_found(a, b, id, scope)
+  privacy.same_counts(a, b, scope, scope.evidence_for(a, id))
+}
+
+pub proof fn same_ranking(
+  a: Corpus,
+  b: Corpus,
+  ids: [MeaningId],
+  scope: Scope,
+  min_speakers: Size,
+) {
+  require look_alike(a, b), scope.role is :reader
+
+  claim identical(Ranking(a, ids, scope, min_speakers), Ranking(b, ids, scope, min_speakers))
+
+  x = Ranking(a, ids, scope, min_speakers)
+  y = Ranking(b, ids, scope, min_speakers)
+  prove every id in ids {
+    identical(Entry.of(a, id, scope, min_speakers), Entry.of(b, id, scope, min_speakers))
+  } by {
+    same_entry(a, b, id, scope, min_speakers)
+  }
+
+  prove identical(
+    ids.filter_map(id => Entry.of(a, id, scope, min_speakers)),
+    ids.filter_map(id => Entry.of(b, id, scope, min_speakers)),
+  )
+}

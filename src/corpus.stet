@@ -188,6 +188,16 @@ pub spec fn Corpus.is_under(self, id: ExampleId, meaning: MeaningId) -> Bool {
   @examples.row(id) is some(example) and example.meaning == meaning
 }
 
+// The meaning is the same in both, and so are the examples that are under it.
+pub spec fn keeps_meaning(before: Corpus, after: Corpus, id: MeaningId) -> Bool {
+  after.meanings.row(id) == before.meanings.row(id)
+    and every example: ExampleId { after.is_under(example, id) == before.is_under(example, id) }
+}
+
+spec fn edits_only(before: Corpus, after: Corpus, from: MeaningId, into: MeaningId) -> Bool {
+  every id: MeaningId { id == from or id == into or keeps_meaning(before, after, id) }
+}
+
 pub fn Corpus.reword(edit self, id: MeaningId, gloss: Prose) {
   @meanings.put(id, Meaning { ..@meaning(id), gloss })
 }
@@ -196,6 +206,7 @@ pub fn Corpus.reword(edit self, id: MeaningId, gloss: Prose) {
 pub fn Corpus.split(edit self, from: MeaningId, into: MeaningId, gloss: Prose, ids: [ExampleId]) {
   claim has_same_examples(old self, self)
   claim strands_no_example(old self, self)
+  claim if succeeds { edits_only(old self, self, from, into) }
   claim if succeeds {
     @meanings.row(from) is not none and @meanings.row(into) is not none
   }
@@ -216,6 +227,7 @@ pub fn Corpus.split(edit self, from: MeaningId, into: MeaningId, gloss: Prose, i
 pub fn Corpus.merge(edit self, from: MeaningId, into: MeaningId) {
   claim has_same_examples(old self, self)
   claim strands_no_example(old self, self)
+  claim if succeeds { edits_only(old self, self, from, into) }
   claim if succeeds {
     @meanings.row(from) is none and @meanings.row(into) is not none
   }
@@ -236,6 +248,7 @@ pub fn Corpus.merge(edit self, from: MeaningId, into: MeaningId) {
 pub fn Corpus.reassign(edit self, from: MeaningId, into: MeaningId, ids: [ExampleId]) {
   claim has_same_examples(old self, self)
   claim strands_no_example(old self, self)
+  claim if succeeds { edits_only(old self, self, from, into) }
   claim if succeeds {
     @meanings.row(from) is not none and @meanings.row(into) is not none
   }

@@ -3,10 +3,10 @@
 // A transaction is only a list of edits. Its editor's reads replay them on a copy of the latest
 // saved state, and a commit replays them on the real one. As it keeps no examples of its own, it
 // can't lose one that was added meanwhile, or bring back one that was withdrawn.
-import ./corpus
+import ./corpus { keeps_meaning }
 import ./examples { ExampleId, MeaningId, Prose }
 import ./rejection { Rejection }
-import ./spellings { read_spelling }
+import ./spellings { read_spelling, Spelling }
 import ./state { State, Subject }
 
 const max_edits = 200
@@ -29,6 +29,9 @@ pub data Reword { meaning: MeaningId, gloss: Prose }
 fn Edit.apply(self, edit state: State) {
   claim corpus.has_same_examples(old state.corpus, state.corpus)
   claim corpus.strands_no_example(old state.corpus, state.corpus)
+  claim if succeeds and @subjects(old state) returns subjects {
+    differ_only_in(old state, state, subjects)
+  }
 
   match self {
     :group(given) => state.lexicon.group(read_spelling(given.spelling), read_spelling(given.into))
@@ -57,13 +60,34 @@ fn Edit.subjects(self, state: State) -> List<Subject> {
     :ungroup(given) => word_subjects(state, given.spelling)
     :split(Split { meaning, into, .. })
       | :merge(Merge { meaning, into })
-      | :reassign(Reassign { meaning, into, .. }) => ["meaning {meaning}", "meaning {into}"]
-    :reword(given) => ["meaning {given.meaning}"]
+      | :reassign(Reassign { meaning, into, .. }) => [
+        meaning_subject(meaning),
+        meaning_subject(into),
+      ]
+    :reword(given) => [meaning_subject(given.meaning)]
   }
 }
 
 fn word_subjects(state: State, typed: Str) -> List<Subject> {
-  state.lexicon.variants(read_spelling(typed)).map(spelling => "spelling {spelling}")
+  state.lexicon.variants(read_spelling(typed)).map(spelling => spelling_subject(spelling))
+}
+
+fn meaning_subject(id: MeaningId) -> Subject { "meaning {id}" }
+fn spelling_subject(spelling: Spelling) -> Subject { "spelling {spelling}" }
+
+// Every meaning and spelling is the same in both, apart from these subjects.
+spec fn differ_only_in(before: State, after: State, subjects: [Subject]) -> Bool {
+  (every id: MeaningId {
+    subjects.has(meaning_subject(id)) or keeps_meaning(before.corpus, after.corpus, id)
+  })
+    and every spelling: Spelling {
+      subjects.has(spelling_subject(spelling))
+        or after.lexicon.stored_form(spelling) == before.lexicon.stored_form(spelling)
+    }
+}
+
+spec fn was_edited_after(state: State, subject: Subject, commits: Int) -> Bool {
+  state.last_commit.row(subject) is some(number) and number > commits
 }
 
 pub type Transaction { commits_before: Int, edits: List<Edit> = [] }
@@ -99,18 +123,58 @@ pub fn Transaction.commit(self, edit state: State) {
   claim corpus.has_same_examples(old state.corpus, state.corpus)
   claim corpus.strands_no_example(old state.corpus, state.corpus)
 
+  // Whatever it changes, no other commit has edited since this transaction began. And it's marked
+  // as edited now, for every transaction that's still open.
+  claim if succeeds {
+    every id: MeaningId {
+      keeps_meaning(old state.corpus, state.corpus, id)
+        or @takes_over(old state, state, meaning_subject(id))
+    }
+  }
+
+  claim if succeeds {
+    every spelling: Spelling {
+      state.lexicon.stored_form(spelling) == (old state).lexicon.stored_form(spelling)
+        or @takes_over(old state, state, spelling_subject(spelling))
+    }
+  }
+
+  // No mark of an earlier commit is lost.
+  claim if succeeds {
+    state.commits == old state.commits + 1 and every subject: Subject {
+      state.last_commit.row(subject) == (old state).last_commit.row(subject)
+        or state.last_commit.row(subject) == some(state.commits)
+    }
+  }
+
   subjects = @replay(edit state)
   state.commits += 1
   for subject in subjects { state.last_commit.put(subject, state.commits) }
 }
 
+spec fn Transaction.takes_over(self, before: State, after: State, subject: Subject) -> Bool {
+  not was_edited_after(before, subject, @commits_before)
+    and was_edited_after(after, subject, before.commits)
+}
+
+// Only these subjects were edited, and no rival had edited any of them.
+spec fn Transaction.edited_only(self, before: State, after: State, subjects: [Subject]) -> Bool {
+  differ_only_in(before, after, subjects)
+    and identical(after.last_commit, before.last_commit)
+    and after.commits == before.commits
+    and every subject in subjects { not was_edited_after(before, subject, @commits_before) }
+}
+
 // Returns the edits' subjects.
 fn Transaction.replay(self, edit state: State) -> List<Subject> {
+  claim if succeeds { @edited_only(old state, state, result) }
   claim corpus.has_same_examples(old state.corpus, state.corpus)
   claim corpus.strands_no_example(old state.corpus, state.corpus)
 
   var subjects = List<Subject>()
   for next in @edits {
+    invariant @edited_only(old state, state, subjects)
+
     // Each edit worked when it was added, so only someone else's change can have broken it.
     touched = @make_edit(next, edit state) catch e { fail Rejection(:conflict, e.message) }
     subjects.append(touched)
@@ -120,8 +184,14 @@ fn Transaction.replay(self, edit state: State) -> List<Subject> {
 }
 
 fn Transaction.make_edit(self, next: Edit, edit state: State) -> List<Subject> {
+  claim if succeeds { @edited_only(old state, state, result) }
+
   subjects = next.subjects(state)
-  for subject in subjects {
+  for done, subject in subjects {
+    invariant every earlier in subjects[..done] {
+      not was_edited_after(state, earlier, @commits_before)
+    }
+
     if state.last_commit.get(subject) is some(number) and number > @commits_before {
       fail Rejection(:conflict, "the {subject} was edited after this transaction began")
     }

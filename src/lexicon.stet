@@ -18,6 +18,10 @@ data FormIndexes { arrangement: store.Index<Text>, headword: store.Index<Spellin
 
 FormIndexes is store.Indexes<Spelling, Form> {
   fn add_keys(edit self, _spelling: Spelling, form: Form) {
+    claim every key: Spelling {
+      @headword.has(key) == ((old @headword).has(key) or key == form.headword)
+    }
+
     for spelled, _ in swaps.arrangements(form.syllables) { @arrangement.add(spelled) }
     @headword.add(form.headword)
   }
@@ -37,6 +41,8 @@ pub fn Lexicon.new() -> Lexicon { Lexicon {} }
 pub fn Lexicon.form(self, spelling: Spelling) -> Form {
   @forms.get(spelling) else fail Rejection(:missing, "there's no spelling {spelling}")
 }
+
+pub spec fn Lexicon.stored_form(self, spelling: Spelling) -> Form? { @forms.row(spelling) }
 
 // Adds a spelling such as "ma-ta-tu", or corrects the syllable breaks of one that's known.
 pub fn Lexicon.add_spelling(edit self, typed: Str) {
@@ -60,16 +66,29 @@ pub fn Lexicon.has_prefix(self, prefix: Str) -> Bool {
 
 // Returns all the spellings of this one's word, in alphabetical order.
 pub fn Lexicon.variants(self, spelling: Spelling) -> List<Spelling> {
+  claim if succeeds { result.has(spelling) }
+
   @forms.all_with_key(it => it.headword, @form(spelling).headword).keys()
+}
+
+// Every spelling but these has the form that it had before.
+pub spec fn Lexicon.differs_only_in(self, before: Lexicon, members: [Spelling]) -> Bool {
+  every other: Spelling {
+    members.has(other) or @stored_form(other) == before.stored_form(other)
+  }
 }
 
 // Joins two words, which take the headword of `into`.
 pub fn Lexicon.group(edit self, spelling: Spelling, into: Spelling) {
+  claim if succeeds { @differs_only_in(old self, (old self).variants(spelling)) }
+
   @set_headword(@variants(spelling), @form(into).headword)
 }
 
 // Makes a spelling a word of its own.
 pub fn Lexicon.ungroup(edit self, spelling: Spelling) {
+  claim if succeeds { @differs_only_in(old self, (old self).variants(spelling)) }
+
   others = @variants(spelling).filter(other => other != spelling)
   if @form(spelling).headword == spelling and others.first() is some(successor) {
     @set_headword(others, successor)
@@ -79,6 +98,8 @@ pub fn Lexicon.ungroup(edit self, spelling: Spelling) {
 }
 
 fn Lexicon.set_headword(edit self, members: [Spelling], headword: Spelling) {
+  claim @differs_only_in(old self, members)
+
   for member in members { @forms.put(member, Form { ..@form(member), headword }) }
 }
 

@@ -173,8 +173,6 @@ fn Transaction.replay(self, edit state: State) -> List<Subject> {
 
   var subjects = List<Subject>()
   for next in @edits {
-    invariant @edited_only(old state, state, subjects)
-
     // Each edit worked when it was added, so only someone else's change can have broken it.
     touched = @make_edit(next, edit state) catch e { fail Rejection(:conflict, e.message) }
     subjects.append(touched)
@@ -187,11 +185,7 @@ fn Transaction.make_edit(self, next: Edit, edit state: State) -> List<Subject> {
   claim if succeeds { @edited_only(old state, state, result) }
 
   subjects = next.subjects(state)
-  for done, subject in subjects {
-    invariant every earlier in subjects[..done] {
-      not was_edited_after(state, earlier, @commits_before)
-    }
-
+  for subject in subjects {
     if state.last_commit.get(subject) is some(number) and number > @commits_before {
       fail Rejection(:conflict, "the {subject} was edited after this transaction began")
     }

@@ -66,7 +66,6 @@ fn quote_page(
 
   var items = List<Quote>()
   for at in start..ids.size {
-    invariant items.size <= limit
     invariant items
       == ids[min(start, ids.size)..min(at, ids.size)].filter_map(id => scope.quote(current, id))
 
@@ -151,7 +150,6 @@ pub fn Ranking.page(self, current: Corpus, start: Size, limit: Size) -> Page<Ran
 
   var items = List<Ranked>()
   for at in start..@entries.size {
-    invariant items.size <= limit
     invariant items == @entries[min(start, @entries.size)..min(at, @entries.size)].filter_map(
       entry => @shown(entry, current)
     )

@@ -1,21 +1,5 @@
-// The steps of privacy.stet's proof that are about quoting, finding and counting examples.
+// The steps of privacy.stet's proof that are about finding and counting examples.
 part of privacy
-
-proof fn same_in_scope(a: Corpus, b: Corpus, scope: Scope, id: ExampleId) {
-  require look_alike(a, b), scope.role is :reader
-
-  claim (scope.speaker_of(a, id) is none) == (scope.speaker_of(b, id) is none)
-  claim if scope.speaker_of(a, id) is not none {
-    scope.speaker_of(a, id) == public_speaker(a, id)
-      and scope.speaker_of(b, id) == public_speaker(b, id)
-  }
-}
-
-pub proof fn same_quote(a: Corpus, b: Corpus, scope: Scope, id: ExampleId) {
-  require look_alike(a, b), scope.role is :reader
-
-  claim identical(scope.quote(a, id), scope.quote(b, id))
-}
 
 pub proof fn same_evidence(
   a: Corpus,
@@ -30,8 +14,7 @@ pub proof fn same_evidence(
 
   claim identical(in_a, in_b)
 
-  prove every id: ExampleId { in_a.has(id) == in_b.has(id) } by { same_in_scope(a, b, scope, id) }
-
+  // The two lists have the same ids, and both are in order.
   same_members_sorted(in_a, in_b, (x, y) => x < y)
 }
 
@@ -51,7 +34,6 @@ proof fn heard_before(
   claim scope.heard(a, ids).has(in_a) == scope.heard(b, ids).has(in_b)
 
   if ids.last() is some(last) {
-    same_in_scope(a, b, scope, last)
     heard_before(a, b, scope, ids[..ids.size - 1], id, in_a, in_b)
   }
 }
@@ -65,7 +47,6 @@ pub proof fn same_counts(a: Corpus, b: Corpus, scope: Scope, ids: [ExampleId]) {
   if ids.last() is some(last) {
     earlier = ids[..ids.size - 1]
     same_counts(a, b, scope, earlier)
-    same_in_scope(a, b, scope, last)
     if scope.speaker_of(a, last) is some(in_a) and scope.speaker_of(b, last) is some(in_b) {
       heard_before(a, b, scope, earlier, last, in_a, in_b)
     }

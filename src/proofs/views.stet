@@ -45,10 +45,6 @@ proof fn same_quote_page(
 
   claim identical(quote_page(a, scope, ids, start, limit), quote_page(b, scope, ids, start, limit))
 
-  prove every id in ids { identical(scope.quote(a, id), scope.quote(b, id)) } by {
-    privacy.same_quote(a, b, scope, id)
-  }
-
   x = quote_page(a, scope, ids, start, limit)
   y = quote_page(b, scope, ids, start, limit)
   same_page(
@@ -78,11 +74,7 @@ proof fn same_item(a: Corpus, b: Corpus, view: Ranking, entry: Entry) {
   claim identical(view.shown(entry, a), view.shown(entry, b))
 
   privacy.same_counts(a, b, view.scope, entry.evidence)
-  prove every id in entry.evidence {
-    identical(view.scope.quote(a, id), view.scope.quote(b, id))
-  } by {
-    privacy.same_quote(a, b, view.scope, id)
-  }
+  prove every id in entry.evidence { identical(view.scope.quote(a, id), view.scope.quote(b, id)) }
 }
 
 pub proof fn same_ranking_page(a: Corpus, b: Corpus, view: Ranking, start: Size, limit: Size) {

@@ -4,6 +4,7 @@
 - **What are the levels of consent?** SPEC.md filters by consent, but names no levels. Here an example is `public` (anyone may read it) or `research` (only researchers and editors may). Spellings and glosses are always public.
 - **Does a withdrawal rerank an open cursor?** The view has to be stable, and the example has to disappear. Here the counts drop and the order stays, so that no meaning is skipped or repeated. A meaning that falls below `min_speakers` is left out.
 - **May a speaker who withdrew be recorded again?** Here they may, under new example ids, since barring them would mean keeping their code. The ids that they withdrew are barred for good.
+- **May a speaker's withdrawal be saved in parts?** Here it may, but only when memory is too short for one change, where the other choice is to refuse it.
 - **Are phrases wanted?** Here a spelling is one word, with no spaces.
 
 ## Rules that must always hold
@@ -22,7 +23,7 @@
 - A year has four digits, and a filter includes both of its years.
 - An example's spelling has to be known, but needn't be grouped with its meaning's.
 - A withdrawn example leaves only its id and the time. The rest is erased from the store's files within an hour, though not from backups.
-- A change of consent is saved even when memory or the disk has no room for new data. If memory is short, `withdraw_speaker` erases 100 examples at a time, so after `unconfirmed` or no reply some may be left. Send it again until it gets `ok` or `missing`.
+- A change of consent is saved even when memory or the disk has no room for new data, for as long as the store's reserve on the disk lasts. If memory is short, `withdraw_speaker` erases 100 examples at a time, so after `unconfirmed` or no reply some may be left. Send it again until it gets `ok` or `missing`.
 - A transaction sees the latest saved data with its own edits on top. An example that's added meanwhile follows a merge, and stays behind in a split.
 - Of two transactions that edit the same meaning or regroup the same word, the first to commit wins. The other gets `conflict` for its edits, its commit and any new read, until it rolls back.
 - Adding spellings, substitutions, meanings or examples is refused inside a transaction. A change of consent is saved at once even there, and a rollback doesn't undo it.

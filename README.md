@@ -75,18 +75,33 @@ Ids and speaker codes are 1 to 64 of `a-z`, `0-9`, `.`, `_` and `-`. A public ex
 A write is answered once it's on disk. A refusal is `{"reply":"error","code":…,"message":…}`, and changes nothing (src/rejection.stet lists the codes). After `{"reply":"unconfirmed"}`, or no reply, a write may or may not have been saved, and sending it again can't add anything twice.
 
 ## What's proved
-These hold for every input, given that the library's store works as it says.
+These hold for every input, given that the library's store works as it says, and that the request doesn't panic or run out of memory.
+
+**Examples are kept**
 - A split, a merge, a reassignment or a whole commit leaves exactly the same examples, with the same words, speakers and consent. An edit that succeeds puts the examples that it should move under their new meaning, and moves no others.
 - No request can leave an example without a meaning, rewrite what was heard, remove an example without recording its withdrawal, or add a withdrawn id again. The store also checks these at every change.
-- A withdrawal removes the example, or all of the speaker's, and no others.
-- Among the examples that were found for a meaning, each speaker counts once, and an example counts exactly when it still exists, passes the filter and may be read. Finding those examples, and putting the counts on the page, are only tested.
-- Every quote on a page is of an example in the data that the page is built from, however old the cursor. For the public, it's `public` there and has no speaker code. That each page is built from the latest data, and for the client's role, is only tested.
+
+**Counts and pages**
+- A view holds each of a meaning's examples that passes the filter and may be read, once. On a page, each speaker counts once among those that still exist and may still be read.
+- A ranking begins with the most speakers first. Each page has just the view's next items that can still be shown, in order, and a cursor goes on from where its last page ended. Choosing a word's meanings, reading the filter from the request, and the order of ties are only tested.
+
+**Consent**
+- A withdrawal removes the example, or all of the speaker's once it reports that it's done, and no others. `set_consent` gives its example that consent, and changes no other. That `ok` is sent only once all of this is saved is only tested.
+- Every page is built from saved data that's read during its own request, even if its cursor is old or was opened in a transaction. Each quote is of an example in that data. For a client who hasn't signed in, it's `public` there and has no speaker code.
+- What the public gets from `meanings`, `examples` and `next` doesn't depend on research examples, withdrawn ones or speaker codes, apart from which public examples share a speaker (src/privacy.stet). That covers the counts, the order, the quotes, whether there's another page, and a refusal to make the list. The other replies, such as a search's or `forbidden`, and the JSON that's written for each, are only tested.
+
+**Editing**
+- A client who hasn't signed in saves nothing. No edit or read saves anything, and only an editor can commit.
+- A commit never changes a meaning, the examples under it or a spelling that another commit has edited since its transaction began. That a session commits the transaction that it built, and that edits which don't conflict are accepted, are only tested.
 
 ## What's only tested
-- Search by substitutions and swaps, against a slow model that also follows each explanation step by step. Grouped variants have example tests.
-- The order and stability of pages, against a plain model of random histories.
-- Roles, which edits are accepted, the privacy of transactions, conflicts between editors, erasure from the files, and that commits and withdrawals survive crashes and disk faults, on a simulated machine.
-- The largest requests and 50 clients at once, on the built server (test/run.py).
+- Search by substitutions, swaps and grouped variants, with every `max_cost` and `limit` that cuts its matches, against a slow model that also follows each explanation step by step.
+- Each reply to a reader, a researcher and two rival editors, against a plain model of random histories. They have filters, both kinds of cursor, changes of consent, and overlapping transactions with every kind of edit. This is what checks that nobody else sees an edit before its commit.
+- That the public is sent the same bytes, refusals included, by two stores that differ in their research examples, speaker codes and open transactions.
+- On a simulated machine: tokens, clients that act at once, what's logged, erasure from the files, that commits and changes of consent survive crashes and disk faults, and that a change of consent is saved on a disk with no room for new data.
+- On the built server (test/run.py): the largest requests, 50 clients at once, and changes of consent when memory is full.
+
+Nothing checks how long a reply takes. A list walks past research examples, so its timing can hint at how many there are, and so can a server that's out of memory.
 
 ## Size
 All the data is held in memory. With 130,000 spellings and 200,000 examples, an ordinary search took under a millisecond, and ranking everything took half a second. A commit that moved all 200,000 examples held up other writes for 5 s. Each request in a transaction replays its edits, so make a very large merge last.

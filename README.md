@@ -88,7 +88,7 @@ These hold for every input, given that the library's store works as it says, and
 **Consent**
 - A withdrawal removes the example, or all of the speaker's once it reports that it's done, and no others. `set_consent` gives its example that consent, and changes no other. That `ok` is sent only once all of this is saved is only tested.
 - Every page is built from saved data that's read during its own request, even if its cursor is old or was opened in a transaction. Each quote is of an example in that data. For a client who hasn't signed in, it's `public` there and has no speaker code.
-- What the public gets from `meanings`, `examples` and `next` doesn't depend on research examples, withdrawn ones or speaker codes, apart from which public examples share a speaker (src/privacy.stet). That covers the counts, the order, the quotes, whether there's another page, and a refusal to make the list. The other replies, such as a search's or `forbidden`, and the JSON that's written for each, are only tested.
+- What the public gets from `meanings`, `examples` and `next` doesn't depend on research examples, withdrawn ones or speaker codes, apart from which public examples share a speaker (src/privacy.stet). That covers the counts, the order, the quotes, whether there's another page, and a refusal to make the list. The proof ends at the page or the refusal. Sending it on unchanged as JSON is only tested, as are the other replies, such as a search's or `forbidden`.
 
 **Editing**
 - A client who hasn't signed in saves nothing. No edit or read saves anything, and only an editor can commit.

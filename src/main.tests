@@ -345,6 +345,42 @@ fn change_of_mind_about_e2() -> Text {
   )
 }
 
+// README.md tells a client to send `withdraw_speaker` again until it gets one of these.
+fn is_confirmation(reply: Str) -> Bool { reply == ok or reply.contains(`"code":"missing"`) }
+
+test "whatever fails, a change of consent is kept once a retry or a colleague has it confirmed" {
+  change_of_mind = change_of_mind_about_e2()
+  with_mbao(() => {
+    sign_in("edna")
+    replies = simulate(() => tasks.map(["rita", "edna"], name => {
+      first = send(name, change_of_mind)
+      if is_confirmation(first) { first } else { send(name, change_of_mind) }
+    }))
+
+    power_loss()
+    start([])
+    left = ranks("reader")
+    expect left == "coin 1/1, wood 1/1"
+      or (left == "coin 2/2, wood 1/1" and not replies.any(reply => is_confirmation(reply)))
+  })
+}
+
+test "whatever fails, an unconfirmed grant of consent doesn't outlast taking it back" {
+  with_mbao(() => {
+    hide = `{"op":"set_consent","example":"e2","consent":"research"}`
+    expect send("rita", hide) == ok
+    reply = simulate(() => {
+      _ = send("rita", hide.replace("research", "public"))
+      send("rita", hide)
+    })
+
+    power_loss()
+    start([])
+    left = ranks("reader")
+    expect left == "coin 1/1, wood 1/1" or (left == "coin 2/2, wood 1/1" and reply != ok)
+  })
+}
+
 test "a change of consent is saved when the disk has no room for new data" {
   change_of_mind = change_of_mind_about_e2()
   is_first_write = each(false, true)
@@ -379,6 +415,19 @@ test "withdrawn words and their speaker are erased from the files within an hour
     for remnant in ["words of e2", "shiku"] {
       expect scenarios.count_files_containing(remnant) == 0
     }
+  })
+}
+
+test "withdrawn words are erased from the files even if the server keeps restarting" {
+  with_mbao(() => {
+    expect send("rita", `{"op":"withdraw","example":"e2"}`) == ok
+    for _ in 0..6 {
+      power_loss()
+      start([])
+      scenarios.wait(10m)
+    }
+
+    expect scenarios.count_files_containing("words of e2") == 0
   })
 }
 

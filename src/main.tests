@@ -23,9 +23,11 @@ fn with_server(scenario: fn()) {
 }
 
 // Signs in on the connection that has this person's name.
-fn sign_in(name: Str) {
+fn sign_in(name: Str) { sign_in_on(name, name) }
+
+fn sign_in_on(connection: Str, name: Str) {
   request = json.object().put("op", "sign_in").put("token", "the-token-of-{name}").finish()
-  expect send(name, request).starts_with(`{"reply":"signed_in"`)
+  expect send(connection, request).starts_with(`{"reply":"signed_in"`)
 }
 
 // Sends a request on the named connection, which stays open. Returns the reply, which is empty if
@@ -515,6 +517,29 @@ test "a refused edit leaves the transaction as it was, and a lost connection dis
     expect ranks("edna") == "coin 1/2, note 1/1"
     scenarios.close("edna")
     expect ranks("edna") == "coin 2/2, wood 1/1"
+  })
+}
+
+test "the next person to sign in on a connection can't read or commit an editor's draft" {
+  colleague = each("rita", "eric")
+  with_mbao(() => {
+    draft("edna", [reword_wood])
+    expect counts(send("edna", first_meaning)) == "coin 2/2"
+    sign_in_on("edna", colleague)
+    expect send("edna", `{"op":"meanings"}`).contains("timber")
+    expect refusal("edna", next_page) == "missing"
+    expect refusal("edna", commit) == if colleague == "rita" { "forbidden" } else { "transaction" }
+    expect send("edna", example_request("e4", "coin", "kevo")) == ok
+  })
+}
+
+test "an editor who signs in again keeps their draft and cursors" {
+  with_mbao(() => {
+    draft("edna", [reword_wood])
+    expect counts(send("edna", first_meaning)) == "coin 2/2"
+    sign_in("edna")
+    expect send("edna", next_page).contains("a plank")
+    expect send("edna", commit) == ok
   })
 }
 

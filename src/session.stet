@@ -26,7 +26,8 @@ pub type Session {
   cursors: Cursors = Cursors.new(),
   transaction: Transaction? = none,
 }
-  claim if @role is :reader { @cursors.are_public() and @transaction is none }
+  claim if @role is :reader { @cursors.are_public() }
+  claim if @role is not :editor { @transaction is none }
 
 pub fn Session.new() -> Session { Session {} }
 

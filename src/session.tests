@@ -38,6 +38,7 @@ type Wish =
   | reword(Sense)
 
 type Editor = Name where it is :edna | :eric
+type Colleague = Name where it is not :guest
 
 type Event =
   | write(Name, Write)
@@ -46,6 +47,7 @@ type Event =
   | rivals(Wish, Wish)          // Each editor drafts one.
   | commit(Editor, rolls_back_if_refused: Bool)
   | rollback(Editor)
+  | trade_connections(Colleague, Colleague)  // Each signs in where the other was.
 
 // Everyone opens the listing, the events happen, and everyone reads a page from each of their
 // cursors.
@@ -147,8 +149,11 @@ fn Client.sees(self, saved: Book) -> Book {
   draft.on_top_of(saved).0
 }
 
+// A token is its owner's name.
+fn check_token(token: Str) -> StaffRole? { StaffRole.of((try Name.from_name(token)).role) }
+
 fn Client.ask(edit self, request: Request) -> Reply {
-  reply = @session.respond(json.encode(request), token => StaffRole.of(try Role.from_name(token)))
+  reply = @session.respond(json.encode(request), check_token)
   @received.push(reply.line())
   reply
 }
@@ -170,11 +175,7 @@ type World { clients: List<Client>, saved: Book = Book {} }
 // Signs everyone in, and adds the spellings and three meanings.
 fn World.new() -> World {
   var world = World { clients: Name.all.map(_ => Client {}) }
-  for name in [Name.rita, :edna, :eric] {
-    request = Request.sign_in(protocol.SignIn { token: name.role.name })
-    expect world.clients[Int(name)].ask(request) is :signed_in(_)
-  }
-
+  for name in [Name.rita, :edna, :eric] { world.sign_in(name) }
   for word in Word.all {
     added = Request.add_spelling(protocol.OneSpelling { spelling: word.name })
     expect world.clients[Int(Name.rita)].ask(added) is :ok
@@ -185,6 +186,22 @@ fn World.new() -> World {
   }
 
   world
+}
+
+fn World.sign_in(edit self, name: Name) {
+  reply = @clients[Int(name)].ask(:sign_in(protocol.SignIn { token: name.name }))
+  expect reply is :signed_in(given) and given.role == name.role
+}
+
+// Nobody inherits a draft or a cursor, and nobody loses their own by signing in again.
+fn World.trade_connections(edit self, first: Name, second: Name) {
+  @clients.swap(Int(first), Int(second))
+  for name in [first, second] {
+    @sign_in(name)
+    if first == second { continue }
+    @clients[Int(name)].draft = none
+    @clients[Int(name)].views = Map()
+  }
 }
 
 // There's no "note" yet, so its examples go to "coin", which then has enough for several pages.
@@ -306,6 +323,7 @@ fn World.play(edit self, event: Event) {
       if rolls_back_if_refused { @rollback(editor) }
     }
     :rollback(editor) => @rollback(editor)
+    :trade_connections(first, second) => @trade_connections(first, second)
   }
 
   // Each client then sees what's saved, with their own edits and nobody else's.

@@ -28,7 +28,8 @@
 - Of two transactions that edit the same meaning or regroup the same word, the first to commit wins. The other gets `conflict` for its edits, its commit and any new read, until it rolls back.
 - Adding spellings, substitutions, meanings or examples is refused inside a transaction. A change of consent is saved at once even there, and a rollback doesn't undo it.
 - Cursors and transactions end with their connection. That's closed after 30 idle minutes, a wrong token, or a line that's too long or doesn't begin with `{`.
-- Signing in again keeps a connection's transaction and cursors. A cursor keeps the role that opened it, and one that was opened in a transaction keeps those edits even after a rollback.
+- Signing in as someone else rolls back a connection's transaction and closes its cursors. A first sign-in keeps them, and so does signing in again under the same name and role.
+- A cursor keeps the role that opened it, and one that was opened in a transaction keeps those edits even after a rollback.
 - Sizes: a request has up to 1 MiB, a spelling 48 bytes and 8 syllables, a sound 8 bytes, a neighborhood 64 bytes, and a gloss or an example's text 1,000 bytes.
 - Quotas: 1,000 substitutions, 200 edits in a transaction, 8 open cursors on a connection, and 200,000 rewrites in a search. A search that needs more is refused, and never cut short.
 - All clients' cursors share the server's spare memory. When that's used up, a list that needs a cursor gets `unavailable`.

@@ -11,6 +11,9 @@ pub Role is Json
 // A token never makes a client a reader again, who might still have a researcher's cursors.
 pub type StaffRole = Role where it is not :reader
 
+// Whose token it is.
+pub data Member { name: Text, role: StaffRole }
+
 // Each role may do all that the ones before it may.
 pub table includes(role: Role, needed: Role) -> Bool {
   _           | :reader     => true
@@ -28,10 +31,13 @@ pub fn Staff.from_env() -> Staff {
   }
 }
 
-pub fn Staff.role_of(self, socket: net.Conn, token: Str) -> StaffRole? {
-  if auth_throttle.verify_token_text(socket, token, @editors) is :valid(_) { return :editor }
-  if auth_throttle.verify_token_text(socket, token, @researchers) is :valid(_) {
-    return :researcher
+pub fn Staff.owner_of(self, socket: net.Conn, token: Str) -> Member? {
+  if auth_throttle.verify_token_text(socket, token, @editors) is :valid(name) {
+    return Member { name, role: :editor }
+  }
+
+  if auth_throttle.verify_token_text(socket, token, @researchers) is :valid(name) {
+    return Member { name, role: :researcher }
   }
 
   none

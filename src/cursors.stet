@@ -41,6 +41,8 @@ pub type Cursors { by_id: Map<CursorId, Cursor> = Map(), pub readonly last_id: C
 
 pub fn Cursors.new() -> Cursors { Cursors {} }
 
+pub spec fn Cursors.are_closed(self) -> Bool { @by_id.size == 0 }
+
 pub spec fn Cursors.are_public(self) -> Bool {
   every _, cursor in @by_id { cursor.view.role() is :reader }
 }
@@ -104,6 +106,9 @@ pub fn Cursors.next(edit self, id: CursorId, limit: Size) -> Reply {
 pub fn Cursors.close(edit self, id: CursorId) {
   if @by_id.swap_remove(id) is none { fail not_open(id) }
 }
+
+// Their ids aren't used again.
+pub fn Cursors.close_all(edit self) { @by_id = Map() }
 
 fn not_open(id: CursorId) -> Rejection { Rejection(:missing, "there's no open cursor {id}") }
 

@@ -4,7 +4,7 @@ import system
 import server/config
 import server/rules
 import server/saved_state { Database }
-import ./access { Role, StaffRole }
+import ./access { Member, Role }
 import ./corpus { Corpus }
 import ./cursors { Cursors, View }
 import ./editing { Edit, Transaction }
@@ -23,6 +23,7 @@ const erasures_when_full = 100
 
 pub type Session {
   role: Role = :reader,
+  name: Text? = none,
   cursors: Cursors = Cursors.new(),
   transaction: Transaction? = none,
 }
@@ -31,7 +32,7 @@ pub type Session {
 
 pub fn Session.new() -> Session { Session {} }
 
-pub fn Session.respond(edit self, line: [u8], check_token: fn(Str) -> StaffRole?) -> Reply {
+pub fn Session.respond(edit self, line: [u8], check_token: fn(Str) -> Member?) -> Reply {
   // A page is checked against data that was read during this request, and for the client's role.
   claim if result is :meanings(_) | :examples(_) {
     last Database<State>.state returned saved and result.is_safe_for(old @role, saved.corpus)
@@ -60,7 +61,7 @@ fn Session.check_allowed(self, kind: protocol.Kind) {
   }
 }
 
-fn Session.run(edit self, request: Request, check_token: fn(Str) -> StaffRole?) -> Reply {
+fn Session.run(edit self, request: Request, check_token: fn(Str) -> Member?) -> Reply {
   // The public saves nothing, and an editor's edits are only saved by their commit.
   claim before Database.change {
     match request {
@@ -78,11 +79,17 @@ fn Session.run(edit self, request: Request, check_token: fn(Str) -> StaffRole?) 
 
   claim @role == old @role or request is :sign_in(_)
 
+  // Nobody inherits a colleague's transaction or cursors.
+  claim if old @role is not :reader and (@role != old @role or @name != old @name) {
+    @transaction is none and @cursors.are_closed()
+  }
+
   @check_allowed(request.kind())
   match request {
     :sign_in(given) => {
-      @role = check_token(given.token) else fail Rejection(:bad_token, "that token wasn't accepted")
-      :signed_in(protocol.SignedIn { role: @role })
+      member =
+        check_token(given.token) else fail Rejection(:bad_token, "that token wasn't accepted")
+      @sign_in(member)
     }
     :search(given) => {
       query = read_spelling(given.query)
@@ -123,6 +130,18 @@ fn Session.run(edit self, request: Request, check_token: fn(Str) -> StaffRole?) 
     :commit => @commit()
     :rollback => @end_transaction()
   }
+}
+
+fn Session.sign_in(edit self, member: Member) -> Reply {
+  is_same_member = @role == member.role and @name == some(member.name)
+  if @role is not :reader and not is_same_member {
+    @transaction = none
+    @cursors.close_all()  // A cursor can hold private edits too.
+  }
+
+  @role = member.role
+  @name = member.name
+  :signed_in(protocol.SignedIn { role: @role })
 }
 
 // ## Reading

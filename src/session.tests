@@ -150,7 +150,10 @@ fn Client.sees(self, saved: Book) -> Book {
 }
 
 // A token is its owner's name.
-fn check_token(token: Str) -> StaffRole? { StaffRole.of((try Name.from_name(token)).role) }
+fn check_token(token: Str) -> Member? {
+  owner = try Name.from_name(token)
+  Member { name: owner.name, role: try access.StaffRole.of(owner.role) }
+}
 
 fn Client.ask(edit self, request: Request) -> Reply {
   reply = @session.respond(json.encode(request), check_token)

@@ -28,7 +28,7 @@ pub fn handle_connection(edit connection: listener.Connection, staff: Staff) {
       return connection.send(error_line(:invalid, "a request is a JSON object on one line"))
     }
 
-    reply = client.respond(line, token => staff.role_of(connection.socket, token))
+    reply = client.respond(line, token => staff.owner_of(connection.socket, token))
     connection.send(reply.line())
     if reply is :error(Rejection { code: :bad_token, .. }) { return }
   }

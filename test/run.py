@@ -179,6 +179,20 @@ def try_consent_when_full():
         assert Client(TOKEN).ask("withdraw_speaker", speaker="otis")["code"] == "missing"
 
 
+def try_merge_when_full():
+    with server(DATA="no-room", STET_MEMORY="64M"):
+        editor = Client(TOKEN)
+        add_meanings(editor)
+        editor.do("begin")
+        editor.do("reword", meaning="wood", gloss="a plank")
+        fill_memory()
+        assert editor.ask("merge", meaning="coin", into="wood")["code"] == "unavailable"
+        for speaker in ["otis", "kevo"]:
+            editor.do("withdraw_speaker", speaker=speaker)
+        editor.do("commit")
+        assert Client().ask("meanings", min_speakers=0)["meanings"][1]["gloss"] == "a plank"
+
+
 def main():
     with server():
         editor, reader = Client(TOKEN), Client()
@@ -194,6 +208,7 @@ def main():
         assert process.wait(30) == 0
 
     try_consent_when_full()
+    try_merge_when_full()
 
 
 main()

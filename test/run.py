@@ -141,18 +141,25 @@ def try_editing(editor, reader):
     assert [each["id"] for each in seen] == [example_id(n) for n in range(SIZE) if n % 100 != 7]
 
 
-def fill_memory():
-    """Adds examples until they're refused. Half are by "otis", scattered among the others."""
+def offer_examples(count):
+    """Returns whether each sender's all fitted. Half are by "otis", scattered among the others."""
     def send_share(share):
         client = Client(TOKEN)
-        for _ in range(10_000):
+        for _ in range(count // 20):
             fields = example(os.urandom(32).hex(), "coin", ["otis", "kevo"][share % 2])
             reply = client.ask("add_example", **fields)
             if reply != OK:
-                return reply["code"]
+                assert reply["code"] == "unavailable"
+                return False
+        return True
 
-    with timed("filling the memory"), ThreadPoolExecutor(20) as pool:
-        assert set(pool.map(send_share, range(20))) == {"unavailable"}
+    with ThreadPoolExecutor(20) as pool:
+        return list(pool.map(send_share, range(20)))
+
+
+def fill_memory():
+    with timed("filling the memory"):
+        assert not any(offer_examples(200_000))
 
 
 def try_consent_when_full():
@@ -193,6 +200,53 @@ def try_merge_when_full():
         assert Client().ask("meanings", min_speakers=0)["meanings"][1]["gloss"] == "a plank"
 
 
+def try_large_requests():
+    """Each has to be answered, and truthfully. Returns the ops that there was no room for."""
+    editor, outcomes = Client(TOKEN), {}
+
+    def fits(op, **fields):
+        reply = editor.ask(op, **fields)
+        if reply["reply"] in [op, "ok"]:
+            return True
+        outcomes[op] = reply.get("code", reply["reply"])
+
+        # If memory runs out as the store takes a commit, the server can't know whether it's saved.
+        assert outcomes[op] == "unavailable" or (op, outcomes[op]) == ("commit", "unconfirmed")
+        return False
+
+    fits("meanings", limit=100)
+    fits("examples", meaning="coin", limit=100)
+    editor.do("begin")
+
+    # This takes the examples there and back, which leaves them ready for the next round.
+    gloss = os.urandom(8).hex()
+    is_saved = (fits("reword", meaning="mark", gloss=gloss)
+                and fits("split", meaning="coin", into="spare", gloss="for now", examples=[])
+                and fits("merge", meaning="coin", into="spare")
+                and fits("split", meaning="spare", into="coin", gloss="again", examples=[])
+                and fits("merge", meaning="spare", into="coin")
+                and fits("commit"))
+    if not is_saved:
+        editor.do("rollback")
+    assert editor.ask("examples", meaning="spare")["code"] == "missing"
+    if outcomes.get("commit") != "unconfirmed":
+        [mark] = editor.ask("meanings", spelling="alama", min_speakers=0)["meanings"]
+        assert (mark["gloss"] == gloss) == is_saved
+    return set(outcomes)
+
+
+def try_requests_as_memory_fills():
+    with server(DATA="filling", STET_MEMORY="64M"), timed("large requests as memory fills"):
+        editor, refused = Client(TOKEN), set()
+        add_meanings(editor)
+        editor.do("add_spelling", spelling="a-la-ma")
+        editor.do("add_meaning", id="mark", spelling="alama", gloss="shows what was committed")
+        assert all(offer_examples(500)) and try_large_requests() == set()
+        while all(offer_examples(1000)):
+            refused |= try_large_requests()
+        assert {"examples", "merge", "commit"} <= refused | try_large_requests()
+
+
 def main():
     with server():
         editor, reader = Client(TOKEN), Client()
@@ -209,6 +263,7 @@ def main():
 
     try_consent_when_full()
     try_merge_when_full()
+    try_requests_as_memory_fills()
 
 
 main()

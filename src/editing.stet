@@ -90,7 +90,8 @@ spec fn was_edited_after(state: State, subject: Subject, commits: Int) -> Bool {
   state.last_commit.row(subject) is some(number) and number > commits
 }
 
-pub type Transaction { commits_before: Int, edits: List<Edit> = [] }
+// Each request copies its transaction, so the copies share their edits.
+pub type Transaction { commits_before: Int, edits: List<Frozen<Edit>> = [] }
 
 pub fn Transaction.new(saved: State) -> Transaction {
   Transaction { commits_before: saved.commits }
@@ -106,7 +107,7 @@ pub fn Transaction.plus(self, next: Edit, saved: State) -> Transaction {
 
   // allow(lost-edit): This only tries the edit.
   _ = @make_edit(next, edit draft)
-  Transaction { ..self, edits: @edits + [next] }
+  Transaction { ..self, edits: @edits + [Frozen.of(next)] }
 }
 
 // Returns the state as the editor sees it. A copy of a table shares its rows, so it's cheap.

@@ -1,5 +1,6 @@
 // Handles one connection: it reads each line, and sends the reply.
 import net
+import tasks
 import server/listener
 import ./access { Staff }
 import ./protocol { Reply }
@@ -28,10 +29,27 @@ pub fn handle_connection(edit connection: listener.Connection, staff: Staff) {
       return connection.send(error_line(:invalid, "a request is a JSON object on one line"))
     }
 
-    reply = client.respond(line, token => staff.owner_of(connection.socket, token))
+    reply = answer(edit client, line, staff, connection.socket)
     connection.send(reply.line())
     if reply is :error(Rejection { code: :bad_token, .. }) { return }
   }
+}
+
+// A request runs on a copy of the session, so if it runs out of memory, the client still has its
+// connection, its transaction and its cursors.
+fn answer(edit client: Session, line: [u8], staff: Staff, socket: net.Conn) -> Reply {
+  (next, reply) = tasks.isolated(() => {
+    var draft = copy client
+    given = draft.respond(line, token => staff.owner_of(socket, token))
+    (draft, given)
+  }) catch tasks.StopReport(report) {
+    if report.reason is not :memory { fail listener.EndReason.stopped(report.reason) }
+    if report.had_side_effect { return :unconfirmed }
+    return :error(Rejection(:unavailable, "the server hasn't enough memory for that"))
+  }
+
+  client = next
+  reply
 }
 
 // The listener calls this whenever a connection ends, unless handle_connection returned normally.

@@ -247,6 +247,17 @@ def try_requests_as_memory_fills():
         assert {"examples", "merge", "commit"} <= refused | try_large_requests()
 
 
+def try_withdrawal_in_a_crowd():
+    with server(DATA="crowd", STET_MEMORY="64M"):  # This has room for 32 connections.
+        editor, crowd = Client(TOKEN), []
+        add_meanings(editor)
+        editor.do("add_example", **example("w1", "wood", "shiku"))
+        for _ in range(40):
+            crowd.append(Client())
+            crowd[-1].ask("word", spelling="mbao")
+        Client(TOKEN).do("withdraw", example="w1")
+
+
 def main():
     with server():
         editor, reader = Client(TOKEN), Client()
@@ -264,6 +275,7 @@ def main():
     try_consent_when_full()
     try_merge_when_full()
     try_requests_as_memory_fills()
+    try_withdrawal_in_a_crowd()
 
 
 main()

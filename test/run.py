@@ -25,9 +25,12 @@ class Client:
         if token:
             assert self.ask("sign_in", token=token)["role"] == "editor"
 
-    def ask(self, op, **fields):
-        self.file.write(json.dumps({"op": op, **fields}).encode() + b"\n")
+    def send(self, data):
+        self.file.write(data)
         self.file.flush()
+
+    def ask(self, op, **fields):
+        self.send(json.dumps({"op": op, **fields}).encode() + b"\n")
         return json.loads(self.file.readline())
 
     def do(self, op, **fields):
@@ -247,15 +250,40 @@ def try_requests_as_memory_fills():
         assert {"examples", "merge", "commit"} <= refused | try_large_requests()
 
 
+def is_served(reader):
+    return reader.ask("word", spelling="mbao")["reply"] == "word"
+
+
+def can_withdraw():
+    editor = Client()
+    is_admitted = editor.ask("sign_in", token=TOKEN)["reply"] == "signed_in"
+    return is_admitted and editor.ask("withdraw", example="w1") == OK
+
+
+def wait_until(is_true):
+    """The server only notices a closed or silent connection after a while."""
+    deadline = time.monotonic() + 20
+    while not is_true():
+        assert time.monotonic() < deadline
+        time.sleep(0.05)
+
+
 def try_withdrawal_in_a_crowd():
+    lookup = b'{"op":"word","spelling":"mbao"}\n'
     with server(DATA="crowd", STET_MEMORY="64M"):  # This has room for 32 connections.
-        editor, crowd = Client(TOKEN), []
+        editor = Client(TOKEN)
         add_meanings(editor)
         editor.do("add_example", **example("w1", "wood", "shiku"))
-        for _ in range(40):
-            crowd.append(Client())
-            crowd[-1].ask("word", spelling="mbao")
-        Client(TOKEN).do("withdraw", example="w1")
+        for sent in [lookup, lookup + b"{", b"\n", b'{"op":"sign_in"}\n', b'{"op":"begin"}\n',
+                     b'{"op":"sign_in","token":"a-guess"}\n', b"HELO\n", b"{", b""]:
+            with timed(f"a withdrawal among strangers who sent {sent}"):
+                crowd = []
+                for _ in range(40):
+                    crowd.append(Client())
+                    crowd[-1].send(sent)
+                wait_until(can_withdraw)
+                crowd.clear()
+                wait_until(lambda: is_served(Client()))
 
 
 def main():

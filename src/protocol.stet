@@ -169,4 +169,8 @@ pub fn parse(line: [u8]) -> Request {
   json.decode_strict<Request>(line) catch e { fail Rejection(:invalid, "{e}") }
 }
 
+pub fn is_sign_in(line: [u8]) -> Bool {
+  (parse(line) is :sign_in(_)) catch _ { false }
+}
+
 pub fn Reply.line(self) -> Text { "{json.encode(self)}\n" }

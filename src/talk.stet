@@ -5,6 +5,7 @@ import server/listener
 import ./access { Staff }
 import ./protocol { Reply }
 import ./rejection { Rejection }
+import ./seats { Seat, Seats }
 import ./session { Session }
 
 const max_line_bytes = 1 << 20
@@ -18,10 +19,11 @@ pub const options: listener.Options = listener.Options {
 }
 
 pub fn handle_connection(edit connection: listener.Connection, staff: Staff) {
-  var client = Session()
+  var client = Session(), seat: Seat? = none
   loop {
     connection.mark_idle()  // A shutdown doesn't wait for a connection that is between requests.
     line = connection.read_line(max_line_bytes)
+    if seat is none and client.is_public() and not protocol.is_sign_in(line) { seat = take_seat() }
     if line.trim().is_empty() { continue }
 
     // The client may be speaking another protocol, so its later lines mustn't run as requests.
@@ -30,9 +32,16 @@ pub fn handle_connection(edit connection: listener.Connection, staff: Staff) {
     }
 
     reply = answer(edit client, line, staff, connection.socket)
+    if not client.is_public() { seat = none }
     connection.send(reply.line())
     if reply is :error(Rejection { code: :bad_token, .. }) { return }
   }
+}
+
+// An eighth of the connections are kept for staff.
+fn take_seat() -> Seat {
+  slots = options.effective_max_connections()
+  Seats.admit(slots - slots.ceil_div(8)) else fail listener.EndReason.full
 }
 
 // A request runs on a copy of the session, so if it runs out of memory, the client still has its

@@ -274,6 +274,15 @@ def try_withdrawal_in_a_crowd():
         editor = Client(TOKEN)
         add_meanings(editor)
         editor.do("add_example", **example("w1", "wood", "shiku"))
+
+        # The public gets seven eighths of them, and a reader who signs in frees their place.
+        crowd = []
+        while is_served(reader := Client()):
+            crowd.append(reader)
+        assert len(crowd) == 28
+        crowd[0].ask("sign_in", token=TOKEN)
+        assert is_served(Client())
+
         for sent in [lookup, lookup + b"{", b"\n", b'{"op":"sign_in"}\n', b'{"op":"begin"}\n',
                      b'{"op":"sign_in","token":"a-guess"}\n', b"HELO\n", b"{", b""]:
             with timed(f"a withdrawal among strangers who sent {sent}"):

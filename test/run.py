@@ -65,14 +65,14 @@ def timed(name):
     print(f"{name}: {time.monotonic() - start:.3f} s", flush=True)
 
 
-def send_from_many_clients(op, requests):
+def send_from_many_clients(op, requests, clients=50):
     def send_share(first):
         client = Client(TOKEN)
-        for fields in requests[first::50]:
+        for fields in requests[first::clients]:
             client.do(op, **fields)
 
-    with timed(f"{len(requests)} of {op}"), ThreadPoolExecutor(50) as pool:
-        list(pool.map(send_share, range(50)))
+    with timed(f"{len(requests)} of {op}"), ThreadPoolExecutor(clients) as pool:
+        list(pool.map(send_share, range(clients)))
 
 
 def try_searches(editor, reader):
@@ -295,6 +295,29 @@ def try_withdrawal_in_a_crowd():
                 wait_until(lambda: is_served(Client()))
 
 
+def hoard_cursors(op, **fields):
+    """Strangers open a list until they're refused. Returns each cursor, with its client."""
+    held = []
+    while True:
+        reader = Client()
+        for _ in range(8):
+            reply = reader.ask(op, limit=1, **fields)
+            if "cursor" not in reply:
+                assert reply["code"] == "unavailable", reply
+                return held
+            held.append((reader, reply["cursor"]))
+
+
+def try_staff_among_hoarders():
+    with server(DATA="hoard", STET_MEMORY="64M"), timed("staff among hoarders"):
+        editor = Client(TOKEN)
+        add_meanings(editor)
+        send_from_many_clients(
+            "add_example", [example(example_id(n), "coin", "otis") for n in range(5_000)], clients=10)
+        held = hoard_cursors("examples", meaning="coin")
+        assert "cursor" in editor.ask("examples", meaning="coin")
+
+
 def main():
     with server():
         editor, reader = Client(TOKEN), Client()
@@ -313,6 +336,7 @@ def main():
     try_merge_when_full()
     try_requests_as_memory_fills()
     try_withdrawal_in_a_crowd()
+    try_staff_among_hoarders()
 
 
 main()

@@ -21,7 +21,8 @@ OK = {"reply": "ok"}
 
 class Client:
     def __init__(self, token=None):
-        self.file = socket.create_connection(("127.0.0.1", PORT), timeout=120).makefile("rwb")
+        self.socket = socket.create_connection(("127.0.0.1", PORT), timeout=120)
+        self.file = self.socket.makefile("rwb")
         if token:
             assert self.ask("sign_in", token=token)["role"] == "editor"
 
@@ -36,6 +37,10 @@ class Client:
     def do(self, op, **fields):
         reply = self.ask(op, **fields)
         assert reply == OK, (op, reply)
+
+    def hang_up(self):
+        self.socket.shutdown(socket.SHUT_WR)
+        assert self.file.read() == b""
 
     def ranks(self):
         meanings = self.ask("meanings")["meanings"]
@@ -314,8 +319,33 @@ def try_staff_among_hoarders():
         add_meanings(editor)
         send_from_many_clients(
             "add_example", [example(example_id(n), "coin", "otis") for n in range(5_000)], clients=10)
-        held = hoard_cursors("examples", meaning="coin")
-        assert "cursor" in editor.ask("examples", meaning="coin")
+        for id in ["w1", "w2"]:
+            editor.do("add_example", **example(id, "wood", "shiku"))
+        for n in range(500):
+            editor.do("add_meaning", id=f"m{n}", spelling="mbao", gloss="g" * 1000)
+
+        # These are large because of their ids, their evidence and their glosses.
+        for op, fields in [
+            ("examples", dict(meaning="coin")),
+            ("meanings", dict()),
+            ("meanings", dict(min_speakers=0, filter=dict(to_year=1999))),
+        ]:
+            held = hoard_cursors(op, **fields)
+            assert len(held) >= 16, (op, fields, len(held))
+            for client, meaning in [(editor, "coin"), (Client(), "wood")]:
+                client.do("close", cursor=client.ask("examples", meaning=meaning, limit=1)["cursor"])
+
+            ids = [example_id(n) for n in range(500)]
+            for source, into in [("coin", "wood"), ("wood", "coin")]:
+                editor.do("begin")
+                editor.do("reassign", meaning=source, into=into, examples=ids)
+                editor.do("commit")
+
+            # The next hoard needs the room that's freed by closing cursors, and by hanging up.
+            for reader, cursor in held[:8]:
+                reader.do("close", cursor=cursor)
+            for other in {client for client, _ in held[8:]}:
+                other.hang_up()
 
 
 def main():

@@ -34,4 +34,4 @@
 - Quotas: 1,000 substitutions, 200 edits in a transaction, 8 open cursors on a connection, and 200,000 rewrites in a search. A search that needs more is refused, and never cut short.
 - A request that runs out of memory gets `unavailable`, or `unconfirmed` if it may have been saved. Its connection keeps its transaction and cursors.
 - An eighth of the connections are kept for staff. Once the public has the rest, a connection whose first line isn't `sign_in` gets `unavailable`, and is closed.
-- All clients' cursors share the server's spare memory. When that's used up, a list that needs a cursor gets `unavailable`.
+- All clients' cursors share the server's spare memory. The public's may have half of it, though each connection's first 64 KB (about 1,000 examples) is allowed even beyond that. Without room, a list that needs a cursor gets `unavailable`.

@@ -35,11 +35,21 @@ pub spec fn View.role(self) -> Role {
   }
 }
 
-data Cursor { view: Frozen<View>, start: Size }
+fn View.bytes(self) -> Int {
+  match self {
+    :meanings(ranking) => ranking.bytes()
+    :examples(listing) => listing.bytes()
+  }
+}
+
+data Cursor { view: Frozen<View>, start: Size, bytes: Int }
 
 pub type Cursors { by_id: Map<CursorId, Cursor> = Map(), pub readonly last_id: CursorId = 0 }
 
 pub fn Cursors.new() -> Cursors { Cursors {} }
+
+// Estimates the memory that they hold.
+pub fn Cursors.bytes(self) -> Int { @by_id.map((_, cursor) => cursor.bytes).sum() }
 
 pub spec fn Cursors.are_closed(self) -> Bool { @by_id.size == 0 }
 
@@ -54,7 +64,9 @@ pub fn Cursors.open(edit self, take view: Frozen<View>, limit: Size) -> Reply {
     last Database<State>.state returned saved
       and view.page(saved.corpus, new_id, 0, limit) is (page, rest)
       and result == page
-      and if rest is some(start) { @by_id.get(new_id) == some(Cursor { view, start }) }
+      and if rest is some(start) {
+        @by_id.get(new_id) is some(kept) and kept.view == view and kept.start == start
+      }
   }
 
   id = @last_id + 1
@@ -64,11 +76,9 @@ pub fn Cursors.open(edit self, take view: Frozen<View>, limit: Size) -> Reply {
     fail Rejection(:limit, "a connection can have at most {max_open_cursors} open cursors")
   }
 
-  if not config.has_memory_for_growth() {
-    fail Rejection(:unavailable, "the server has no room for another cursor")
-  }
+  if not config.has_memory_for_growth() { fail no_room() }
 
-  @by_id[id] = Cursor { view, start }
+  @by_id[id] = Cursor { view, start, bytes: view.bytes() }
   @last_id = id
   reply
 }
@@ -109,6 +119,10 @@ pub fn Cursors.close(edit self, id: CursorId) {
 
 // Their ids aren't used again.
 pub fn Cursors.close_all(edit self) { @by_id = Map() }
+
+pub fn no_room() -> Rejection {
+  Rejection(:unavailable, "the server has no room for another cursor")
+}
 
 fn not_open(id: CursorId) -> Rejection { Rejection(:missing, "there's no open cursor {id}") }
 

@@ -34,6 +34,8 @@ pub fn Session.new() -> Session { Session {} }
 
 pub fn Session.is_public(self) -> Bool { @role is :reader }
 
+pub fn Session.cursor_bytes(self) -> Int { @cursors.bytes() }
+
 pub fn Session.respond(edit self, line: [u8], check_token: fn(Str) -> Member?) -> Reply {
   // A page is checked against data that was read during this request, and for the client's role.
   claim if result is :meanings(_) | :examples(_) {

@@ -3,6 +3,7 @@ import net
 import tasks
 import server/listener
 import ./access { Staff }
+import ./cursors
 import ./protocol { Reply }
 import ./rejection { Rejection }
 import ./seats { Seat, Seats }
@@ -31,7 +32,7 @@ pub fn handle_connection(edit connection: listener.Connection, staff: Staff) {
       return connection.send(error_line(:invalid, "a request is a JSON object on one line"))
     }
 
-    reply = answer(edit client, line, staff, connection.socket)
+    reply = answer(edit client, seat, line, staff, connection.socket)
     if not client.is_public() { seat = none }
     connection.send(reply.line())
     if reply is :error(Rejection { code: :bad_token, .. }) { return }
@@ -46,7 +47,7 @@ fn take_seat() -> Seat {
 
 // A request runs on a copy of the session, so if it runs out of memory, the client still has its
 // connection, its transaction and its cursors.
-fn answer(edit client: Session, line: [u8], staff: Staff, socket: net.Conn) -> Reply {
+fn answer(edit client: Session, seat: Seat?, line: [u8], staff: Staff, socket: net.Conn) -> Reply {
   (next, reply) = tasks.isolated(() => {
     var draft = copy client
     given = draft.respond(line, token => staff.owner_of(socket, token))
@@ -55,6 +56,10 @@ fn answer(edit client: Session, line: [u8], staff: Staff, socket: net.Conn) -> R
     if report.reason is not :memory { fail listener.EndReason.stopped(report.reason) }
     if report.had_side_effect { return :unconfirmed }
     return :error(Rejection(:unavailable, "the server hasn't enough memory for that"))
+  }
+
+  if seat is some(taken) and not taken.hold(next.cursor_bytes()) {
+    return :error(cursors.no_room())
   }
 
   client = next

@@ -12,6 +12,10 @@ import ./spellings { Spelling }
 
 const quotes_per_meaning = 3
 
+// About how much memory each takes, beyond its text.
+const bytes_per_id = 24
+const bytes_per_entry = 128
+
 // `next` is where the following page starts, or none at the end of the view.
 pub data Page<T> { items: List<T>, next: Size? }
 
@@ -46,6 +50,10 @@ pub fn ExampleView.new(source: Corpus, meaning: MeaningId, scope: Scope) -> Exam
   _ = source.meaning(meaning)
   ExampleView { scope, ids: scope.evidence_for(source, meaning) }
 }
+
+pub fn ExampleView.bytes(self) -> Int { bytes_of(@ids) }
+
+fn bytes_of(ids: [ExampleId]) -> Int { ids.sum(id => id.size + bytes_per_id) }
 
 pub fn ExampleView.page(self, current: Corpus, start: Size, limit: Size) -> Page<Quote> {
   claim every quote in result.items { quote.is_safe_for(@scope.role, current) }
@@ -106,6 +114,12 @@ pub fn Ranking.new(source: Corpus, ids: [MeaningId], scope: Scope, min_speakers:
 
   entries = ids.filter_map(id => Entry.of(source, id, scope, min_speakers))
   Ranking { scope, min_speakers, entries: by_rank(entries) }
+}
+
+pub fn Ranking.bytes(self) -> Int { @entries.sum(entry => entry.bytes()) }
+
+fn Entry.bytes(self) -> Int {
+  bytes_per_entry + @id.size + @meaning.spelling.size + @meaning.gloss.size + bytes_of(@evidence)
 }
 
 // Puts the meanings with the most speakers first, and breaks ties by id.

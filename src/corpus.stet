@@ -66,6 +66,8 @@ pub fn Corpus.add_meaning(edit self, id: MeaningId, take meaning: Meaning) {
 }
 
 pub fn Corpus.add_example(edit self, id: ExampleId, take example: Example) {
+  claim if succeeds { @examples.row(id) == some(old example) }
+  claim @examples.differs_only_at(old @examples, id)
   claim if (old example).consent is :research { look_alike(old self, self) }
 
   @check_not_withdrawn(id)

@@ -7,7 +7,7 @@ import ./protocol { CursorId, ExamplePage, ListExamples, ListMeanings, MeaningPa
 import ./rejection { Rejection }
 import ./spellings { read_spelling }
 import ./state { look_up, State }
-import ./views { ExampleView, Ranking }
+import ./views { ExampleView, Page, Ranking }
 
 const max_open_cursors = 8
 
@@ -45,6 +45,7 @@ fn View.bytes(self) -> Int {
 data Cursor { view: Frozen<View>, start: Size, bytes: Int }
 
 pub type Cursors { by_id: Map<CursorId, Cursor> = Map(), pub readonly last_id: CursorId = 0 }
+  claim every id, _ in @by_id { id <= @last_id }
 
 pub fn Cursors.new() -> Cursors { Cursors {} }
 
@@ -68,6 +69,8 @@ pub fn Cursors.open(edit self, take view: Frozen<View>, limit: Size) -> Reply {
         @by_id.get(new_id) is some(kept) and kept.view == view and kept.start == start
       }
   }
+
+  claim every other, was in old @by_id { @by_id.get(other) == some(was) }
 
   id = @last_id + 1
   (reply, next) = view.latest_page(id, 0, limit)
@@ -100,12 +103,14 @@ pub fn Cursors.next(edit self, id: CursorId, limit: Size) -> Reply {
       and result.is_safe_for(was.view.role(), saved.corpus)
   }
 
-  // No view changes, and no other cursor moves.
+  // No view changes, and no other cursor moves or closes.
   claim every other, cursor in @by_id {
     (old @by_id).get(other) is some(was)
       and cursor.view == was.view
       and (other == id or cursor.start == was.start)
   }
+
+  claim every other, _ in old @by_id { other == id or @by_id.has(other) }
 
   cursor = @by_id.get(id) else fail not_open(id)
   (reply, next) = cursor.view.latest_page(id, cursor.start, limit)
@@ -143,6 +148,16 @@ fn View.latest_page(self, id: CursorId, start: Size, limit: Size) -> (Reply, Siz
 // Returns the reply, and where the next page starts.
 pub fn View.page(self, current: Corpus, id: CursorId, start: Size, limit: Size) -> (Reply, Size?) {
   claim result.0.is_safe_for(@role(), current)
+
+  // The reply has the whole page, and names the cursor unless that's the last.
+  spec cursor = result.1.map(_ => id)
+  claim match (self, result.0) {
+    (:meanings(ranking), :meanings(sent)) => sent.cursor == cursor
+      and ranking.page(current, start, limit) == Page { items: sent.meanings, next: result.1 }
+    (:examples(listing), :examples(sent)) => sent.cursor == cursor
+      and listing.page(current, start, limit) == Page { items: sent.examples, next: result.1 }
+    else => false
+  }
 
   match self {
     :meanings(ranking) => {

@@ -26,11 +26,29 @@ pub data Merge { meaning: MeaningId, into: MeaningId }
 pub data Reassign { meaning: MeaningId, into: MeaningId, examples: List<ExampleId> }
 pub data Reword { meaning: MeaningId, gloss: Prose }
 
+// Where the editor asked for an example to go, which is now under `from`.
+spec fn Edit.destination(self, id: ExampleId, from: MeaningId) -> MeaningId {
+  match self {
+    :split(given) if given.examples.has(id) => given.into
+    :reassign(given) if given.examples.has(id) => given.into
+    :merge(given) if given.meaning == from => given.into
+    else => from
+  }
+}
+
 fn Edit.apply(self, edit state: State) {
   claim corpus.has_same_examples(old state.corpus, state.corpus)
   claim corpus.strands_no_example(old state.corpus, state.corpus)
   claim if succeeds and @subjects(old state) returns subjects {
     differ_only_in(old state, state, subjects)
+  }
+
+  claim if succeeds {
+    every id: ExampleId {
+      if (old state).corpus.examples.row(id) is some(was) {
+        state.corpus.is_under(id, @destination(id, was.meaning))
+      }
+    }
   }
 
   match self {

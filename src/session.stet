@@ -81,7 +81,10 @@ fn Session.run(edit self, request: Request, check_token: fn(Str) -> Member?) -> 
     last Database<State>.state returned saved and result.is_safe_for(old @role, saved.corpus)
   }
 
-  claim @role == old @role or request is :sign_in(_)
+  // A role only comes from a token that was accepted for it.
+  claim if @role != old @role {
+    request is :sign_in(_) and last authenticate returned member and member.role == @role
+  }
 
   // Nobody inherits a colleague's transaction or cursors.
   claim if old @role is not :reader and (@role != old @role or @name != old @name) {
@@ -90,11 +93,7 @@ fn Session.run(edit self, request: Request, check_token: fn(Str) -> Member?) -> 
 
   @check_allowed(request.kind())
   match request {
-    :sign_in(given) => {
-      member =
-        check_token(given.token) else fail Rejection(:bad_token, "that token wasn't accepted")
-      @sign_in(member)
-    }
+    :sign_in(given) => @sign_in(authenticate(given.token, check_token))
     :search(given) => {
       query = read_spelling(given.query)
       matches = @see(state => search.find(state.lexicon, query, given.max_cost, given.limit))
@@ -134,6 +133,12 @@ fn Session.run(edit self, request: Request, check_token: fn(Str) -> Member?) -> 
     :commit => @commit()
     :rollback => @end_transaction()
   }
+}
+
+// ## Signing in
+
+fn authenticate(token: Str, check_token: fn(Str) -> Member?) -> Member {
+  check_token(token) else fail Rejection(:bad_token, "that token wasn't accepted")
 }
 
 fn Session.sign_in(edit self, member: Member) -> Reply {

@@ -317,8 +317,8 @@ def try_staff_among_hoarders():
     with server(DATA="hoard", STET_MEMORY="64M"), timed("staff among hoarders"):
         editor = Client(TOKEN)
         add_meanings(editor)
-        send_from_many_clients(
-            "add_example", [example(example_id(n), "coin", "otis") for n in range(5_000)], clients=10)
+        fieldwork = [example(example_id(n), "coin", "otis") for n in range(5_000)]
+        send_from_many_clients("add_example", fieldwork, clients=10)
         for id in ["w1", "w2"]:
             editor.do("add_example", **example(id, "wood", "shiku"))
         for n in range(500):
@@ -333,7 +333,8 @@ def try_staff_among_hoarders():
             held = hoard_cursors(op, **fields)
             assert len(held) >= 16, (op, fields, len(held))
             for client, meaning in [(editor, "coin"), (Client(), "wood")]:
-                client.do("close", cursor=client.ask("examples", meaning=meaning, limit=1)["cursor"])
+                page = client.ask("examples", meaning=meaning, limit=1)
+                client.do("close", cursor=page["cursor"])
 
             ids = [example_id(n) for n in range(500)]
             for source, into in [("coin", "wood"), ("wood", "coin")]:

@@ -7,7 +7,7 @@ A dictionary server for Sheng, Nairobi's changing urban speech. It finds a word 
     echo "$EDITORS"
     tmp/main --listen 127.0.0.1:7254
 
-Each variable lists `name:token` pairs, with commas between them. The data is saved in ./data, or in the folder that `DATA` names. Connections aren't encrypted, so put a TLS proxy or a tunnel in front before you serve other machines.
+Each variable lists `name:token` pairs, with commas between them. Make each token random, and at least 16 bytes long. The data is saved in ./data, or in the folder that `DATA` names. Connections aren't encrypted, so put a TLS proxy or a tunnel in front before you serve other machines.
 
 ## A session
 Connect over TCP, and send one JSON object on each line. Each gets one line back. Here `>` marks what you send, `TOKEN` is Edna's token, and replies of `{"reply":"ok"}` are left out.
@@ -37,7 +37,7 @@ A field in brackets can be left out. A `limit` is 1 to 100, and 20 by default.
 
 | Anyone may | Fields | |
 |-|-|-|
-| `sign_in` | token | Makes this connection a researcher's or an editor's. |
+| `sign_in` | token | Makes this connection a researcher's or an editor's. Send it first, to get one of the connections that are kept for staff. |
 | `search` | query, [max_cost], [limit] | Finds related spellings, cheapest first. `max_cost` is 0 to 1000, and 100 by default. |
 | `word` | spelling | Gives its headword, and the spellings that are grouped with it. |
 | `meanings` | [spelling], [filter], [min_speakers], [limit] | Ranks a word's meanings, or the whole dictionary's, with up to three quotes each. `min_speakers` is 1 by default, so pass 0 to see meanings with no evidence. |
@@ -78,30 +78,31 @@ A write is answered once it's on disk. A refusal is `{"reply":"error","code":…
 These hold for every input, given that the library's store works as it says, and that the request doesn't panic or run out of memory.
 
 **Examples are kept**
-- A split, a merge, a reassignment or a whole commit leaves exactly the same examples, with the same words, speakers and consent. An edit that succeeds puts the examples that it should move under their new meaning, and moves no others.
+- A split, a merge, a reassignment or a whole commit leaves exactly the same examples, with the same words, speakers and consent. An edit that succeeds puts the examples that it should move under their new meaning, and moves no others. That a commit makes every one of its edits is only tested.
 - No request can leave an example without a meaning, rewrite what was heard, remove an example without recording its withdrawal, or add a withdrawn id again. The store also checks these at every change.
 
 **Counts and pages**
 - A view holds each of a meaning's examples that passes the filter and may be read, once. On a page, each speaker counts once among those that still exist and may still be read.
-- A ranking begins with the most speakers first. Each page has just the view's next items that can still be shown, in order, and a cursor goes on from where its last page ended. Choosing a word's meanings, reading the filter from the request, and the order of ties are only tested.
+- A ranking begins with the most speakers first. Each page has just the view's next items that can still be shown, in order, and a cursor goes on from where its last page ended. Opening or reading a cursor never moves or closes another. Carrying a session from one request to the next, choosing a word's meanings, reading the filter from the request, and the order of ties are only tested.
 
 **Consent**
-- A withdrawal removes the example, or all of the speaker's once it reports that it's done, and no others. `set_consent` gives its example that consent, and changes no other. That `ok` is sent only once all of this is saved is only tested.
+- A withdrawal removes the example, or all of the speaker's once it reports that it's done, and no others. `set_consent` gives its example that consent, and changes no other. That a request makes the change that it names, and gets `ok` only once that's saved, is only tested.
 - Every page is built from saved data that's read during its own request, even if its cursor is old or was opened in a transaction. Each quote is of an example in that data. For a client who hasn't signed in, it's `public` there and has no speaker code.
 - What the public gets from `meanings`, `examples` and `next` doesn't depend on research examples, withdrawn ones or speaker codes, apart from which public examples share a speaker (src/privacy.stet). That covers the counts, the order, the quotes, whether there's another page, and a refusal to make the list. The proof ends at the page or the refusal. Sending it on unchanged as JSON is only tested, as are the other replies, such as a search's or `forbidden`.
 
 **Editing**
 - A client who hasn't signed in saves nothing. No edit or read saves anything, and only an editor can commit.
+- A connection's role only changes at a sign-in, to the role that the check of its token gave. That check is only tested. Whoever signs in after a colleague gets neither their transaction nor their cursors.
 - A commit never changes a meaning, the examples under it or a spelling that another commit has edited since its transaction began. That a session commits the transaction that it built, and that edits which don't conflict are accepted, are only tested.
 
 ## What's only tested
 - Search by substitutions, swaps and grouped variants, with every `max_cost` and `limit` that cuts its matches, against a slow model that also follows each explanation step by step.
-- Each reply to a reader, a researcher and two rival editors, against a plain model of random histories. They have filters, both kinds of cursor, changes of consent, and overlapping transactions with every kind of edit. This is what checks that nobody else sees an edit before its commit.
+- Each reply to a reader, a researcher and two rival editors, against a plain model of random histories. They have filters, both kinds of cursor, changes of consent, overlapping transactions with every kind of edit, and colleagues who trade connections. This is what checks that nobody else sees an edit before its commit.
 - That the public is sent the same bytes, refusals included, by two stores that differ in their research examples, speaker codes and open transactions.
-- On a simulated machine: tokens, clients that act at once, what's logged, erasure from the files, that commits and changes of consent survive crashes and disk faults, and that a change of consent is saved on a disk with no room for new data.
-- On the built server (test/run.py): the largest requests, 50 clients at once, and changes of consent when memory is full.
+- On a simulated machine: tokens, clients that act at once, what's logged, erasure from the files, that commits and changes of consent survive crashes, disk faults and retries, and that a change of consent is saved on a disk with no room for new data.
+- On the built server (test/run.py): the largest requests, 50 clients at once, changes of consent when memory is full, requests that run out of memory, and that staff are served while the public holds all the connections and cursors that it can.
 
 Nothing checks how long a reply takes. A list walks past research examples, so its timing can hint at how many there are, and so can a server that's out of memory.
 
 ## Size
-All the data is held in memory. With 130,000 spellings and 200,000 examples, an ordinary search took under a millisecond, and ranking everything took half a second. A commit that moved all 200,000 examples held up other writes for 5 s. Each request in a transaction replays its edits, so make a very large merge last.
+All the data is held in memory. With 130,000 spellings and 200,000 examples, an ordinary search took under a millisecond, and ranking everything took half a second. A commit that moved all 200,000 examples held up other writes for 5 s. Each request in a transaction replays its edits, so make a very large merge last. A merge also needs about 2 KB of spare memory for each example that it moves.

@@ -1,15 +1,7 @@
 # Notes
 
 ## Open questions
-- **What are the levels of consent?** SPEC.md filters by consent, but names no levels. Here an example is `public` (anyone may read it) or `research` (only researchers and editors may). Spellings and glosses are always public.
-- **Does a withdrawal rerank an open cursor?** The view has to be stable, and the example has to disappear. Here the counts drop and the order stays, so that no meaning is skipped or repeated. A meaning that falls below `min_speakers` is left out.
-- **May a speaker who withdrew be recorded again?** Here they may, under new example ids, since barring them would mean keeping their code. The ids that they withdrew are barred for good.
-- **May a speaker's withdrawal be saved in parts?** Here it may, but only when memory is too short for one change, where the other choice is to refuse it.
-- **Is the number of research examples a secret?** Here it's never sent, but timing shows it: the public's empty list took 1.07 ms for a meaning with 5,000 of them, and 0.03 ms for one with none. An index of public examples would hide that, but changes the saved data's layout.
-- **Should one reader be kept from crowding out the others?** Here staff have room kept for them, but one stranger can take all of the public's connections, or its memory for long cursors. A quota for each reader needs their address, which a proxy hides.
-- **How long may a commit hold up a withdrawal?** Here there's no limit. Fourteen merges of the same 100,000 examples, in one transaction, held one up for 15 s. A limit on the examples that a transaction moves would bound that, but would refuse the largest merges.
 - **Are ʼ (U+02BC) and ‘ apostrophes?** Here only ’ is read as ', so a filter for Lang'ata misses examples from Langʼata, and ngʼombe is a spelling of its own. Reading them alike means converting any that are saved.
-- **Are phrases wanted?** Here a spelling is one word, with no spaces.
 
 ## Rules that must always hold
 1. Splitting or merging meanings never loses or duplicates an example.
@@ -21,13 +13,16 @@
 7. Every match is explained by steps that really lead from what I typed to the spelling that was found.
 
 ## Other rules
-- Spellings and neighborhoods are kept in lower case, with ’ read as '. A spelling has letters, digits and apostrophes, and is never removed.
+- Spellings and neighborhoods are kept in lower case, with ’ read as '. A spelling is one word of letters, digits and apostrophes, and is never removed.
 - A sound that was substituted isn't substituted again in the same match.
 - Matches of equal cost go by spelling, and meanings with equally many speakers go by id. A meaning's quotes are its first three examples by id.
 - A year has four digits, and a filter includes both of its years.
 - An example's spelling has to be known, but needn't be grouped with its meaning's.
+- There are two levels of consent. Anyone may read a `public` example, and only researchers and editors a `research` one. Spellings and glosses are always public.
+- A withdrawal lowers an open cursor's counts, and keeps its order. A meaning that falls below `min_speakers` is left out.
+- A speaker who withdrew may be recorded again, under new example ids. The ids that they withdrew are barred for good.
 - A withdrawn example leaves only its id and the time. The rest is erased from the store's files within an hour, if the server is running and can write, though not from backups.
-- A change of consent is saved even when memory or the disk has no room for new data, for as long as the store's reserve on the disk lasts. If memory is short, `withdraw_speaker` erases 100 examples at a time, so after `unconfirmed` or no reply some may be left. Send it again until it gets `ok` or `missing`.
+- A change of consent is saved even when memory or the disk has no room for new data, for as long as the store's reserve on the disk lasts. If memory is short, `withdraw_speaker` is saved in parts of 100 examples, so after `unconfirmed` or no reply some may be left. Send it again until it gets `ok` or `missing`.
 - A transaction sees the latest saved data with its own edits on top. An example that's added meanwhile follows a merge, and stays behind in a split.
 - Of two transactions that edit the same meaning or regroup the same word, the first to commit wins. The other gets `conflict` for its edits, its commit and any new read, until it rolls back.
 - Adding spellings, substitutions, meanings or examples is refused inside a transaction. A change of consent is saved at once even there, and a rollback doesn't undo it.
@@ -39,3 +34,4 @@
 - A request that runs out of memory gets `unavailable`, or `unconfirmed` if it may have been saved. Its connection keeps its transaction and cursors. But if a full server hasn't room even for the line that it's reading or sending, it resets the connection.
 - An eighth of the connections are kept for staff. Once the public has the rest, a connection whose first line isn't `sign_in` gets `unavailable`, and is closed.
 - All clients' cursors share the server's spare memory. The public's may have half of it, though each connection's first 64 KB (about 1,000 examples) is allowed even beyond that. Without room, a list that needs a cursor gets `unavailable`.
+- There's no quota for each reader, so one can take all of the public's connections, or its memory for long cursors.

@@ -7,7 +7,7 @@ A dictionary server for Sheng, Nairobi's changing urban speech. It finds a word 
     echo "$EDITORS"
     tmp/main --listen 127.0.0.1:7254
 
-Each variable lists `name:token` pairs, with commas between them. Make each token random, and at least 16 bytes long. The data is saved in ./data, or in the folder that `DATA` names. Connections aren't encrypted, so put a TLS proxy or a tunnel in front before you serve other machines.
+Each variable lists `name:token` pairs, with commas between them. Make each token random, and at least 16 bytes long. A token that's in both lists makes an editor. The data is saved in ./data, or in the folder that `DATA` names. Connections aren't encrypted, so put a TLS proxy or a tunnel in front before you serve other machines.
 
 ## A session
 Connect over TCP, and send one JSON object on each line. Each gets one line back. Here `>` marks what you send, `TOKEN` is Edna's token, and replies of `{"reply":"ok"}` are left out.
@@ -105,4 +105,4 @@ These hold for every input, given that the library's store works as it says, and
 Nothing checks how long a reply takes. A list walks past research examples, so its timing can hint at how many there are, and so can a server that's out of memory.
 
 ## Size
-All the data is held in memory. With 130,000 spellings and 200,000 examples, an ordinary search took under a millisecond, and ranking everything took half a second. A commit that moved all 200,000 examples held up other writes for 5 s. Each request in a transaction replays its edits, so make a very large merge last. A merge also needs about 2 KB of spare memory for each example that it moves.
+All the data is held in memory. With 130,000 spellings and 200,000 examples, an ordinary search took under a millisecond, and ranking everything took half a second. A commit that moved all 200,000 examples held up other writes for 5 s. Withdrawals wait too, and nothing limits how long. Each request in a transaction replays its edits, so make a very large merge last. A merge also needs about 2 KB of spare memory for each example that it moves.

@@ -154,6 +154,14 @@ test "every write needs its role" {
   })
 }
 
+test "a token that's in both lists makes an editor" {
+  with_server(() => {
+    start(["RESEARCHERS=rita:the-token-of-edna"])
+    expect send("guest", `{"op":"sign_in","token":"the-token-of-edna"}`)
+      == `{"reply":"signed_in","role":"editor"}`
+  })
+}
+
 test "a wrong token closes the connection" {
   with_server(() => {
     reply = write_bytes("guest", `{"op":"sign_in","token":"a-guess"}` + "\n", 1s)

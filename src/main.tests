@@ -255,6 +255,66 @@ test "a filter ignores a neighborhood's case, and its years have to be in order"
   })
 }
 
+// ## Apostrophes and spaces
+
+test "a word is the same whichever apostrophe is typed" {
+  with_server(() => {
+    add = `{"op":"add_spelling","spelling":"ng'o-mbe"}`
+    for mark in ["\u{2bc}", "\u{2018}"] { expect send("rita", add.replace("'", mark)) == ok }
+    expect send("reader", `{"op":"word","spelling":"ng'ombe"}`.replace("'", "`"))
+      == `{"reply":"word","headword":"ng'ombe","spellings":["ng'o-mbe"]}`
+    expect send("reader", `{"op":"search","query":"ng'ombe"}`.replace("'", "\u{2bb}"))
+      == `{"reply":"matches","matches":[{"spelling":"ng'ombe","cost":0,"steps":[]}]}`
+  })
+}
+
+// Records one example of "coin" from each place, each by another speaker.
+fn record_from(places: [Text], text: Str) {
+  for at, place in places {
+    request = example_request("p{at}", "coin", "s{at}").replace("words of p{at}", text)
+    expect send("rita", request.replace(`"Kibera"`, json.encode(place))) == ok
+  }
+}
+
+fn meanings_in(place: Str) -> Text {
+  filter = json.object().put("neighborhood", place)
+  send("reader", json.object().put("op", "meanings").object("filter", filter).finish())
+}
+
+test "a neighborhood is the same whichever apostrophe is typed, and prose stays as it was typed" {
+  with_mbao(() => {
+    places = ["'", "\u{2019}", "\u{2bc}", "\u{2018}"].map(mark => "Lang{mark}ata")
+    record_from(places, "Huyo ni ng\u{2bc}ombe")
+    for place in places {
+      reply = meanings_in(place)
+      expect counts(reply) == "coin 4/4"
+      expect reply.count("\"Huyo ni ng\u{2bc}ombe\"," + `"neighborhood":"lang'ata"`) == 3
+    }
+
+    gloss = `"gloss":"a  ‘plank’"`
+    expect send("rita", `{"op":"add_meaning","id":"plank","spelling":"mbao",` + gloss + "}") == ok
+    expect send("reader", `{"op":"meanings","min_speakers":0}`).contains(gloss)
+  })
+}
+
+test "any run of white space in a neighborhood is one space" {
+  with_mbao(() => {
+    record_from(["South B", "South  B", "South\tB", "South\u{a0}B", "SouthB"], "Nipe mbao")
+    expect counts(meanings_in("south   b")) == "coin 4/4"
+    expect counts(meanings_in("southb")) == "coin 1/1"
+  })
+}
+
+test "a sound is the same whichever apostrophe is typed" {
+  with_server(() => {
+    set = `{"op":"set_substitution","sounds":["ng'","ng"],"cost":3}`.replace("'", "\u{2bc}")
+    expect send("rita", set.replace(`"ng"`, `"ng'"`)).contains(`"code":"invalid"`)
+    expect send("rita", set) == ok
+    remove = `{"op":"remove_substitution","sounds":["ng'","ng"]}`
+    expect send("rita", remove.replace("'", "\u{2018}")) == ok
+  })
+}
+
 // ## Cursors
 
 const first_meaning = `{"op":"meanings","limit":1}`

@@ -8,11 +8,20 @@ import ./rejection { Code }
 import ./views { Ranked }
 
 // With so few of each, the steps often meet.
-pub type Word = bao | mbao | mbau
 pub type Sense = coin | fare | note | wood
 pub type Person = kevo | otis | shiku
-pub type Place = dandora | kibera
 pub type Tape = t0 | t1 | t2 | t3 | t4 | t5 | t6 | t7 | t8 | t9
+
+pub table Word | spelling: Str {
+  bao          | "bao"
+  mbao         | "mbao"
+  ngombe       | "ng'ombe"
+}
+
+pub table Place | neighborhood: Str {
+  langata       | "lang'ata"
+  south_b       | "south b"
+}
 
 pub table Season | year: Year {
   early          | 2019
@@ -27,7 +36,7 @@ pub data Heard { sense: Sense, person: Person, consent: Consent, place: Place, s
 pub data Entry { word: Word, gloss: Text }
 
 pub data Book {
-  headwords: [Word; 3] = [:bao, :mbao, :mbau],  // by `Int(word)`
+  headwords: [Word; 3] = [:bao, :mbao, :ngombe],  // by `Int(word)`
   senses: Map<Sense, Entry> = Map(),
   heard: Map<Tape, Heard> = Map(),
   withdrawn: Set<Tape> = Set(),
@@ -231,10 +240,10 @@ fn View.quote(self, now: Book, tape: Tape) -> Quote? {
   if not @sifter.passes(row, @role) { return none }
   Quote {
     id: tape.name,
-    spelling: "mbao",
+    spelling: "ng'ombe",
     text: "words of {tape.name}",
     speaker: if @role is :reader { none } else { row.person.name },
-    neighborhood: row.place.name,
+    neighborhood: row.place.neighborhood,
     year: row.season.year,
     consent: row.consent,
   }
@@ -246,7 +255,7 @@ fn View.ranked(self, now: Book, item: Item) -> Ranked? {
   if now.voices(left) < (try @min_speakers) { return none }
   Ranked {
     id: sense.name,
-    spelling: entry.word.name,
+    spelling: entry.word.spelling,
     gloss: entry.gloss,
     speakers: now.voices(left),
     examples: left.size,

@@ -1,3 +1,5 @@
+import ./samples { retyped }
+
 fn lexicon_of(typed: [Str], rules: [(Str, Str, lexicon.Cost)] = []) -> Lexicon {
   var words = Lexicon()
   for spelling in typed { words.add_spelling(spelling) }
@@ -86,7 +88,14 @@ test "a match brings the spellings that are grouped with it" {
 // ## A slow model, which tries every rewrite against every order of every word
 
 // With so few pieces, generated words and sounds often overlap.
-type Piece = a | b | c | ab | ba
+table Piece  | letters: Str {
+  a          | "a"
+  b          | "b"
+  apostrophe | "'"
+  ab         | "ab"
+  ba         | "ba"
+}
+
 type Pieces = List<Piece> where 1 <= it.size <= 4
 data Rule { first: Piece, second: Piece?, cost: lexicon.Cost }
 
@@ -237,8 +246,8 @@ fn lexicon_and_model(
 ) -> (Lexicon, Model) {
   var words = Lexicon(), model = Model {}
   for pieces in typed {
-    parts = pieces.map(piece => copy piece.name)
-    words.add_spelling(parts.join("-"))
+    parts = pieces.map(piece => copy piece.letters)
+    words.add_spelling(retyped(parts.join("-")))
     model.breaks[parts.join("")] = parts
     model.headwords[parts.join("")] = parts.join("")
   }
@@ -257,9 +266,9 @@ fn lexicon_and_model(
   }
 
   for rule in given.filter(rule => rule.second != some(rule.first)) {
-    first: Text = rule.first.name
-    second: Text = rule.second?.name else ""
-    words.set_substitution(first, second, rule.cost)
+    first: Text = rule.first.letters
+    second: Text = rule.second?.letters else ""
+    words.set_substitution(retyped(first), retyped(second), rule.cost)
     model.rules[(first, second)] = rule.cost
     model.rules[(second, first)] = rule.cost
   }
@@ -278,7 +287,7 @@ test "a search agrees with the model" (
   heard: Pieces,
 ) {
   (words, model) = lexicon_and_model(typed, regroupings, given)
-  query = spellings.read_spelling(heard.map(piece => piece.name).join(""))
+  query = spellings.read_spelling(retyped(heard.map(piece => piece.letters).join("")))
   expected = model.matches(query).filter(((cost, _)) => cost <= 1_000)
   for found in find(words, query, 1_000, 1_000) { model.expect_sound_steps(query, found) }
 

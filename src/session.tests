@@ -5,6 +5,7 @@ import server/saved_state
 import ./examples { Consent }
 import ./model { Book, Change, Draft, Entry, Heard, Person, Sense, Sieve, Sifter, Tape, Word }
 import ./rejection { Code }
+import ./samples { retyped }
 
 with Env = FakeEnv {}, Fs, Disk, FileInfo, FileControl = FakeDisk.new()
 
@@ -58,7 +59,7 @@ data Round { listing: Listing, events: [Event; 4], limit: Limit }
 fn filter_of(sieve: Sieve) -> protocol.Filter {
   sifter = Sifter(sieve)
   protocol.Filter {
-    neighborhood: sifter.place.map(place => copy place.name),
+    neighborhood: sifter.place.map(place => retyped(place.neighborhood)),
     from_year: sifter.since?.year,
     to_year: sifter.until?.year,
     consent: sifter.only,
@@ -68,7 +69,7 @@ fn filter_of(sieve: Sieve) -> protocol.Filter {
 fn Listing.request(self, limit: protocol.PageSize) -> Request {
   match self {
     :meanings(word, sieve, min_speakers) => :meanings(protocol.ListMeanings {
-      spelling: word.map(wanted => copy wanted.name),
+      spelling: word.map(wanted => retyped(wanted.spelling)),
       filter: filter_of(sieve),
       min_speakers,
       limit,
@@ -80,15 +81,18 @@ fn Listing.request(self, limit: protocol.PageSize) -> Request {
 
 fn Write.request(self) -> Request {
   match self {
-    :define(sense, word) =>
-      :add_meaning(protocol.AddMeaning { id: sense.name, spelling: word.name, gloss: "first" })
+    :define(sense, word) => :add_meaning(protocol.AddMeaning {
+      id: sense.name,
+      spelling: retyped(word.spelling),
+      gloss: "first",
+    })
     :record(tape, row) => :add_example(protocol.AddExample {
       id: tape.name,
       meaning: row.sense.name,
-      spelling: "mbao",
+      spelling: retyped("ng'ombe"),
       text: "words of {tape.name}",
       speaker: row.person.name,
-      neighborhood: row.place.name,
+      neighborhood: retyped(row.place.neighborhood),
       year: row.season.year,
       consent: row.consent,
     })
@@ -101,8 +105,9 @@ fn Write.request(self) -> Request {
 
 fn request_for(change: Change) -> Request {
   match change {
-    :group(word, into) => :group(editing.Group { spelling: word.name, into: into.name })
-    :ungroup(word) => :ungroup(editing.Ungroup { spelling: word.name })
+    :group(word, into) =>
+      :group(editing.Group { spelling: retyped(word.spelling), into: retyped(into.spelling) })
+    :ungroup(word) => :ungroup(editing.Ungroup { spelling: retyped(word.spelling) })
     :split(from, into, tapes) => :split(editing.Split {
       meaning: from.name,
       into: into.name,
@@ -180,11 +185,11 @@ fn World.new() -> World {
   var world = World { clients: Name.all.map(_ => Client {}) }
   for name in [Name.rita, :edna, :eric] { world.sign_in(name) }
   for word in Word.all {
-    added = Request.add_spelling(protocol.OneSpelling { spelling: word.name })
+    added = Request.add_spelling(protocol.OneSpelling { spelling: retyped(word.spelling) })
     expect world.clients[Int(Name.rita)].ask(added) is :ok
   }
 
-  for (sense, word) in [(Sense.coin, Word.mbao), (:fare, :mbao), (:wood, :mbau)] {
+  for (sense, word) in [(Sense.coin, Word.mbao), (:fare, :mbao), (:wood, :ngombe)] {
     world.write(:rita, :define(sense, word))
   }
 
@@ -269,11 +274,11 @@ fn World.turn_pages(edit self, limit: Limit) {
 
 fn World.look_up(edit self, name: Name, word: Word) {
   edit client = @clients[Int(name)]
-  expect_reply(client.ask(:word(protocol.OneSpelling { spelling: word.name })), () => {
+  expect_reply(client.ask(:word(protocol.OneSpelling { spelling: retyped(word.spelling) })), () => {
     seen = client.sees(@saved)
     :word(protocol.Word {
-      headword: seen.headwords[Int(word)].name,
-      spellings: seen.variants(word).map(variant => copy variant.name),
+      headword: seen.headwords[Int(word)].spelling,
+      spellings: seen.variants(word).map(variant => copy variant.spelling),
     })
   })
 }

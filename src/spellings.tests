@@ -1,3 +1,6 @@
+import ./examples { read_neighborhood }
+import ./samples { retyped }
+
 test "case, breaks, and how an accent or an apostrophe was typed don't change a spelling" {
   expect read_spelling(" Ng’o-MBE ") == "ng'ombe"
   expect read_spelling("mu\u{303}ndu") == read_spelling("mũndu")
@@ -19,4 +22,17 @@ test "syllables can't be empty, or too many" {
 test "a spelling that's accepted reads back as itself" (typed: Text) {
   spelling = read_spelling(typed) catch _ { return }
   expect read_spelling(spelling) == spelling
+}
+
+test "a size is measured once the apostrophes and spaces are plain" {
+  simulate(() => {
+    (sound, spelling, place) = ("'".repeat(8), "'".repeat(48), "' ".repeat(31) + "ab")
+    expect read_sound(retyped(sound)) == sound
+    expect read_sound(retyped(sound + "'")) fails Rejection { code: :invalid, .. }
+    expect read_syllables(retyped(spelling)) == [spelling]
+    expect read_spelling(retyped(spelling + "'")) fails Rejection { code: :invalid, .. }
+    expect read_neighborhood(retyped(" {place} ")) == place
+    expect read_neighborhood(retyped(place + "'")) fails Rejection { code: :invalid, .. }
+    expect read_neighborhood(retyped(" ")) fails Rejection { code: :invalid, .. }
+  })
 }

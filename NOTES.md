@@ -1,8 +1,5 @@
 # Notes
 
-## Open questions
-- **Are ʼ (U+02BC) and ‘ apostrophes?** Here only ’ is read as ', so a filter for Lang'ata misses examples from Langʼata, and ngʼombe is a spelling of its own. Reading them alike means converting any that are saved.
-
 ## Rules that must always hold
 1. Splitting or merging meanings never loses or duplicates an example.
 2. A speaker counts once toward a meaning, however often they said it.
@@ -11,9 +8,10 @@
 5. Nobody sees my edits until I commit. Then they're saved all together or not at all, and never over another editor's.
 6. As I page through a view, nothing is repeated, skipped or reordered, whatever others add or edit.
 7. Every match is explained by steps that really lead from what I typed to the spelling that was found.
+8. Whichever of README.md's apostrophes or spaces I type, I reach the same word or place, and get the same answer.
 
 ## Other rules
-- Spellings and neighborhoods are kept in lower case, with ’ read as '. A spelling is one word of letters, digits and apostrophes, and is never removed.
+- Spellings and neighborhoods are kept in lower case. A spelling is one word of letters, digits and apostrophes, and is never removed.
 - A sound that was substituted isn't substituted again in the same match.
 - Matches of equal cost go by spelling, and meanings with equally many speakers go by id. A meaning's quotes are its first three examples by id.
 - A year has four digits, and a filter includes both of its years.

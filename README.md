@@ -45,6 +45,8 @@ A field in brackets can be left out. A `limit` is 1 to 100, and 20 by default.
 | `next` | cursor, [limit] | Gives the next page of either list. The last page has no cursor. |
 | `close` | cursor | Ends a cursor early. |
 
+In a spelling, a query, a sound or a neighborhood, each of these is read as `'`: ’ (U+2019), ‘ (U+2018), ʼ (U+02BC), ʻ (U+02BB) and \` (U+0060). In a neighborhood, any run of white space is read as one space. Sizes are measured after that. Glosses and examples' texts stay exactly as they were typed.
+
 A `filter` has any of `neighborhood`, `from_year`, `to_year` and `consent`. Without signing in, you only see and count `public` examples, and never see speaker codes.
 
 A match's steps are substitutions, at their own costs, then up to two swaps of syllables, at 30 each, and then perhaps a move to a grouped variant, at 5.

@@ -2,7 +2,7 @@
 import json { Json }
 import unicode
 import ./rejection { Rejection }
-import ./spellings { Spelling }
+import ./spellings { plain_apostrophes, Spelling }
 
 // Clients choose the ids. A label has just one way to be written, so that one speaker can't be
 // counted as both "Otis" and "otis".
@@ -36,7 +36,16 @@ pub data Usage {
 
 pub data Example { meaning: MeaningId, consent: Consent, usage: Usage }
 
+fn plain_spaces(text: Str) -> Text {
+  var plain = ""
+  for c in text.chars {
+    if not c.is_space() { plain.push_char(c) } else if not plain.ends_with(" ") { plain.push(' ') }
+  }
+
+  plain
+}
+
 pub fn read_neighborhood(typed: Str) -> Neighborhood {
-  Neighborhood.of(unicode.name_key(typed).replace("’", "'"))
+  Neighborhood.of(plain_spaces(plain_apostrophes(unicode.name_key(typed))))
     else fail Rejection(:invalid, "a neighborhood has 1 to 64 bytes")
 }

@@ -13,9 +13,22 @@ pub type Syllables = List<Text> where 1 <= it.size <= max_syllables
 // One side of a substitution. It's empty if the other side is a sound that may be dropped.
 pub type Sound = Text where it.size <= max_sound_bytes
 
+// Keyboards type ’, ‘, ʼ, ʻ or ` in place of '.
+pub fn plain_apostrophes(text: Str) -> Text {
+  var plain = ""
+  for c in text.chars {
+    match c {
+      '\u{2019}' | '\u{2018}' | '\u{2bc}' | '\u{2bb}' | '`' => plain.push('\'')
+      else => plain.push_char(c)
+    }
+  }
+
+  plain
+}
+
 // Digits count as letters, since "ma3" is a common way to write "matatu".
 fn read_letters(typed: Str) -> Text {
-  letters = unicode.name_key(typed).replace("’", "'")
+  letters = plain_apostrophes(unicode.name_key(typed))
   if not letters.char_list().all(c => unicode.is_letter(c) or c.is_digit() or c == '\'') {
     fail Rejection(:invalid, "a spelling can only have letters, digits and apostrophes")
   }

@@ -315,6 +315,49 @@ test "a sound is the same whichever apostrophe is typed" {
   })
 }
 
+// The last program that kept ʼ (U+02BC) apart from ' saved these:
+// - ng'o-mbe, which means "cow", and ngʼo-mbe, which means "fool" and has the variant ngo-mbe
+// - three examples of ngʼombe under "fool": e1 is public and from Langʼata, e2 is for research and
+//   from South B with a space and a no-break space, and e3 was withdrawn
+// - the substitutions ng'/ng at 20, and ngʼ/ng at 3
+const older_store = embed "older_store/"
+
+fn with_older_store(scenario: fn()) {
+  scenarios.run(main, autostart: false, settings: settings, () => {
+    for (name, contents) in older_store { scenarios.write_file("data/{name}", contents) }
+    scenario()
+  })
+}
+
+fn expect_one_ngombe() {
+  sign_in("rita")
+  for spelling in ["ng'ombe", "ngombe"] {
+    expect send("reader", `{"op":"word","spelling":"?"}`.replace("?", spelling))
+      == `{"reply":"word","headword":"ng'ombe","spellings":["ng'o-mbe","ngo-mbe"]}`
+    request = `{"op":"meanings","spelling":"?","min_speakers":0}`.replace("?", spelling)
+    expect counts(send("reader", request)) == "fool 1/1, cow 0/0"
+  }
+
+  expect send("reader", `{"op":"examples","meaning":"fool","filter":{"neighborhood":"Lang'ata"}}`)
+    == `{"reply":"examples","examples":[{"id":"e1","spelling":"ng'ombe","text":"Huyo ni ngʼombe",`
+      + `"neighborhood":"lang'ata","year":2020,"consent":"public"}]}`
+  expect ranks("rita") == "fool 2/2"
+  expect send("rita", `{"op":"examples","meaning":"fool"}`).contains(`"neighborhood":"south b"`)
+  withdrawn = example_request("e3", "fool", "kevo").replace("mbao", "ngombe")
+  expect refusal("rita", withdrawn) == "withdrawn"
+  expect send("reader", `{"op":"search","query":"ngombe"}`).contains(`"ng'ombe","cost":3,`)
+}
+
+test "older data is read by the same rules, and a restart changes nothing" {
+  with_older_store(() => {
+    for _ in 0..2 {
+      start([])
+      expect_one_ngombe()
+      power_loss()
+    }
+  })
+}
+
 // ## Cursors
 
 const first_meaning = `{"op":"meanings","limit":1}`

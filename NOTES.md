@@ -9,9 +9,11 @@
 6. As I page through a view, nothing is repeated, skipped or reordered, whatever others add or edit.
 7. Every match is explained by steps that really lead from what I typed to the spelling that was found.
 8. Whichever of README.md's apostrophes or spaces I type, I reach the same word or place, and get the same answer.
+9. Opening older data loses no meaning or example, changes no consent, and brings back nothing that was withdrawn.
 
 ## Other rules
 - Spellings and neighborhoods are kept in lower case. A spelling is one word of letters, digits and apostrophes, and is never removed.
+- Where older spellings are joined, the first in Unicode order wins. The word takes the first of its old headwords, as they're now read. A spelling keeps the syllable breaks of the first way that it was saved, and ' comes before ʻ and ʼ.
 - A sound that was substituted isn't substituted again in the same match.
 - Matches of equal cost go by spelling, and meanings with equally many speakers go by id. A meaning's quotes are its first three examples by id.
 - A year has four digits, and a filter includes both of its years.

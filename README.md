@@ -76,6 +76,11 @@ Ids and speaker codes are 1 to 64 of `a-z`, `0-9`, `.`, `_` and `-`. A public ex
 
 A write is answered once it's on disk. A refusal is `{"reply":"error","code":…,"message":…}`, and changes nothing (src/rejection.stet lists the codes). After `{"reply":"unconfirmed"}`, or no reply, a write may or may not have been saved, and sending it again can't add anything twice.
 
+## Older data
+Data that was saved when those apostrophes and spaces were kept apart is read by the same rules. Spellings that now coincide become one, and their words are joined, with all of their meanings and examples. Substitutions that coincide keep the lowest cost, and one whose two sounds become the same is dropped.
+
+The server does this before it listens. If it can't save the result, it exits, and the next start goes on from there. Back up the data first, since the older program can't open it afterward.
+
 ## What's proved
 These hold for every input, given that the library's store works as it says, and that the request doesn't panic or run out of memory.
 

@@ -9,6 +9,19 @@ import ./spellings { Spelling }
 
 pub data Meaning { spelling: Spelling, gloss: Prose }
 
+pub Meaning is store.Row {
+  version = 2
+
+  fn upgrade(take old: MeaningV1) -> Meaning {
+    Meaning { spelling: spellings.plain_apostrophes(old.spelling), gloss: old.gloss }
+  }
+}
+
+// Its spelling may have other apostrophes.
+data MeaningV1 { spelling: Spelling, gloss: Prose }
+
+pub MeaningV1 is store.Row
+
 pub data MeaningIndexes { spelling: store.Index<Spelling> }
 
 pub MeaningIndexes is store.Indexes<MeaningId, Meaning> {

@@ -1,6 +1,7 @@
 // An example is one time that someone was heard using a word.
 import json { Json }
 import unicode
+import server/store
 import ./rejection { Rejection }
 import ./spellings { plain_apostrophes, Spelling }
 
@@ -34,11 +35,39 @@ pub data Usage {
   year: Year,
 }
 
+pub Usage is store.Row {
+  version = 2
+
+  fn upgrade(take old: UsageV1) -> Usage {
+    Usage {
+      spelling: plain_apostrophes(old.spelling),
+      text: old.text,
+      speaker: old.speaker,
+      neighborhood: plain_place(old.neighborhood),
+      year: old.year,
+    }
+  }
+}
+
+// Its spelling and neighborhood may have other apostrophes and spaces.
+data UsageV1 {
+  spelling: Spelling,
+  text: Prose,
+  speaker: Speaker,
+  neighborhood: Neighborhood,
+  year: Year,
+}
+
+pub UsageV1 is store.Row
+
 pub data Example { meaning: MeaningId, consent: Consent, usage: Usage }
 
-fn plain_spaces(text: Str) -> Text {
+// Makes the apostrophes plain, and each run of white space one space.
+fn plain_place(text: Str) -> Text {
+  claim min(text.size, 1) <= result.size <= text.size
+
   var plain = ""
-  for c in text.chars {
+  for c in plain_apostrophes(text).chars {
     if not c.is_space() { plain.push_char(c) } else if not plain.ends_with(" ") { plain.push(' ') }
   }
 
@@ -46,6 +75,6 @@ fn plain_spaces(text: Str) -> Text {
 }
 
 pub fn read_neighborhood(typed: Str) -> Neighborhood {
-  Neighborhood.of(plain_spaces(plain_apostrophes(unicode.name_key(typed))))
+  Neighborhood.of(plain_place(unicode.name_key(typed)))
     else fail Rejection(:invalid, "a neighborhood has 1 to 64 bytes")
 }

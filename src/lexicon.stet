@@ -1,7 +1,7 @@
 // The spellings that researchers have heard, and the sounds that can stand for each other.
 import server/store
 import ./rejection { Rejection }
-import ./spellings { Sound, Spelling, Syllables }
+import ./spellings { plain_apostrophes, Sound, Spelling, Syllables }
 import ./swaps
 
 const max_substitutions = 1_000
@@ -113,6 +113,10 @@ fn sound_pair(first: Str, second: Str) -> (Sound, Sound) {
     fail Rejection(:invalid, "a substitution needs two different sounds")
   }
 
+  in_order(a, b)
+}
+
+fn in_order(a: Sound, b: Sound) -> (Sound, Sound) {
   if a < b { (a, b) } else { (b, a) }
 }
 
@@ -140,4 +144,57 @@ pub fn Lexicon.all_substitutions(self) -> List<Substitution> {
   }
 
   both_ways
+}
+
+// ## Older data
+
+// A key that was saved with another apostrophe than '.
+pub type OlderKey = spelling(Spelling) | sounds(Sound, Sound)
+
+pub fn Lexicon.older_keys(self) -> List<OlderKey> {
+  var keys = List<OlderKey>()
+  for row in @forms.all() {
+    if not is_plain(row.key()) { keys.push(:spelling(row.key())) }
+  }
+
+  for (a, b) in @substitutions.all().keys() {
+    if not is_plain(a + b) { keys.push(:sounds(a, b)) }
+  }
+
+  keys
+}
+
+fn is_plain(text: Str) -> Bool { plain_apostrophes(text) == text }
+
+// Moves a row to its plain key. A spelling that's already there keeps its syllable breaks.
+pub fn Lexicon.convert(edit self, key: OlderKey) {
+  match key {
+    :spelling(older) => @convert_spelling(older)
+    :sounds(a, b) => @convert_substitution((a, b))
+  }
+}
+
+fn Lexicon.convert_spelling(edit self, older: Spelling) {
+  form = @form(older)
+  spelling: Spelling = plain_apostrophes(older)
+  @forms.remove(older)
+  if not @forms.has(spelling) {
+    syllables = form.syllables.map(part => plain_apostrophes(part))
+    @forms.insert(spelling, Form { ..form, syllables })
+  }
+
+  heads = [form.headword, @form(spelling).headword]
+  headword: Spelling = min(plain_apostrophes(heads[0]), plain_apostrophes(heads[1]))
+  for head in heads.filter(head => head != headword) {
+    @set_headword(@forms.all_with_key(it => it.headword, head).keys(), headword)
+  }
+}
+
+fn Lexicon.convert_substitution(edit self, older: (Sound, Sound)) {
+  cost = @substitutions.get(older) else panic("older_keys found it")
+  @substitutions.remove(older)
+  pair = in_order(plain_apostrophes(older.0), plain_apostrophes(older.1))
+  if pair.0 != pair.1 {
+    @substitutions.put(pair, min(cost, @substitutions.get(pair) else cost))
+  }
 }

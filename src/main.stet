@@ -39,6 +39,9 @@ fn main() {
   options = cli.read<Options>("slang")
   staff = Staff.from_env()
   with saved_state.Store = database.open(store_options) {
-    database.upkeep().run(() => serve(options.listen, staff))
+    database.upkeep().run(() => {
+      state.convert_older_lexicon()
+      serve(options.listen, staff)
+    })
   }
 }

@@ -354,7 +354,16 @@ test "older data is read by the same rules, and a restart changes nothing" {
       start([])
       expect_one_ngombe()
       power_loss()
+      for name in ["rita", "reader"] { scenarios.close(name) }
     }
+  })
+}
+
+test "whatever fails as older data is opened, the next start finishes converting it" {
+  with_older_store(() => {
+    simulate(() => start([]))
+    start([])
+    expect_one_ngombe()
   })
 }
 

@@ -222,7 +222,7 @@ fn expect_substitutions(work: Fieldwork) {
   // No request lists them.
   rows = scenarios.stored_rows("lexicon.substitutions")
   expect rows.map(row => "{row.key} {row.value}").sorted()
-    == lowest.map((pair, cost) => "{json.encode(pair)} {cost}").sorted()
+    == lowest.map((pair, cost) => "\"{pair[0]}\", \"{pair[1]}\" {cost}").sorted()
 }
 
 const settings: List<Str> = [
@@ -247,6 +247,7 @@ test "any older data is read by today's rules, and nothing is lost or brought ba
         for at, row in work.heard { expect_example("e{at}", row) }
         expect_substitutions(work)
         power_loss()
+        scenarios.close("rita")
       }
     },
   )

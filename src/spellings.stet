@@ -15,6 +15,8 @@ pub type Sound = Text where it.size <= max_sound_bytes
 
 // Keyboards type ’, ‘, ʼ, ʻ or ` in place of '.
 pub fn plain_apostrophes(text: Str) -> Text {
+  claim min(text.size, 1) <= result.size <= text.size
+
   var plain = ""
   for c in text.chars {
     match c {

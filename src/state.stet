@@ -1,5 +1,6 @@
 // The stored data, and the rules that every change to it has to follow.
 import cores
+import server/rules
 import server/saved_state
 import server/store
 import ./corpus { Corpus, Meaning }
@@ -67,6 +68,22 @@ pub State is saved_state.Stored {
     kept_withdrawals_are_final =
       tx.keeps_rule("a withdrawn example never comes back", withdrawals_are_final)
     proved require kept_withdrawals_are_final
+  }
+}
+
+// A long spelling has 20 KB of index keys, and a full server with 64 MB had no room to move 100.
+const conversions_per_change = 10
+
+// The store upgrades older meanings and examples as it reads them, but it can't join rows whose
+// keys now coincide. Call this before serving anyone. If it's cut short, the next start does the
+// rest.
+pub fn convert_older_lexicon() {
+  keys = database.state().lexicon.older_keys()
+  for batch in keys.chunks(conversions_per_change) {
+    database.change(rules.no_caller(), (state, tx) => {
+      tx.allow_when_full()
+      for key in batch { state.lexicon.convert(key) }
+    })
   }
 }
 

@@ -184,23 +184,29 @@ fn expect_word(work: Fieldwork, spelling: Typed) {
       == members.map(member => "{member.name} {member.plain} {prose}").sorted()
 }
 
-fn expect_example(id: ExampleId, row: Heard) {
-  filter = protocol.Filter { neighborhood: row.place.plain }
-  :examples(page) = ask(:examples(protocol.ListExamples {
-    meaning: row.sense.name,
-    filter,
-    limit: 100,
-  })) else panic("its meaning is lost")
-
-  quotes = page.examples.filter(quote => quote.id == id)
-  if row.is_withdrawn {
-    reply = ask(:set_consent(protocol.SetConsent { example: id, consent: :public }))
-    expect quotes.is_empty() and reply is :error(reason) and reason.code is :withdrawn
-    return
+fn quotes_from(sense: Typed, place: Str) -> List<Quote> {
+  filter = protocol.Filter { neighborhood: place }
+  var request = Request.examples(protocol.ListExamples { meaning: sense.name, filter })
+  var quotes = List<Quote>()
+  loop {
+    :examples(page) = ask(request) else panic("its meaning is lost")
+    quotes.extend(page.examples)
+    request = :next(protocol.NextPage { cursor: page.cursor else return quotes })
   }
+}
 
-  expect quotes == [
-    Quote {
+fn expect_examples(work: Fieldwork) {
+  var expected = Map<(Typed, Text), List<Quote>>()
+  for at, row in work.heard {
+    id: ExampleId = "e{at}"
+    edit quotes = expected.get_or_insert((row.sense, row.place.plain), [])
+    if row.is_withdrawn {
+      reply = ask(:set_consent(protocol.SetConsent { example: id, consent: :public }))
+      expect reply is :error(reason) and reason.code is :withdrawn
+      continue
+    }
+
+    quotes.push(Quote {
       id,
       spelling: row.spelling.plain,
       text: prose,
@@ -208,8 +214,12 @@ fn expect_example(id: ExampleId, row: Heard) {
       neighborhood: row.place.plain,
       year: 2020,
       consent: row.consent,
-    },
-  ]
+    })
+  }
+
+  for (sense, place), quotes in expected {
+    expect quotes_from(sense, place) == quotes.sorted_by(quote => quote.id[..])
+  }
 }
 
 fn expect_substitutions(work: Fieldwork) {
@@ -225,14 +235,22 @@ fn expect_substitutions(work: Fieldwork) {
     == lowest.map((pair, cost) => "\"{pair[0]}\", \"{pair[1]}\" {cost}").sorted()
 }
 
+fn expect_converted(work: Fieldwork) {
+  expect ask(:sign_in(protocol.SignIn { token: "the-token-of-rita" })) is :signed_in(_)
+  for spelling in work.headwords().keys() { expect_word(work, spelling) }
+  expect_examples(work)
+  expect_substitutions(work)
+}
+
+// ## Opening it
+
 const settings: List<Str> = [
   "--listen", "127.0.0.1:8090", "RESEARCHERS=rita:the-token-of-rita",
   "EDITORS=edna:the-token-of-edna",
 ]
 
-test "any older data is read by today's rules, and nothing is lost or brought back" (
-  work: Fieldwork,
-) {
+// The server hasn't started when the scenario begins.
+fn with_saved(work: Fieldwork, scenario: fn()) {
   scenarios.run(
     main.main,
     autostart: false,
@@ -240,15 +258,60 @@ test "any older data is read by today's rules, and nothing is lost or brought ba
     other_programs: _ => older_main(work),
     () => {
       expect run_command("", program: "older").exit_code == 0
-      for _ in 0..2 {
-        start([])
-        expect ask(:sign_in(protocol.SignIn { token: "the-token-of-rita" })) is :signed_in(_)
-        for spelling in work.headwords().keys() { expect_word(work, spelling) }
-        for at, row in work.heard { expect_example("e{at}", row) }
-        expect_substitutions(work)
-        power_loss()
-        scenarios.close("rita")
-      }
+      scenario()
     },
   )
+}
+
+test "any older data is read by today's rules, and nothing is lost or brought back" (
+  work: Fieldwork,
+) {
+  with_saved(work, () => {
+    for _ in 0..2 {
+      start([])
+      expect_converted(work)
+      power_loss()
+      scenarios.close("rita")
+    }
+  })
+}
+
+// Its four words become one, and it has more to convert than one change takes.
+fn tangle() -> Fieldwork {
+  Fieldwork {
+    groupings: [(:ana_1, :nga), (:ana_2, :nga_3), (:ana_3, :nga_1), (:nga_2, :doo)],
+    rules: Sound.all.flat_map(first => Sound.all.map(second => Rule {
+      first,
+      second,
+      cost: 50 - Int(first),
+    })),
+    heard: [true, false].map(is_withdrawn => Heard {
+      sense: :nga_3,
+      spelling: :ana_2,
+      place: :south_1,
+      consent: :research,
+      is_withdrawn,
+    }),
+  }
+}
+
+test "a conversion that's cut short between its changes ends as it would have" {
+  with_saved(tangle(), () => {
+    simulate(() => start([]))
+    start([])
+    expect_converted(tangle())
+  })
+}
+
+test "older data isn't served until the disk has room to convert it" {
+  with_saved(tangle(), () => {
+    scenarios.main_host().edit_disk(disk => { disk.free_bytes = 0 })
+    since = scenarios.checkpoint()
+    start([])
+    expect since.exit_codes() == [1]
+
+    scenarios.main_host().edit_disk(disk => { disk.free_bytes = 1 << 30 })
+    start([])
+    expect_converted(tangle())
+  })
 }

@@ -1,5 +1,6 @@
 // These tests run the real main on a simulated network, disk and clock.
 import json
+import runtime
 import tasks
 import server/scenarios { checkpoint, power_loss, send_sigterm, set_disk_fault, start, write_bytes }
 
@@ -550,6 +551,43 @@ test "withdrawn words are erased from the files even if the server keeps restart
     }
 
     expect scenarios.count_files_containing("words of e2") == 0
+  })
+}
+
+// ## A speaker's withdrawal that's saved in parts
+
+const withdraw_kevo = `{"op":"withdraw_speaker","speaker":"kevo"}`
+const without_kevo = "coin 2/2, wood 1/1"
+
+// Kevo has 250 examples of "coin", and memory is so short that they're erased 100 at a time.
+fn with_talkative_kevo(scenario: fn()) {
+  with_mbao(() => {
+    for n in 0..250 {
+      expect send("rita", example_request("k{n}", "coin", "kevo")) == ok
+    }
+
+    runtime.simulate_memory_shortage(true)
+    scenario()
+  })
+}
+
+test "a withdrawal that stops partway is unconfirmed, and sending it again finishes it" {
+  is_killed = each(false, true)
+  with_talkative_kevo(() => {
+    set_disk_fault(:error_after(1))
+    expect send("rita", withdraw_kevo) == `{"reply":"unconfirmed"}`
+    expect ranks("reader") == "coin 3/152, wood 1/1"
+
+    if is_killed { scenarios.kill() }
+    set_disk_fault(:ok)
+    if is_killed { start([]) }
+    sign_in("edna")
+    expect send("edna", withdraw_kevo) == ok
+    expect ranks("edna") == without_kevo
+
+    power_loss()
+    start([])
+    expect ranks("newcomer") == without_kevo
   })
 }
 

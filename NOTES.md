@@ -10,6 +10,7 @@
 7. Every match is explained by steps that really lead from what I typed to the spelling that was found.
 8. Whichever of README.md's apostrophes or spaces I type, I reach the same word or place, and get the same answer.
 9. Opening older data loses no meaning or example, changes no consent, and brings back nothing that was withdrawn.
+10. If a speaker's withdrawal gets `ok`, none of their examples is left, even after a restart.
 
 ## Other rules
 - Spellings and neighborhoods are kept in lower case. A spelling is one word of letters, digits and apostrophes, and is never removed.

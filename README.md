@@ -93,7 +93,8 @@ These hold for every input, given that the library's store works as it says, and
 - A ranking begins with the most speakers first. Each page has just the view's next items that can still be shown, in order, and a cursor goes on from where its last page ended. Opening or reading a cursor never moves or closes another. Carrying a session from one request to the next, choosing a word's meanings, reading the filter from the request, and the order of ties are only tested.
 
 **Consent**
-- A withdrawal removes the example, or all of the speaker's once it reports that it's done, and no others. `set_consent` gives its example that consent, and changes no other. That a request makes the change that it names, and gets `ok` only once that's saved, is only tested.
+- A withdrawal removes the example, or all of the speaker's once it reports that it's done, and no others. `set_consent` gives its example that consent, and changes no other.
+- A write gets `ok` only after the store has saved a change for it. `withdraw_speaker` gets it only once a part has reported that it's done and been saved, or has found no example left. That a request makes the change that it names, that a part's report is passed on unchanged, and that a good request does get `ok`, are only tested.
 - Every page is built from saved data that's read during its own request, even if its cursor is old or was opened in a transaction. Each quote is of an example in that data. For a client who hasn't signed in, it's `public` there and has no speaker code.
 - What the public gets from `meanings`, `examples` and `next` doesn't depend on research examples, withdrawn ones or speaker codes, apart from which public examples share a speaker (src/privacy.stet). That covers the counts, the order, the quotes, whether there's another page, and a refusal to make the list. The proof ends at the page or the refusal. Sending it on unchanged as JSON is only tested, as are the other replies, such as a search's or `forbidden`.
 
@@ -105,8 +106,10 @@ These hold for every input, given that the library's store works as it says, and
 ## What's only tested
 - Search by substitutions, swaps and grouped variants, with every `max_cost` and `limit` that cuts its matches, against a slow model that also follows each explanation step by step.
 - Each reply to a reader, a researcher and two rival editors, against a plain model of random histories. They have filters, both kinds of cursor, changes of consent, overlapping transactions with every kind of edit, and colleagues who trade connections. This is what checks that nobody else sees an edit before its commit.
+- That apostrophes and spaces are read alike. Both of those models' words, sounds and places are typed in random ways.
+- Opening older data: files that the older program wrote, and random data against a model, with crashes and disk faults as it's converted.
 - That the public is sent the same bytes, refusals included, by two stores that differ in their research examples, speaker codes and open transactions.
-- On a simulated machine: tokens, clients that act at once, what's logged, erasure from the files, that commits and changes of consent survive crashes, disk faults and retries, and that a change of consent is saved on a disk with no room for new data.
+- On a simulated machine: tokens, clients that act at once, what's logged, erasure from the files, that commits and changes of consent survive crashes, disk faults and retries, even for a withdrawal that's saved in parts, and that a change of consent is saved on a disk with no room for new data.
 - On the built server (test/run.py): the largest requests, 50 clients at once, changes of consent when memory is full, requests that run out of memory, and that staff are served while the public holds all the connections and cursors that it can.
 
 Nothing checks how long a reply takes. A list walks past research examples, so its timing can hint at how many there are, and so can a server that's out of memory.

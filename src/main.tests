@@ -591,6 +591,19 @@ test "a withdrawal that stops partway is unconfirmed, and sending it again finis
   })
 }
 
+test "whatever fails, once a withdrawal in parts is confirmed to anyone, no example is left" {
+  with_talkative_kevo(() => {
+    sign_in("edna")
+    replies = simulate(() => tasks.map(["rita", "edna"], name => send(name, withdraw_kevo)))
+    power_loss()
+    start([])
+    left = ranks("reader")
+    is_unfinished = [252, 152, 52].any(count => left == "coin 3/{count}, wood 1/1")
+    expect left == without_kevo
+      or (is_unfinished and not replies.any(reply => is_confirmation(reply)))
+  })
+}
+
 // ## Editing
 
 const begin = `{"op":"begin"}`

@@ -42,6 +42,8 @@ pub fn Session.respond(edit self, line: [u8], check_token: fn(Str) -> Member?) -
     last Database<State>.state returned saved and result.is_safe_for(old @role, saved.corpus)
   }
 
+  claim if result is :ok { protocol.parse(line) returns request and is_saved(request) }
+
   @run(protocol.parse(line), check_token) catch e {
     match e {
       Rejection(reason) => :error(reason)
@@ -224,6 +226,18 @@ fn Session.end_transaction(edit self) -> Reply {
 }
 
 // ## Saving
+
+// What the store has to have said before a request gets `ok`.
+spec fn is_saved(request: Request) -> Bool {
+  if request is :withdraw_speaker(_) {
+    // The part that erased their last example was saved, or a part found that none was left.
+    last Database<State>.change<Bool> returned true or save_consent<Bool> failed Rejection(_)
+  } else if request is :commit or request.kind() is :fieldwork | :consent {
+    Database.change returned _ and Database.change never failed
+  } else {
+    true
+  }
+}
 
 // If `apply` fails, none of its edits are kept.
 fn save(apply: pure fn(edit State) fails Rejection uses nothing) -> Reply {

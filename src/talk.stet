@@ -48,6 +48,9 @@ fn take_seat() -> Seat {
 // A request runs on a copy of the session, so if it runs out of memory, the client still has its
 // connection, its transaction and its cursors.
 fn answer(edit client: Session, seat: Seat?, line: [u8], staff: Staff, socket: net.Conn) -> Reply {
+  // A request that was stopped partway never gets `ok`.
+  claim if succeeds and result is :ok { Session.respond returned :ok }
+
   (next, reply) = tasks.isolated(() => {
     var draft = copy client
     given = draft.respond(line, token => staff.owner_of(socket, token))

@@ -79,7 +79,7 @@ A write is answered once it's on disk. A refusal is `{"reply":"error","code":…
 ## Older data
 Data that was saved when those apostrophes and spaces were kept apart is read by the same rules. Spellings that now coincide become one, and their words are joined, with all of their meanings and examples. Substitutions that coincide keep the lowest cost, and one whose two sounds become the same is dropped.
 
-The server does this before it listens. If it can't save the result, it exits, and the next start goes on from there. Back up the data first, since the older program can't open it afterward.
+The server does this before it listens, which added 3 s to a first start with 130,000 spellings. If it hasn't the memory or the disk space to save the result, it exits, and the next start goes on from there. Back up the data first, since the older program can't open it afterward.
 
 ## What's proved
 These hold for every input, given that the library's store works as it says, and that the request doesn't panic or run out of memory.
@@ -94,7 +94,7 @@ These hold for every input, given that the library's store works as it says, and
 
 **Consent**
 - A withdrawal removes the example, or all of the speaker's once it reports that it's done, and no others. `set_consent` gives its example that consent, and changes no other.
-- A write gets `ok` only after the store has saved a change for it. `withdraw_speaker` gets it only once a part has reported that it's done and been saved, or has found no example left. That a request makes the change that it names, that a part's report is passed on unchanged, and that a good request does get `ok`, are only tested.
+- Fieldwork, `set_consent`, `withdraw` or `commit` gets `ok` only after the store has saved a change for it. `withdraw_speaker` gets it only once a part has reported that it's done and been saved, or has found no example left. That a request makes the change that it names, that a part's report is passed on unchanged, that an unknown speaker gets `missing`, and that a good request does get `ok`, are only tested.
 - Every page is built from saved data that's read during its own request, even if its cursor is old or was opened in a transaction. Each quote is of an example in that data. For a client who hasn't signed in, it's `public` there and has no speaker code.
 - What the public gets from `meanings`, `examples` and `next` doesn't depend on research examples, withdrawn ones or speaker codes, apart from which public examples share a speaker (src/privacy.stet). That covers the counts, the order, the quotes, whether there's another page, and a refusal to make the list. The proof ends at the page or the refusal. Sending it on unchanged as JSON is only tested, as are the other replies, such as a search's or `forbidden`.
 

@@ -3,6 +3,7 @@
 import system
 import server/store
 import ./examples { Consent, Example, ExampleId, MeaningId, Prose, Speaker }
+import ./people { People, Person }
 import ./privacy { look_alike }
 import ./rejection { Rejection }
 import ./spellings { Spelling }
@@ -47,6 +48,9 @@ pub type Corpus {
   // All that's left of a withdrawn example is its id and the time, so that importing the same
   // fieldwork again can't bring it back.
   pub readonly withdrawn: store.Table<ExampleId, Moment> = store.Table(),
+
+  // It has no codes of a person who has no example.
+  pub readonly people: People = People.new(),
 }
 
 pub Corpus is store.Tables
@@ -67,8 +71,31 @@ pub fn Corpus.examples_of(self, meaning: MeaningId) -> List<ExampleId> {
   @examples.all_with_key(it => it.meaning, meaning).keys()
 }
 
-pub fn Corpus.count_examples_by(self, speaker: Speaker) -> Int {
-  @examples.count_by(it => it.speaker, speaker)
+// Fails unless the code is known, which it is for as long as its person has an example.
+pub fn Corpus.person(self, speaker: Speaker) -> Person {
+  person = @people.person_of(speaker)
+  if person is :unnumbered(_) and not @has_examples_by(person) {
+    fail Rejection(:missing, "there's no example from {speaker}")
+  }
+
+  person
+}
+
+pub fn Corpus.count_examples_by(self, person: Person) -> Int {
+  @people.codes_of(person).sum(speaker => @examples.count_by(it => it.speaker, speaker))
+}
+
+fn Corpus.has_examples_by(self, person: Person) -> Bool {
+  @people.codes_of(person).any(speaker => @examples.count_by(it => it.speaker, speaker) > 0)
+}
+
+fn Corpus.examples_by(self, person: Person, at_most: Size) -> List<ExampleId> {
+  var ids = List<ExampleId>()
+  for speaker in @people.codes_of(person) {
+    ids.append(@examples.all_with_key(it => it.speaker, speaker).limit(at_most - ids.size).keys())
+  }
+
+  ids
 }
 
 // ## Fieldwork
@@ -123,13 +150,26 @@ pub fn Corpus.withdraw(edit self, id: ExampleId, now: Moment) {
   claim if (old @examples).row(id)?.consent == :research { look_alike(old self, self) }
   claim keeps_withdrawals(old self, self)
 
-  if not @examples.has(id) and not @withdrawn.has(id) { fail no_such_example(id) }
+  example = @examples.get(id) else {
+    if not @withdrawn.has(id) { fail no_such_example(id) }
+    return
+  }
+
+  @erase(id, now)
+  @forget_if_unheard(@people.person_of(example.usage.speaker))
+}
+
+fn Corpus.erase(edit self, id: ExampleId, now: Moment) {
   @examples.remove(id)
   if not @withdrawn.has(id) { @withdrawn.insert(id, now) }
 }
 
-// Erases up to `at_most` of a speaker's examples, and returns whether that was all of them. Fails
-// if they have none, so that a mistyped code doesn't pass for a withdrawal.
+fn Corpus.forget_if_unheard(edit self, person: Person) {
+  if not @has_examples_by(person) { @people.forget(person) }
+}
+
+// Erases up to `at_most` of a person's examples, and returns whether that was all of them. Fails
+// if the code isn't known, so that a mistyped one doesn't pass for a withdrawal.
 pub fn Corpus.withdraw_speaker(
   edit self,
   speaker: Speaker,
@@ -149,11 +189,8 @@ pub fn Corpus.withdraw_speaker(
 
   claim keeps_withdrawals(old self, self)
 
-  ids = @examples.all_with_key(it => it.speaker, speaker).limit(at_most).keys()
-  if @count_examples_by(speaker) == 0 {
-    fail Rejection(:missing, "there's no example from {speaker}")
-  }
-
+  person = @person(speaker)
+  ids = @examples_by(person, at_most)
   for done, id in ids {
     invariant every other: ExampleId {
       if ids[..done].has(other) {
@@ -163,18 +200,40 @@ pub fn Corpus.withdraw_speaker(
       }
     }
 
-    @withdraw(id, now)
+    @erase(id, now)
   }
 
-  @count_examples_by(speaker) == 0
+  is_done = not @has_examples_by(person)
+  if is_done { @people.forget(person) }
+  is_done
 }
 
+// The example was recorded under this code, or under one that's linked to it.
 spec fn Corpus.is_by(self, id: ExampleId, speaker: Speaker) -> Bool {
-  @examples.row(id) is some(example) and example.usage.speaker == speaker
+  @examples.row(id) is some(example) and @people.are_linked(example.usage.speaker, speaker)
 }
 
 spec fn Corpus.is_erased(self, id: ExampleId) -> Bool {
   @examples.row(id) is none and @withdrawn.row(id) is not none
+}
+
+// ## Linking
+
+pub fn Corpus.link(edit self, a: Speaker, b: Speaker) {
+  if a == b {
+    fail Rejection(:invalid, "the two codes have to be different")
+  }
+
+  _ = @person(a)
+  _ = @person(b)
+  @people.link(a, b)
+}
+
+pub fn Corpus.unlink(edit self, speaker: Speaker) {
+  others = @person(speaker)
+  @people.unlink(speaker)
+  @forget_if_unheard(others)
+  @forget_if_unheard(@people.person_of(speaker))
 }
 
 // ## Editing

@@ -34,6 +34,72 @@ test "a speaker's examples can be erased a few at a time" {
   expect sample.examples.all().keys() == ["e4"]
 }
 
+// ## People
+
+// The codes a, b and c are linked, and d is alone. They have e0 to e3, in that order.
+fn linked() -> Corpus {
+  var sample = corpus_of(["a", "b", "c", "d"].map(speaker => example("coin", speaker)))
+  sample.link("a", "b")
+  sample.link("c", "b")
+  sample
+}
+
+// Returns the codes of each of a, b, c and d's person, or "-" for one that isn't known.
+fn owners(sample: Corpus) -> Text {
+  ["a", "b", "c", "d"]
+    .map(speaker => {
+      sample.people.codes_of(sample.person(speaker)).join("") catch _ { "-" }
+    })
+    .join(" ")
+}
+
+test "a link joins whole people, and an unlink leaves the other codes linked" {
+  var sample = linked()
+  sample.link("a", "c")
+  expect owners(sample) == "abc abc abc d"
+  for _ in 0..2 { sample.unlink("b") }
+  expect owners(sample) == "ac b ac d"
+  sample.link("b", "d")
+  sample.link("d", "c")
+  expect owners(sample) == "abcd abcd abcd abcd"
+  expect sample.examples.all().to_list() == linked().examples.all().to_list()
+}
+
+test "a link needs two different codes that are known" {
+  var sample = linked()
+  expect sample.link("a", "a") fails Rejection { code: :invalid, .. }
+  expect sample.link("a", "z") fails Rejection { code: :missing, .. }
+  expect sample.link("z", "a") fails Rejection { code: :missing, .. }
+  expect sample.unlink("z") fails Rejection { code: :missing, .. }
+}
+
+test "a person's codes are known until their last example goes" {
+  var sample = linked()
+  for id in ["e0", "e1"] { sample.withdraw(id, Moment.epoch()) }
+  expect owners(sample) == "abc abc abc d"
+  sample.withdraw("e2", Moment.epoch())
+  expect owners(sample) == "- - - d"
+  sample.add_example("e4", example("coin", "a"))
+  expect owners(sample) == "a - - d"
+}
+
+test "an unlink forgets the side that has no example" {
+  (speaker, left) = each(("a", "- bc bc d"), ("c", "- - c d"))
+  var sample = linked()
+  for id in ["e0", "e1"] { sample.withdraw(id, Moment.epoch()) }
+  sample.unlink(speaker)
+  expect owners(sample) == left
+}
+
+test "a person withdraws by any of their codes, which stays known until the last part" {
+  speaker = each("a", "b", "c")
+  var sample = linked()
+  expect not sample.withdraw_speaker(speaker, Moment.epoch(), at_most: 2)
+  expect sample.examples.size() == 2 and owners(sample) == "abc abc abc d"
+  expect sample.withdraw_speaker(speaker, Moment.epoch(), at_most: 2)
+  expect sample.examples.all().keys() == ["e3"] and owners(sample) == "- - - d"
+}
+
 // ## The rules, which these tests break on purpose
 
 fn is_allowed(make_edit: fn(edit Corpus) fails Rejection) -> Bool {

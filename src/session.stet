@@ -258,7 +258,7 @@ fn save_consent<T: Copy + Owned>(
 // A change needs memory for each example that it erases, and a full server ends a connection that
 // asks for much. So without room for one change, this makes many small ones.
 fn withdraw_speaker(speaker: Speaker) -> Reply {
-  needed = database.state().corpus.count_examples_by(speaker) * bytes_per_erasure
+  needed = count_examples_by(database.state().corpus, speaker) * bytes_per_erasure
   at_most = if config.has_memory_for_growth(needed) { system.no_limit } else { erasures_when_full }
   var is_done = save_consent((saved, now) => saved.withdraw_speaker(speaker, now, at_most))
   while not is_done {
@@ -274,4 +274,8 @@ fn withdraw_speaker(speaker: Speaker) -> Reply {
   }
 
   :ok
+}
+
+fn count_examples_by(saved: Corpus, speaker: Speaker) -> Int {
+  saved.count_examples_by(saved.people.person_of(speaker))
 }

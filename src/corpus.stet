@@ -81,6 +81,17 @@ pub fn Corpus.person(self, speaker: Speaker) -> Person {
   person
 }
 
+// This is none if there's no such example.
+pub spec fn Corpus.said_by(self, id: ExampleId) -> Person? {
+  @examples.row(id).map(example => @people.owner(example.usage.speaker))
+}
+
+pub fn Corpus.person_behind(self, id: ExampleId) -> Person? {
+  claim result == @said_by(id)
+
+  @examples.read(id, example => @people.person_of(example.usage.speaker))
+}
+
 pub fn Corpus.count_examples_by(self, person: Person) -> Int {
   @people.codes_of(person).sum(speaker => @examples.count_by(it => it.speaker, speaker))
 }

@@ -2,6 +2,7 @@
 import ./access { Role }
 import ./corpus { Corpus }
 import ./examples { Consent, Example, ExampleId, MeaningId, Neighborhood, Prose, Speaker, Year }
+import ./people { Person }
 import ./spellings { Spelling }
 
 // A part that's none lets everything through. Both years are included.
@@ -68,39 +69,66 @@ pub fn Scope.evidence_for(self, source: Corpus, meaning: MeaningId) -> List<Exam
 
 // ## Counting
 
+// An example in a ranking. Examples have the same `voice` if they were one person's when they were
+// cited, so a ranking goes by the links that it saw without holding a code.
+pub data Citation { id: ExampleId, voice: Int }
+
+// Each voice is the position of that person's first example.
+pub spec fn has_voices_of(cited: [Citation], source: Corpus) -> Bool {
+  every at in 0..cited.size {
+    voice = cited[at].voice
+    0 <= voice <= at
+      and source.said_by(cited[voice].id) == source.said_by(cited[at].id)
+      and every earlier in 0..voice {
+        source.said_by(cited[earlier].id) != source.said_by(cited[at].id)
+      }
+  }
+}
+
+pub fn cite(source: Corpus, ids: [ExampleId]) -> List<Citation> {
+  claim result.map(cited => cited.id) == ids and has_voices_of(result, source)
+
+  var voices = Map<Person?, Int>(), cited = List<Citation>()
+  for at, id in ids {
+    cited.push(Citation { id, voice: voices.get_or_insert(source.person_behind(id), at) })
+  }
+
+  cited
+}
+
 pub data Tally { speakers: Int, examples: Int }
 
-// The speaker of each of `ids` that's in scope.
-pub spec fn Scope.heard(self, source: Corpus, ids: [ExampleId]) -> [Speaker] {
-  ids.filter_map(id => @speaker_of(source, id))
+// The voice of each example that's in scope.
+pub spec fn Scope.heard(self, source: Corpus, cited: [Citation]) -> [Int] {
+  cited.filter_map(one => @speaker_of(source, one.id).map(_ => one.voice))
 }
 
-// Counts those of `ids` that are in scope.
-pub fn Scope.tally(self, source: Corpus, ids: [ExampleId]) -> Tally {
-  claim result.speakers == first_appearances(@heard(source, ids))
-  claim result.examples == @heard(source, ids).size
+// Counts the examples that are in scope.
+pub fn Scope.tally(self, source: Corpus, cited: [Citation]) -> Tally {
+  claim result.speakers == first_appearances(@heard(source, cited))
+  claim result.examples == @heard(source, cited).size
 
-  speakers = ids.filter_map(id => @example(source, id).map(example => example.usage.speaker))
-  Tally { speakers: count_different(speakers), examples: speakers.size }
+  voices = cited.filter_map(one => @example(source, one.id).map(_ => one.voice))
+  Tally { speakers: count_different(voices), examples: voices.size }
 }
 
-fn count_different(speakers: [Speaker]) -> Int {
-  claim result == first_appearances(speakers)
+fn count_different(voices: [Int]) -> Int {
+  claim result == first_appearances(voices)
 
-  var seen = Set<Speaker>()
-  for at, speaker in speakers {
-    // The set grows exactly when a speaker appears for the first time.
-    invariant seen.size == first_appearances(speakers[..at])
-    invariant every other: Speaker { seen.has(other) == speakers[..at].has(other) }
+  var seen = Set<Int>()
+  for at, voice in voices {
+    // The set grows exactly when a voice appears for the first time.
+    invariant seen.size == first_appearances(voices[..at])
+    invariant every other: Int { seen.has(other) == voices[..at].has(other) }
 
-    seen.add(speaker)
+    seen.add(voice)
   }
 
   seen.size
 }
 
 // A speaker adds one the first time that they're heard, and nothing after that.
-pub spec fn first_appearances(speakers: [Speaker]) -> Int {
+pub spec fn first_appearances<T: Exact + Equal>(speakers: [T]) -> Int {
   claim 0 <= result <= speakers.size
 
   latest = speakers.last() else return 0

@@ -4,8 +4,9 @@ part proofs/evidence
 
 import ./corpus { Corpus }
 import ./cursors { Listing, View }
-import ./evidence { first_appearances, Scope }
-import ./examples { Example, ExampleId, MeaningId, Speaker }
+import ./evidence { Citation, has_voices_of, Scope }
+import ./examples { Example, ExampleId, MeaningId }
+import ./people { Person }
 import ./protocol { CursorId }
 import ./rejection { Rejection }
 import ./state { State }
@@ -19,8 +20,8 @@ spec fn public_example(source: Corpus, id: ExampleId) -> Example? {
   }
 }
 
-spec fn public_speaker(source: Corpus, id: ExampleId) -> Speaker? {
-  public_example(source, id)?.usage.speaker
+spec fn public_speaker(source: Corpus, id: ExampleId) -> Person? {
+  if public_example(source, id) is none { none } else { source.said_by(id) }
 }
 
 spec fn differ_only_in_speaker(a: Example?, b: Example?) -> Bool {
@@ -36,7 +37,7 @@ spec fn differ_only_in_speaker(a: Example?, b: Example?) -> Bool {
 }
 
 // The two have the same meanings and the same public examples. They may have any research examples,
-// withdrawals and speaker codes, so long as the same public examples share a speaker.
+// withdrawals, speaker codes and links, so long as the same public examples share a person.
 pub spec fn look_alike(a: Corpus, b: Corpus) -> Bool {
   identical(a.meanings, b.meanings)
     and every id: ExampleId {

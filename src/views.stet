@@ -5,7 +5,7 @@
 part proofs/views
 
 import ./corpus { Corpus, Meaning }
-import ./evidence { first_appearances, Quote, Scope }
+import ./evidence { Citation, first_appearances, has_voices_of, Quote, Scope }
 import ./examples { ExampleId, MeaningId, Prose }
 import ./privacy { look_alike }
 import ./spellings { Spelling }
@@ -14,6 +14,7 @@ const quotes_per_meaning = 3
 
 // About how much memory each takes, beyond its text.
 const bytes_per_id = 24
+const bytes_per_citation = 32
 const bytes_per_entry = 128
 
 // `next` is where the following page starts, or none at the end of the view.
@@ -37,6 +38,27 @@ spec fn is_page_of<R: Exact, T: Exact + Equal>(
     and shown(rows[end]) is not none
 }
 
+// Passes over the rows that `show` has nothing for.
+pub fn page_of<R, T: Equal + Owned>(
+  rows: [R],
+  start: Size,
+  limit: Size,
+  show: fn(R) -> T?,
+) -> Page<T> {
+  claim is_page_of(result.items, result.next, rows, start, limit, show)
+
+  var items = List<T>()
+  for at in start..rows.size {
+    invariant items == rows[min(start, rows.size)..min(at, rows.size)].filter_map(show)
+
+    item = show(rows[at]) else continue
+    if items.size == limit { return Page { items, next: at } }
+    items.push(item)
+  }
+
+  Page { items, next: none }
+}
+
 // ## Examples
 
 pub type ExampleView { pub readonly scope: Scope, ids: List<ExampleId> }
@@ -51,43 +73,18 @@ pub fn ExampleView.new(source: Corpus, meaning: MeaningId, scope: Scope) -> Exam
   ExampleView { scope, ids: scope.evidence_for(source, meaning) }
 }
 
-pub fn ExampleView.bytes(self) -> Int { bytes_of(@ids) }
-
-fn bytes_of(ids: [ExampleId]) -> Int { ids.sum(id => id.size + bytes_per_id) }
+pub fn ExampleView.bytes(self) -> Int { @ids.sum(id => id.size + bytes_per_id) }
 
 pub fn ExampleView.page(self, current: Corpus, start: Size, limit: Size) -> Page<Quote> {
   claim every quote in result.items { quote.is_safe_for(@scope.role, current) }
   claim is_page_of(result.items, result.next, @ids, start, limit, id => @scope.quote(current, id))
 
-  quote_page(current, @scope, @ids, start, limit)
-}
-
-fn quote_page(
-  current: Corpus,
-  scope: Scope,
-  ids: [ExampleId],
-  start: Size,
-  limit: Size,
-) -> Page<Quote> {
-  claim every quote in result.items { quote.is_safe_for(scope.role, current) }
-  claim is_page_of(result.items, result.next, ids, start, limit, id => scope.quote(current, id))
-
-  var items = List<Quote>()
-  for at in start..ids.size {
-    invariant items
-      == ids[min(start, ids.size)..min(at, ids.size)].filter_map(id => scope.quote(current, id))
-
-    quote = scope.quote(current, ids[at]) else continue
-    if items.size == limit { return Page { items, next: at } }
-    items.push(quote)
-  }
-
-  Page { items, next: none }
+  page_of(@ids, start, limit, id => @scope.quote(current, id))
 }
 
 // ## Meanings
 
-data Entry { id: MeaningId, meaning: Meaning, evidence: List<ExampleId>, speakers_at_first: Int }
+data Entry { id: MeaningId, meaning: Meaning, evidence: List<Citation>, speakers_at_first: Int }
 
 pub type Ranking { pub readonly scope: Scope, min_speakers: Size, entries: List<Entry> }
 
@@ -119,7 +116,8 @@ pub fn Ranking.new(source: Corpus, ids: [MeaningId], scope: Scope, min_speakers:
 pub fn Ranking.bytes(self) -> Int { @entries.sum(entry => entry.bytes()) }
 
 fn Entry.bytes(self) -> Int {
-  bytes_per_entry + @id.size + @meaning.spelling.size + @meaning.gloss.size + bytes_of(@evidence)
+  cited = @evidence.sum(one => one.id.size + bytes_per_citation)
+  bytes_per_entry + @id.size + @meaning.spelling.size + @meaning.gloss.size + cited
 }
 
 // Puts the meanings with the most speakers first, and breaks ties by id.
@@ -130,19 +128,20 @@ fn by_rank(take entries: List<Entry>) -> List<Entry> {
 
 spec fn Entry.is_for(self, scope: Scope, source: Corpus) -> Bool {
   source.meanings.row(@id) == some(@meaning)
-    and scope.is_evidence(@evidence, source, @id)
+    and scope.is_evidence(@evidence.map(cited => cited.id), source, @id)
+    and has_voices_of(@evidence, source)
     and @speakers_at_first == first_appearances(scope.heard(source, @evidence))
 }
 
 // Returns none unless the meaning exists and has enough speakers.
 fn Entry.of(source: Corpus, id: MeaningId, scope: Scope, min_speakers: Size) -> Entry? {
   claim if result is some(entry) { entry.id == id and entry.is_for(scope, source) }
-  spec heard = scope.heard(source, scope.evidence_for(source, id))
+  spec heard = scope.heard(source, evidence.cite(source, scope.evidence_for(source, id)))
   claim (result is none)
     == (source.meanings.row(id) is none or first_appearances(heard) < min_speakers)
 
   meaning = try source.meanings.get(id)
-  found = scope.evidence_for(source, id)
+  found = evidence.cite(source, scope.evidence_for(source, id))
   speakers = scope.tally(source, found).speakers
   if speakers < min_speakers { return none }
   Entry { id, meaning, evidence: found, speakers_at_first: speakers }
@@ -186,7 +185,7 @@ spec fn Ranking.shown(self, entry: Entry, current: Corpus) -> Ranked? {
     gloss: entry.meaning.gloss,
     speakers: first_appearances(heard),
     examples: heard.size,
-    quotes: entry.evidence.filter_map(id => @scope.quote(current, id)).first_items(3),
+    quotes: entry.evidence.filter_map(cited => @scope.quote(current, cited.id)).first_items(3),
   }
 }
 
@@ -198,12 +197,13 @@ fn Ranking.show(self, entry: Entry, current: Corpus) -> Ranked? {
 
   tally = @scope.tally(current, entry.evidence)
   if tally.speakers < @min_speakers { return none }
+  quotes = page_of(entry.evidence, 0, quotes_per_meaning, cited => @scope.quote(current, cited.id))
   Ranked {
     id: entry.id,
     spelling: entry.meaning.spelling,
     gloss: entry.meaning.gloss,
     speakers: tally.speakers,
     examples: tally.examples,
-    quotes: quote_page(current, @scope, entry.evidence, 0, quotes_per_meaning).items,
+    quotes: quotes.items,
   }
 }

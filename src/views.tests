@@ -68,3 +68,32 @@ test "a withdrawal lowers the counts in an open ranking, but doesn't reorder it"
   expect counts(ranking.page(sample, 0, 9)) == "coin 1/1, wood 2/2"
   expect ranks(sample) == "wood 2/2, coin 1/1"
 }
+
+// One person used "coin" under three codes, and two people used "wood".
+fn three_codes() -> Corpus {
+  corpus_of(
+    ["k1", "d7", "m3"].map(code => example("coin", code))
+      + ["k2", "k3"].map(code => example("wood", code))
+  )
+}
+
+test "a person counts once under all of their codes, even in an example that's added later" {
+  var sample = three_codes()
+  sample.link("k1", "d7")
+  sample.link("d7", "m3")
+  sample.add_example("later", example("coin", "m3"))
+  expect ranks(sample) == "wood 2/2, coin 1/4"
+  expect ranks(sample, min_speakers: 2) == "wood 2/2"
+}
+
+test "an open ranking goes by the links that it saw, even once the first example has gone" {
+  var sample = three_codes()
+  sample.link("k1", "d7")
+  sample.link("d7", "m3")
+  ranking = ranking_of(sample)
+  sample.unlink("d7")
+  sample.link("k2", "k3")
+  sample.withdraw("e0", Moment.epoch())
+  expect counts(ranking.page(sample, 0, 9)) == "wood 2/2, coin 1/2"
+  expect ranks(sample) == "coin 2/2, wood 1/2"
+}

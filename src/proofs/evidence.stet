@@ -18,37 +18,23 @@ pub proof fn same_evidence(
   same_members_sorted(in_a, in_b, (x, y) => x < y)
 }
 
-// A speaker has been heard before in one corpus exactly when their other code has in the other.
-proof fn heard_before(
+// A voice only says which earlier example has the same person.
+pub proof fn same_voices(
   a: Corpus,
   b: Corpus,
-  scope: Scope,
   ids: [ExampleId],
-  id: ExampleId,
-  in_a: Speaker,
-  in_b: Speaker,
+  in_a: [Citation],
+  in_b: [Citation],
 ) {
-  require look_alike(a, b), scope.role is :reader
-  require public_speaker(a, id) == some(in_a), public_speaker(b, id) == some(in_b)
+  require look_alike(a, b), every id in ids { public_example(a, id) is not none }
+  require in_a.map(cited => cited.id) == ids, has_voices_of(in_a, a)
+  require in_b.map(cited => cited.id) == ids, has_voices_of(in_b, b)
 
-  claim scope.heard(a, ids).has(in_a) == scope.heard(b, ids).has(in_b)
-
-  if ids.last() is some(last) {
-    heard_before(a, b, scope, ids[..ids.size - 1], id, in_a, in_b)
-  }
+  claim identical(in_a, in_b)
 }
 
-pub proof fn same_counts(a: Corpus, b: Corpus, scope: Scope, ids: [ExampleId]) {
+pub proof fn same_counts(a: Corpus, b: Corpus, scope: Scope, cited: [Citation]) {
   require look_alike(a, b), scope.role is :reader
 
-  claim scope.heard(a, ids).size == scope.heard(b, ids).size
-  claim first_appearances(scope.heard(a, ids)) == first_appearances(scope.heard(b, ids))
-
-  if ids.last() is some(last) {
-    earlier = ids[..ids.size - 1]
-    same_counts(a, b, scope, earlier)
-    if scope.speaker_of(a, last) is some(in_a) and scope.speaker_of(b, last) is some(in_b) {
-      heard_before(a, b, scope, earlier, last, in_a, in_b)
-    }
-  }
+  claim scope.heard(a, cited) == scope.heard(b, cited)
 }

@@ -33,39 +33,24 @@ proof fn same_page<R: Exact, T: Exact + Equal>(
   prove rows[first..end_b].filter_map(in_a) == rows[first..end_b].filter_map(in_b)
 }
 
-proof fn same_quote_page(
-  a: Corpus,
-  b: Corpus,
-  scope: Scope,
-  ids: [ExampleId],
-  start: Size,
-  limit: Size,
-) {
-  require look_alike(a, b), scope.role is :reader
-
-  claim identical(quote_page(a, scope, ids, start, limit), quote_page(b, scope, ids, start, limit))
-
-  x = quote_page(a, scope, ids, start, limit)
-  y = quote_page(b, scope, ids, start, limit)
-  same_page(
-    ids,
-    start,
-    limit,
-    x.items,
-    x.next,
-    id => scope.quote(a, id),
-    y.items,
-    y.next,
-    id => scope.quote(b, id),
-  )
-}
-
 pub proof fn same_example_page(a: Corpus, b: Corpus, view: ExampleView, start: Size, limit: Size) {
   require look_alike(a, b), view.scope.role is :reader
 
   claim identical(view.page(a, start, limit), view.page(b, start, limit))
 
-  same_quote_page(a, b, view.scope, view.ids, start, limit)
+  x = view.page(a, start, limit)
+  y = view.page(b, start, limit)
+  same_page(
+    view.ids,
+    start,
+    limit,
+    x.items,
+    x.next,
+    id => view.scope.quote(a, id),
+    y.items,
+    y.next,
+    id => view.scope.quote(b, id),
+  )
 }
 
 proof fn same_item(a: Corpus, b: Corpus, view: Ranking, entry: Entry) {
@@ -74,7 +59,9 @@ proof fn same_item(a: Corpus, b: Corpus, view: Ranking, entry: Entry) {
   claim identical(view.shown(entry, a), view.shown(entry, b))
 
   privacy.same_counts(a, b, view.scope, entry.evidence)
-  prove every id in entry.evidence { identical(view.scope.quote(a, id), view.scope.quote(b, id)) }
+  prove every cited in entry.evidence {
+    identical(view.scope.quote(a, cited.id), view.scope.quote(b, cited.id))
+  }
 }
 
 pub proof fn same_ranking_page(a: Corpus, b: Corpus, view: Ranking, start: Size, limit: Size) {
@@ -125,7 +112,9 @@ proof fn same_entry(a: Corpus, b: Corpus, id: MeaningId, scope: Scope, min_speak
   }
 
   same_evidence_found(a, b, id, scope)
-  privacy.same_counts(a, b, scope, scope.evidence_for(a, id))
+  ids = scope.evidence_for(a, id)
+  privacy.same_voices(a, b, ids, evidence.cite(a, ids), evidence.cite(b, ids))
+  privacy.same_counts(a, b, scope, evidence.cite(a, ids))
 }
 
 pub proof fn same_ranking(

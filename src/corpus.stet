@@ -71,14 +71,18 @@ pub fn Corpus.examples_of(self, meaning: MeaningId) -> List<ExampleId> {
   @examples.all_with_key(it => it.meaning, meaning).keys()
 }
 
-// Fails unless the code is known, which it is for as long as its person has an example.
-pub fn Corpus.person(self, speaker: Speaker) -> Person {
+// A code is known for as long as its person has an example.
+fn Corpus.knows(self, speaker: Speaker) -> Bool {
   person = @people.person_of(speaker)
-  if person is :unnumbered(_) and not @has_examples_by(person) {
+  person is :numbered(_) or @has_examples_by(person)
+}
+
+pub fn Corpus.person(self, speaker: Speaker) -> Person {
+  if not @knows(speaker) {
     fail Rejection(:missing, "there's no example from {speaker}")
   }
 
-  person
+  @people.person_of(speaker)
 }
 
 // This is none if there's no such example.
@@ -124,6 +128,7 @@ pub fn Corpus.add_example(edit self, id: ExampleId, take example: Example) {
   @check_not_withdrawn(id)
   if @examples.has(id) { fail Rejection(:exists, "there's already an example {id}") }
   _ = @meaning(example.meaning)
+  if not @knows(example.usage.speaker) { @people.add(example.usage.speaker) }
   @examples.insert(id, example)
 }
 

@@ -4,7 +4,8 @@
 // saved state, and a commit replays them on the real one. As it keeps no examples of its own, it
 // can't lose one that was added meanwhile, or bring back one that was withdrawn.
 import ./corpus { keeps_meaning }
-import ./examples { ExampleId, MeaningId, Prose }
+import ./examples { ExampleId, MeaningId, Prose, Speaker }
+import ./people { People }
 import ./rejection { Rejection }
 import ./spellings { read_spelling, Spelling }
 import ./state { State, Subject }
@@ -18,6 +19,8 @@ pub type Edit =
   | merge(Merge)
   | reassign(Reassign)
   | reword(Reword)
+  | link(Link)
+  | unlink(Unlink)
 
 pub data Group { spelling: Text, into: Text }
 pub data Ungroup { spelling: Text }
@@ -25,6 +28,8 @@ pub data Split { meaning: MeaningId, into: MeaningId, gloss: Prose, examples: Li
 pub data Merge { meaning: MeaningId, into: MeaningId }
 pub data Reassign { meaning: MeaningId, into: MeaningId, examples: List<ExampleId> }
 pub data Reword { meaning: MeaningId, gloss: Prose }
+pub data Link { speakers: (Speaker, Speaker) }
+pub data Unlink { speaker: Speaker }
 
 // Where the editor asked for an example to go, which is now under `from`.
 spec fn Edit.destination(self, id: ExampleId, from: MeaningId) -> MeaningId {
@@ -64,6 +69,8 @@ fn Edit.apply(self, edit state: State) {
     }
     :reassign(given) => state.corpus.reassign(given.meaning, given.into, given.examples)
     :reword(given) => state.corpus.reword(given.meaning, given.gloss)
+    :link(given) => state.corpus.link(given.speakers.0, given.speakers.1)
+    :unlink(given) => state.corpus.unlink(given.speaker)
   }
 }
 
@@ -83,7 +90,26 @@ fn Edit.subjects(self, state: State) -> List<Subject> {
         meaning_subject(into),
       ]
     :reword(given) => [meaning_subject(given.meaning)]
+    :link(_) | :unlink(_) => people_subjects(state.corpus.people, @speakers())
   }
+}
+
+fn Edit.speakers(self) -> List<Speaker> {
+  match self {
+    :link(given) => [given.speakers.0, given.speakers.1]
+    :unlink(given) => [given.speaker]
+    :group(_) | :ungroup(_) | :split(_) | :merge(_) | :reassign(_) | :reword(_) => []
+  }
+}
+
+// These are the numbers that the codes have now, and the one that the edit may give them.
+fn people_subjects(people: People, speakers: [Speaker]) -> List<Subject> {
+  var subjects: List<Subject> = [person_subject(people.next_number())]
+  for speaker in speakers {
+    if people.person_of(speaker) is :numbered(number) { subjects.push(person_subject(number)) }
+  }
+
+  subjects
 }
 
 fn word_subjects(state: State, typed: Str) -> List<Subject> {
@@ -92,6 +118,7 @@ fn word_subjects(state: State, typed: Str) -> List<Subject> {
 
 fn meaning_subject(id: MeaningId) -> Subject { "meaning {id}" }
 fn spelling_subject(spelling: Spelling) -> Subject { "spelling {spelling}" }
+fn person_subject(number: Int) -> Subject { "person {number}" }
 
 // Every meaning and spelling is the same in both, apart from these subjects.
 spec fn differ_only_in(before: State, after: State, subjects: [Subject]) -> Bool {
@@ -109,7 +136,13 @@ spec fn was_edited_after(state: State, subject: Subject, commits: Int) -> Bool {
 }
 
 // Each request copies its transaction, so the copies share their edits.
-pub type Transaction { commits_before: Int, edits: List<Frozen<Edit>> = [] }
+pub type Transaction {
+  commits_before: Int,
+  edits: List<Frozen<Edit>> = [],
+
+  // Each code that it links or unlinks, and the arrival that the code had at that edit.
+  arrivals: List<(Speaker, Int)> = [],
+}
 
 pub fn Transaction.new(saved: State) -> Transaction {
   Transaction { commits_before: saved.commits }
@@ -125,7 +158,8 @@ pub fn Transaction.plus(self, next: Edit, saved: State) -> Transaction {
 
   // allow(lost-edit): This only tries the edit.
   _ = @make_edit(next, edit draft)
-  Transaction { ..self, edits: @edits + [Frozen.of(next)] }
+  named = next.speakers().map(speaker => (speaker, saved.corpus.people.arrival(speaker)))
+  Transaction { ..self, edits: @edits + [Frozen.of(next)], arrivals: @arrivals + named }
 }
 
 // Returns the state as the editor sees it. A copy of a table shares its rows, so it's cheap.
@@ -189,6 +223,13 @@ fn Transaction.replay(self, edit state: State) -> List<Subject> {
   claim if succeeds { @edited_only(old state, state, result) }
   claim corpus.has_same_examples(old state.corpus, state.corpus)
   claim corpus.strands_no_example(old state.corpus, state.corpus)
+
+  // A code that was forgotten and then recorded again may be someone else's.
+  for (speaker, arrival) in @arrivals {
+    if state.corpus.people.arrival(speaker) != arrival {
+      fail Rejection(:conflict, "the code {speaker} was forgotten after this transaction named it")
+    }
+  }
 
   var subjects = List<Subject>()
   for next in @edits {

@@ -12,7 +12,7 @@ const settings: List<Str> = [
   "--listen",
   "127.0.0.1:8090",
   "RESEARCHERS=rita:the-token-of-rita",
-  "EDITORS=edna:the-token-of-edna,eric:the-token-of-eric",
+  "EDITORS=edna:the-token-of-edna,eric:the-token-of-eric,esi:the-token-of-esi",
 ]
 
 // Rita the researcher is signed in when the scenario begins.
@@ -147,6 +147,8 @@ test "every write needs its role" {
       reword_wood,
       `{"op":"group","spelling":"mbao","into":"mbao"}`,
       `{"op":"ungroup","spelling":"mbao"}`,
+      `{"op":"link","speakers":["otis","shiku"]}`,
+      `{"op":"unlink","speaker":"otis"}`,
     ]
     for request in fieldwork { expect refusal("guest", request) == "forbidden" }
     for request in edits {
@@ -751,5 +753,157 @@ test "whatever fails, a transaction is saved whole or not at all, and a confirme
     reply = simulate(() => send("edna", commit))
     seen = ranks("reader")
     expect seen == "coin 1/2, note 1/1" or (seen == "coin 2/2, wood 1/1" and reply != ok)
+  })
+}
+
+// ## People with several codes
+
+// Until an editor links them, k1, d7 and m3 count as three people.
+fn with_field_codes(scenario: fn()) {
+  with_server(() => {
+    setup = [
+      `{"op":"add_spelling","spelling":"mba-o"}`,
+      `{"op":"add_meaning","id":"coin","spelling":"mbao","gloss":"20 shillings"}`,
+      `{"op":"add_meaning","id":"wood","spelling":"mbao","gloss":"timber"}`,
+    ]
+    for request in setup { expect send("rita", request) == ok }
+    heard = [
+      ("e1", "coin", "k1", "Kibera", "2022", "public"),
+      ("e2", "coin", "d7", "Dandora", "2024", "public"),
+      ("e3", "coin", "m3", "Mathare", "2024", "public"),
+      ("e4", "wood", "k2", "Kibera", "2023", "public"),
+      ("e5", "wood", "k3", "Kibera", "2024", "public"),
+      ("e6", "wood", "d7", "Dandora", "2025", "research"),
+    ]
+    for (id, meaning, speaker, place, year, consent) in heard {
+      request = example_request(id, meaning, speaker, consent)
+      expect send("rita", request.replace("Kibera", place).replace("2020", year)) == ok
+    }
+
+    scenario()
+  })
+}
+
+fn link(a: Str, b: Str) -> Text { `{"op":"link","speakers":` + json.encode([a, b]) + "}" }
+
+// Makes a request whose only field is a speaker code.
+fn naming(op: Str, speaker: Str) -> Text {
+  json.object().put("op", op).put("speaker", speaker).finish()
+}
+
+fn withdraw(id: Str) -> Text {
+  json.object().put("op", "withdraw").put("example", id).finish()
+}
+
+fn commit_edits(editor: Str, edits: [Str]) {
+  draft(editor, edits)
+  expect send(editor, commit) == ok
+}
+
+fn link_the_three() { commit_edits("edna", [link("k1", "d7"), link("d7", "m3")]) }
+
+test "links are private until they're committed, and then a person counts once" {
+  with_field_codes(() => {
+    draft("edna", [link("k1", "d7"), link("d7", "m3")])
+    expect ranks("edna") == "wood 3/3, coin 1/3"
+    expect ranks("reader") == "coin 3/3, wood 2/2"
+    expect send("edna", commit) == ok
+    expect ranks("reader") == "wood 2/2, coin 1/3"
+
+    power_loss()
+    start([])
+    expect ranks("newcomer") == "wood 2/2, coin 1/3"
+    commit_edits("eric", [naming("unlink", "d7")])
+    expect ranks("newcomer") == "coin 2/3, wood 2/2"
+  })
+}
+
+test "a link needs a transaction, and a pair of different codes that are known" {
+  with_field_codes(() => {
+    sign_in("edna")
+    expect refusal("edna", link("k1", "d7")) == "transaction"
+    draft("edna", [link("k1", "d7"), link("d7", "k1"), naming("unlink", "k2")])
+    for codes in [`["k1","k1"]`, `["k1"]`, `["k1","d7","m3"]`, `["k1","M3"]`] {
+      expect refusal("edna", `{"op":"link","speakers":` + codes + "}") == "invalid"
+    }
+
+    for request in [link("k1", "zz"), naming("unlink", "zz")] {
+      expect refusal("edna", request) == "missing"
+      expect refusal("reader", request) == "forbidden"
+    }
+  })
+}
+
+test "a cursor goes by the links that it saw when it was opened" {
+  with_field_codes(() => {
+    request = `{"op":"meanings","min_speakers":3,"limit":1}`
+    first = send("rita", request)
+    expect counts(first) == "coin 3/3" and first.ends_with(`"cursor":1}`)
+    commit_edits("edna", [link("k2", "k3")])
+    expect counts(send("rita", next_page)) == "wood 3/3"
+    again = send("rita", request)
+    expect counts(again) == "coin 3/3" and not again.contains("cursor")
+  })
+}
+
+test "links conflict over one person, but not over different people, or with a merge" {
+  with_field_codes(() => {
+    draft("edna", [link("k1", "d7")])
+    draft("eric", [link("d7", "m3")])
+    draft("esi", [link("k2", "k3"), merge_wood])
+    expect send("edna", commit) == ok
+    expect refusal("eric", commit) == "conflict"
+    expect send("esi", commit) == ok
+    expect ranks("reader") == "coin 3/5"
+  })
+}
+
+test "when rivals commit links of one person at once, just one of them wins" {
+  with_field_codes(() => {
+    link_the_three()
+    draft("edna", [naming("unlink", "k1")])
+    draft("eric", [link("m3", "k2"), link("k2", "k3")])
+    replies = simulate(only: [], () => tasks.map(["edna", "eric"], name => send(name, commit)))
+    expect replies.count(reply => reply == ok) == 1
+    expect replies.count(reply => reply.contains(`"code":"conflict"`)) == 1
+    expect ranks("reader")
+      == if replies[0] == ok { "coin 2/3, wood 2/2" } else { "coin 1/3, wood 1/2" }
+  })
+}
+
+test "a link isn't committed once its code was forgotten, even if that's recorded again" {
+  request = each(link("k1", "d7"), link("d7", "k1"), naming("unlink", "k1"))
+  with_field_codes(() => {
+    draft("edna", [request])
+    expect send("rita", withdraw("e1")) == ok
+    expect send("rita", example_request("e7", "coin", "k1")) == ok
+    expect refusal("edna", commit) == "conflict"
+  })
+}
+
+test "a link is committed if its codes stay known, or were only recorded after it began" {
+  with_field_codes(() => {
+    draft("edna", [link("k1", "d7")])
+    for request in [example_request("e7", "coin", "k1"), example_request("e8", "coin", "n5")] {
+      expect send("rita", request) == ok
+    }
+
+    expect send("rita", withdraw("e1")) == ok
+    for request in [link("n5", "k1"), commit] { expect send("edna", request) == ok }
+    expect ranks("reader") == "coin 2/4, wood 2/2"
+  })
+}
+
+test "older data opens with nobody linked, and its codes can be linked" {
+  with_older_store(() => {
+    start([])
+    sign_in("rita")
+    expect ranks("rita") == "fool 2/2"
+    draft("eric", [naming("unlink", "otis")])
+    commit_edits("edna", [link("otis", "shiku")])
+    expect refusal("eric", commit) == "conflict"
+    expect ranks("rita") == "fool 1/2"
+    expect send("rita", naming("withdraw_speaker", "shiku")) == ok
+    expect ranks("rita") == ""
   })
 }

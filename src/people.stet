@@ -9,7 +9,8 @@ import ./examples { Speaker }
 // Nor has a code that isn't known.
 pub type Person = numbered(Int) | unnumbered(Speaker)
 
-data Code { person: Int }
+// `arrival` tells a code from an earlier one of the same name that was forgotten.
+data Code { person: Int, arrival: Int }
 
 data CodeIndexes { person: store.Index<Int> }
 
@@ -51,6 +52,9 @@ pub fn People.codes_of(self, person: Person) -> List<Speaker> {
   }
 }
 
+// This is the number that the code was first recorded with, or 0 if it was given none.
+pub fn People.arrival(self, speaker: Speaker) -> Int { @codes.get(speaker)?.arrival else 0 }
+
 fn People.count_codes(self, speaker: Speaker) -> Int {
   code = @codes.get(speaker) else return 1
   @codes.count_by(it => it.person, code.person)
@@ -67,7 +71,15 @@ fn People.take_number(edit self) -> Int {
   @last_number
 }
 
-fn People.assign(edit self, speaker: Speaker, person: Int) { @codes.put(speaker, Code { person }) }
+// Makes a code that isn't known a person of its own.
+pub fn People.add(edit self, speaker: Speaker) {
+  number = @take_number()
+  @codes.put(speaker, Code { person: number, arrival: number })
+}
+
+fn People.assign(edit self, speaker: Speaker, person: Int) {
+  @codes.put(speaker, Code { person, arrival: @arrival(speaker) })
+}
 
 pub fn People.link(edit self, a: Speaker, b: Speaker) {
   spare = @take_number()

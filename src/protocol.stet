@@ -38,6 +38,8 @@ pub type Request =
   | merge(editing.Merge)
   | reassign(editing.Reassign)
   | reword(editing.Reword)
+  | link(editing.Link)
+  | unlink(editing.Unlink)
   | commit
   | rollback
 
@@ -58,7 +60,7 @@ pub fn Request.kind(self) -> Kind {
     :add_meaning(_) | :add_example(_) => :fieldwork
     :set_consent(_) | :withdraw(_) | :withdraw_speaker(_) => :consent
     :begin | :commit | :rollback | :group(_) | :ungroup(_) => :editing
-    :split(_) | :merge(_) | :reassign(_) | :reword(_) => :editing
+    :split(_) | :merge(_) | :reassign(_) | :reword(_) | :link(_) | :unlink(_) => :editing
   }
 }
 

@@ -132,6 +132,8 @@ fn Session.run(edit self, request: Request, check_token: fn(Str) -> Member?) -> 
     :merge(given) => @add_edit(:merge(given))
     :reassign(given) => @add_edit(:reassign(given))
     :reword(given) => @add_edit(:reword(given))
+    :link(given) => @add_edit(:link(given))
+    :unlink(given) => @add_edit(:unlink(given))
     :commit => @commit()
     :rollback => @end_transaction()
   }

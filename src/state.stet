@@ -9,7 +9,8 @@ import ./lexicon { Lexicon }
 import ./rejection { Rejection }
 import ./spellings { Spelling }
 
-// Something that editors can conflict over, such as "spelling mbao" or "meaning coin".
+// Something that editors can conflict over, such as "spelling mbao", "meaning coin" or "person 7".
+// It's saved for good, so it mustn't hold a speaker code.
 pub type Subject = Text
 
 pub data State {

@@ -104,7 +104,11 @@ fn Corpus.has_examples_by(self, person: Person) -> Bool {
   @people.codes_of(person).any(speaker => @examples.count_by(it => it.speaker, speaker) > 0)
 }
 
-fn Corpus.examples_by(self, person: Person, at_most: Size) -> List<ExampleId> {
+pub fn Corpus.examples_by(
+  self,
+  person: Person,
+  at_most: Size = system.no_limit,
+) -> List<ExampleId> {
   var ids = List<ExampleId>()
   for speaker in @people.codes_of(person) {
     ids.append(@examples.all_with_key(it => it.speaker, speaker).limit(at_most - ids.size).keys())

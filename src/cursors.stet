@@ -3,6 +3,8 @@ import server/config
 import server/saved_state { Database }
 import ./access { Role }
 import ./corpus { Corpus }
+import ./evidence { Quote }
+import ./lookups { PersonView }
 import ./protocol { CursorId, ExamplePage, ListExamples, ListMeanings, MeaningPage, Reply }
 import ./rejection { Rejection }
 import ./spellings { read_spelling }
@@ -11,8 +13,12 @@ import ./views { ExampleView, Page, Ranking }
 
 const max_open_cursors = 8
 
-pub type View = meanings(Ranking) | examples(ExampleView)
-pub type Listing = meanings(ListMeanings) | examples(ListExamples)
+pub type View = meanings(Ranking) | examples(ExampleView) | speaker_examples(PersonView)
+
+pub type Listing =
+  | meanings(ListMeanings)
+  | examples(ListExamples)
+  | speaker_examples(protocol.ListSpeakerExamples)
 
 pub fn View.new(state: State, listing: Listing, role: Role) -> View {
   claim if succeeds { result.role() == role }
@@ -25,6 +31,8 @@ pub fn View.new(state: State, listing: Listing, role: Role) -> View {
     }
     :examples(given) =>
       :examples(ExampleView(state.corpus, given.meaning, given.filter.scope_for(role)))
+    :speaker_examples(given) =>
+      :speaker_examples(PersonView(state.corpus, given.speaker, given.filter.scope_for(role)))
   }
 }
 
@@ -32,6 +40,7 @@ pub spec fn View.role(self) -> Role {
   match self {
     :meanings(ranking) => ranking.scope.role
     :examples(listing) => listing.scope.role
+    :speaker_examples(listing) => listing.scope.role
   }
 }
 
@@ -39,6 +48,7 @@ fn View.bytes(self) -> Int {
   match self {
     :meanings(ranking) => ranking.bytes()
     :examples(listing) => listing.bytes()
+    :speaker_examples(listing) => listing.bytes()
   }
 }
 
@@ -156,6 +166,8 @@ pub fn View.page(self, current: Corpus, id: CursorId, start: Size, limit: Size) 
       and ranking.page(current, start, limit) == Page { items: sent.meanings, next: result.1 }
     (:examples(listing), :examples(sent)) => sent.cursor == cursor
       and listing.page(current, start, limit) == Page { items: sent.examples, next: result.1 }
+    (:speaker_examples(listing), :examples(sent)) => sent.cursor == cursor
+      and listing.page(current, start, limit) == Page { items: sent.examples, next: result.1 }
     else => false
   }
 
@@ -164,9 +176,11 @@ pub fn View.page(self, current: Corpus, id: CursorId, start: Size, limit: Size) 
       page = ranking.page(current, start, limit)
       (:meanings(MeaningPage { meanings: page.items, cursor: page.next.map(_ => id) }), page.next)
     }
-    :examples(listing) => {
-      page = listing.page(current, start, limit)
-      (:examples(ExamplePage { examples: page.items, cursor: page.next.map(_ => id) }), page.next)
-    }
+    :examples(listing) => example_reply(listing.page(current, start, limit), id)
+    :speaker_examples(listing) => example_reply(listing.page(current, start, limit), id)
   }
+}
+
+fn example_reply(take page: Page<Quote>, id: CursorId) -> (Reply, Size?) {
+  (:examples(ExamplePage { examples: page.items, cursor: page.next.map(_ => id) }), page.next)
 }

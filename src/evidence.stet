@@ -67,6 +67,13 @@ pub fn Scope.evidence_for(self, source: Corpus, meaning: MeaningId) -> List<Exam
   source.examples_of(meaning).filter(id => @example(source, id) is not none)
 }
 
+// Returns the person's examples that are in scope, under any of their codes, by id.
+pub fn Scope.evidence_by(self, source: Corpus, person: Person) -> List<ExampleId> {
+  var ids = source.examples_by(person).filter(id => @example(source, id) is not none)
+  ids.sort()
+  ids
+}
+
 // ## Counting
 
 // An example in a ranking. Examples have the same `voice` if they were one person's when they were
@@ -141,6 +148,7 @@ pub spec fn first_appearances<T: Exact + Equal>(speakers: [T]) -> Int {
 // An example as it's sent to a client.
 pub data Quote {
   id: ExampleId,
+  meaning: MeaningId? = none,  // only in a list of one person's examples
   spelling: Spelling,
   text: Prose,
   speaker: Speaker?,

@@ -907,3 +907,44 @@ test "older data opens with nobody linked, and its codes can be linked" {
     expect ranks("rita") == ""
   })
 }
+
+// ## Looking people up
+
+// Returns the id, meaning and code of each quote in a reply.
+fn filings(reply: Str) -> Text {
+  var lines = List<Text>()
+  page = json.parse(reply)
+  for item in page.at("examples").items() {
+    lines.push("{item.at("id").text()} {item.at("meaning").text()} {item.at("speaker").text()}")
+  }
+
+  lines.join(", ")
+}
+
+test "staff can page through a person's examples, under all of their codes and meanings" {
+  with_field_codes(() => {
+    link_the_three()
+    first = send("rita", `{"op":"speaker_examples","speaker":"m3","limit":3}`)
+    expect filings(first) == "e1 coin k1, e2 coin d7, e3 coin m3" and first.ends_with(`"cursor":1}`)
+
+    // The cursor keeps the links and meanings that it saw.
+    commit_edits("edna", [naming("unlink", "d7"), merge_wood])
+    expect send("rita", next_page)
+      == `{"reply":"examples","examples":[{"id":"e6","meaning":"wood","spelling":"mbao",`
+        + `"text":"words of e6","speaker":"d7","neighborhood":"dandora","year":2025,`
+        + `"consent":"research"}]}`
+
+    request = `{"op":"speaker_examples","speaker":"d7","filter":{"from_year":2025}}`
+    expect filings(send("rita", request)) == "e6 coin d7"
+  })
+}
+
+test "the public can't look anyone up, or tell whether a code is known" {
+  op = "speaker_examples"
+  with_field_codes(() => {
+    link_the_three()
+    expect refusal("rita", naming(op, "zz")) == "missing"
+    expect refusal("reader", naming(op, "m3")) == "forbidden"
+    expect send("reader", naming(op, "zz")) == send("reader", naming(op, "m3"))
+  })
+}

@@ -20,6 +20,8 @@ pub type Request =
   | examples(ListExamples)
   | next(NextPage)
   | close(CloseCursor)
+  // Looking people up
+  | speaker_examples(ListSpeakerExamples)
   // Fieldwork
   | add_spelling(OneSpelling)
   | set_substitution(SetSubstitution)
@@ -47,6 +49,7 @@ pub Request is Json { tag = :member("op") }
 
 pub table Kind | needed_role: Role {
   reading      | :reader
+  lookup       | :researcher
   fieldwork    | :researcher
   consent      | :researcher
   editing      | :editor
@@ -56,6 +59,7 @@ pub fn Request.kind(self) -> Kind {
   match self {
     :sign_in(_) | :search(_) | :word(_) => :reading
     :meanings(_) | :examples(_) | :next(_) | :close(_) => :reading
+    :speaker_examples(_) => :lookup
     :add_spelling(_) | :set_substitution(_) | :remove_substitution(_) => :fieldwork
     :add_meaning(_) | :add_example(_) => :fieldwork
     :set_consent(_) | :withdraw(_) | :withdraw_speaker(_) => :consent
@@ -79,6 +83,7 @@ pub data ListMeanings {
 }
 
 pub data ListExamples { meaning: MeaningId, filter: Filter = Filter {}, limit: PageSize = 20 }
+pub data ListSpeakerExamples { speaker: Speaker, filter: Filter = Filter {}, limit: PageSize = 20 }
 pub data NextPage { cursor: CursorId, limit: PageSize = 20 }
 pub data CloseCursor { cursor: CursorId }
 

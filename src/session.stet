@@ -104,6 +104,7 @@ fn Session.run(edit self, request: Request, check_token: fn(Str) -> Member?) -> 
     :word(given) => :word(@see(state => describe_word(state.lexicon, given.spelling)))
     :meanings(given) => @open_view(:meanings(given), given.limit)
     :examples(given) => @open_view(:examples(given), given.limit)
+    :speaker_examples(given) => @open_view(:speaker_examples(given), given.limit)
     :next(given) => @cursors.next(given.cursor, given.limit)
     :close(given) => {
       @cursors.close(given.cursor)

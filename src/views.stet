@@ -13,7 +13,7 @@ import ./spellings { Spelling }
 const quotes_per_meaning = 3
 
 // About how much memory each takes, beyond its text.
-const bytes_per_id = 24
+pub const bytes_per_id = 24
 const bytes_per_citation = 32
 const bytes_per_entry = 128
 
@@ -22,7 +22,7 @@ pub data Page<T> { items: List<T>, next: Size? }
 
 // The page has just what's shown of the rows from `start` up to `next`, in order. It's full unless
 // it's the last, and there's a next page only if that has something to show.
-spec fn is_page_of<R: Exact, T: Exact + Equal>(
+pub spec fn is_page_of<R: Exact, T: Exact + Equal>(
   items: [T],
   next: Int?,
   rows: [R],

@@ -85,6 +85,16 @@ pub fn Corpus.person(self, speaker: Speaker) -> Person {
   @people.person_of(speaker)
 }
 
+// Returns each person who has an example.
+pub fn Corpus.everyone(self) -> List<Person> {
+  var found = Set<Person>()
+  for row in @examples.all() {
+    found.add(row.read(example => @people.person_of(example.usage.speaker)))
+  }
+
+  found.keys()
+}
+
 // This is none if there's no such example.
 pub spec fn Corpus.said_by(self, id: ExampleId) -> Person? {
   @examples.row(id).map(example => @people.owner(example.usage.speaker))

@@ -4,7 +4,7 @@ import server/saved_state { Database }
 import ./access { Role }
 import ./corpus { Corpus }
 import ./evidence { Quote }
-import ./lookups { PersonView }
+import ./lookups { PersonView, Roster }
 import ./protocol { CursorId, ExamplePage, ListExamples, ListMeanings, MeaningPage, Reply }
 import ./rejection { Rejection }
 import ./spellings { read_spelling }
@@ -13,11 +13,16 @@ import ./views { ExampleView, Page, Ranking }
 
 const max_open_cursors = 8
 
-pub type View = meanings(Ranking) | examples(ExampleView) | speaker_examples(PersonView)
+pub type View =
+  | meanings(Ranking)
+  | examples(ExampleView)
+  | speakers(Roster)
+  | speaker_examples(PersonView)
 
 pub type Listing =
   | meanings(ListMeanings)
   | examples(ListExamples)
+  | speakers(protocol.ListSpeakers)
   | speaker_examples(protocol.ListSpeakerExamples)
 
 pub fn View.new(state: State, listing: Listing, role: Role) -> View {
@@ -31,6 +36,7 @@ pub fn View.new(state: State, listing: Listing, role: Role) -> View {
     }
     :examples(given) =>
       :examples(ExampleView(state.corpus, given.meaning, given.filter.scope_for(role)))
+    :speakers(given) => :speakers(Roster(state.corpus, given.speaker, given.filter.scope_for(role)))
     :speaker_examples(given) =>
       :speaker_examples(PersonView(state.corpus, given.speaker, given.filter.scope_for(role)))
   }
@@ -40,6 +46,7 @@ pub spec fn View.role(self) -> Role {
   match self {
     :meanings(ranking) => ranking.scope.role
     :examples(listing) => listing.scope.role
+    :speakers(roster) => roster.scope.role
     :speaker_examples(listing) => listing.scope.role
   }
 }
@@ -48,6 +55,7 @@ fn View.bytes(self) -> Int {
   match self {
     :meanings(ranking) => ranking.bytes()
     :examples(listing) => listing.bytes()
+    :speakers(roster) => roster.bytes()
     :speaker_examples(listing) => listing.bytes()
   }
 }
@@ -166,6 +174,8 @@ pub fn View.page(self, current: Corpus, id: CursorId, start: Size, limit: Size) 
       and ranking.page(current, start, limit) == Page { items: sent.meanings, next: result.1 }
     (:examples(listing), :examples(sent)) => sent.cursor == cursor
       and listing.page(current, start, limit) == Page { items: sent.examples, next: result.1 }
+    (:speakers(roster), :speakers(sent)) => sent.cursor == cursor
+      and roster.page(current, start, limit) == Page { items: sent.speakers, next: result.1 }
     (:speaker_examples(listing), :examples(sent)) => sent.cursor == cursor
       and listing.page(current, start, limit) == Page { items: sent.examples, next: result.1 }
     else => false
@@ -177,6 +187,13 @@ pub fn View.page(self, current: Corpus, id: CursorId, start: Size, limit: Size) 
       (:meanings(MeaningPage { meanings: page.items, cursor: page.next.map(_ => id) }), page.next)
     }
     :examples(listing) => example_reply(listing.page(current, start, limit), id)
+    :speakers(roster) => {
+      page = roster.page(current, start, limit)
+      (
+        :speakers(protocol.SpeakerPage { speakers: page.items, cursor: page.next.map(_ => id) }),
+        page.next,
+      )
+    }
     :speaker_examples(listing) => example_reply(listing.page(current, start, limit), id)
   }
 }

@@ -49,7 +49,7 @@ fn Scope.admits(self, example: Example) -> Bool {
   may_read(@role, example.consent)
 }
 
-fn Scope.example(self, source: Corpus, id: ExampleId) -> Example? {
+pub fn Scope.example(self, source: Corpus, id: ExampleId) -> Example? {
   example = try source.examples.get(id)
   if @admits(example) { example } else { none }
 }

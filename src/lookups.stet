@@ -3,12 +3,72 @@
 import ./corpus { Corpus }
 import ./evidence { Quote, Scope }
 import ./examples { ExampleId, MeaningId, Speaker }
+import ./people { Person }
 import ./rejection { Rejection }
-import ./views { bytes_per_id, Page, page_of }
+import ./views { bytes_of, bytes_per_entry, bytes_per_id, Page, page_of }
 
 // This comes first, so that the public can't tell whether a code is known.
 fn check_is_staff(scope: Scope) {
   if scope.role is :reader { fail Rejection(:forbidden, "only staff may look people up") }
+}
+
+// ## People
+
+data Entry { codes: List<Speaker>, evidence: List<ExampleId> }
+
+pub type Roster { pub readonly scope: Scope, entries: List<Entry> }
+  claim @scope.role is not :reader
+
+// A person as they're sent to a client.
+pub data Counted { codes: List<Speaker>, examples: Int, public: Int }
+
+// Lists this code's person, or with none, everyone.
+pub fn Roster.new(source: Corpus, speaker: Speaker?, scope: Scope) -> Roster {
+  check_is_staff(scope)
+  people: List<Person> = if speaker is some(code) {
+    [source.person(code)]
+  } else {
+    source.everyone()
+  }
+
+  var entries = people.filter_map(person => Entry.of(source, person, scope))
+  entries.sort_by(entry => entry.codes[0][..])
+  Roster { scope, entries }
+}
+
+// Returns none unless the person has an example that's in scope.
+fn Entry.of(source: Corpus, person: Person, scope: Scope) -> Entry? {
+  found = scope.evidence_by(source, person)
+  if found.is_empty() { return none }
+  Entry { codes: source.people.codes_of(person), evidence: found }
+}
+
+pub fn Roster.bytes(self) -> Int {
+  @entries.sum(entry => bytes_per_entry + bytes_of(entry.codes) + bytes_of(entry.evidence))
+}
+
+pub fn Roster.page(self, current: Corpus, start: Size, limit: Size) -> Page<Counted> {
+  claim views.is_page_of(
+    result.items,
+    result.next,
+    @entries,
+    start,
+    limit,
+    entry => @show(entry, current),
+  )
+
+  page_of(@entries, start, limit, entry => @show(entry, current))
+}
+
+// Returns none if the person has nothing left to count.
+fn Roster.show(self, entry: Entry, current: Corpus) -> Counted? {
+  consents = entry.evidence.filter_map(id => @scope.example(current, id)?.consent)
+  if consents.is_empty() { return none }
+  Counted {
+    codes: entry.codes,
+    examples: consents.size,
+    public: consents.count(consent => consent is :public),
+  }
 }
 
 // ## One person's examples

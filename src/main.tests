@@ -3,6 +3,7 @@ import json
 import runtime
 import tasks
 import server/scenarios { checkpoint, power_loss, send_sigterm, set_disk_fault, start, write_bytes }
+import ./protocol
 
 with scenarios
 
@@ -910,6 +911,25 @@ test "older data opens with nobody linked, and its codes can be linked" {
 
 // ## Looking people up
 
+const everyone = `{"op":"speakers"}`
+
+// Returns the codes, examples and public examples of each person in a reply.
+fn people(reply: Str) -> Text {
+  :speakers(page) = json.decode<protocol.Reply>(reply) else panic("it lists people")
+  page.speakers.map(one => "{one.codes.join("+")} {one.examples}/{one.public}").join(", ")
+}
+
+test "staff can list people, with all of their codes, and count the examples that pass a filter" {
+  with_field_codes(() => {
+    link_the_three()
+    expect people(send("rita", everyone)) == "d7+k1+m3 4/3, k2 1/1, k3 1/1"
+    expect send("rita", `{"op":"speakers","filter":{"neighborhood":"Dandora"}}`)
+      == `{"reply":"speakers","speakers":[{"codes":["d7","k1","m3"],"examples":2,"public":1}]}`
+    expect people(send("rita", `{"op":"speakers","speaker":"k2","filter":{"to_year":2022}}`)) == ""
+    expect refusal("reader", everyone) == "forbidden"
+  })
+}
+
 // Returns the id, meaning and code of each quote in a reply.
 fn filings(reply: Str) -> Text {
   var lines = List<Text>()
@@ -940,11 +960,92 @@ test "staff can page through a person's examples, under all of their codes and m
 }
 
 test "the public can't look anyone up, or tell whether a code is known" {
-  op = "speaker_examples"
+  op = each("speakers", "speaker_examples")
   with_field_codes(() => {
     link_the_three()
     expect refusal("rita", naming(op, "zz")) == "missing"
     expect refusal("reader", naming(op, "m3")) == "forbidden"
     expect send("reader", naming(op, "zz")) == send("reader", naming(op, "m3"))
+  })
+}
+
+// ## A person's consent
+
+// Returns the ids of all the examples that staff can read.
+fn examples_left(connection: Str) -> Text {
+  var ids = List<Text>()
+  for meaning in ["coin", "wood"] {
+    request = json.object().put("op", "examples").put("meaning", meaning).finish()
+    page = json.parse(send(connection, request))
+    for item in page.at("examples").items() { ids.push(item.at("id").text()) }
+  }
+
+  ids.join(" ")
+}
+
+test "a person withdraws by a code that has no example left, and their codes start afresh" {
+  with_field_codes(() => {
+    link_the_three()
+    expect send("rita", withdraw("e1")) == ok
+    expect people(send("rita", naming("speakers", "k1"))) == "d7+k1+m3 3/2"
+    expect send("rita", naming("withdraw_speaker", "k1")) == ok
+    expect examples_left("rita") == "e4 e5"
+    for code in ["k1", "d7", "m3"] {
+      for op in ["speakers", "speaker_examples", "withdraw_speaker"] {
+        expect refusal("rita", naming(op, code)) == "missing"
+      }
+    }
+
+    for (id, code) in [("e7", "k1"), ("e8", "d7")] {
+      expect send("rita", example_request(id, "coin", code)) == ok
+    }
+
+    expect ranks("reader") == "coin 2/2, wood 2/2"
+  })
+}
+
+// The codes are long, since two bytes could turn up in a file by chance.
+test "a person's codes leave the files within an hour, however their last example goes" {
+  ending = each("withdraw_speaker", "withdraw", "unlink")
+  codes = ["team-k1", "team-d7", "team-m3"]
+  with_mbao(() => {
+    for at, code in codes {
+      expect send("rita", example_request("t{at}", "coin", code)) == ok
+    }
+
+    commit_edits("edna", [
+      link("team-k1", "team-d7"),
+      link("team-d7", "team-m3"),
+      link("team-m3", "otis"),
+    ])
+    commit_edits("edna", [naming("unlink", "otis")])
+    if ending == "unlink" { commit_edits("edna", [link("team-k1", "shiku")]) }
+    expect send("rita", withdraw("t0")) == ok
+    scenarios.wait(1h)
+    for code in codes { expect scenarios.count_files_containing(code) > 0 }
+
+    for name in ["rita", "edna"] { scenarios.close(name) }
+    sign_in("rita")
+    last: List<Text> = if ending == "withdraw_speaker" {
+      [naming(ending, "team-k1")]
+    } else {
+      [withdraw("t1"), withdraw("t2")]
+    }
+
+    for request in last { expect send("rita", request) == ok }
+    if ending == "unlink" { commit_edits("edna", [naming("unlink", "shiku")]) }
+    scenarios.wait(1h)
+    for code in codes { expect scenarios.count_files_containing(code) == 0 }
+  })
+}
+
+test "a withdrawal goes by committed links only, and a link of its code then conflicts" {
+  with_field_codes(() => {
+    draft("edna", [link("k1", "d7")])
+    expect send("edna", naming("withdraw_speaker", "k1")) == ok
+    expect examples_left("rita") == "e2 e3 e4 e5 e6"
+    expect refusal("edna", commit) == "conflict"
+    expect send("edna", rollback) == ok
+    expect people(send("edna", naming("speakers", "d7"))) == "d7 2/1"
   })
 }

@@ -77,7 +77,7 @@ pub proof fn public_view_hides_secrets(a: State, b: State, listing: Listing) {
     :examples(given) => if given.filter.scope_for(:reader) returns scope {
       views.same_evidence_found(a.corpus, b.corpus, given.meaning, scope)
     }
-    :speaker_examples(_) => {}  // It's refused before any data is read.
+    :speakers(_) | :speaker_examples(_) => {}  // It's refused before any data is read.
   }
 }
 
@@ -98,6 +98,6 @@ pub proof fn public_page_hides_secrets(
   match view {
     :meanings(ranking) => views.same_ranking_page(a, b, ranking, start, limit)
     :examples(listing) => views.same_example_page(a, b, listing, start, limit)
-    :speaker_examples(_) => {}  // The public has no such view.
+    :speakers(_) | :speaker_examples(_) => {}  // The public has no such view.
   }
 }

@@ -6,6 +6,7 @@ import ./editing
 import ./evidence { Quote, Scope }
 import ./examples { Consent, Example, ExampleId, MeaningId, Prose, Speaker, Usage, Year }
 import ./lexicon
+import ./lookups { Counted }
 import ./rejection { Rejection }
 import ./search
 import ./spellings { read_spelling }
@@ -21,6 +22,7 @@ pub type Request =
   | next(NextPage)
   | close(CloseCursor)
   // Looking people up
+  | speakers(ListSpeakers)
   | speaker_examples(ListSpeakerExamples)
   // Fieldwork
   | add_spelling(OneSpelling)
@@ -59,7 +61,7 @@ pub fn Request.kind(self) -> Kind {
   match self {
     :sign_in(_) | :search(_) | :word(_) => :reading
     :meanings(_) | :examples(_) | :next(_) | :close(_) => :reading
-    :speaker_examples(_) => :lookup
+    :speakers(_) | :speaker_examples(_) => :lookup
     :add_spelling(_) | :set_substitution(_) | :remove_substitution(_) => :fieldwork
     :add_meaning(_) | :add_example(_) => :fieldwork
     :set_consent(_) | :withdraw(_) | :withdraw_speaker(_) => :consent
@@ -83,6 +85,7 @@ pub data ListMeanings {
 }
 
 pub data ListExamples { meaning: MeaningId, filter: Filter = Filter {}, limit: PageSize = 20 }
+pub data ListSpeakers { speaker: Speaker?, filter: Filter = Filter {}, limit: PageSize = 20 }
 pub data ListSpeakerExamples { speaker: Speaker, filter: Filter = Filter {}, limit: PageSize = 20 }
 pub data NextPage { cursor: CursorId, limit: PageSize = 20 }
 pub data CloseCursor { cursor: CursorId }
@@ -148,6 +151,7 @@ pub type Reply =
   | word(Word)
   | meanings(MeaningPage)
   | examples(ExamplePage)
+  | speakers(SpeakerPage)
 
 pub Reply is Json { tag = :member("reply") }
 
@@ -157,17 +161,20 @@ pub data Matches { matches: List<search.Match> }
 // The last page has no cursor.
 pub data MeaningPage { meanings: List<Ranked>, cursor: CursorId? }
 pub data ExamplePage { examples: List<Quote>, cursor: CursorId? }
+pub data SpeakerPage { speakers: List<Counted>, cursor: CursorId? }
 
 // Each spelling has hyphens between its syllables.
 pub data Word { headword: Text, spellings: List<Text> }
 
-// Every quote in the reply is of an example in `current`, which this role may read.
+// Every quote in the reply is of an example in `current`, which this role may read. Only staff
+// get a list of people.
 pub spec fn Reply.is_safe_for(self, role: Role, current: Corpus) -> Bool {
   match self {
     :meanings(page) => every item in page.meanings {
       every quote in item.quotes { quote.is_safe_for(role, current) }
     }
     :examples(page) => every quote in page.examples { quote.is_safe_for(role, current) }
+    :speakers(_) => role is not :reader
     :ok | :error(_) | :unconfirmed | :signed_in(_) | :matches(_) | :word(_) => true
   }
 }

@@ -38,7 +38,7 @@ pub fn Session.cursor_bytes(self) -> Int { @cursors.bytes() }
 
 pub fn Session.respond(edit self, line: [u8], check_token: fn(Str) -> Member?) -> Reply {
   // A page is checked against data that was read during this request, and for the client's role.
-  claim if result is :meanings(_) | :examples(_) {
+  claim if result is :meanings(_) | :examples(_) | :speakers(_) {
     last Database<State>.state returned saved and result.is_safe_for(old @role, saved.corpus)
   }
 
@@ -79,7 +79,7 @@ fn Session.run(edit self, request: Request, check_token: fn(Str) -> Member?) -> 
     }
   }
 
-  claim if succeeds and result is :meanings(_) | :examples(_) {
+  claim if succeeds and result is :meanings(_) | :examples(_) | :speakers(_) {
     last Database<State>.state returned saved and result.is_safe_for(old @role, saved.corpus)
   }
 
@@ -104,6 +104,7 @@ fn Session.run(edit self, request: Request, check_token: fn(Str) -> Member?) -> 
     :word(given) => :word(@see(state => describe_word(state.lexicon, given.spelling)))
     :meanings(given) => @open_view(:meanings(given), given.limit)
     :examples(given) => @open_view(:examples(given), given.limit)
+    :speakers(given) => @open_view(:speakers(given), given.limit)
     :speaker_examples(given) => @open_view(:speaker_examples(given), given.limit)
     :next(given) => @cursors.next(given.cursor, given.limit)
     :close(given) => {

@@ -6,7 +6,7 @@ part proofs/views
 
 import ./corpus { Corpus, Meaning }
 import ./evidence { Citation, first_appearances, has_voices_of, Quote, Scope }
-import ./examples { ExampleId, MeaningId, Prose }
+import ./examples { ExampleId, Label, MeaningId, Prose }
 import ./privacy { look_alike }
 import ./spellings { Spelling }
 
@@ -15,7 +15,7 @@ const quotes_per_meaning = 3
 // About how much memory each takes, beyond its text.
 pub const bytes_per_id = 24
 const bytes_per_citation = 32
-const bytes_per_entry = 128
+pub const bytes_per_entry = 128
 
 // `next` is where the following page starts, or none at the end of the view.
 pub data Page<T> { items: List<T>, next: Size? }
@@ -73,7 +73,9 @@ pub fn ExampleView.new(source: Corpus, meaning: MeaningId, scope: Scope) -> Exam
   ExampleView { scope, ids: scope.evidence_for(source, meaning) }
 }
 
-pub fn ExampleView.bytes(self) -> Int { @ids.sum(id => id.size + bytes_per_id) }
+pub fn ExampleView.bytes(self) -> Int { bytes_of(@ids) }
+
+pub fn bytes_of(ids: [Label]) -> Int { ids.sum(id => id.size + bytes_per_id) }
 
 pub fn ExampleView.page(self, current: Corpus, start: Size, limit: Size) -> Page<Quote> {
   claim every quote in result.items { quote.is_safe_for(@scope.role, current) }

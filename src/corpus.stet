@@ -29,12 +29,18 @@ pub MeaningIndexes is store.Indexes<MeaningId, Meaning> {
   fn add_keys(edit self, _id: MeaningId, meaning: Meaning) { @spelling.add(meaning.spelling) }
 }
 
-pub data ExampleIndexes { meaning: store.Index<MeaningId>, speaker: store.Index<Speaker> }
+// A code, and whether the example is public, so that each part of a restriction goes straight to
+// what's left. Both consents have to give keys of one size, as a full store refuses any growth.
+type SpeakerKey = (Speaker, Bool)
+
+fn speaker_key(speaker: Speaker, consent: Consent) -> SpeakerKey { (speaker, consent is :public) }
+
+pub data ExampleIndexes { meaning: store.Index<MeaningId>, speaker: store.Index<SpeakerKey> }
 
 pub ExampleIndexes is store.Indexes<ExampleId, Example> {
   fn add_keys(edit self, _id: ExampleId, example: Example) {
     @meaning.add(example.meaning)
-    @speaker.add(example.usage.speaker)
+    @speaker.add(speaker_key(example.usage.speaker, example.consent))
   }
 }
 
@@ -106,22 +112,34 @@ pub fn Corpus.person_behind(self, id: ExampleId) -> Person? {
   @examples.read(id, example => @people.person_of(example.usage.speaker))
 }
 
-pub fn Corpus.count_examples_by(self, person: Person) -> Int {
-  @people.codes_of(person).sum(speaker => @examples.count_by(it => it.speaker, speaker))
+// Returns the index's keys for the person's examples that have this consent, or with none, any.
+fn Corpus.keys_of(self, person: Person, consent: Consent?) -> List<SpeakerKey> {
+  var keys = List<SpeakerKey>()
+  for speaker in @people.codes_of(person) {
+    if consent != :research { keys.push(speaker_key(speaker, :public)) }
+    if consent != :public { keys.push(speaker_key(speaker, :research)) }
+  }
+
+  keys
 }
 
-fn Corpus.has_examples_by(self, person: Person) -> Bool {
-  @people.codes_of(person).any(speaker => @examples.count_by(it => it.speaker, speaker) > 0)
+pub fn Corpus.count_examples_by(self, person: Person) -> Int {
+  @keys_of(person, none).sum(key => @examples.count_by(it => it.speaker, key))
+}
+
+fn Corpus.has_examples_by(self, person: Person, consent: Consent? = none) -> Bool {
+  @keys_of(person, consent).any(key => @examples.count_by(it => it.speaker, key) > 0)
 }
 
 pub fn Corpus.examples_by(
   self,
   person: Person,
+  consent: Consent? = none,
   at_most: Size = system.no_limit,
 ) -> List<ExampleId> {
   var ids = List<ExampleId>()
-  for speaker in @people.codes_of(person) {
-    ids.append(@examples.all_with_key(it => it.speaker, speaker).limit(at_most - ids.size).keys())
+  for key in @keys_of(person, consent) {
+    ids.append(@examples.all_with_key(it => it.speaker, key).limit(at_most - ids.size).keys())
   }
 
   ids
@@ -220,7 +238,7 @@ pub fn Corpus.withdraw_speaker(
   claim keeps_withdrawals(old self, self)
 
   person = @person(speaker)
-  ids = @examples_by(person, at_most)
+  ids = @examples_by(person, none, at_most)
   for done, id in ids {
     invariant every other: ExampleId {
       if ids[..done].has(other) {
@@ -236,6 +254,21 @@ pub fn Corpus.withdraw_speaker(
   is_done = not @has_examples_by(person)
   if is_done { @people.forget(person) }
   is_done
+}
+
+// Makes up to `at_most` of a person's public examples `research`, and returns whether that was all
+// of them. Fails if the code isn't known.
+pub fn Corpus.restrict_speaker(
+  edit self,
+  speaker: Speaker,
+  at_most: Size = system.no_limit,
+) -> Bool {
+  person = @person(speaker)
+  for id in @examples_by(person, :public, at_most) {
+    _ = @examples.update(id, example => { example.consent = :research })
+  }
+
+  not @has_examples_by(person, :public)
 }
 
 // The example was recorded under this code, or under one that's linked to it.

@@ -100,6 +100,25 @@ test "a person withdraws by any of their codes, which stays known until the last
   expect sample.examples.all().keys() == ["e3"] and owners(sample) == "- - - d"
 }
 
+test "each part of a withdrawal goes by the links that there are by then" {
+  var sample = linked()
+  expect not sample.withdraw_speaker("a", Moment.epoch(), at_most: 1)
+  sample.unlink("c")
+  sample.link("a", "d")
+  expect sample.withdraw_speaker("a", Moment.epoch(), at_most: 2)
+  expect sample.examples.all().keys() == ["e2"] and owners(sample) == "- - c -"
+}
+
+test "each part of a restriction takes examples that are still public" {
+  var sample = linked()
+  sample.set_consent("e0", :research)
+  expect not sample.restrict_speaker("a", at_most: 1)
+  for _ in 0..2 { expect sample.restrict_speaker("a", at_most: 1) }
+  expect sample.examples.all().values().map(one => one.consent)
+    == [:research, :research, :research, :public]
+  expect sample.restrict_speaker("z") fails Rejection { code: :missing, .. }
+}
+
 // ## The rules, which these tests break on purpose
 
 fn is_allowed(make_edit: fn(edit Corpus) fails Rejection) -> Bool {

@@ -423,6 +423,7 @@ test "an example disappears from open cursors, however its consent is taken away
   change_of_mind = each(
     `{"op":"withdraw","example":"e4"}`,
     `{"op":"withdraw_speaker","speaker":"kevo"}`,
+    `{"op":"restrict_speaker","speaker":"kevo"}`,
     `{"op":"set_consent","example":"e4","consent":"research"}`,
   )
   with_mbao(() => {
@@ -467,6 +468,7 @@ fn change_of_mind_about_e2() -> Text {
   each(
     `{"op":"withdraw","example":"e2"}`,
     `{"op":"withdraw_speaker","speaker":"shiku"}`,
+    `{"op":"restrict_speaker","speaker":"shiku"}`,
     `{"op":"set_consent","example":"e2","consent":"research"}`,
   )
 }
@@ -521,6 +523,16 @@ test "a change of consent is saved when the disk has no room for new data" {
     power_loss()
     start([])
     expect ranks("newcomer") == "coin 1/1, wood 1/1"
+  })
+}
+
+test "a change of consent is saved when memory has no room for new data" {
+  change_of_mind = change_of_mind_about_e2()
+  with_mbao(() => {
+    runtime.simulate_memory_shortage(true)
+    expect refusal("rita", example_request("e4", "coin", "kevo")) == "unavailable"
+    expect send("rita", change_of_mind) == ok
+    expect ranks("reader") == "coin 1/1, wood 1/1"
   })
 }
 
@@ -959,8 +971,8 @@ test "staff can page through a person's examples, under all of their codes and m
   })
 }
 
-test "the public can't look anyone up, or tell whether a code is known" {
-  op = each("speakers", "speaker_examples")
+test "the public can't name a speaker, or tell whether a code is known" {
+  op = each("speakers", "speaker_examples", "restrict_speaker")
   with_field_codes(() => {
     link_the_three()
     expect refusal("rita", naming(op, "zz")) == "missing"
@@ -991,7 +1003,7 @@ test "a person withdraws by a code that has no example left, and their codes sta
     expect send("rita", naming("withdraw_speaker", "k1")) == ok
     expect examples_left("rita") == "e4 e5"
     for code in ["k1", "d7", "m3"] {
-      for op in ["speakers", "speaker_examples", "withdraw_speaker"] {
+      for op in ["speakers", "speaker_examples", "withdraw_speaker", "restrict_speaker"] {
         expect refusal("rita", naming(op, code)) == "missing"
       }
     }
@@ -1047,5 +1059,91 @@ test "a withdrawal goes by committed links only, and a link of its code then con
     expect refusal("edna", commit) == "conflict"
     expect send("edna", rollback) == ok
     expect people(send("edna", naming("speakers", "d7"))) == "d7 2/1"
+  })
+}
+
+test "a restriction hides all of a person's examples, and open cursors follow it" {
+  with_field_codes(() => {
+    link_the_three()
+    first = send("reader", first_meaning)
+    expect counts(first) == "wood 2/2" and first.ends_with(`"cursor":1}`)
+    listed = send("rita", `{"op":"speakers","limit":1}`)
+    expect people(listed) == "d7+k1+m3 4/3" and listed.ends_with(`"cursor":1}`)
+
+    for _ in 0..2 { expect send("rita", naming("restrict_speaker", "m3")) == ok }
+    expect send("reader", next_page) == `{"reply":"meanings","meanings":[]}`
+    expect people(send("rita", naming("speakers", "k1"))) == "d7+k1+m3 4/0"
+
+    expect send("rita", naming("restrict_speaker", "k2")) == ok
+    expect send("rita", naming("withdraw_speaker", "k3")) == ok
+    expect send("rita", next_page)
+      == `{"reply":"speakers","speakers":[{"codes":["k2"],"examples":1,"public":0}]}`
+  })
+}
+
+test "a restriction in a transaction is saved at once, for committed links and earlier examples" {
+  with_field_codes(() => {
+    draft("edna", [link("k1", "d7")])
+    expect send("edna", naming("restrict_speaker", "k1")) == ok
+    expect ranks("reader") == "coin 2/2, wood 2/2"
+    expect send("edna", commit) == ok
+    expect send("rita", example_request("e7", "coin", "k1")) == ok
+    expect people(send("rita", naming("speakers", "k1"))) == "d7+k1 4/2"
+  })
+}
+
+// The linked codes a and b have 150 public examples each, and memory is so short that a change of
+// consent takes them 100 at a time.
+fn with_talkative_pair(scenario: fn()) {
+  with_field_codes(() => {
+    for code in ["a", "b"] {
+      for n in 0..150 {
+        expect send("rita", example_request("{code}{n}", "coin", code)) == ok
+      }
+    }
+
+    commit_edits("edna", [link("a", "b")])
+    runtime.simulate_memory_shortage(true)
+    scenario()
+  })
+}
+
+// Each is a request, and how the pair is listed after none, one, two and all three of its parts.
+fn change_in_parts() -> (Text, List<Text>) {
+  each(
+    ("withdraw_speaker", ["a+b 300/300, ", "a+b 200/200, ", "a+b 100/100, ", ""]),
+    ("restrict_speaker", ["a+b 300/300, ", "a+b 300/200, ", "a+b 300/100, ", "a+b 300/0, "]),
+  )
+}
+
+const bystanders = "d7 2/1, k1 1/1, k2 1/1, k3 1/1, m3 1/1"
+
+test "a person's change of consent that stops partway is finished by the same request" {
+  (op, stages) = change_in_parts()
+  request = naming(op, each("a", "b"))
+  with_talkative_pair(() => {
+    set_disk_fault(:error_after(2))
+    expect send("rita", request) == `{"reply":"unconfirmed"}`
+    expect people(send("rita", everyone)) == stages[2] + bystanders
+
+    scenarios.kill()
+    set_disk_fault(:ok)
+    start([])
+    sign_in("eric")
+    expect send("eric", request) == ok
+    expect people(send("eric", everyone)) == stages[3] + bystanders
+  })
+}
+
+test "whatever fails, once a person's change of consent is confirmed by any code, it's whole" {
+  (op, stages) = change_in_parts()
+  with_talkative_pair(() => {
+    senders = [("rita", "a"), ("edna", "b")]
+    replies = simulate(() => tasks.map(senders, ((name, code)) => send(name, naming(op, code))))
+    power_loss()
+    start([])
+    sign_in("eric")
+    allowed = if replies.any(reply => is_confirmation(reply)) { stages[3..] } else { stages[..] }
+    expect allowed.map(stage => stage + bystanders).has(people(send("eric", everyone)))
   })
 }

@@ -33,7 +33,8 @@ pub type Request =
   // Consent
   | set_consent(SetConsent)
   | withdraw(Withdraw)
-  | withdraw_speaker(WithdrawSpeaker)
+  | withdraw_speaker(OneSpeaker)
+  | restrict_speaker(OneSpeaker)
   // Editing
   | begin
   | group(editing.Group)
@@ -64,7 +65,7 @@ pub fn Request.kind(self) -> Kind {
     :speakers(_) | :speaker_examples(_) => :lookup
     :add_spelling(_) | :set_substitution(_) | :remove_substitution(_) => :fieldwork
     :add_meaning(_) | :add_example(_) => :fieldwork
-    :set_consent(_) | :withdraw(_) | :withdraw_speaker(_) => :consent
+    :set_consent(_) | :withdraw(_) | :withdraw_speaker(_) | :restrict_speaker(_) => :consent
     :begin | :commit | :rollback | :group(_) | :ungroup(_) => :editing
     :split(_) | :merge(_) | :reassign(_) | :reword(_) | :link(_) | :unlink(_) => :editing
   }
@@ -140,7 +141,7 @@ pub fn AddExample.to_example(self) -> Example {
 
 pub data SetConsent { example: ExampleId, consent: Consent }
 pub data Withdraw { example: ExampleId }
-pub data WithdrawSpeaker { speaker: Speaker }
+pub data OneSpeaker { speaker: Speaker }
 
 pub type Reply =
   | ok

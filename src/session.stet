@@ -16,10 +16,10 @@ import ./search
 import ./spellings { read_spelling }
 import ./state { database, look_up, Query, State }
 
-// Erasing an example was measured to take about 2 KB until the change is saved. A full server with
-// 64 MB allows a request 900 KB.
-const bytes_per_erasure = 5_000
-const erasures_when_full = 100
+// Erasing or restricting an example was measured to take about 2 KB until the change is saved. A
+// full server with 64 MB allows a request 900 KB.
+const bytes_per_example = 5_000
+const examples_when_full = 100
 
 pub type Session {
   role: Role = :reader,
@@ -74,7 +74,8 @@ fn Session.run(edit self, request: Request, check_token: fn(Str) -> Member?) -> 
       :commit => old @role is :editor
       :add_spelling(_) | :set_substitution(_) | :remove_substitution(_) => old @role is not :reader
       :add_meaning(_) | :add_example(_) => old @role is not :reader
-      :set_consent(_) | :withdraw(_) | :withdraw_speaker(_) => old @role is not :reader
+      :set_consent(_) | :withdraw(_) => old @role is not :reader
+      :withdraw_speaker(_) | :restrict_speaker(_) => old @role is not :reader
       else => false
     }
   }
@@ -126,7 +127,14 @@ fn Session.run(edit self, request: Request, check_token: fn(Str) -> Member?) -> 
       save_consent((saved, now) => saved.withdraw(given.example, now))
       :ok
     }
-    :withdraw_speaker(given) => withdraw_speaker(given.speaker)
+    :withdraw_speaker(given) => save_in_parts(
+      given.speaker,
+      (saved, now, at_most) => saved.withdraw_speaker(given.speaker, now, at_most),
+    )
+    :restrict_speaker(given) => save_in_parts(
+      given.speaker,
+      (saved, _, at_most) => saved.restrict_speaker(given.speaker, at_most),
+    )
     :begin => @begin()
     :group(given) => @add_edit(:group(given))
     :ungroup(given) => @add_edit(:ungroup(given))
@@ -233,8 +241,8 @@ fn Session.end_transaction(edit self) -> Reply {
 
 // What the store has to have said before a request gets `ok`.
 spec fn is_saved(request: Request) -> Bool {
-  if request is :withdraw_speaker(_) {
-    // The part that erased their last example was saved, or a part found that none was left.
+  if request is :withdraw_speaker(_) | :restrict_speaker(_) {
+    // The part that reached their last example was saved, or a part found that none was left.
     last Database<State>.change<Bool> returned true or save_consent<Bool> failed Rejection(_)
   } else if request is :commit or request.kind() is :fieldwork | :consent {
     Database.change returned _ and Database.change never failed
@@ -259,18 +267,22 @@ fn save_consent<T: Copy + Owned>(
   })
 }
 
-// A change needs memory for each example that it erases, and a full server ends a connection that
-// asks for much. So without room for one change, this makes many small ones.
-fn withdraw_speaker(speaker: Speaker) -> Reply {
-  needed = count_examples_by(database.state().corpus, speaker) * bytes_per_erasure
-  at_most = if config.has_memory_for_growth(needed) { system.no_limit } else { erasures_when_full }
-  var is_done = save_consent((saved, now) => saved.withdraw_speaker(speaker, now, at_most))
+// A change needs memory for each example that it touches, and a full server ends a connection that
+// asks for much. So without room for one change, this makes many small ones. `apply` changes at
+// most that many of the person's examples, and returns whether it has finished.
+fn save_in_parts(
+  speaker: Speaker,
+  apply: pure fn(edit Corpus, Moment, Size) -> Bool fails Rejection uses nothing,
+) -> Reply {
+  needed = count_examples_by(database.state().corpus, speaker) * bytes_per_example
+  at_most = if config.has_memory_for_growth(needed) { system.no_limit } else { examples_when_full }
+  var is_done = save_consent((saved, now) => apply(edit saved, now, at_most))
   while not is_done {
-    is_done = save_consent((saved, now) => saved.withdraw_speaker(speaker, now, at_most)) catch e {
+    is_done = save_consent((saved, now) => apply(edit saved, now, at_most)) catch e {
       match e {
-        Rejection(_) => true  // Another client has erased the rest.
+        Rejection(_) => true  // Another client has left the code's person with no example.
         error.Error(failure) => {
-          Log.line("can't finish a withdrawal: {failure}")
+          Log.line("can't finish a change of consent: {failure}")
           return :unconfirmed
         }
       }

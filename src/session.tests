@@ -98,8 +98,7 @@ fn Write.request(self) -> Request {
     })
     :set_consent(tape, consent) => :set_consent(protocol.SetConsent { example: tape.name, consent })
     :withdraw(tape) => :withdraw(protocol.Withdraw { example: tape.name })
-    :withdraw_speaker(person) =>
-      :withdraw_speaker(protocol.WithdrawSpeaker { speaker: person.name })
+    :withdraw_speaker(person) => :withdraw_speaker(protocol.OneSpeaker { speaker: person.name })
   }
 }
 

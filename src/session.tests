@@ -2,8 +2,9 @@
 import json
 import system { FakeDisk, FakeEnv }
 import server/saved_state
+import server/store
 import ./examples { Consent }
-import ./model { Book, Change, Draft, Entry, Heard, Person, Sense, Sieve, Sifter, Tape, Word }
+import ./model { Book, Change, Draft, Entry, Heard, Speaker, Sense, Sieve, Sifter, Tape, Word }
 import ./rejection { Code }
 import ./samples { retyped }
 
@@ -19,33 +20,42 @@ table Name | role: Role {
 type Limit = Int where 1 <= it <= 2
 type MinSpeakers = Int where 0 <= it <= 2
 
-type Listing = meanings(Word?, Sieve, MinSpeakers) | examples(Sense, Sieve)
+type Listing =
+  | meanings(Word?, Sieve, MinSpeakers)
+  | examples(Sense, Sieve)
+  | speakers(Speaker?, Sieve)
+  | speaker_examples(Speaker, Sieve)
 
 type Write =
   | define(Sense, Word)
   | record(Tape, Heard)
   | set_consent(Tape, Consent)
   | withdraw(Tape)
-  | withdraw_speaker(Person)
+  | withdraw_speaker(Speaker)
+  | restrict_speaker(Speaker)
 
-// An edit that moves examples takes that person's, as the editor sees them, and perhaps a stray
+// An edit that moves examples takes that code's, as the editor sees them, and perhaps a stray
 // one.
 type Wish =
   | group(Word, Word)
   | ungroup(Word)
-  | split(Sense, Sense, Person, stray: Tape?)
+  | split(Sense, Sense, Speaker, stray: Tape?)
   | merge(Sense, Sense)
-  | reassign(Sense, Sense, Person, stray: Tape?)
+  | reassign(Sense, Sense, Speaker, stray: Tape?)
   | reword(Sense)
+  | link(Speaker, Speaker)
+  | unlink(Speaker)
 
 type Editor = Name where it is :edna | :eric
 type Colleague = Name where it is not :guest
 
 type Event =
   | write(Name, Write)
-  | set_every_consent(Consent)  // This is sure to reach whatever a cursor holds.
-  | draft(Editor, Wish, Wish)   // This begins a transaction, unless one is open.
-  | rivals(Wish, Wish)          // Each editor drafts one.
+  | set_every_consent(Consent)      // This is sure to reach whatever a cursor holds.
+  | draft(Editor, Wish, Wish)       // This begins a transaction, unless one is open.
+  | rivals(Wish, Wish)              // Each editor drafts one.
+  | link(Editor, Speaker, Speaker)  // This is committed at once, with any draft.
+  | start_afresh(Tape, Heard)       // Its speaker withdraws, and is recorded again.
   | commit(Editor, rolls_back_if_refused: Bool)
   | rollback(Editor)
   | trade_connections(Colleague, Colleague)  // Each signs in where the other was.
@@ -76,6 +86,16 @@ fn Listing.request(self, limit: protocol.PageSize) -> Request {
     })
     :examples(sense, sieve) =>
       :examples(protocol.ListExamples { meaning: sense.name, filter: filter_of(sieve), limit })
+    :speakers(only, sieve) => :speakers(protocol.ListSpeakers {
+      speaker: only.map(speaker => copy speaker.name),
+      filter: filter_of(sieve),
+      limit,
+    })
+    :speaker_examples(speaker, sieve) => :speaker_examples(protocol.ListSpeakerExamples {
+      speaker: speaker.name,
+      filter: filter_of(sieve),
+      limit,
+    })
   }
 }
 
@@ -91,14 +111,15 @@ fn Write.request(self) -> Request {
       meaning: row.sense.name,
       spelling: retyped("ng'ombe"),
       text: "words of {tape.name}",
-      speaker: row.person.name,
+      speaker: row.speaker.name,
       neighborhood: retyped(row.place.neighborhood),
       year: row.season.year,
       consent: row.consent,
     })
     :set_consent(tape, consent) => :set_consent(protocol.SetConsent { example: tape.name, consent })
     :withdraw(tape) => :withdraw(protocol.Withdraw { example: tape.name })
-    :withdraw_speaker(person) => :withdraw_speaker(protocol.OneSpeaker { speaker: person.name })
+    :withdraw_speaker(speaker) => :withdraw_speaker(protocol.OneSpeaker { speaker: speaker.name })
+    :restrict_speaker(speaker) => :restrict_speaker(protocol.OneSpeaker { speaker: speaker.name })
   }
 }
 
@@ -117,6 +138,8 @@ fn request_for(change: Change) -> Request {
     :reassign(from, into, tapes) =>
       :reassign(editing.Reassign { meaning: from.name, into: into.name, examples: ids_of(tapes) })
     :reword(sense, gloss) => :reword(editing.Reword { meaning: sense.name, gloss })
+    :link(a, b) => :link(editing.Link { speakers: (a.name, b.name) })
+    :unlink(speaker) => :unlink(editing.Unlink { speaker: speaker.name })
   }
 }
 
@@ -126,15 +149,21 @@ fn Wish.change(self, editor: Name, seen: Book) -> Change {
   match self {
     :group(word, into) => :group(word, into)
     :ungroup(word) => :ungroup(word)
-    :split(from, into, person, stray) => :split(from, into, chosen(seen, from, person, stray))
+    :split(from, into, speaker, stray) => :split(from, into, chosen(seen, from, speaker, stray))
     :merge(from, into) => :merge(from, into)
-    :reassign(from, into, person, stray) => :reassign(from, into, chosen(seen, from, person, stray))
-    :reword(sense) => :reword(sense, "{editor.name}'s after {seen.commits.size}")
+    :reassign(from, into, speaker, stray) =>
+      :reassign(from, into, chosen(seen, from, speaker, stray))
+    :reword(sense) => {
+      earlier = seen.commits.count(topics => topics.has(:sense(sense)))
+      :reword(sense, "{editor.name}'s after {earlier}")
+    }
+    :link(a, b) => :link(a, b)
+    :unlink(speaker) => :unlink(speaker)
   }
 }
 
-fn chosen(seen: Book, sense: Sense, person: Person, stray: Tape?) -> List<Tape> {
-  var tapes = seen.tapes_where(row => row.sense == sense and row.person == person)
+fn chosen(seen: Book, sense: Sense, speaker: Speaker, stray: Tape?) -> List<Tape> {
+  var tapes = seen.tapes_where(row => row.sense == sense and row.speaker == speaker)
   if stray is some(tape) { tapes.push(tape) }
   tapes
 }
@@ -212,9 +241,12 @@ fn World.trade_connections(edit self, first: Name, second: Name) {
 }
 
 // There's no "note" yet, so its examples go to "coin", which then has enough for several pages.
+fn first_filed(row: Heard) -> Heard {
+  Heard { ..row, sense: if row.sense is :note { :coin } else { row.sense } }
+}
+
 fn World.begin_with(edit self, tape: Tape, row: Heard) {
-  sense = if row.sense is :note { Sense.coin } else { row.sense }
-  @write(:rita, :record(tape, Heard { ..row, sense }))
+  @write(:rita, :record(tape, first_filed(row)))
 }
 
 fn World.write(edit self, name: Name, write: Write) {
@@ -228,7 +260,8 @@ fn World.write(edit self, name: Name, write: Write) {
       :record(tape, row) => @saved.record(tape, row)
       :set_consent(tape, consent) => @saved.set_consent(tape, consent)
       :withdraw(tape) => @saved.withdraw(tape)
-      :withdraw_speaker(person) => @saved.withdraw_speaker(person)
+      :withdraw_speaker(speaker) => @saved.withdraw_speaker(speaker)
+      :restrict_speaker(speaker) => @saved.restrict_speaker(speaker)
     }
 
     :ok
@@ -238,8 +271,13 @@ fn World.write(edit self, name: Name, write: Write) {
 fn World.open(edit self, name: Name, listing: Listing, limit: protocol.PageSize) {
   edit client = @clients[Int(name)]
   expect_reply(client.ask(listing.request(limit)), () => {
+    if name is :guest and listing is :speakers(_, _) | :speaker_examples(_, _) {
+      fail Code.forbidden
+    }
+
     sifter = match listing {
       :meanings(_, sieve, _) | :examples(_, sieve) => Sifter(sieve)
+      :speakers(_, sieve) | :speaker_examples(_, sieve) => Sifter(sieve)
     }
 
     seen = client.sees(@saved)
@@ -247,6 +285,8 @@ fn World.open(edit self, name: Name, listing: Listing, limit: protocol.PageSize)
     var view = match listing {
       :meanings(word, _, least) => seen.meanings(name.role, word, sifter, least)
       :examples(sense, _) => seen.examples(name.role, sense, sifter)
+      :speakers(only, _) => seen.speakers(name.role, only, sifter)
+      :speaker_examples(speaker, _) => seen.speaker_examples(name.role, speaker, sifter)
     }
 
     page = view.turn(@saved, limit, client.last_cursor + 1)
@@ -292,6 +332,7 @@ fn World.draft(edit self, editor: Editor, wish: Wish) {
     edit draft = client.draft else panic("it has begun")
     _ = draft.try_change(edit seen, change)
     draft.changes.push(change)
+    draft.named.append(change.speakers().map(speaker => @saved.life(speaker)))
     :ok
   })
 }
@@ -314,6 +355,12 @@ fn World.rollback(edit self, editor: Editor) {
   })
 }
 
+// Returns a tape that was never recorded, or if there's none, this one.
+fn World.unused(self, tape: Tape) -> Tape {
+  Tape.all.first_where(other => not @saved.heard.has(other) and not @saved.withdrawn.has(other))
+    else tape
+}
+
 fn World.play(edit self, event: Event) {
   match event {
     :write(name, write) => @write(name, write)
@@ -324,6 +371,14 @@ fn World.play(edit self, event: Event) {
     :rivals(ednas, erics) => {
       @draft(:edna, ednas)
       @draft(:eric, erics)
+    }
+    :link(editor, a, b) => {
+      @draft(editor, :link(a, b))
+      @commit(editor)
+    }
+    :start_afresh(tape, row) => {
+      @write(:rita, :withdraw_speaker(row.speaker))
+      @write(:rita, :record(@unused(tape), row))
     }
     :commit(editor, rolls_back_if_refused) => {
       @commit(editor)
@@ -336,14 +391,52 @@ fn World.play(edit self, event: Event) {
   // Each client then sees what's saved, with their own edits and nobody else's.
   for name in Name.all {
     @open(name, :meanings(none, [], 0), 100)
+    @open(name, :speakers(none, []), 100)
     for word in Word.all { @look_up(name, word) }
   }
 }
 
-test "every reply agrees with the model" (fieldwork: [Heard; 8], rounds: [Round; 8]) {
+// The examples of a store that was saved before there were links.
+data OlderCorpus is store.Tables { examples: store.Table<Text, examples.Example> = store.Table() }
+data OlderState is store.Tables { corpus: OlderCorpus = OlderCorpus {} }
+
+OlderState is saved_state.Stored {
+  fn rules(_before: OlderState, _after: OlderState, edit _tx: saved_state.Tx) {}
+}
+
+fn save_older(fieldwork: [Heard]) {
+  added = List.filled_by(
+    fieldwork.size,
+    at => Write.record(Tape.all[at], first_filed(fieldwork[at])).request(),
+  )
+  older = Database<OlderState>.new()
+  with saved_state.Store = older.open_in("data") {
+    older.change(
+      rules.no_caller(),
+      (saved, _) => for request in added {
+        if request is :add_example(given) {
+          saved.corpus.examples.put(given.id, given.to_example())
+        }
+      },
+    )
+  }
+}
+
+// How much of the fieldwork is older data.
+type Share = Int where 0 <= it <= 8
+
+test "every reply agrees with the model" (fieldwork: [Heard; 8], older: Share, rounds: [Round; 8]) {
+  save_older(fieldwork[..older])
   with saved_state.Store = database.open_in("data") {
     var world = World()
-    for at, row in fieldwork { world.begin_with(Tape.all[at], row) }
+    for at, row in fieldwork {
+      if at < older {
+        world.saved.record(Tape.all[at], first_filed(row))
+      } else {
+        world.begin_with(Tape.all[at], row)
+      }
+    }
+
     for round in rounds {
       for name in Name.all { world.open(name, round.listing, 1) }
       for event in round.events { world.play(event) }
@@ -359,19 +452,25 @@ test "every reply agrees with the model" (fieldwork: [Heard; 8], rounds: [Round;
 // `secret` and `erics_draft` only happen in the world that has secrets.
 data Day { listing: Listing, taken_back: Tape?, committed: Wish, secret: Secret, erics_draft: Wish }
 
-type Secret = record(Tape, Heard) | withdraw(Tape)
+type Secret = record(Tape, Heard) | withdraw(Tape) | link(Speaker, Speaker)
 
 // In the world with secrets, everyone has another's code.
-fn code_of(person: Person, has_secrets: Bool) -> Person {
-  if has_secrets { Person.all[(Int(person) + 1) % Person.all.size] } else { person }
+fn code_of(speaker: Speaker, has_secrets: Bool) -> Speaker {
+  if has_secrets { Speaker.all[(Int(speaker) + 1) % Speaker.all.size] } else { speaker }
 }
 
 fn Wish.in_world(self, has_secrets: Bool) -> Wish {
   match self {
-    :split(from, into, person, _) => :split(from, into, code_of(person, has_secrets), none)
-    :reassign(from, into, person, _) => :reassign(from, into, code_of(person, has_secrets), none)
+    :split(from, into, speaker, _) => :split(from, into, code_of(speaker, has_secrets), none)
+    :reassign(from, into, speaker, _) => :reassign(from, into, code_of(speaker, has_secrets), none)
+    :link(a, b) => :link(code_of(a, has_secrets), code_of(b, has_secrets))
+    :unlink(speaker) => :unlink(code_of(speaker, has_secrets))
     else => self
   }
+}
+
+fn World.is_public(self, codes: [Speaker]) -> Bool {
+  not @saved.tapes_where(row => codes.has(row.speaker) and row.consent is :public).is_empty()
 }
 
 fn World.add_secret(edit self, secret: Secret) {
@@ -380,12 +479,25 @@ fn World.add_secret(edit self, secret: Secret) {
     :withdraw(tape) => if @saved.heard.get(tape)?.consent == :research {
       @write(:rita, :withdraw(tape))
     }
+    :link(a, b) => if not @is_public(@saved.codes_with(b)) {
+      @draft(:edna, :link(a, b))
+      @commit(:edna)
+    }
   }
 }
 
 // The guest tries each request that names an example or a speaker.
 fn World.pry(edit self, row: Heard) {
-  for person in Person.all { @write(:guest, :withdraw_speaker(person)) }
+  for speaker in Speaker.all {
+    for write in [Write.withdraw_speaker(speaker), :restrict_speaker(speaker)] {
+      @write(:guest, write)
+    }
+
+    for listing in [Listing.speakers(speaker, []), :speaker_examples(speaker, [])] {
+      @open(:guest, listing, 1)
+    }
+  }
+
   for tape in Tape.all {
     for write in [Write.record(tape, row), :withdraw(tape), :set_consent(tape, :public)] {
       @write(:guest, write)
@@ -400,7 +512,7 @@ fn guest_transcript(fieldwork: [Heard; 10], days: [Day], has_secrets: Bool) -> L
     var world = World()
     for at, row in fieldwork {
       if row.consent is :research and not has_secrets { continue }
-      world.begin_with(Tape.all[at], Heard { ..row, person: code_of(row.person, has_secrets) })
+      world.begin_with(Tape.all[at], Heard { ..row, speaker: code_of(row.speaker, has_secrets) })
     }
 
     for day in days {
@@ -417,7 +529,10 @@ fn guest_transcript(fieldwork: [Heard; 10], days: [Day], has_secrets: Bool) -> L
         world.draft(:eric, day.erics_draft)
       }
 
-      world.draft(:edna, day.committed.in_world(has_secrets))
+      // A code with no public example may be unknown in one world, so only a secret links it.
+      wish = day.committed.in_world(has_secrets)
+      is_secret = wish is :link(a, b) and not (world.is_public([a]) and world.is_public([b]))
+      if not is_secret { world.draft(:edna, wish) }
       world.play(:commit(:edna, true))
       world.turn_pages(1)
     }
@@ -427,7 +542,7 @@ fn guest_transcript(fieldwork: [Heard; 10], days: [Day], has_secrets: Bool) -> L
   }
 }
 
-test "the public gets the same bytes, whatever research examples, codes and drafts are held" (
+test "the public gets the same bytes, whatever research examples, codes, links and drafts are held" (
   fieldwork: [Heard; 10],
   days: [Day; 4],
 ) {

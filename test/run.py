@@ -149,6 +149,55 @@ def try_editing(editor, reader):
     assert [each["id"] for each in seen] == [example_id(n) for n in range(SIZE) if n % 100 != 7]
 
 
+def link_all(editor, codes):
+    for first in range(1, len(codes), 200):
+        editor.do("begin")
+        for at in range(first, min(first + 200, len(codes))):
+            editor.do("link", speakers=codes[at - 1:at + 1])
+        editor.do("commit")
+
+
+def read_all(client, op, items, **fields):
+    page = client.ask(op, limit=100, **fields)
+    seen = page[items]
+    while "cursor" in page:
+        page = client.ask("next", cursor=page["cursor"], limit=100)
+        seen += page[items]
+    return seen
+
+
+def try_people():
+    """Every example has a code of its own, and a tenth of the codes are one person's."""
+    with server(DATA="people"):
+        editor, reader = Client(TOKEN), Client()
+        add_meanings(editor)
+        codes = [example_id(n) for n in range(SIZE)]
+        send_from_many_clients("add_example", [example(code, "coin", code) for code in codes])
+        linked = codes[:SIZE // 10]
+        with timed(f"linking {len(linked)} codes"):
+            link_all(editor, linked)
+        with timed("a ranking of people"):
+            assert reader.ranks() == [("coin", SIZE - len(linked) + 1, SIZE)]
+        with timed("paging through everyone"):
+            people = read_all(editor, "speakers", "speakers")
+        assert [each["codes"] for each in people] == [linked] + [[c] for c in codes[len(linked):]]
+        with timed("paging through a person's examples"):
+            quotes = read_all(editor, "speaker_examples", "examples", speaker=linked[-1])
+        assert [each["id"] for each in quotes] == linked
+
+        editor.do("begin")
+        with timed("200 unlinks"):
+            for code in linked[-200:]:
+                editor.do("unlink", speaker=code)
+        editor.do("rollback")
+
+        for op in ["restrict_speaker", "withdraw_speaker"]:
+            with timed(f"{op} under {len(linked)} codes"):
+                editor.do(op, speaker=linked[0])
+            assert reader.ranks() == [("coin", SIZE - len(linked), SIZE - len(linked))]
+        assert editor.ask("speakers", speaker=linked[-1])["code"] == "missing"
+
+
 def offer_examples(count):
     """Returns whether each sender's all fitted. Half are by "otis", scattered among the others."""
     def send_share(share):
@@ -194,6 +243,33 @@ def try_consent_when_full():
         assert Client(TOKEN).ask("withdraw_speaker", speaker="otis")["code"] == "missing"
 
 
+def try_person_when_full():
+    small = dict(DATA="person", STET_MEMORY="64M")
+    codes = ["otis", "kevo"] + [example_id(n) for n in range(1000)]
+    with server(**small):
+        editor = Client(TOKEN)
+        add_meanings(editor)
+        send_from_many_clients(
+            "add_example", [example(code, "wood", code) for code in codes], clients=10)
+        link_all(editor, codes)
+        fill_memory()
+        with timed("restrict_speaker of everything on a full server"):
+            editor.do("restrict_speaker", speaker=codes[-1])
+
+    # A full server has no room to count them.
+    with server(DATA="person"):
+        [person] = Client(TOKEN).ask("speakers")["speakers"]
+        assert person["examples"] > 10_000 and person["public"] == 0
+
+    with server(**small):
+        editor = Client(TOKEN)
+        fill_memory()
+        with timed("withdraw_speaker of everything on a full server"):
+            editor.do("withdraw_speaker", speaker=codes[-1])
+        assert editor.ask("speakers")["speakers"] == []
+        assert editor.ask("speakers", speaker="otis")["code"] == "missing"
+
+
 def try_merge_when_full():
     with server(DATA="no-room", STET_MEMORY="64M"):
         editor = Client(TOKEN)
@@ -214,7 +290,7 @@ def try_large_requests():
 
     def fits(op, **fields):
         reply = editor.ask(op, **fields)
-        if reply["reply"] in [op, "ok"]:
+        if reply["reply"] in [op.removeprefix("speaker_"), "ok"]:
             return True
         outcomes[op] = reply.get("code", reply["reply"])
 
@@ -224,6 +300,8 @@ def try_large_requests():
 
     fits("meanings", limit=100)
     fits("examples", meaning="coin", limit=100)
+    fits("speakers", limit=100)
+    fits("speaker_examples", speaker="otis", limit=100)
     editor.do("begin")
 
     # This takes the examples there and back, which leaves them ready for the next round.
@@ -363,7 +441,9 @@ def main():
         process.terminate()
         assert process.wait(30) == 0
 
+    try_people()
     try_consent_when_full()
+    try_person_when_full()
     try_merge_when_full()
     try_requests_as_memory_fills()
     try_withdrawal_in_a_crowd()

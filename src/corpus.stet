@@ -106,12 +106,6 @@ pub spec fn Corpus.said_by(self, id: ExampleId) -> Person? {
   @examples.row(id).map(example => @people.owner(example.usage.speaker))
 }
 
-pub fn Corpus.person_behind(self, id: ExampleId) -> Person? {
-  claim result == @said_by(id)
-
-  @examples.read(id, example => @people.person_of(example.usage.speaker))
-}
-
 // Returns the index's keys for the person's examples that have this consent, or with none, any.
 fn Corpus.keys_of(self, person: Person, consent: Consent?) -> List<SpeakerKey> {
   var keys = List<SpeakerKey>()

@@ -92,12 +92,28 @@ pub spec fn has_voices_of(cited: [Citation], source: Corpus) -> Bool {
   }
 }
 
-pub fn cite(source: Corpus, ids: [ExampleId]) -> List<Citation> {
-  claim result.map(cited => cited.id) == ids and has_voices_of(result, source)
+// Cites each of the meaning's examples that's in scope.
+pub fn Scope.cite(self, source: Corpus, meaning: MeaningId) -> List<Citation> {
+  claim @is_evidence(result.map(one => one.id), source, meaning)
+  claim has_voices_of(result, source)
 
-  var voices = Map<Person?, Int>(), cited = List<Citation>()
-  for at, id in ids {
-    cited.push(Citation { id, voice: voices.get_or_insert(source.person_behind(id), at) })
+  ids = source.examples_of(meaning)
+  var voices = Map<Person, Int>(), cited = List<Citation>()
+  for done, id in ids {
+    invariant cited.map(one => one.id)
+      == ids[..done].filter(other => @speaker_of(source, other) is not none)
+    invariant has_voices_of(cited, source)
+    invariant every one in cited {
+      source.said_by(one.id) is some(person) and voices.get(person) == some(one.voice)
+    }
+
+    invariant every person, voice in voices {
+      0 <= voice < cited.size and source.said_by(cited[voice].id) == some(person)
+    }
+
+    example = @example(source, id) else continue
+    voice = voices.get_or_insert(source.people.person_of(example.usage.speaker), cited.size)
+    cited.push(Citation { id, voice })
   }
 
   cited
@@ -119,7 +135,7 @@ pub fn Scope.tally(self, source: Corpus, cited: [Citation]) -> Tally {
   Tally { speakers: count_different(voices), examples: voices.size }
 }
 
-fn count_different(voices: [Int]) -> Int {
+pub fn count_different(voices: [Int]) -> Int {
   claim result == first_appearances(voices)
 
   var seen = Set<Int>()

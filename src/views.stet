@@ -138,13 +138,13 @@ spec fn Entry.is_for(self, scope: Scope, source: Corpus) -> Bool {
 // Returns none unless the meaning exists and has enough speakers.
 fn Entry.of(source: Corpus, id: MeaningId, scope: Scope, min_speakers: Size) -> Entry? {
   claim if result is some(entry) { entry.id == id and entry.is_for(scope, source) }
-  spec heard = scope.heard(source, evidence.cite(source, scope.evidence_for(source, id)))
+  spec heard = scope.heard(source, scope.cite(source, id))
   claim (result is none)
     == (source.meanings.row(id) is none or first_appearances(heard) < min_speakers)
 
   meaning = try source.meanings.get(id)
-  found = evidence.cite(source, scope.evidence_for(source, id))
-  speakers = scope.tally(source, found).speakers
+  found = scope.cite(source, id)
+  speakers = evidence.count_different(found.map(cited => cited.voice))
   if speakers < min_speakers { return none }
   Entry { id, meaning, evidence: found, speakers_at_first: speakers }
 }

@@ -111,10 +111,12 @@ proof fn same_entry(a: Corpus, b: Corpus, id: MeaningId, scope: Scope, min_speak
     identical(x, y)
   }
 
-  same_evidence_found(a, b, id, scope)
-  ids = scope.evidence_for(a, id)
-  privacy.same_voices(a, b, ids, evidence.cite(a, ids), evidence.cite(b, ids))
-  privacy.same_counts(a, b, scope, evidence.cite(a, ids))
+  in_a = scope.cite(a, id)
+  in_b = scope.cite(b, id)
+  ids = in_a.map(cited => cited.id)
+  privacy.same_evidence(a, b, scope, id, ids, in_b.map(cited => cited.id))
+  privacy.same_voices(a, b, ids, in_a, in_b)
+  privacy.same_counts(a, b, scope, in_a)
 }
 
 pub proof fn same_ranking(

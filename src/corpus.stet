@@ -106,10 +106,28 @@ pub spec fn Corpus.said_by(self, id: ExampleId) -> Person? {
   @examples.row(id).map(example => @people.owner(example.usage.speaker))
 }
 
+// The example is the person's, and has this consent unless that's none.
+pub spec fn Corpus.is_from(self, id: ExampleId, person: Person, consent: Consent?) -> Bool {
+  @examples.row(id) is some(example)
+    and @people.owner(example.usage.speaker) == person
+    and (consent is none or consent == some(example.consent))
+}
+
 // Returns the index's keys for the person's examples that have this consent, or with none, any.
 fn Corpus.keys_of(self, person: Person, consent: Consent?) -> List<SpeakerKey> {
+  claim every key: SpeakerKey {
+    result.has(key)
+      == (@people.owner(key.0) == person and consent != if key.1 { :research } else { :public })
+  }
+
   var keys = List<SpeakerKey>()
-  for speaker in @people.codes_of(person) {
+  codes = @people.codes_of(person)
+  for done, speaker in codes {
+    invariant every key: SpeakerKey {
+      keys.has(key)
+        == (codes[..done].has(key.0) and consent != if key.1 { :research } else { :public })
+    }
+
     if consent != :research { keys.push(speaker_key(speaker, :public)) }
     if consent != :public { keys.push(speaker_key(speaker, :research)) }
   }
@@ -122,7 +140,27 @@ pub fn Corpus.count_examples_by(self, person: Person) -> Int {
 }
 
 fn Corpus.has_examples_by(self, person: Person, consent: Consent? = none) -> Bool {
-  @keys_of(person, consent).any(key => @examples.count_by(it => it.speaker, key) > 0)
+  claim result == any id: ExampleId { @is_from(id, person, consent) }
+
+  keys = @keys_of(person, consent)
+  prove every id: ExampleId {
+    if @is_from(id, person, consent) and @examples.row(id) is some(example) {
+      key = speaker_key(example.usage.speaker, example.consent)
+      keys.has(key) and @is_at(id, key)
+    }
+  }
+
+  keys.any(key => @has_examples_at(key))
+}
+
+spec fn Corpus.is_at(self, id: ExampleId, key: SpeakerKey) -> Bool {
+  @examples.row(id) is some(example) and speaker_key(example.usage.speaker, example.consent) == key
+}
+
+fn Corpus.has_examples_at(self, key: SpeakerKey) -> Bool {
+  claim result == any id: ExampleId { @is_at(id, key) }
+
+  @examples.count_by(it => it.speaker, key) > 0
 }
 
 pub fn Corpus.examples_by(
@@ -131,8 +169,25 @@ pub fn Corpus.examples_by(
   consent: Consent? = none,
   at_most: Size = system.no_limit,
 ) -> List<ExampleId> {
+  claim every id in result { @is_from(id, person, consent) }
+  claim if at_most == system.no_limit {
+    every id: ExampleId {
+      if @is_from(id, person, consent) { result.has(id) }
+    }
+  }
+
   var ids = List<ExampleId>()
-  for key in @keys_of(person, consent) {
+  keys = @keys_of(person, consent)
+  for done, key in keys {
+    invariant if at_most == system.no_limit {
+      every id: ExampleId {
+        if @examples.row(id) is some(example)
+            and keys[..done].has(speaker_key(example.usage.speaker, example.consent)) {
+          ids.has(id)
+        }
+      }
+    }
+
     ids.append(@examples.all_with_key(it => it.speaker, key).limit(at_most - ids.size).keys())
   }
 
@@ -191,6 +246,7 @@ pub fn Corpus.withdraw(edit self, id: ExampleId, now: Moment) {
   claim if succeeds { @withdrawn.row(id) is not none }
   claim if (old @examples).row(id)?.consent == :research { look_alike(old self, self) }
   claim keeps_withdrawals(old self, self)
+  claim if (old self).said_by(id) is some(person) { @forgets_if_unheard(old self, person) }
 
   example = @examples.get(id) else {
     if not @withdrawn.has(id) { fail no_such_example(id) }
@@ -206,7 +262,25 @@ fn Corpus.erase(edit self, id: ExampleId, now: Moment) {
   if not @withdrawn.has(id) { @withdrawn.insert(id, now) }
 }
 
+pub spec fn Corpus.is_heard(self, person: Person) -> Bool {
+  any id: ExampleId { @is_from(id, person, none) }
+}
+
+// The person's codes are all kept if they still have an example, and otherwise none is.
+spec fn Corpus.forgets_if_unheard(self, before: Corpus, person: Person) -> Bool {
+  if any id: ExampleId {
+    before.is_from(id, person, none) and @examples.row(id) is not none
+  } {
+    identical(@people, before.people)
+  } else {
+    @people.forgets(before.people, person)
+  }
+}
+
 fn Corpus.forget_if_unheard(edit self, person: Person) {
+  claim @forgets_if_unheard(old self, person)
+  claim every id: ExampleId { @said_by(id) == (old self).said_by(id) }
+
   if not @has_examples_by(person) { @people.forget(person) }
 }
 
@@ -230,6 +304,7 @@ pub fn Corpus.withdraw_speaker(
   }
 
   claim keeps_withdrawals(old self, self)
+  claim if succeeds { @forgets_if_unheard(old self, (old @people).owner(speaker)) }
 
   person = @person(speaker)
   ids = @examples_by(person, none, at_most)
@@ -257,8 +332,29 @@ pub fn Corpus.restrict_speaker(
   speaker: Speaker,
   at_most: Size = system.no_limit,
 ) -> Bool {
+  claim identical(self, Corpus { ..old self, examples: @examples })
+  claim every id: ExampleId {
+    identical(@examples.row(id), (old @examples).row(id))
+      or ((old self).is_by(id, speaker) and @is_restricted(old self, id))
+  }
+
+  claim if fails or result or at_most == system.no_limit {
+    every id: ExampleId {
+      if @is_by(id, speaker) { @examples.row(id)?.consent == :research }
+    }
+  }
+
   person = @person(speaker)
-  for id in @examples_by(person, :public, at_most) {
+  ids = @examples_by(person, :public, at_most)
+  for done, id in ids {
+    invariant every other: ExampleId {
+      if ids[..done].has(other) {
+        @is_restricted(old self, other)
+      } else {
+        identical(@examples.row(other), (old @examples).row(other))
+      }
+    }
+
     _ = @examples.update(id, example => { example.consent = :research })
   }
 
@@ -270,6 +366,15 @@ spec fn Corpus.is_by(self, id: ExampleId, speaker: Speaker) -> Bool {
   @examples.row(id) is some(example) and @people.are_linked(example.usage.speaker, speaker)
 }
 
+// The example is for research, and otherwise as it was.
+spec fn Corpus.is_restricted(self, before: Corpus, id: ExampleId) -> Bool {
+  before.examples.row(id) is some(was)
+    and @examples.row(id) is some(now)
+    and now.consent is :research
+    and now.meaning == was.meaning
+    and now.usage == was.usage
+}
+
 spec fn Corpus.is_erased(self, id: ExampleId) -> Bool {
   @examples.row(id) is none and @withdrawn.row(id) is not none
 }
@@ -277,6 +382,11 @@ spec fn Corpus.is_erased(self, id: ExampleId) -> Bool {
 // ## Linking
 
 pub fn Corpus.link(edit self, a: Speaker, b: Speaker) {
+  claim identical(self, Corpus { ..old self, people: @people })
+  claim if succeeds {
+    @people.joins(old @people, a, b) and @people.renumbers_only(old @people, a, b)
+  }
+
   if a == b {
     fail Rejection(:invalid, "the two codes have to be different")
   }
@@ -287,6 +397,35 @@ pub fn Corpus.link(edit self, a: Speaker, b: Speaker) {
 }
 
 pub fn Corpus.unlink(edit self, speaker: Speaker) {
+  claim identical(self, Corpus { ..old self, people: @people })
+  claim @people.renumbers_only(old @people, speaker, speaker)
+
+  // The code is alone. The others stay linked if they have an example, and are forgotten if not.
+  claim if succeeds {
+    every other: Speaker {
+      if @people.are_linked(other, speaker) { other == speaker }
+    }
+  }
+
+  claim if succeeds {
+    every other: Speaker {
+      if (old @people).are_linked(other, speaker) and @people.owner(other) is :numbered(_) {
+        @is_heard(@people.owner(other))
+      }
+    }
+  }
+
+  claim every id: ExampleId {
+    if @examples.row(id) is some(example) and example.usage.speaker != speaker {
+      every other: Speaker {
+        if other != speaker {
+          @people.are_linked(other, example.usage.speaker)
+            == (old @people).are_linked(other, example.usage.speaker)
+        }
+      }
+    }
+  }
+
   others = @person(speaker)
   @people.unlink(speaker)
   @forget_if_unheard(others)

@@ -5,7 +5,7 @@
 // can't lose one that was added meanwhile, or bring back one that was withdrawn.
 import ./corpus { keeps_meaning }
 import ./examples { ExampleId, MeaningId, Prose, Speaker }
-import ./people { People }
+import ./people { People, Person }
 import ./rejection { Rejection }
 import ./spellings { read_spelling, Spelling }
 import ./state { State, Subject }
@@ -120,7 +120,13 @@ fn meaning_subject(id: MeaningId) -> Subject { "meaning {id}" }
 fn spelling_subject(spelling: Spelling) -> Subject { "spelling {spelling}" }
 fn person_subject(number: Int) -> Subject { "person {number}" }
 
-// Every meaning and spelling is the same in both, apart from these subjects.
+// A person who has no number yet is no subject, since any commit that names them gives them one.
+spec fn is_among(person: Person, subjects: [Subject]) -> Bool {
+  :numbered(number) = person else return true
+  subjects.has(person_subject(number))
+}
+
+// Every meaning, spelling and person is the same in both, apart from these subjects.
 spec fn differ_only_in(before: State, after: State, subjects: [Subject]) -> Bool {
   (every id: MeaningId {
     subjects.has(meaning_subject(id)) or keeps_meaning(before.corpus, after.corpus, id)
@@ -128,6 +134,11 @@ spec fn differ_only_in(before: State, after: State, subjects: [Subject]) -> Bool
     and every spelling: Spelling {
       subjects.has(spelling_subject(spelling))
         or after.lexicon.stored_form(spelling) == before.lexicon.stored_form(spelling)
+    }
+    and every code: Speaker {
+      was = before.corpus.people.owner(code)
+      now = after.corpus.people.owner(code)
+      now == was or (is_among(was, subjects) and is_among(now, subjects))
     }
 }
 
@@ -192,6 +203,19 @@ pub fn Transaction.commit(self, edit state: State) {
     }
   }
 
+  claim if succeeds {
+    every code: Speaker {
+      was = (old state).corpus.people.owner(code)
+      now = state.corpus.people.owner(code)
+      every other: Speaker {
+        if state.corpus.people.are_linked(code, other)
+            != (old state).corpus.people.are_linked(code, other) {
+          @takes_over_person(old state, state, was) and @takes_over_person(old state, state, now)
+        }
+      }
+    }
+  }
+
   // No mark of an earlier commit is lost.
   claim if succeeds {
     state.commits == old state.commits + 1 and every subject: Subject {
@@ -208,6 +232,11 @@ pub fn Transaction.commit(self, edit state: State) {
 spec fn Transaction.takes_over(self, before: State, after: State, subject: Subject) -> Bool {
   not was_edited_after(before, subject, @commits_before)
     and was_edited_after(after, subject, before.commits)
+}
+
+spec fn Transaction.takes_over_person(self, before: State, after: State, person: Person) -> Bool {
+  :numbered(number) = person else return true
+  @takes_over(before, after, person_subject(number))
 }
 
 // Only these subjects were edited, and no rival had edited any of them.

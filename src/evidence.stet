@@ -69,6 +69,10 @@ pub fn Scope.evidence_for(self, source: Corpus, meaning: MeaningId) -> List<Exam
 
 // Returns the person's examples that are in scope, under any of their codes, by id.
 pub fn Scope.evidence_by(self, source: Corpus, person: Person) -> List<ExampleId> {
+  claim every id: ExampleId {
+    result.has(id) == (source.said_by(id) == some(person) and @speaker_of(source, id) is not none)
+  }
+
   var ids = source.examples_by(person).filter(id => @example(source, id) is not none)
   ids.sort()
   ids
@@ -124,6 +128,44 @@ pub data Tally { speakers: Int, examples: Int }
 // The voice of each example that's in scope.
 pub spec fn Scope.heard(self, source: Corpus, cited: [Citation]) -> [Int] {
   cited.filter_map(one => @speaker_of(source, one.id).map(_ => one.voice))
+}
+
+// The person whom `opened` has for each example that's in scope in `current`.
+spec fn Scope.people_heard(self, opened: Corpus, current: Corpus, cited: [Citation]) -> [Person?] {
+  cited.filter(one => @speaker_of(current, one.id) is not none).map(one => opened.said_by(one.id))
+}
+
+// Counting voices counts each person once, by the links that there were when they were cited.
+pub proof fn voices_are_people(scope: Scope, opened: Corpus, current: Corpus, cited: [Citation]) {
+  require has_voices_of(cited, opened)
+
+  claim first_appearances(scope.heard(current, cited))
+    == first_appearances(scope.people_heard(opened, current, cited))
+
+  if cited.last() is some(last) {
+    earlier = cited[..cited.size - 1]
+    voices_are_people(scope, opened, current, earlier)
+    heard_before(scope, opened, current, earlier, last)
+  }
+}
+
+proof fn heard_before(
+  scope: Scope,
+  opened: Corpus,
+  current: Corpus,
+  cited: [Citation],
+  next: Citation,
+) {
+  require every one in cited {
+    (one.voice == next.voice) == (opened.said_by(one.id) == opened.said_by(next.id))
+  }
+
+  claim scope.heard(current, cited).has(next.voice)
+    == scope.people_heard(opened, current, cited).has(opened.said_by(next.id))
+
+  if not cited.is_empty() {
+    heard_before(scope, opened, current, cited[..cited.size - 1], next)
+  }
 }
 
 // Counts the examples that are in scope.

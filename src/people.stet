@@ -66,13 +66,60 @@ fn People.count_codes(self, speaker: Speaker) -> Int {
 pub fn People.next_number(self) -> Int { @last_number + 1 }
 
 fn People.take_number(edit self) -> Int {
+  claim result == (old self).next_number() and identical(@codes, old @codes)
+  claim every speaker: Speaker { @owner(speaker) != :numbered(result) }
+
   @last_number = @next_number()
   if @codes.count_by(it => it.person, @last_number) > 0 { panic("a number is only used once") }
   @last_number
 }
 
+// The code has a new number to itself, and no other code's has changed.
+pub spec fn People.sets_apart(self, before: People, speaker: Speaker) -> Bool {
+  @owner(speaker) == :numbered(before.last_number + 1) and every other: Speaker {
+    other == speaker or (@owner(other) == before.owner(other) and not @are_linked(other, speaker))
+  }
+}
+
+// All the codes of both people are linked, and nobody else's links have changed.
+pub spec fn People.joins(self, before: People, a: Speaker, b: Speaker) -> Bool {
+  every x: Speaker {
+    every y: Speaker {
+      @are_linked(x, y)
+        == (before.are_linked(x, y) or (before.is_either(x, a, b) and before.is_either(y, a, b)))
+    }
+  }
+}
+
+spec fn People.is_either(self, code: Speaker, a: Speaker, b: Speaker) -> Bool {
+  @are_linked(code, a) or @are_linked(code, b)
+}
+
+// Only these two people's codes were renumbered, each to one of their numbers or the next, or none.
+pub spec fn People.renumbers_only(self, before: People, a: Speaker, b: Speaker) -> Bool {
+  every code: Speaker {
+    now = @owner(code)
+    now == before.owner(code)
+      or (before.is_either(code, a, b)
+        and (now is :unnumbered(_)
+          or now == before.owner(a)
+          or now == before.owner(b)
+          or now == :numbered(before.last_number + 1)))
+  }
+}
+
+// Nothing is saved of the person's codes, and everyone else's are as they were.
+pub spec fn People.forgets(self, before: People, person: Person) -> Bool {
+  every code: Speaker {
+    @owner(code)
+      == if before.owner(code) == person { :unnumbered(code) } else { before.owner(code) }
+  }
+}
+
 // Makes a code that isn't known a person of its own.
 pub fn People.add(edit self, speaker: Speaker) {
+  claim @sets_apart(old self, speaker)
+
   number = @take_number()
   @codes.put(speaker, Code { person: number, arrival: number })
 }
@@ -82,6 +129,8 @@ fn People.assign(edit self, speaker: Speaker, person: Int) {
 }
 
 pub fn People.link(edit self, a: Speaker, b: Speaker) {
+  claim @joins(old self, a, b) and @renumbers_only(old self, a, b)
+
   spare = @take_number()
   if @person_of(a) == @person_of(b) { return }
 
@@ -90,14 +139,33 @@ pub fn People.link(edit self, a: Speaker, b: Speaker) {
   moved = @codes_of(@person_of(moves))
   number = @codes.get(stays)?.person else spare
   @assign(stays, number)
-  for speaker in moved { @assign(speaker, number) }
+  spec before = self
+  for done, speaker in moved {
+    invariant every code: Speaker {
+      @owner(code) == if moved[..done].has(code) { :numbered(number) } else { before.owner(code) }
+    }
+
+    @assign(speaker, number)
+  }
 }
 
 pub fn People.unlink(edit self, speaker: Speaker) {
+  claim @sets_apart(old self, speaker)
+
   number = @take_number()
   @assign(speaker, number)
 }
 
 pub fn People.forget(edit self, person: Person) {
-  for speaker in @codes_of(person) { @codes.remove(speaker) }
+  claim @forgets(old self, person)
+
+  codes = @codes_of(person)
+  for done, speaker in codes {
+    invariant every code: Speaker {
+      @owner(code)
+        == if codes[..done].has(code) { :unnumbered(code) } else { (old self).owner(code) }
+    }
+
+    @codes.remove(speaker)
+  }
 }

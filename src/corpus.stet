@@ -77,6 +77,8 @@ pub fn Corpus.examples_of(self, meaning: MeaningId) -> List<ExampleId> {
   @examples.all_with_key(it => it.meaning, meaning).keys()
 }
 
+// ## People's examples
+
 // A code is known for as long as its person has an example.
 fn Corpus.knows(self, speaker: Speaker) -> Bool {
   person = @people.person_of(speaker)
@@ -107,7 +109,7 @@ pub spec fn Corpus.said_by(self, id: ExampleId) -> Person? {
 }
 
 // The example is the person's, and has this consent unless that's none.
-pub spec fn Corpus.is_from(self, id: ExampleId, person: Person, consent: Consent?) -> Bool {
+spec fn Corpus.is_from(self, id: ExampleId, person: Person, consent: Consent?) -> Bool {
   @examples.row(id) is some(example)
     and @people.owner(example.usage.speaker) == person
     and (consent is none or consent == some(example.consent))
@@ -262,7 +264,7 @@ fn Corpus.erase(edit self, id: ExampleId, now: Moment) {
   if not @withdrawn.has(id) { @withdrawn.insert(id, now) }
 }
 
-pub spec fn Corpus.is_heard(self, person: Person) -> Bool {
+spec fn Corpus.is_heard(self, person: Person) -> Bool {
   any id: ExampleId { @is_from(id, person, none) }
 }
 

@@ -32,9 +32,3 @@ pub proof fn same_voices(
 
   claim identical(in_a, in_b)
 }
-
-pub proof fn same_counts(a: Corpus, b: Corpus, scope: Scope, cited: [Citation]) {
-  require look_alike(a, b), scope.role is :reader
-
-  claim scope.heard(a, cited) == scope.heard(b, cited)
-}

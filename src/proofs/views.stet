@@ -58,7 +58,6 @@ proof fn same_item(a: Corpus, b: Corpus, view: Ranking, entry: Entry) {
 
   claim identical(view.shown(entry, a), view.shown(entry, b))
 
-  privacy.same_counts(a, b, view.scope, entry.evidence)
   prove every cited in entry.evidence {
     identical(view.scope.quote(a, cited.id), view.scope.quote(b, cited.id))
   }
@@ -116,7 +115,6 @@ proof fn same_entry(a: Corpus, b: Corpus, id: MeaningId, scope: Scope, min_speak
   ids = in_a.map(cited => cited.id)
   privacy.same_evidence(a, b, scope, id, ids, in_b.map(cited => cited.id))
   privacy.same_voices(a, b, ids, in_a, in_b)
-  privacy.same_counts(a, b, scope, in_a)
 }
 
 pub proof fn same_ranking(

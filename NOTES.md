@@ -28,7 +28,7 @@
 - A withdrawal lowers an open cursor's counts, and keeps its order. A meaning that falls below `min_speakers` is left out.
 - A speaker who withdrew may be recorded again, under new example ids, and each of their codes is then a new person. The ids that they withdrew are barred for good.
 - A withdrawn example leaves only its id and the time. The rest is erased from the store's files within an hour, if the server is running and can write, though not from backups.
-- A change of consent is saved even when memory or the disk has no room for new data, for as long as the store's reserve on the disk lasts. If memory is short, `withdraw_speaker` and `restrict_speaker` are saved in parts of 100 examples, so after `unconfirmed` or no reply some may be left as they were. Send it again until it gets `ok` or `missing`.
+- A change of consent is saved even when memory or the disk has no room for new data, for as long as the store's reserve on the disk lasts. Without room for one change, `withdraw_speaker` and `restrict_speaker` are saved in parts of 100 examples, so after `unconfirmed` or no reply some may be left as they were. Send it again until it gets `ok` or `missing`.
 - A transaction sees the latest saved data with its own edits on top. An example that's added meanwhile follows a merge, and stays behind in a split.
 - Of two transactions that edit the same meaning, regroup the same word, or link or unlink the same person, the first to commit wins. The other gets `conflict` for its edits, its commit and any new read, until it rolls back. A link or an unlink that changes nothing counts too.
 - A transaction also gets `conflict` if a code is forgotten after it has linked or unlinked it, even if that code is then recorded again.

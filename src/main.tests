@@ -1135,6 +1135,22 @@ test "a person's change of consent that stops partway is finished by the same re
   })
 }
 
+test "a restriction that's too large for a full disk to take whole is saved in parts" {
+  with_field_codes(() => {
+    for n in 0..400 {
+      request = example_request("a{n}", "coin", "a").replace("words of", "w".repeat(900))
+      expect send("rita", request) == ok
+    }
+
+    scenarios.main_host().edit_disk(disk => { disk.free_bytes = 0 })
+    expect send("rita", naming("restrict_speaker", "a")) == ok
+    power_loss()
+    start([])
+    sign_in("eric")
+    expect people(send("eric", everyone)) == "a 400/0, " + bystanders
+  })
+}
+
 test "whatever fails, once a person's change of consent is confirmed by any code, it's whole" {
   (op, stages) = change_in_parts()
   with_talkative_pair(() => {

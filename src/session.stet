@@ -268,17 +268,28 @@ fn save_consent<T: Copy + Owned>(
 }
 
 // A change needs memory for each example that it touches, and a full server ends a connection that
-// asks for much. So without room for one change, this makes many small ones. `apply` changes at
-// most that many of the person's examples, and returns whether it has finished.
+// asks for much. A full disk only takes small changes too. So without room for one change, this
+// makes many small ones. `apply` changes at most that many of the person's examples, and returns
+// whether it has finished.
 fn save_in_parts(
   speaker: Speaker,
   apply: pure fn(edit Corpus, Moment, Size) -> Bool fails Rejection uses nothing,
 ) -> Reply {
   needed = count_examples_by(database.state().corpus, speaker) * bytes_per_example
-  at_most = if config.has_memory_for_growth(needed) { system.no_limit } else { examples_when_full }
-  var is_done = save_consent((saved, now) => apply(edit saved, now, at_most))
+  if config.has_memory_for_growth(needed) {
+    is_whole = save_consent(
+      (saved, now) => apply(edit saved, now, system.no_limit)
+    ) catch error.Error(failure) {
+      if not is_lack_of_room(failure) { fail failure }
+      false
+    }
+
+    if is_whole { return :ok }
+  }
+
+  var is_done = save_consent((saved, now) => apply(edit saved, now, examples_when_full))
   while not is_done {
-    is_done = save_consent((saved, now) => apply(edit saved, now, at_most)) catch e {
+    is_done = save_consent((saved, now) => apply(edit saved, now, examples_when_full)) catch e {
       match e {
         Rejection(_) => true  // Another client has left the code's person with no example.
         error.Error(failure) => {
@@ -290,6 +301,10 @@ fn save_in_parts(
   }
 
   :ok
+}
+
+fn is_lack_of_room(failure: error.Error) -> Bool {
+  failure.status == 507 and failure.had_no_effect()
 }
 
 fn count_examples_by(saved: Corpus, speaker: Speaker) -> Int {

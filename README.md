@@ -1,6 +1,6 @@
 # Living Slang Dictionary
 
-A dictionary server for Sheng, Nairobi's changing urban speech. It finds a word across variant spellings and swapped syllables, explains each match, and ranks meanings by how many different speakers used them. Editors work in private transactions, and speakers can take back their consent at any time.
+A dictionary server for Sheng, Nairobi's changing urban speech. It finds a word across variant spellings and swapped syllables, explains each match, and ranks meanings by how many different people used them. Editors work in private transactions, and speakers can take back their consent at any time.
 
     stet build
     export RESEARCHERS="rita:$(openssl rand -hex 16)" EDITORS="edna:$(openssl rand -hex 16)"
@@ -42,7 +42,7 @@ A field in brackets can be left out. A `limit` is 1 to 100, and 20 by default.
 | `word` | spelling | Gives its headword, and the spellings that are grouped with it. |
 | `meanings` | [spelling], [filter], [min_speakers], [limit] | Ranks a word's meanings, or the whole dictionary's, with up to three quotes each. `min_speakers` is 1 by default, so pass 0 to see meanings with no evidence. |
 | `examples` | meaning, [filter], [limit] | Lists a meaning's examples, by id. |
-| `next` | cursor, [limit] | Gives the next page of either list. The last page has no cursor. |
+| `next` | cursor, [limit] | Gives the next page of any list. The last page has no cursor. |
 | `close` | cursor | Ends a cursor early. |
 
 In a spelling, a query, a sound or a neighborhood, each of these is read as `'`: ’ (U+2019), ‘ (U+2018), ʼ (U+02BC), ʻ (U+02BB) and \` (U+0060). In a neighborhood, any run of white space is read as one space. Sizes are measured after that. Glosses and examples' texts stay exactly as they were typed.
@@ -60,7 +60,10 @@ A match's steps are substitutions, at their own costs, then up to two swaps of s
 | `add_example` | id, meaning, spelling, text, speaker, neighborhood, year, consent | `consent` is `public` or `research`. |
 | `set_consent` | example, consent | |
 | `withdraw` | example | Erases the example for good. |
-| `withdraw_speaker` | speaker | Erases all of their examples. |
+| `withdraw_speaker` | speaker | Erases all of the person's examples, under all of their codes. |
+| `restrict_speaker` | speaker | Makes all of the person's examples `research`. Later ones have the consent that they're added with. |
+| `speakers` | [speaker], [filter], [limit] | Lists the people who have an example that passes the filter, in order of their first code, or only this code's person. |
+| `speaker_examples` | speaker, [filter], [limit] | Lists the person's examples under all meanings, by id. The reply is `examples`, and each quote also has `meaning`. |
 
 Ids and speaker codes are 1 to 64 of `a-z`, `0-9`, `.`, `_` and `-`. A public example's id is public too, so don't put a speaker's name in it.
 
@@ -73,10 +76,25 @@ Ids and speaker codes are 1 to 64 of `a-z`, `0-9`, `.`, `_` and `-`. A public ex
 | `merge` | meaning, into | Moves every example to another meaning of the same word, and removes `meaning`. |
 | `reassign` | meaning, into, examples | Moves those examples to a meaning that exists. |
 | `reword` | meaning, gloss | |
+| `link` | speakers | Takes a pair of different codes, and joins the two people with all of their codes. |
+| `unlink` | speaker | Makes that code a person of its own. The other codes stay linked. |
 
 A write is answered once it's on disk. A refusal is `{"reply":"error","code":…,"message":…}`, and changes nothing (src/rejection.stet lists the codes). After `{"reply":"unconfirmed"}`, or no reply, a write may or may not have been saved, and sending it again can't add anything twice.
 
+## People
+Field teams give out their own codes, so one person can have several. A new code is a person of its own until an editor links it. Every count of speakers counts people, and each example keeps the code that it was recorded under. A cursor goes by the links that it saw when it was opened.
+
+    > {"op":"begin"}
+    > {"op":"link","speakers":["k1","d7"]}
+    > {"op":"commit"}
+    > {"op":"speakers","speaker":"k1"}
+    {"reply":"speakers","speakers":[{"codes":["d7","k1"],"examples":3,"public":2}]}
+
+The counts are of their examples that pass the filter, and the public ones among those. `withdraw_speaker` and `restrict_speaker` go by committed links only. Once a person has no example, their codes and links are forgotten, and a code that isn't known gets `missing`.
+
 ## Older data
+Data from before there were links opens with nobody linked. Back it up first, since the older program can't open it afterward.
+
 Data that was saved when those apostrophes and spaces were kept apart is read by the same rules. Spellings that now coincide become one, and their words are joined, with all of their meanings and examples. Substitutions that coincide keep the lowest cost, and one whose two sounds become the same is dropped.
 
 The server does this before it listens, which added 3 s to a first start with 130,000 spellings. If it hasn't the memory or the disk space to save the result, it exits, and the next start goes on from there. Back up the data first, since the older program can't open it afterward.
@@ -85,34 +103,40 @@ The server does this before it listens, which added 3 s to a first start with 13
 These hold for every input, given that the library's store works as it says, and that the request doesn't panic or run out of memory.
 
 **Examples are kept**
-- A split, a merge, a reassignment or a whole commit leaves exactly the same examples, with the same words, speakers and consent. An edit that succeeds puts the examples that it should move under their new meaning, and moves no others. That a commit makes every one of its edits is only tested.
+- A split, a merge, a reassignment, a link, an unlink or a whole commit leaves exactly the same examples, with the same words, speakers and consent. An edit that succeeds puts the examples that it should move under their new meaning, and moves no others. That a commit makes every one of its edits is only tested.
 - No request can leave an example without a meaning, rewrite what was heard, remove an example without recording its withdrawal, or add a withdrawn id again. The store also checks these at every change.
 
 **Counts and pages**
-- A view holds each of a meaning's examples that passes the filter and may be read, once. On a page, each speaker counts once among those that still exist and may still be read.
-- A ranking begins with the most speakers first. Each page has just the view's next items that can still be shown, in order, and a cursor goes on from where its last page ended. Opening or reading a cursor never moves or closes another. Carrying a session from one request to the next, choosing a word's meanings, reading the filter from the request, and the order of ties are only tested.
+- A view holds each of a meaning's examples that passes the filter and may be read, once. On a page, each person counts once among those that still exist and may still be read, by the links that the view saw.
+- A ranking begins with the most speakers first. Each page has just the view's next items that can still be shown, in order, and a cursor goes on from where its last page ended. Opening or reading a cursor never moves or closes another. Carrying a session from one request to the next, choosing a word's meanings, reading the filter from the request, the order of ties, and what `speakers` and `speaker_examples` hold and count are only tested.
 
 **Consent**
-- A withdrawal removes the example, or all of the speaker's once it reports that it's done, and no others. `set_consent` gives its example that consent, and changes no other.
-- Fieldwork, `set_consent`, `withdraw` or `commit` gets `ok` only after the store has saved a change for it. `withdraw_speaker` gets it only once a part has reported that it's done and been saved, or has found no example left. That a request makes the change that it names, that a part's report is passed on unchanged, that an unknown speaker gets `missing`, and that a good request does get `ok`, are only tested.
-- Every page is built from saved data that's read during its own request, even if its cursor is old or was opened in a transaction. Each quote is of an example in that data. For a client who hasn't signed in, it's `public` there and has no speaker code.
-- What the public gets from `meanings`, `examples` and `next` doesn't depend on research examples, withdrawn ones or speaker codes, apart from which public examples share a speaker (src/privacy.stet). That covers the counts, the order, the quotes, whether there's another page, and a refusal to make the list. The proof ends at the page or the refusal. Sending it on unchanged as JSON is only tested, as are the other replies, such as a search's or `forbidden`.
+- A withdrawal removes the example, or all of the person's under all of their codes once it reports that it's done, and no others. Once a restriction reports that it's done, none of the person's examples is public, and it changes nothing but their consent. `set_consent` gives its example that consent, and changes no other.
+- Fieldwork, `set_consent`, `withdraw` or `commit` gets `ok` only after the store has saved a change for it. `withdraw_speaker` or `restrict_speaker` gets it only once a part has reported that it's done and been saved, or has found no example left. That a request makes the change that it names, that a part's report is passed on unchanged, that an unknown speaker gets `missing`, and that a good request does get `ok`, are only tested.
+- Every page is built from saved data that's read during its own request, even if its cursor is old or was opened in a transaction. Each quote is of an example in that data. For a client who hasn't signed in, it's `public` there and has no speaker code, and they never get a page of `speakers`.
+- What the public gets from any list or from `next` doesn't depend on research examples, withdrawn ones, speaker codes or links, apart from which public examples share a speaker (src/privacy.stet). That covers the counts, the order, the quotes, whether there's another page, and a refusal to make the list. The proof ends at the page or the refusal. Sending it on unchanged as JSON is only tested, as are the other replies, such as a search's or `forbidden`.
+
+**People**
+- A link joins all the codes of both people, and changes nobody else's links. An unlink leaves its code alone, and the other codes linked if they have an example. That the number which stands for a person is new is checked each time that one is given out.
+- A withdrawal keeps all of a person's codes if they still have an example. A withdrawal or an unlink that leaves them none removes their codes from the data. That an unlinked code with an example stays known, and that forgotten codes leave the files, are only tested.
 
 **Editing**
 - A client who hasn't signed in saves nothing. No edit or read saves anything, and only an editor can commit.
 - A connection's role only changes at a sign-in, to the role that the check of its token gave. That check is only tested. Whoever signs in after a colleague gets neither their transaction nor their cursors.
-- A commit never changes a meaning, the examples under it or a spelling that another commit has edited since its transaction began. That a session commits the transaction that it built, and that edits which don't conflict are accepted, are only tested.
+- A commit never changes a meaning, the examples under it or a spelling that another commit has edited since its transaction began. Nor does it change the links of a person whom such a commit has marked as edited. That a person's mark follows them through every link, that a forgotten code makes a conflict, that a session commits the transaction that it built, and that edits which don't conflict are accepted, are only tested.
 
 ## What's only tested
 - Search by substitutions, swaps and grouped variants, with every `max_cost` and `limit` that cuts its matches, against a slow model that also follows each explanation step by step.
-- Each reply to a reader, a researcher and two rival editors, against a plain model of random histories. They have filters, both kinds of cursor, changes of consent, overlapping transactions with every kind of edit, and colleagues who trade connections. This is what checks that nobody else sees an edit before its commit.
+- Each reply to a reader, a researcher and two rival editors, against a plain model of random histories. They have filters, every kind of cursor, codes from older data, changes of consent, overlapping transactions with every kind of edit, and colleagues who trade connections. This is what checks that nobody else sees an edit before its commit.
 - That apostrophes and spaces are read alike. Both of those models' words, sounds and places are typed in random ways.
 - Opening older data: files that the older program wrote, and random data against a model, with crashes and disk faults as it's converted.
-- That the public is sent the same bytes, refusals included, by two stores that differ in their research examples, speaker codes and open transactions.
-- On a simulated machine: tokens, clients that act at once, what's logged, erasure from the files, that commits and changes of consent survive crashes, disk faults and retries, even for a withdrawal that's saved in parts, and that a change of consent is saved on a disk with no room for new data.
-- On the built server (test/run.py): the largest requests, 50 clients at once, changes of consent when memory is full, requests that run out of memory, and that staff are served while the public holds all the connections and cursors that it can.
+- That the public is sent the same bytes, refusals included, by two stores that differ in their research examples, speaker codes, links and open transactions.
+- On a simulated machine: tokens, clients that act at once, what's logged, erasure from the files, that commits and changes of consent survive crashes, disk faults and retries, even for a withdrawal or a restriction that's saved in parts, and that a change of consent is saved when memory or the disk has no room for new data.
+- On the built server (test/run.py): the largest requests, 50 clients at once, a person with 2,000 codes, changes of consent when memory is full, requests that run out of memory, and that staff are served while the public holds all the connections and cursors that it can.
 
 Nothing checks how long a reply takes. A list walks past research examples, so its timing can hint at how many there are, and so can a server that's out of memory.
 
 ## Size
 All the data is held in memory. With 130,000 spellings and 200,000 examples, an ordinary search took under a millisecond, and ranking everything took half a second. A commit that moved all 200,000 examples held up other writes for 5 s. Withdrawals wait too, and nothing limits how long. Each request in a transaction replays its edits, so make a very large merge last. A merge also needs about 2 KB of spare memory for each example that it moves.
+
+With 200,000 examples, listing everyone took 0.2 s, and restricting one person's 50,000 took 0.3 s. A withdrawal or a restriction needs memory for each of the person's codes, even in parts. A full 64 MB server managed 2,000 of the longest codes, and answered `unavailable` for 3,000.

@@ -1,8 +1,7 @@
 # Notes
 
 ## Open questions
-- Should a link or an unlink wait for a withdrawal or a restriction that's being saved in parts? For now it doesn't, and each part goes by the links that are committed by then. So a code that's unlinked partway keeps the examples that no part has reached, and one that's linked partway is included.
-- Should an open `speakers` cursor hide a code that has since been unlinked and forgotten? For now it goes by the links that it saw, so it lists that code for as long as the person whom it saw has an example to count.
+- Should an open cursor quote a corrected example as it was, or as it is? For now it keeps the examples and counts that its filter first found (rule 6), and quotes the corrected values. So a quote can have a neighborhood or a year that's outside the cursor's filter.
 
 ## Rules that must always hold
 1. Splitting or merging meanings never loses or duplicates an example.
@@ -10,12 +9,14 @@
 3. Once my withdrawal is confirmed, no later request shows or counts my example, even through a cursor or a transaction that was already open.
 4. What I shared only for research never reaches the public, and nor do my speaker codes. The public learns nothing from a link beyond which public examples share a speaker.
 5. Nobody sees my edits until I commit. Then they're saved all together or not at all, and never over another editor's.
-6. As I page through a view, nothing is repeated, skipped or reordered, whatever others add or edit.
+6. As I page through a view, nothing is repeated, skipped or reordered, whatever others add, edit or correct.
 7. Every match is explained by steps that really lead from what I typed to the spelling that was found.
 8. Whichever of README.md's apostrophes or spaces I type, I reach the same word or place, and get the same answer.
 9. Opening older data loses no meaning or example, changes no consent, and brings back nothing that was withdrawn.
 10. If a person's withdrawal gets `ok`, none of their examples is left under any of their codes, and if their restriction does, none is public, even after a restart. Nobody else's are touched.
 11. A person's codes are all known for as long as any of them has an example. Once none has, the codes and links are forgotten, and leave the saved files as withdrawn examples do.
+12. A correction changes only the neighborhood and year that it gives, of the example that it names. The id, meaning, spelling, text, speaker, links and consent stay as they were.
+13. Nothing else changes an example's neighborhood or year, and nothing at all changes its spelling, text or speaker.
 
 ## Other rules
 - Spellings and neighborhoods are kept in lower case. A spelling is one word of letters, digits and apostrophes, and is never removed.
@@ -29,11 +30,14 @@
 - A speaker who withdrew may be recorded again, under new example ids, and each of their codes is then a new person. The ids that they withdrew are barred for good.
 - A withdrawn example leaves only its id and the time. The rest is erased from the store's files within an hour, if the server is running and can write, though not from backups.
 - A change of consent is saved even when memory or the disk has no room for new data, for as long as the store's reserve on the disk lasts. Without room for one change, `withdraw_speaker` and `restrict_speaker` are saved in parts of 100 examples, so after `unconfirmed` or no reply some may be left as they were. Send it again until it gets `ok` or `missing`.
+- Each part of a withdrawal or a restriction goes by the links that are committed by then. So a code that's unlinked partway keeps the examples that no part has reached, and one that's linked partway is included.
+- An open `speakers` cursor lists the codes that it saw, even one that has since been unlinked and forgotten, for as long as the person whom it saw has an example to count.
 - A transaction sees the latest saved data with its own edits on top. An example that's added meanwhile follows a merge, and stays behind in a split.
 - Of two transactions that edit the same meaning, regroup the same word, or link or unlink the same person, the first to commit wins. The other gets `conflict` for its edits, its commit and any new read, until it rolls back. A link or an unlink that changes nothing counts too.
 - A transaction also gets `conflict` if a code is forgotten after it has linked or unlinked it, even if that code is then recorded again.
 - An `unlink` forgets whichever side it leaves without an example. The transaction's later requests get `missing` for those codes.
-- Adding spellings, substitutions, meanings or examples is refused inside a transaction. A change of consent is saved at once even there, and a rollback doesn't undo it.
+- Adding spellings, substitutions, meanings or examples, or correcting an example, is refused inside a transaction. A change of consent is saved at once even there, and a rollback doesn't undo it.
+- A correction gives no editor a `conflict`. Of two corrections of one field, the later wins. A `null` neighborhood or year is `invalid`, as in `add_example`.
 - Cursors and transactions end with their connection. That's closed after 30 idle minutes, a wrong token, or a line that's too long or doesn't begin with `{`.
 - Signing in as someone else rolls back a connection's transaction and closes its cursors. A first sign-in keeps them, and so does signing in again under the same name and role.
 - A cursor keeps the role that opened it, and one that was opened in a transaction keeps those edits even after a rollback. `speaker_examples` gives the meaning that each example had when the cursor was opened.

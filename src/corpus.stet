@@ -2,7 +2,7 @@
 // its meaning, so it can't be under two.
 import system
 import server/store
-import ./examples { Consent, Example, ExampleId, MeaningId, Prose, Speaker }
+import ./examples { Consent, Correction, Example, ExampleId, MeaningId, Prose, Speaker }
 import ./people { People, Person }
 import ./privacy { look_alike }
 import ./rejection { Rejection }
@@ -213,6 +213,16 @@ pub fn Corpus.add_example(edit self, id: ExampleId, take example: Example) {
   _ = @meaning(example.meaning)
   if not @knows(example.usage.speaker) { @people.add(example.usage.speaker) }
   @examples.insert(id, example)
+}
+
+pub fn Corpus.correct_example(edit self, id: ExampleId, correction: Correction) {
+  @check_not_withdrawn(id)
+  was_found = @examples.update(id, example => {
+    if correction.neighborhood is some(place) { example.usage.neighborhood = place }
+    if correction.year is some(year) { example.usage.year = year }
+  })
+
+  if not was_found { fail no_such_example(id) }
 }
 
 // ## Consent

@@ -34,6 +34,29 @@ test "a speaker's examples can be erased a few at a time" {
   expect sample.examples.all().keys() == ["e4"]
 }
 
+// ## Corrections
+
+test "a correction replaces what it gives, in the example that it names" {
+  (correction, place, year) = each(
+    (Correction { neighborhood: "dandora" }, "dandora", 2020),
+    (Correction { year: 1999 }, "kibera", 1999),
+    (Correction { neighborhood: "dandora", year: 1999 }, "dandora", 1999),
+  )
+  heard = example("coin", "otis", :research)
+  var sample = corpus_of([heard, heard])
+  for _ in 0..2 { sample.correct_example("e1", correction) }
+  expect sample.examples.all().values() == [heard, example("coin", "otis", :research, place, year)]
+}
+
+test "a correction can't add an example, or bring one back" {
+  var sample = corpus_of([example("coin", "otis")])
+  sample.withdraw("e0", Moment.epoch())
+  correction = Correction { year: 1999 }
+  expect sample.correct_example("e0", correction) fails Rejection { code: :withdrawn, .. }
+  expect sample.correct_example("e1", correction) fails Rejection { code: :missing, .. }
+  expect sample.examples.size() == 0
+}
+
 // ## People
 
 // The codes a, b and c are linked, and d is alone. They have e0 to e3, in that order.
@@ -141,6 +164,21 @@ test "an example can't be dropped or rewritten" {
   expect is_allowed(sample => sample.withdraw("e0", Moment.epoch()))
   expect not is_allowed(sample => sample.examples.remove("e0"))
   expect not is_allowed(sample => sample.examples.put("e0", example("coin", "kevo")))
+}
+
+test "a change that corrects an example can't change anything else about it" {
+  corrected = example("coin", "otis", neighborhood: "dandora", year: 1999)
+  expect is_allowed(sample => sample.examples.put("e0", corrected))
+  rewrites = [
+    Example { ..corrected, meaning: "wood" },
+    Example { ..corrected, consent: :research },
+    Example { ..corrected, usage: examples.Usage { ..corrected.usage, spelling: "bao" } },
+    Example { ..corrected, usage: examples.Usage { ..corrected.usage, text: "Sina mbao" } },
+    Example { ..corrected, usage: examples.Usage { ..corrected.usage, speaker: "kevo" } },
+  ]
+  for rewrite in rewrites {
+    expect not is_allowed(sample => sample.examples.put("e0", rewrite))
+  }
 }
 
 test "a withdrawn example can't be put back" {

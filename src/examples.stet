@@ -26,7 +26,7 @@ pub type Consent = public | research
 
 pub Consent is Json
 
-// What was heard, which never changes once it's recorded.
+// What was heard. Once it's recorded, only its neighborhood and year can be corrected.
 pub data Usage {
   spelling: Spelling,
   text: Prose,
@@ -61,6 +61,9 @@ data UsageV1 {
 pub UsageV1 is store.Row
 
 pub data Example { meaning: MeaningId, consent: Consent, usage: Usage }
+
+// A part that's none stays as it was.
+pub data Correction { neighborhood: Neighborhood? = none, year: Year? = none }
 
 // Makes the apostrophes plain, and each run of white space one space.
 fn plain_place(text: Str) -> Text {

@@ -4,7 +4,7 @@ import server/rules
 import server/saved_state
 import server/store
 import ./corpus { Corpus, Meaning }
-import ./examples { Example, ExampleId, MeaningId }
+import ./examples { Example, ExampleId, MeaningId, Usage }
 import ./lexicon { Lexicon }
 import ./rejection { Rejection }
 import ./spellings { Spelling }
@@ -50,13 +50,13 @@ pub State is saved_state.Stored {
     examples_are_kept = after.corpus.examples.all_changes(
       before.corpus.examples,
       (id, was, now) => match (was, now) {
-        (some(earlier), some(later)) => earlier.usage == later.usage
+        (some(earlier), some(later)) => is_kept_or_corrected(earlier, later)
         (some(_), none) => after.corpus.withdrawn.has(id)
         (none, _) => true
       },
     )
     kept_examples_are_kept = tx.keeps_rule(
-      "an example is never rewritten, and only a withdrawal removes it",
+      "an example is corrected but never rewritten, and only a withdrawal removes it",
       examples_are_kept,
     )
     proved require kept_examples_are_kept
@@ -70,6 +70,17 @@ pub State is saved_state.Stored {
       tx.keeps_rule("a withdrawn example never comes back", withdrawals_are_final)
     proved require kept_withdrawals_are_final
   }
+}
+
+// A change that corrects an example's neighborhood or year changes nothing else about it.
+fn is_kept_or_corrected(earlier: Example, later: Example) -> Bool {
+  corrected = Usage {
+    ..earlier.usage,
+    neighborhood: later.usage.neighborhood,
+    year: later.usage.year,
+  }
+
+  later.usage == earlier.usage or later == Example { ..earlier, usage: corrected }
 }
 
 // A long spelling has 20 KB of index keys, and a full server with 64 MB had no room to move 100.

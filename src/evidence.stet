@@ -16,6 +16,15 @@ pub data Filter {
 // Who is reading, and what they asked for.
 pub data Scope { role: Role, filter: Filter = Filter {} }
 
+// A view chooses its examples by neighborhood and year just once, so that a correction can't make
+// it skip one. Its pages only check consent.
+pub type PageScope = Scope
+  where it.filter.neighborhood is none and it.filter.from_year is none and it.filter.to_year is none
+
+pub fn Scope.for_pages(self) -> PageScope {
+  Scope { role: @role, filter: Filter { consent: @filter.consent } }
+}
+
 table may_read(role: Role, consent: Consent) -> Bool {
   _                      | :public   => true
   :researcher or :editor | :research => true

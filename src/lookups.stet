@@ -1,7 +1,7 @@
 // The lists that staff look people up in. Like the other views, they hold the ids of examples, and
 // each page follows the speakers' current consent.
 import ./corpus { Corpus }
-import ./evidence { Quote, Scope }
+import ./evidence { PageScope, Quote, Scope }
 import ./examples { ExampleId, MeaningId, Speaker }
 import ./people { Person }
 import ./rejection { Rejection }
@@ -16,7 +16,7 @@ fn check_is_staff(scope: Scope) {
 
 data Entry { codes: List<Speaker>, evidence: List<ExampleId> }
 
-pub type Roster { pub readonly scope: Scope, entries: List<Entry> }
+pub type Roster { pub readonly scope: PageScope, entries: List<Entry> }
   claim @scope.role is not :reader
 
 // A person as they're sent to a client.
@@ -33,7 +33,7 @@ pub fn Roster.new(source: Corpus, speaker: Speaker?, scope: Scope) -> Roster {
 
   var entries = people.filter_map(person => Entry.of(source, person, scope))
   entries.sort_by(entry => entry.codes[0][..])
-  Roster { scope, entries }
+  Roster { scope: scope.for_pages(), entries }
 }
 
 // Returns none unless the person has an example that's in scope.
@@ -76,7 +76,7 @@ fn Roster.show(self, entry: Entry, current: Corpus) -> Counted? {
 // An example, and the meaning that it was under when the list was opened.
 data Filing { id: ExampleId, meaning: MeaningId }
 
-pub type PersonView { pub readonly scope: Scope, filings: List<Filing> }
+pub type PersonView { pub readonly scope: PageScope, filings: List<Filing> }
   claim @scope.role is not :reader
 
 pub fn PersonView.new(source: Corpus, speaker: Speaker, scope: Scope) -> PersonView {
@@ -86,7 +86,7 @@ pub fn PersonView.new(source: Corpus, speaker: Speaker, scope: Scope) -> PersonV
     meaning: source.examples.read(id, example => copy example.meaning) else panic("it was found"),
   })
 
-  PersonView { scope, filings }
+  PersonView { scope: scope.for_pages(), filings }
 }
 
 pub fn PersonView.bytes(self) -> Int {

@@ -1,11 +1,12 @@
 // Lists that keep their order and their contents while a reader pages through them.
 //
 // A view holds the ids of its examples, and nothing that a speaker said. Each page looks those ids
-// up in the corpus as it is by then, so it follows the speakers' current consent.
+// up in the corpus as it is by then, so it follows the speakers' current consent, and quotes any
+// correction.
 part proofs/views
 
 import ./corpus { Corpus, Meaning }
-import ./evidence { Citation, first_appearances, has_voices_of, Quote, Scope }
+import ./evidence { Citation, first_appearances, has_voices_of, PageScope, Quote, Scope }
 import ./examples { ExampleId, Label, MeaningId, Prose }
 import ./privacy { look_alike }
 import ./spellings { Spelling }
@@ -61,16 +62,16 @@ pub fn page_of<R, T: Equal + Owned>(
 
 // ## Examples
 
-pub type ExampleView { pub readonly scope: Scope, ids: List<ExampleId> }
+pub type ExampleView { pub readonly scope: PageScope, ids: List<ExampleId> }
 
 pub fn ExampleView.new(source: Corpus, meaning: MeaningId, scope: Scope) -> ExampleView {
   claim fails == (source.meanings.row(meaning) is none)
   claim if succeeds {
-    result.scope == scope and scope.is_evidence(result.ids, source, meaning)
+    result.scope == scope.for_pages() and scope.is_evidence(result.ids, source, meaning)
   }
 
   _ = source.meaning(meaning)
-  ExampleView { scope, ids: scope.evidence_for(source, meaning) }
+  ExampleView { scope: scope.for_pages(), ids: scope.evidence_for(source, meaning) }
 }
 
 pub fn ExampleView.bytes(self) -> Int { bytes_of(@ids) }
@@ -88,7 +89,7 @@ pub fn ExampleView.page(self, current: Corpus, start: Size, limit: Size) -> Page
 
 data Entry { id: MeaningId, meaning: Meaning, evidence: List<Citation>, speakers_at_first: Int }
 
-pub type Ranking { pub readonly scope: Scope, min_speakers: Size, entries: List<Entry> }
+pub type Ranking { pub readonly scope: PageScope, min_speakers: Size, entries: List<Entry> }
 
 // A meaning as it's sent to a client.
 pub data Ranked {
@@ -101,7 +102,7 @@ pub data Ranked {
 }
 
 pub fn Ranking.new(source: Corpus, ids: [MeaningId], scope: Scope, min_speakers: Size) -> Ranking {
-  claim result.scope == scope and result.min_speakers == min_speakers
+  claim result.scope == scope.for_pages() and result.min_speakers == min_speakers
   claim every entry in result.entries { ids.has(entry.id) and entry.is_for(scope, source) }
   claim every id in ids {
     if Entry.of(source, id, scope, min_speakers) is some(entry) { result.entries.has(entry) }
@@ -112,7 +113,7 @@ pub fn Ranking.new(source: Corpus, ids: [MeaningId], scope: Scope, min_speakers:
   }
 
   entries = ids.filter_map(id => Entry.of(source, id, scope, min_speakers))
-  Ranking { scope, min_speakers, entries: by_rank(entries) }
+  Ranking { scope: scope.for_pages(), min_speakers, entries: by_rank(entries) }
 }
 
 pub fn Ranking.bytes(self) -> Int { @entries.sum(entry => entry.bytes()) }

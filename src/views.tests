@@ -1,4 +1,5 @@
 import ./evidence { Filter }
+import ./examples { Correction }
 import ./samples { corpus_of, example }
 
 const anyone: Scope = Scope { role: :reader }
@@ -67,6 +68,29 @@ test "a withdrawal lowers the counts in an open ranking, but doesn't reorder it"
   for id in ["e0", "e2"] { sample.withdraw(id, Moment.epoch()) }
   expect counts(ranking.page(sample, 0, 9)) == "coin 1/1, wood 2/2"
   expect ranks(sample) == "wood 2/2, coin 1/1"
+}
+
+test "a correction moves no example into or out of an open view, and a withdrawal still does" {
+  (filter, correction) = each(
+    (Filter { neighborhood: "kibera" }, Correction { neighborhood: "dandora" }),
+    (Filter { from_year: 2020 }, Correction { year: 2019 }),
+    (Filter { to_year: 2020 }, Correction { year: 2021 }),
+  )
+  outsider = example("coin", "kevo", :public, "dandora", correction.year else 2020)
+  var sample = corpus_of([example("coin", "otis"), example("coin", "shiku"), outsider])
+  scope = Scope { ..anyone, filter }
+  ranking = ranking_of(sample, scope, min_speakers: 2)
+  listing = ExampleView(sample, "coin", scope)
+
+  for id in ["e0", "e1"] { sample.correct_example(id, correction) }
+  sample.correct_example("e2", Correction { neighborhood: "kibera", year: 2020 })
+  expect counts(ranking.page(sample, 0, 9)) == "coin 2/2"
+  expect listing.page(sample, 0, 9).items.map(quote => quote.id) == ["e0", "e1"]
+  expect ranks(sample, scope) == "coin 1/1"
+
+  sample.withdraw("e0", Moment.epoch())
+  expect counts(ranking.page(sample, 0, 9)) == ""
+  expect listing.page(sample, 0, 9).items.map(quote => quote.id) == ["e1"]
 }
 
 // One person used "coin" under three codes, and two people used "wood".

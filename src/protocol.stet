@@ -4,7 +4,9 @@ import ./access { Role }
 import ./corpus { Corpus, Meaning }
 import ./editing
 import ./evidence { Quote, Scope }
-import ./examples { Consent, Example, ExampleId, MeaningId, Prose, Speaker, Usage, Year }
+import ./examples {
+  Consent, Correction, Example, ExampleId, MeaningId, Prose, Speaker, Usage, Year,
+}
 import ./lexicon
 import ./lookups { Counted }
 import ./rejection { Rejection }
@@ -30,6 +32,7 @@ pub type Request =
   | remove_substitution(RemoveSubstitution)
   | add_meaning(AddMeaning)
   | add_example(AddExample)
+  | correct_example(CorrectExample)
   // Consent
   | set_consent(SetConsent)
   | withdraw(Withdraw)
@@ -64,7 +67,7 @@ pub fn Request.kind(self) -> Kind {
     :meanings(_) | :examples(_) | :next(_) | :close(_) => :reading
     :speakers(_) | :speaker_examples(_) => :lookup
     :add_spelling(_) | :set_substitution(_) | :remove_substitution(_) => :fieldwork
-    :add_meaning(_) | :add_example(_) => :fieldwork
+    :add_meaning(_) | :add_example(_) | :correct_example(_) => :fieldwork
     :set_consent(_) | :withdraw(_) | :withdraw_speaker(_) | :restrict_speaker(_) => :consent
     :begin | :commit | :rollback | :group(_) | :ungroup(_) => :editing
     :split(_) | :merge(_) | :reassign(_) | :reword(_) | :link(_) | :unlink(_) => :editing
@@ -137,6 +140,21 @@ pub fn AddExample.to_example(self) -> Example {
   }
 
   Example { meaning: @meaning, consent: @consent, usage }
+}
+
+pub data CorrectExample { example: ExampleId, neighborhood: Text?, year: Year? }
+
+pub CorrectExample is Json { null_is_none = false }
+
+pub fn CorrectExample.to_correction(self) -> Correction {
+  if @neighborhood is none and @year is none {
+    fail Rejection(:invalid, "a correction needs a neighborhood or a year")
+  }
+
+  Correction {
+    neighborhood: @neighborhood.map(typed => examples.read_neighborhood(typed)),
+    year: @year,
+  }
 }
 
 pub data SetConsent { example: ExampleId, consent: Consent }

@@ -73,7 +73,7 @@ fn Session.run(edit self, request: Request, check_token: fn(Str) -> Member?) -> 
     match request {
       :commit => old @role is :editor
       :add_spelling(_) | :set_substitution(_) | :remove_substitution(_) => old @role is not :reader
-      :add_meaning(_) | :add_example(_) => old @role is not :reader
+      :add_meaning(_) | :add_example(_) | :correct_example(_) => old @role is not :reader
       :set_consent(_) | :withdraw(_) => old @role is not :reader
       :withdraw_speaker(_) | :restrict_speaker(_) => old @role is not :reader
       else => false
@@ -119,6 +119,10 @@ fn Session.run(edit self, request: Request, check_token: fn(Str) -> Member?) -> 
       save(state => state.lexicon.remove_substitution(given.sounds.0, given.sounds.1))
     :add_meaning(given) => save(state => state.add_meaning(given.id, given.to_meaning()))
     :add_example(given) => save(state => state.add_example(given.id, given.to_example()))
+    :correct_example(given) => {
+      correction = given.to_correction()
+      save(state => state.corpus.correct_example(given.example, correction))
+    }
     :set_consent(given) => {
       save_consent((saved, _) => saved.set_consent(given.example, given.consent))
       :ok

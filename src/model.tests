@@ -63,6 +63,14 @@ pub fn Book.record(edit self, tape: Tape, row: Heard) {
   if @codes_with(row.speaker).is_empty() { @people.push([row.speaker]) }
 }
 
+pub fn Book.correct(edit self, tape: Tape, place: Place?, season: Season?) {
+  if place is none and season is none { fail Code.invalid }
+  if @withdrawn.has(tape) { fail Code.withdrawn }
+  edit row = @heard.get(tape) else fail Code.missing
+  row.place = place else row.place
+  row.season = season else row.season
+}
+
 pub fn Book.set_consent(edit self, tape: Tape, consent: Consent) {
   if @withdrawn.has(tape) { fail Code.withdrawn }
   edit row = @heard.get(tape) else fail Code.missing
@@ -259,10 +267,13 @@ pub fn Sifter.check(self) {
   if (@since else :early).year > (@until else :late).year { fail Code.invalid }
 }
 
+fn Sifter.allows(self, consent: Consent, role: Role) -> Bool {
+  (role is not :reader or consent is :public) and (@only else consent) == consent
+}
+
 fn Sifter.passes(self, row: Heard, role: Role) -> Bool {
-  if role is :reader and row.consent is :research { return false }
-  (@place else row.place) == row.place
-    and (@only else row.consent) == row.consent
+  @allows(row.consent, role)
+    and (@place else row.place) == row.place
     and (@since else :early).year <= row.season.year <= (@until else :late).year
 }
 
@@ -332,9 +343,10 @@ pub fn Book.speaker_examples(self, role: Role, speaker: Speaker, sifter: Sifter)
   View { role, sifter, kind: :examples, people: @people, items }
 }
 
+// Only consent takes an example out of an open view. It's quoted with any correction.
 fn View.quote(self, now: Book, tape: Tape, sense: Sense? = none) -> Quote? {
   row = try now.heard.get(tape)
-  if not @sifter.passes(row, @role) { return none }
+  if not @sifter.allows(row.consent, @role) { return none }
   Quote {
     id: tape.name,
     meaning: sense.map(one => copy one.name),

@@ -4,7 +4,9 @@ import system { FakeDisk, FakeEnv }
 import server/saved_state
 import server/store
 import ./examples { Consent }
-import ./model { Book, Change, Draft, Entry, Heard, Speaker, Sense, Sieve, Sifter, Tape, Word }
+import ./model {
+  Book, Change, Draft, Entry, Heard, Place, Season, Speaker, Sense, Sieve, Sifter, Tape, Word,
+}
 import ./rejection { Code }
 import ./samples { retyped }
 
@@ -29,6 +31,7 @@ type Listing =
 type Write =
   | define(Sense, Word)
   | record(Tape, Heard)
+  | correct(Tape, Place?, Season?)
   | set_consent(Tape, Consent)
   | withdraw(Tape)
   | withdraw_speaker(Speaker)
@@ -52,6 +55,7 @@ type Colleague = Name where it is not :guest
 type Event =
   | write(Name, Write)
   | set_every_consent(Consent)      // This is sure to reach whatever a cursor holds.
+  | correct_all(Place, Season)      // So is this.
   | draft(Editor, Wish, Wish)       // This begins a transaction, unless one is open.
   | rivals(Wish, Wish)              // Each editor drafts one.
   | link(Editor, Speaker, Speaker)  // This is committed at once, with any draft.
@@ -115,6 +119,11 @@ fn Write.request(self) -> Request {
       neighborhood: retyped(row.place.neighborhood),
       year: row.season.year,
       consent: row.consent,
+    })
+    :correct(tape, place, season) => :correct_example(protocol.CorrectExample {
+      example: tape.name,
+      neighborhood: place.map(one => retyped(one.neighborhood)),
+      year: season?.year,
     })
     :set_consent(tape, consent) => :set_consent(protocol.SetConsent { example: tape.name, consent })
     :withdraw(tape) => :withdraw(protocol.Withdraw { example: tape.name })
@@ -253,11 +262,12 @@ fn World.write(edit self, name: Name, write: Write) {
   reply = @clients[Int(name)].ask(write.request())
   expect_reply(reply, () => {
     if name.role is :reader { fail Code.forbidden }
-    is_fieldwork = write is :define(_, _) | :record(_, _)
+    is_fieldwork = write is :define(_, _) | :record(_, _) | :correct(_, _, _)
     if is_fieldwork and @clients[Int(name)].draft is not none { fail Code.transaction }
     match write {
       :define(sense, word) => @saved.define(sense, Entry { word, gloss: "first" })
       :record(tape, row) => @saved.record(tape, row)
+      :correct(tape, place, season) => @saved.correct(tape, place, season)
       :set_consent(tape, consent) => @saved.set_consent(tape, consent)
       :withdraw(tape) => @saved.withdraw(tape)
       :withdraw_speaker(speaker) => @saved.withdraw_speaker(speaker)
@@ -367,6 +377,9 @@ fn World.play(edit self, event: Event) {
     :set_every_consent(consent) => for tape in Tape.all {
       @write(:rita, :set_consent(tape, consent))
     }
+    :correct_all(place, season) => for tape in Tape.all {
+      @write(:rita, :correct(tape, place, season))
+    }
     :draft(editor, first, second) => for wish in [first, second] { @draft(editor, wish) }
     :rivals(ednas, erics) => {
       @draft(:edna, ednas)
@@ -452,7 +465,11 @@ test "every reply agrees with the model" (fieldwork: [Heard; 8], older: Share, r
 // `secret` and `erics_draft` only happen in the world that has secrets.
 data Day { listing: Listing, taken_back: Tape?, committed: Wish, secret: Secret, erics_draft: Wish }
 
-type Secret = record(Tape, Heard) | withdraw(Tape) | link(Speaker, Speaker)
+type Secret =
+  | record(Tape, Heard)
+  | correct(Tape, Place, Season)
+  | withdraw(Tape)
+  | link(Speaker, Speaker)
 
 // In the world with secrets, everyone has another's code.
 fn code_of(speaker: Speaker, has_secrets: Bool) -> Speaker {
@@ -476,6 +493,9 @@ fn World.is_public(self, codes: [Speaker]) -> Bool {
 fn World.add_secret(edit self, secret: Secret) {
   match secret {
     :record(tape, row) => @write(:rita, :record(tape, Heard { ..row, consent: :research }))
+    :correct(tape, place, season) => if @saved.heard.get(tape)?.consent == :research {
+      @write(:rita, :correct(tape, place, season))
+    }
     :withdraw(tape) => if @saved.heard.get(tape)?.consent == :research {
       @write(:rita, :withdraw(tape))
     }
@@ -499,9 +519,13 @@ fn World.pry(edit self, row: Heard) {
   }
 
   for tape in Tape.all {
-    for write in [Write.record(tape, row), :withdraw(tape), :set_consent(tape, :public)] {
-      @write(:guest, write)
-    }
+    writes = [
+      Write.record(tape, row),
+      :correct(tape, row.place, row.season),
+      :withdraw(tape),
+      :set_consent(tape, :public),
+    ]
+    for write in writes { @write(:guest, write) }
   }
 }
 

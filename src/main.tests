@@ -1302,3 +1302,63 @@ test "no kind of cursor skips an example that's corrected out of its filter" {
     expect places(pages[3]) == "e2 kibera 1999"
   })
 }
+
+test "two corrections, a commit and a restriction that come at once are all kept" {
+  with_typos(() => {
+    sign_in("eric")
+    sign_in("esi")
+    draft("edna", [reassign_e2])
+    requests: List<(Text, Text)> = [
+      ("rita", correct("e2", to_2024)),
+      ("eric", correct("e2", `"neighborhood":"Mathare"`)),
+      ("edna", commit),
+      ("esi", naming("restrict_speaker", "k2")),
+    ]
+    replies = simulate(only: [], () => tasks.map(requests, ((name, line)) => send(name, line)))
+    expect replies.all(reply => reply == ok)
+    request = `{"op":"examples","meaning":"wood"}`
+    expect places(send("rita", request)) == "e2 mathare 2024, e3 kibera 2023, e4 dandora 2024"
+    expect places(send("reader", request)) == "e3 kibera 2023"
+  })
+}
+
+test "whatever fails, a correction is saved whole, and is kept once it or its retry is confirmed" {
+  with_typos(() => {
+    request = correct("e1", `"neighborhood":"Kibera","year":2023`)
+    reply = simulate(() => {
+      first = send("rita", request)
+      if first == ok { first } else { send("rita", request) }
+    })
+
+    power_loss()
+    start([])
+    seen = places(send("reader", coin_examples))
+    expect seen == "e1 kibera 2023, e2 kibera 2042" or (seen == coin_as_typed and reply != ok)
+  })
+}
+
+test "a correction that races a withdrawal brings nothing back, and neither place is left on disk" {
+  with_typos(() => {
+    sign_in("edna")
+    requests = [("rita", correct("e1", `"neighborhood":"Mathare"`)), ("edna", withdraw("e1"))]
+    replies = simulate(only: [], () => tasks.map(requests, ((name, line)) => send(name, line)))
+    expect replies[0] == ok or replies[0].contains(`"code":"withdrawn"`)
+    expect replies[1] == ok and examples_left("rita") == "e2 e3 e4"
+    scenarios.wait(1h)
+    for remnant in ["words of e1", "kibrea", "mathare"] {
+      expect scenarios.count_files_containing(remnant) == 0
+    }
+  })
+}
+
+test "an example in older data can be corrected" {
+  with_older_store(() => {
+    start([])
+    sign_in("rita")
+    expect send("rita", correct("e1", to_2024)) == ok
+    power_loss()
+    start([])
+    request = `{"op":"examples","meaning":"fool"}`
+    expect places(send("reader", request)) == "e1 lang'ata 2024"
+  })
+}

@@ -149,6 +149,29 @@ def try_editing(editor, reader):
     assert [each["id"] for each in seen] == [example_id(n) for n in range(SIZE) if n % 100 != 7]
 
 
+def try_corrections(reader):
+    """Every example of "note" is corrected out of the filter of a cursor that's open."""
+    def ids_in(place):
+        quotes = read_all(reader, "examples", "examples", meaning="note",
+                          filter=dict(neighborhood=place))
+        return [each["id"] for each in quotes]
+
+    typed, meant = "n" * 64, "m" * 64
+    ids = ids_in(typed)
+    page = reader.ask("examples", meaning="note", filter=dict(neighborhood=typed), limit=1)
+    send_from_many_clients(
+        "correct_example", [dict(example=id, neighborhood=meant, year=9999) for id in ids])
+    assert [each["id"] for each in read_rest(reader, page, "examples")] == ids
+    assert ids_in(meant) == ids and ids_in(typed) == []
+
+    # A neighborhood's size is measured once its spaces have been joined.
+    editor = Client(TOKEN)
+    with timed("two corrections of nearly 1 MiB"):
+        editor.do("correct_example", example=ids[0], neighborhood="a" + " " * 1_048_000 + "b")
+        reply = editor.ask("correct_example", example=ids[0], neighborhood="a" * 1_048_000)
+    assert reply["code"] == "invalid" and ids_in("a b") == ids[:1]
+
+
 def link_all(editor, codes):
     for first in range(1, len(codes), 200):
         editor.do("begin")
@@ -158,7 +181,10 @@ def link_all(editor, codes):
 
 
 def read_all(client, op, items, **fields):
-    page = client.ask(op, limit=100, **fields)
+    return read_rest(client, client.ask(op, limit=100, **fields), items)
+
+
+def read_rest(client, page, items):
     seen = page[items]
     while "cursor" in page:
         page = client.ask("next", cursor=page["cursor"], limit=100)
@@ -433,6 +459,7 @@ def main():
         try_searches(editor, reader)
         add_examples(editor)
         try_editing(editor, reader)
+        try_corrections(reader)
         assert Client().ask("search", query="a" * (1 << 20))["code"] == "limit"
         before_kill = reader.ranks()
 

@@ -22,7 +22,16 @@ pub type PageScope = Scope
   where it.filter.neighborhood is none and it.filter.from_year is none and it.filter.to_year is none
 
 pub fn Scope.for_pages(self) -> PageScope {
+  claim result.role == @role and result.filter.consent == @filter.consent
+
   Scope { role: @role, filter: Filter { consent: @filter.consent } }
+}
+
+// No correction changes which of a view's examples its pages show and count.
+pub proof fn pages_ignore_corrections(scope: PageScope, before: Corpus, after: Corpus) {
+  require corpus.differ_only_by_corrections(before, after)
+
+  claim every id: ExampleId { scope.speaker_of(after, id) == scope.speaker_of(before, id) }
 }
 
 table may_read(role: Role, consent: Consent) -> Bool {

@@ -10,8 +10,13 @@ import tasks
 import server/listener
 import server/saved_state
 import ./access { Staff }
+import ./session
 import ./state { database }
 import ./talk
+
+// Nothing else saves a change, and only a request can make a correction.
+claim never uses saved_state.Database.change except [state.save_change, state.save_correction]
+claim never uses state.save_correction except [session.Session.run]
 
 const store_options: saved_state.Options = saved_state.Options {
   erase_within: 1h,  // A withdrawn example's words can stay in the store's files for this long.

@@ -2,7 +2,6 @@
 import error
 import system
 import server/config
-import server/rules
 import server/saved_state { Database }
 import ./access { Member, Role }
 import ./corpus { Corpus }
@@ -14,7 +13,7 @@ import ./protocol { Reply, Request }
 import ./rejection { Rejection }
 import ./search
 import ./spellings { read_spelling }
-import ./state { database, look_up, Query, State }
+import ./state { database, look_up, Query, save_change, save_correction, State }
 
 // Erasing or restricting an example was measured to take about 2 KB until the change is saved. A
 // full server with 64 MB allows a request 900 KB.
@@ -80,6 +79,18 @@ fn Session.run(edit self, request: Request, check_token: fn(Str) -> Member?) -> 
     }
   }
 
+  // No other request makes a correction, and this one makes only the one that it gives.
+  claim before save_correction(id, correction) {
+    request is :correct_example(given)
+      and id == given.example
+      and correction.year == given.year
+      and match given.neighborhood {
+        some(typed) =>
+          examples.read_neighborhood(typed) returns place and correction.neighborhood == some(place)
+        none => correction.neighborhood is none
+      }
+  }
+
   claim if succeeds and result is :meanings(_) | :examples(_) | :speakers(_) {
     last Database<State>.state returned saved and result.is_safe_for(old @role, saved.corpus)
   }
@@ -120,8 +131,8 @@ fn Session.run(edit self, request: Request, check_token: fn(Str) -> Member?) -> 
     :add_meaning(given) => save(state => state.add_meaning(given.id, given.to_meaning()))
     :add_example(given) => save(state => state.add_example(given.id, given.to_example()))
     :correct_example(given) => {
-      correction = given.to_correction()
-      save(state => state.corpus.correct_example(given.example, correction))
+      save_correction(given.example, given.to_correction())
+      :ok
     }
     :set_consent(given) => {
       save_consent((saved, _) => saved.set_consent(given.example, given.consent))
@@ -257,7 +268,7 @@ spec fn is_saved(request: Request) -> Bool {
 
 // If `apply` fails, none of its edits are kept.
 fn save(apply: pure fn(edit State) fails Rejection uses nothing) -> Reply {
-  database.change(rules.no_caller(), (state, _) => apply(edit state))
+  save_change((state, _) => apply(edit state))
   :ok
 }
 
@@ -265,7 +276,7 @@ fn save(apply: pure fn(edit State) fails Rejection uses nothing) -> Reply {
 fn save_consent<T: Copy + Owned>(
   apply: pure fn(edit Corpus, Moment) -> T fails Rejection uses nothing,
 ) -> T {
-  database.change(rules.no_caller(), (state, tx) => {
+  save_change((state, tx) => {
     tx.allow_when_full()
     apply(edit state.corpus, tx.now)
   })

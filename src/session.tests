@@ -1,6 +1,7 @@
 // Several clients take turns at random on one store, and every reply has to be the model's.
 import json
 import system { FakeDisk, FakeEnv }
+import server/rules
 import server/saved_state
 import server/store
 import ./examples { Consent }

@@ -3,8 +3,8 @@ import cores
 import server/rules
 import server/saved_state
 import server/store
-import ./corpus { Corpus, Meaning }
-import ./examples { Example, ExampleId, MeaningId, Usage }
+import ./corpus { Corpus, Examples, Meaning }
+import ./examples { Correction, Example, ExampleId, MeaningId, Usage }
 import ./lexicon { Lexicon }
 import ./rejection { Rejection }
 import ./spellings { Spelling }
@@ -83,6 +83,32 @@ fn is_kept_or_corrected(earlier: Example, later: Example) -> Bool {
   later.usage == earlier.usage or later == Example { ..earlier, usage: corrected }
 }
 
+// The store's rules can't tell which request made a change. So every change but a correction is
+// saved by this, which has one more rule.
+pub fn save_change<T: Copy + Owned>(
+  apply: pure fn(edit State, edit saved_state.Tx) -> T fails Rejection uses nothing,
+) -> T {
+  database.change(rules.no_caller(), (state, tx) => {
+    before = copy state.corpus.examples
+    outcome = apply(edit state, edit tx)
+    corrects_nothing = keeps_usages(before, state.corpus.examples)
+    tx.guard_rule("only a correction changes a neighborhood or a year", corrects_nothing)
+    outcome
+  })
+}
+
+fn keeps_usages(before: Examples, after: Examples) -> Bool {
+  proved require every id: ExampleId {
+    if before.row(id) is some(was) and after.row(id) is some(now) { now.usage == was.usage }
+  }
+
+  after.all_changes(before, (_, was, now) => was is none or now is none or was?.usage == now?.usage)
+}
+
+pub fn save_correction(id: ExampleId, correction: Correction) {
+  database.change(rules.no_caller(), (state, _) => state.corpus.correct_example(id, correction))
+}
+
 // A long spelling has 20 KB of index keys, and a full server with 64 MB had no room to move 100.
 const conversions_per_change = 10
 
@@ -92,7 +118,7 @@ const conversions_per_change = 10
 pub fn convert_older_lexicon() {
   keys = database.state().lexicon.older_keys()
   for batch in keys.chunks(conversions_per_change) {
-    database.change(rules.no_caller(), (state, tx) => {
+    save_change((state, tx) => {
       tx.allow_when_full()
       for key in batch { state.lexicon.convert(key) }
     })

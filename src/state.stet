@@ -84,25 +84,23 @@ fn is_kept_or_corrected(earlier: Example, later: Example) -> Bool {
 }
 
 // The store's rules can't tell which request made a change. So every change but a correction is
-// saved by this, which has one more rule.
+// saved by this, which leaves each example's neighborhood and year as they were.
 pub fn save_change<T: Copy + Owned>(
   apply: pure fn(edit State, edit saved_state.Tx) -> T fails Rejection uses nothing,
 ) -> T {
   database.change(rules.no_caller(), (state, tx) => {
     before = copy state.corpus.examples
     outcome = apply(edit state, edit tx)
-    corrects_nothing = keeps_usages(before, state.corpus.examples)
-    tx.guard_rule("only a correction changes a neighborhood or a year", corrects_nothing)
+    require_same_usages(before, state.corpus.examples)
     outcome
   })
 }
 
-fn keeps_usages(before: Examples, after: Examples) -> Bool {
+// This is proved of each change, and costs nothing as it runs. A closure can't state it itself.
+fn require_same_usages(before: Examples, after: Examples) {
   proved require every id: ExampleId {
     if before.row(id) is some(was) and after.row(id) is some(now) { now.usage == was.usage }
   }
-
-  after.all_changes(before, (_, was, now) => was is none or now is none or was?.usage == now?.usage)
 }
 
 pub fn save_correction(id: ExampleId, correction: Correction) {

@@ -38,6 +38,7 @@
 - An `unlink` forgets whichever side it leaves without an example. The transaction's later requests get `missing` for those codes.
 - Adding spellings, substitutions, meanings or examples, or correcting an example, is refused inside a transaction. A change of consent is saved at once even there, and a rollback doesn't undo it.
 - A correction gives no editor a `conflict`. Of two corrections of one field, the later wins. A `null` neighborhood or year is `invalid`, as in `add_example`.
+- Without room for new data, a correction may get `unavailable`, like other fieldwork.
 - Cursors and transactions end with their connection. That's closed after 30 idle minutes, a wrong token, or a line that's too long or doesn't begin with `{`.
 - Signing in as someone else rolls back a connection's transaction and closes its cursors. A first sign-in keeps them, and so does signing in again under the same name and role.
 - A cursor keeps the role that opened it, and one that was opened in a transaction keeps those edits even after a rollback. `speaker_examples` gives the meaning that each example had when the cursor was opened.

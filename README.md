@@ -49,6 +49,8 @@ In a spelling, a query, a sound or a neighborhood, each of these is read as `'`:
 
 A `filter` has any of `neighborhood`, `from_year`, `to_year` and `consent`. Without signing in, you only see and count `public` examples, and never see speaker codes.
 
+A correction moves no example into or out of a cursor that's already open, and changes none of its counts. Its later pages quote the corrected neighborhood and year, even if those are outside its filter.
+
 A match's steps are substitutions, at their own costs, then up to two swaps of syllables, at 30 each, and then perhaps a move to a grouped variant, at 5.
 
 | Researchers may also | Fields | |
@@ -58,6 +60,7 @@ A match's steps are substitutions, at their own costs, then up to two swaps of s
 | `remove_substitution` | sounds | |
 | `add_meaning` | id, spelling, gloss | |
 | `add_example` | id, meaning, spelling, text, speaker, neighborhood, year, consent | `consent` is `public` or `research`. |
+| `correct_example` | example, [neighborhood], [year] | Replaces those that are given, and needs at least one. They're read as in `add_example`. |
 | `set_consent` | example, consent | |
 | `withdraw` | example | Erases the example for good. |
 | `withdraw_speaker` | speaker | Erases all of the person's examples, under all of their codes. |
@@ -104,7 +107,12 @@ These hold for every input, given that the library's store works as it says, and
 
 **Examples are kept**
 - A split, a merge, a reassignment, a link, an unlink or a whole commit leaves exactly the same examples, with the same words, speakers and consent. An edit that succeeds puts the examples that it should move under their new meaning, and moves no others. That a commit makes every one of its edits is only tested.
-- No request can leave an example without a meaning, rewrite what was heard, remove an example without recording its withdrawal, or add a withdrawn id again. The store also checks these at every change.
+- No request can leave an example without a meaning, change its spelling, text or speaker, remove an example without recording its withdrawal, or add a withdrawn id again. The store also checks these at every change.
+
+**Corrections**
+- Correcting an example that exists and wasn't withdrawn gives it the neighborhood and year that were given, and changes nothing else about it, any other example, the meanings or the links. Any other id is refused.
+- Only `correct_example` can change an example's neighborhood or year, and it asks the store for just the correction that it gives. Reading its JSON and its neighborhood, the codes of its refusals, and that it gives no editor a `conflict`, are only tested.
+- A correction doesn't change which of an open view's examples may be shown and counted. Correcting a research example changes none of the public's lists.
 
 **Counts and pages**
 - A view holds each of a meaning's examples that passes the filter and may be read, once. On a page, each person counts once among those that still exist and may still be read, by the links that the view saw.
@@ -127,12 +135,12 @@ These hold for every input, given that the library's store works as it says, and
 
 ## What's only tested
 - Search by substitutions, swaps and grouped variants, with every `max_cost` and `limit` that cuts its matches, against a slow model that also follows each explanation step by step.
-- Each reply to a reader, a researcher and two rival editors, against a plain model of random histories. They have filters, every kind of cursor, codes from older data, changes of consent, overlapping transactions with every kind of edit, and colleagues who trade connections. This is what checks that nobody else sees an edit before its commit.
+- Each reply to a reader, a researcher and two rival editors, against a plain model of random histories. They have filters, every kind of cursor, codes from older data, corrections, changes of consent, overlapping transactions with every kind of edit, and colleagues who trade connections. This is what checks that nobody else sees an edit before its commit.
 - That apostrophes and spaces are read alike. Both of those models' words, sounds and places are typed in random ways.
 - Opening older data: files that the older program wrote, and random data against a model, with crashes and disk faults as it's converted.
 - That the public is sent the same bytes, refusals included, by two stores that differ in their research examples, speaker codes, links and open transactions.
-- On a simulated machine: tokens, clients that act at once, what's logged, erasure from the files, that commits and changes of consent survive crashes, disk faults and retries, even for a withdrawal or a restriction that's saved in parts, and that a change of consent is saved when memory or the disk has no room for new data.
-- On the built server (test/run.py): the largest requests, 50 clients at once, a person with 2,000 codes, changes of consent when memory is full, requests that run out of memory, and that staff are served while the public holds all the connections and cursors that it can.
+- On a simulated machine: tokens, clients that act at once, what's logged, erasure from the files, that commits, corrections and changes of consent survive crashes, disk faults and retries, even for a withdrawal or a restriction that's saved in parts, and that a change of consent is saved when memory or the disk has no room for new data.
+- On the built server (test/run.py): the largest requests, 50 clients at once, a person with 2,000 codes, thousands of corrections under an open cursor, changes of consent when memory is full, requests that run out of memory, and that staff are served while the public holds all the connections and cursors that it can.
 
 Nothing checks how long a reply takes. A list walks past research examples, so its timing can hint at how many there are, and so can a server that's out of memory.
 

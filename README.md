@@ -105,33 +105,49 @@ The server does this before it listens, which added 3 s to a first start with 13
 ## What's proved
 These hold for every input, given that the library's store works as it says, and that the request doesn't panic or run out of memory.
 
+The proofs are mostly about the code that changes the data and builds the pages. So for every rule below, these steps around that code are only tested:
+- reading a request, and passing its fields to the change or the list that it names
+- that a good request is accepted, and that a refusal has the right code
+- keeping a connection's role, transaction and cursors from one request to the next
+- sending the reply on unchanged, as JSON
+
 **Examples are kept**
-- A split, a merge, a reassignment, a link, an unlink or a whole commit leaves exactly the same examples, with the same words, speakers and consent. An edit that succeeds puts the examples that it should move under their new meaning, and moves no others. That a commit makes every one of its edits is only tested.
+- A split, a merge, a reassignment, a link, an unlink or a whole commit leaves exactly the same examples, with the same words, speakers and consent.
+- An edit that succeeds puts the examples that it should move under their new meaning, and moves no others. That a commit makes all of your edits is only tested.
 - No request can leave an example without a meaning, change its spelling, text or speaker, remove an example without recording its withdrawal, or add a withdrawn id again. The store also checks these at every change.
 
 **Corrections**
-- Correcting an example that exists and wasn't withdrawn gives it the neighborhood and year that were given, and changes nothing else about it, any other example, the meanings or the links. Any other id is refused.
-- Only `correct_example` can change an example's neighborhood or year, and it asks the store for just the correction that it gives. Reading its JSON and its neighborhood, the codes of its refusals, and that it gives no editor a `conflict`, are only tested.
-- A correction doesn't change which of an open view's examples may be shown and counted. Correcting a research example changes none of the public's lists.
+- Correcting an example gives it the neighborhood and year that were given, and changes nothing else about it, any other example, the meanings or the links. An unknown or withdrawn id is refused. That a correction gives no editor a `conflict` is only tested.
+- No request but `correct_example` changes an example's neighborhood or year.
+- A correction doesn't change which examples an open cursor shows and counts. Correcting a research example changes none of the public's lists.
 
 **Counts and pages**
-- A view holds each of a meaning's examples that passes the filter and may be read, once. On a page, each person counts once among those that still exist and may still be read, by the links that the view saw.
-- A ranking begins with the most speakers first. Each page has just the view's next items that can still be shown, in order, and a cursor goes on from where its last page ended. Opening or reading a cursor never moves or closes another. Carrying a session from one request to the next, choosing a word's meanings, reading the filter from the request, the order of ties, and what `speakers` and `speaker_examples` hold and count are only tested.
+- A list has each of a meaning's examples once, if it passed the filter and you could read it when the list was opened.
+- A person counts once toward a meaning, by the links that there were when the list was opened. Only their examples that still exist, and that you may still read, are counted.
+- A ranking is ordered by how many speakers each meaning had when it was opened, most first. That it has just the word's meanings, once each, and the order of ties, are only tested.
+- Each page goes on from where the last one ended, in order, and leaves out only what can no longer be shown. Opening or reading a cursor never moves or closes another.
+- Each quote has the id and text of an example that's saved when the page is made, even if the cursor is old or was opened in a transaction. That its other fields are right, such as a corrected year, is only tested. So is what `speakers` and `speaker_examples` list and count.
 
 **Consent**
-- A withdrawal removes the example, or all of the person's under all of their codes once it reports that it's done, and no others. Once a restriction reports that it's done, none of the person's examples is public, and it changes nothing but their consent. `set_consent` gives its example that consent, and changes no other.
-- Fieldwork, `set_consent`, `withdraw` or `commit` gets `ok` only after the store has saved a change for it. `withdraw_speaker` or `restrict_speaker` gets it only once a part has reported that it's done and been saved, or has found no example left. That a request makes the change that it names, that a part's report is passed on unchanged, that an unknown speaker gets `missing`, and that a good request does get `ok`, are only tested.
-- Every page is built from saved data that's read during its own request, even if its cursor is old or was opened in a transaction. Each quote is of an example in that data. For a client who hasn't signed in, it's `public` there and has no speaker code, and they never get a page of `speakers`.
-- What the public gets from any list or from `next` doesn't depend on research examples, withdrawn ones, speaker codes or links, apart from which public examples share a speaker (src/privacy.stet). That covers the counts, the order, the quotes, whether there's another page, and a refusal to make the list. The proof ends at the page or the refusal. Sending it on unchanged as JSON is only tested, as are the other replies, such as a search's or `forbidden`.
+- Withdrawing an example removes it, and no other. `set_consent` gives its example that consent, and changes no other.
+- Once a person's withdrawal has finished, none of their examples is left under any of their codes. Once their restriction has finished, none is public, and only their consent has changed. Nobody else's examples are touched.
+- Fieldwork, `set_consent`, `withdraw` or `commit` gets `ok` only after the store has saved a change for it. `withdraw_speaker` or `restrict_speaker` gets it only once its last part is saved, or no example is left. That it's told correctly which part is the last is only tested.
+- A client who hasn't signed in only gets quotes that are `public` when the page is made. They have no speaker code, and that client never gets a page of `speakers`.
+- The public's lists don't depend on research examples, withdrawn ones, speaker codes or links, apart from which public examples share a speaker (src/privacy.stet). That covers the counts, the order, the quotes, whether there's another page, and a refusal of the list. But a cursor keeps the order that it was opened with, so an example that's withdrawn or restricted later still affects that order.
+- The proof of that doesn't cover how long a reply takes, or a refusal for lack of memory. Either can hint at how many research examples there are. That other replies, such as a search's, give nothing away is only tested.
 
 **People**
-- A link joins all the codes of both people, and changes nobody else's links. An unlink leaves its code alone, and the other codes linked if they have an example. That the number which stands for a person is new is checked each time that one is given out.
+- A link joins all the codes of both people, and changes nobody else's links. An unlink makes its code a person of its own, and the other codes stay linked if they have an example. Both rely on no two people getting the same internal number, which is checked each time that one is given out.
 - A withdrawal keeps all of a person's codes if they still have an example. A withdrawal or an unlink that leaves them none removes their codes from the data. That an unlinked code with an example stays known, and that forgotten codes leave the files, are only tested.
 
-**Editing**
+**Signing in**
 - A client who hasn't signed in saves nothing. No edit or read saves anything, and only an editor can commit.
-- A connection's role only changes at a sign-in, to the role that the check of its token gave. That check is only tested. Whoever signs in after a colleague gets neither their transaction nor their cursors.
-- A commit never changes a meaning, the examples under it or a spelling that another commit has edited since its transaction began. Nor does it change the links of a person whom such a commit has marked as edited. That a person's mark follows them through every link, that a forgotten code makes a conflict, that a session commits the transaction that it built, and that edits which don't conflict are accepted, are only tested.
+- A connection's role only changes at a sign-in, to the role that the check of its token gave. That check is only tested.
+- Whoever signs in after a colleague gets neither their transaction nor their cursors. What's proved is that both end whenever a signed-in connection's name or role changes. That a sign-in does change them to the newcomer's is only tested.
+
+**Rival editors**
+- A commit never changes a meaning, the examples under it, a spelling or a person's links, if another commit has edited them since its transaction began.
+- Three parts of that are only tested: that a transaction remembers when it began, that an edited person is still recognized after further links, and that a forgotten code makes a conflict.
 
 ## What's only tested
 - Search by substitutions, swaps and grouped variants, with every `max_cost` and `limit` that cuts its matches, against a slow model that also follows each explanation step by step.
@@ -142,7 +158,7 @@ These hold for every input, given that the library's store works as it says, and
 - On a simulated machine: tokens, clients that act at once, what's logged, erasure from the files, that commits, corrections and changes of consent survive crashes, disk faults and retries, even for a withdrawal or a restriction that's saved in parts, and that a change of consent is saved when memory or the disk has no room for new data.
 - On the built server (test/run.py): the largest requests, 50 clients at once, a person with 2,000 codes, thousands of corrections under an open cursor, changes of consent when memory is full, requests that run out of memory, and that staff are served while the public holds all the connections and cursors that it can.
 
-Nothing checks how long a reply takes. A list walks past research examples, so its timing can hint at how many there are, and so can a server that's out of memory.
+Nothing checks how long a reply takes.
 
 ## Size
 All the data is held in memory. With 130,000 spellings and 200,000 examples, an ordinary search took under a millisecond, and ranking everything took half a second. A commit that moved all 200,000 examples held up other writes for 5 s. Withdrawals wait too, and nothing limits how long. Each request in a transaction replays its edits, so make a very large merge last. A merge also needs about 2 KB of spare memory for each example that it moves.

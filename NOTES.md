@@ -1,7 +1,7 @@
 # Notes
 
 ## Open questions
-- Should an open cursor quote a corrected example as it was, or as it is? For now it keeps the examples and counts that its filter first found (rule 6), and quotes the corrected values. So a quote can have a neighborhood or a year that's outside the cursor's filter.
+None.
 
 ## Rules that must always hold
 1. Splitting or merging meanings never loses or duplicates an example.
@@ -33,13 +33,13 @@
 - Each part of a withdrawal or a restriction goes by the links that are committed by then. So a code that's unlinked partway keeps the examples that no part has reached, and one that's linked partway is included.
 - An open `speakers` cursor lists the codes that it saw, even one that has since been unlinked and forgotten, for as long as the person whom it saw has an example to count.
 - A transaction sees the latest saved data with its own edits on top. An example that's added meanwhile follows a merge, and stays behind in a split.
-- Of two transactions that edit the same meaning, regroup the same word, or link or unlink the same person, the first to commit wins. The other gets `conflict` for its edits, its commit and any new read, until it rolls back. A link or an unlink that changes nothing counts too.
+- Of two transactions that edit the same meaning, regroup the same word, or link or unlink the same person, the first to commit wins. If the other has already made its edit, it gets `conflict` for its edits, its commit and any new read, until it rolls back. If it sends that edit after the winner's commit, only that edit gets `conflict`, and the transaction goes on. A link or an unlink that changes nothing counts too.
 - A transaction also gets `conflict` if a code is forgotten after it has linked or unlinked it, even if that code is then recorded again.
 - An `unlink` forgets whichever side it leaves without an example. The transaction's later requests get `missing` for those codes.
 - Adding spellings, substitutions, meanings or examples, or correcting an example, is refused inside a transaction. A change of consent is saved at once even there, and a rollback doesn't undo it.
 - A correction gives no editor a `conflict`. Of two corrections of one field, the later wins. A `null` neighborhood or year is `invalid`, as in `add_example`.
 - Without room for new data, a correction may get `unavailable`, like other fieldwork.
-- Cursors and transactions end with their connection. That's closed after 30 idle minutes, a wrong token, or a line that's too long or doesn't begin with `{`.
+- Cursors and transactions end with their connection. That's closed after 30 idle minutes, a wrong token, or a line that's too long or doesn't begin with `{`. A line that takes over 30 s to arrive closes it too, with no reply.
 - Signing in as someone else rolls back a connection's transaction and closes its cursors. A first sign-in keeps them, and so does signing in again under the same name and role.
 - A cursor keeps the role that opened it, and one that was opened in a transaction keeps those edits even after a rollback. `speaker_examples` gives the meaning that each example had when the cursor was opened.
 - Sizes: a request has up to 1 MiB, a spelling 48 bytes and 8 syllables, a sound 8 bytes, a neighborhood 64 bytes, and a gloss or an example's text 1,000 bytes.

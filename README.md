@@ -161,6 +161,6 @@ The proofs are mostly about the code that changes the data and builds the pages.
 Nothing checks how long a reply takes.
 
 ## Size
-All the data is held in memory. With 130,000 spellings and 200,000 examples, an ordinary search took under a millisecond, and ranking everything took half a second. A commit that moved all 200,000 examples held up other writes for 5 s. Withdrawals wait too, and nothing limits how long. Each request in a transaction replays its edits, so make a very large merge last. A merge also needs about 2 KB of spare memory for each example that it moves.
+All the data is held in memory. With 130,000 spellings and 200,000 examples, an ordinary search took under a millisecond, and ranking everything took half a second. A commit that moved all 200,000 examples held up other writes for 5 s. Withdrawals wait too, and nothing limits how long. Each request in a transaction replays its edits, so commit often, and make a very large merge last. 20 merges of 500 examples took 0.3 s in one transaction, and 200 took 38 s. A merge also needs about 2 KB of spare memory for each example that it moves.
 
 With 200,000 examples, listing everyone took 0.2 s, and restricting one person's 50,000 took 0.3 s. A withdrawal or a restriction needs memory for each of the person's codes, even in parts. A full 64 MB server managed 2,000 of the longest codes, and answered `unavailable` for 3,000.

@@ -1099,6 +1099,51 @@ test "a restriction in a transaction is saved at once, for committed links and e
   })
 }
 
+// The public examples e0, e1 and e2 of "coin" are by k0, k1 and k2, who aren't linked.
+fn with_three_speakers(scenario: fn()) {
+  with_fieldwork(
+    [
+      ("e0", "coin", "k0", "Kibera", "2020", "public"),
+      ("e1", "coin", "k1", "Kibera", "2020", "public"),
+      ("e2", "coin", "k2", "Kibera", "2020", "public"),
+    ],
+    scenario,
+  )
+}
+
+test "a person's change of consent is refused until the sender's link of them is committed" {
+  with_three_speakers(() => {
+    draft("edna", [link("k0", "k1")])
+    expect refusal("edna", naming("withdraw_speaker", "k0")) == "transaction"
+    expect refusal("edna", naming("restrict_speaker", "k1")) == "transaction"
+    expect send("edna", naming("withdraw_speaker", "k0"))
+      .contains("commit or roll back, and send it again")
+    expect examples_left("reader") == "e0 e1 e2"
+
+    expect send("edna", naming("restrict_speaker", "k2")) == ok
+    expect refusal("edna", naming("restrict_speaker", "zz")) == "missing"
+    expect examples_left("reader") == "e0 e1"
+
+    expect send("edna", commit) == ok
+    expect send("edna", naming("withdraw_speaker", "k0")) == ok
+    expect examples_left("rita") == "e2"
+  })
+}
+
+test "an uncommitted unlink of any of a person's codes stops its own editor, and nobody else" {
+  with_three_speakers(() => {
+    commit_edits("edna", [link("k0", "k1")])
+    draft("edna", [naming("unlink", "k1")])
+    expect refusal("edna", naming("withdraw_speaker", "k0")) == "transaction"
+    expect send("rita", naming("restrict_speaker", "k0")) == ok
+    expect examples_left("reader") == "e2"
+
+    expect send("edna", commit) == ok
+    expect send("edna", naming("withdraw_speaker", "k0")) == ok
+    expect examples_left("rita") == "e1 e2"
+  })
+}
+
 // The linked codes a and b have 150 public examples each, and memory is so short that a change of
 // consent takes them 100 at a time.
 fn with_talkative_pair(scenario: fn()) {

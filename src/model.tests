@@ -215,6 +215,10 @@ fn Book.move(edit self, from: Sense, into: Sense, tapes: [Tape]) {
 // An editor's transaction, which began after this many commits.
 pub data Draft { commits_before: Size, changes: List<Change> = [], named: List<Life> = [] }
 
+pub fn Draft.names_any(self, codes: [Speaker]) -> Bool {
+  @changes.flat_map(change => change.speakers()).any(named => codes.has(named))
+}
+
 // Makes the change on top of the draft's earlier ones, and returns what it edits.
 pub fn Draft.try_change(self, edit book: Book, change: Change) -> List<Topic> {
   topics = book.topics(change)

@@ -52,6 +52,8 @@ type Wish =
 
 type Editor = Name where it is :edna | :eric
 type Colleague = Name where it is not :guest
+type Relinking = Wish where it is :link(_, _) | :unlink(_)
+type TakingBack = Write where it is :withdraw_speaker(_) | :restrict_speaker(_)
 
 type Event =
   | write(Name, Write)
@@ -60,7 +62,8 @@ type Event =
   | draft(Editor, Wish, Wish)       // This begins a transaction, unless one is open.
   | rivals(Wish, Wish)              // Each editor drafts one.
   | link(Editor, Speaker, Speaker)  // This is committed at once, with any draft.
-  | start_afresh(Tape, Heard)       // Its speaker withdraws, and is recorded again.
+  | draft_and_take_back(Editor, Relinking, TakingBack)
+  | start_afresh(Tape, Heard)  // Its speaker withdraws, and is recorded again.
   | commit(Editor, rolls_back_if_refused: Bool)
   | rollback(Editor)
   | trade_connections(Colleague, Colleague)  // Each signs in where the other was.
@@ -259,12 +262,29 @@ fn World.begin_with(edit self, tape: Tape, row: Heard) {
   @write(:rita, :record(tape, first_filed(row)))
 }
 
+// Returns false if the write is for a person whom `speakers` shows its sender with other codes than
+// are saved. A transaction that has a conflict shows nothing.
+fn World.acts_on_what_is_shown(edit self, name: Name, write: Write) -> Bool {
+  :withdraw_speaker(speaker) | :restrict_speaker(speaker) = write else return true
+  shown = @clients[Int(name)].ask(Listing.speakers(speaker, []).request(1))
+  :speakers(page) = shown else return shown is :error(Rejection { code: :conflict, .. })
+  page.speakers[0].codes == @saved.codes_with(speaker).map(code => copy code.name)
+}
+
 fn World.write(edit self, name: Name, write: Write) {
+  is_as_shown = @acts_on_what_is_shown(name, write)
   reply = @clients[Int(name)].ask(write.request())
+  if reply is :ok { expect is_as_shown }
   expect_reply(reply, () => {
     if name.role is :reader { fail Code.forbidden }
     is_fieldwork = write is :define(_, _) | :record(_, _) | :correct(_, _, _)
     if is_fieldwork and @clients[Int(name)].draft is not none { fail Code.transaction }
+    if write is :withdraw_speaker(speaker) | :restrict_speaker(speaker)
+        and @clients[Int(name)].draft is some(draft)
+        and draft.names_any(@saved.codes_with(speaker)) {
+      fail Code.transaction
+    }
+
     match write {
       :define(sense, word) => @saved.define(sense, Entry { word, gloss: "first" })
       :record(tape, row) => @saved.record(tape, row)
@@ -389,6 +409,10 @@ fn World.play(edit self, event: Event) {
     :link(editor, a, b) => {
       @draft(editor, :link(a, b))
       @commit(editor)
+    }
+    :draft_and_take_back(editor, wish, write) => {
+      @draft(editor, wish)
+      @write(editor, write)
     }
     :start_afresh(tape, row) => {
       @write(:rita, :withdraw_speaker(row.speaker))

@@ -17,6 +17,7 @@ None.
 11. A person's codes are all known for as long as any of them has an example. Once none has, the codes and links are forgotten, and leave the saved files as withdrawn examples do.
 12. A correction changes only the neighborhood and year that it gives, of the example that it names. The id, meaning, spelling, text, speaker, links and consent stay as they were.
 13. Nothing else changes an example's neighborhood or year, and nothing at all changes its spelling, text or speaker.
+14. My own uncommitted links and unlinks never lead me to withdraw or restrict other codes than I was shown.
 
 ## Other rules
 - Spellings and neighborhoods are kept in lower case. A spelling is one word of letters, digits and apostrophes, and is never removed.
@@ -30,13 +31,13 @@ None.
 - A speaker who withdrew may be recorded again, under new example ids, and each of their codes is then a new person. The ids that they withdrew are barred for good.
 - A withdrawn example leaves only its id and the time. The rest is erased from the store's files within an hour, if the server is running and can write, though not from backups.
 - A change of consent is saved even when memory or the disk has no room for new data, for as long as the store's reserve on the disk lasts. Without room for one change, `withdraw_speaker` and `restrict_speaker` are saved in parts of 100 examples, so after `unconfirmed` or no reply some may be left as they were. Send it again until it gets `ok` or `missing`.
-- Each part of a withdrawal or a restriction goes by the links that are committed by then. So a code that's unlinked partway keeps the examples that no part has reached, and one that's linked partway is included.
+- Each part of a withdrawal or a restriction goes by the links that are committed by then. So a code that's unlinked partway keeps the examples that no part has reached, and one that's linked partway is included. But if the sender's own open transaction links or unlinks that new code, the request stops there, and gets `unconfirmed`.
 - An open `speakers` cursor lists the codes that it saw, even one that has since been unlinked and forgotten, for as long as the person whom it saw has an example to count.
 - A transaction sees the latest saved data with its own edits on top. An example that's added meanwhile follows a merge, and stays behind in a split.
 - Of two transactions that edit the same meaning, regroup the same word, or link or unlink the same person, the first to commit wins. If the other has already made its edit, it gets `conflict` for its edits, its commit and any new read, until it rolls back. If it sends that edit after the winner's commit, only that edit gets `conflict`, and the transaction goes on. A link or an unlink that changes nothing counts too.
 - A transaction also gets `conflict` if a code is forgotten after it has linked or unlinked it, even if that code is then recorded again.
 - An `unlink` forgets whichever side it leaves without an example. The transaction's later requests get `missing` for those codes.
-- Adding spellings, substitutions, meanings or examples, or correcting an example, is refused inside a transaction. A change of consent is saved at once even there, and a rollback doesn't undo it.
+- Adding spellings, substitutions, meanings or examples, or correcting an example, is refused inside a transaction. A change of consent is saved at once even there, unless it's refused for rule 14, and a rollback doesn't undo it.
 - A correction gives no editor a `conflict`. Of two corrections of one field, the later wins. A `null` neighborhood or year is `invalid`, as in `add_example`.
 - Without room for new data, a correction may get `unavailable`, like other fieldwork.
 - Cursors and transactions end with their connection. That's closed after 30 idle minutes, a wrong token, or a line that's too long or doesn't begin with `{`. A line that takes over 30 s to arrive closes it too, with no reply.

@@ -93,7 +93,9 @@ Field teams give out their own codes, so one person can have several. A new code
     > {"op":"speakers","speaker":"k1"}
     {"reply":"speakers","speakers":[{"codes":["d7","k1"],"examples":3,"public":2}]}
 
-The counts are of their examples that pass the filter, and the public ones among those. `withdraw_speaker` and `restrict_speaker` go by committed links only. Once a person has no example, their codes and links are forgotten, and a code that isn't known gets `missing`.
+The counts are of their examples that pass the filter, and the public ones among those. Once a person has no example, their codes and links are forgotten, and a code that isn't known gets `missing`.
+
+`withdraw_speaker` and `restrict_speaker` go by committed links only. So they get `transaction` while your own open transaction has a `link` or an `unlink` of any of that person's committed codes, even if it has a conflict. Commit or roll back, and send the request again. Nobody else's transaction stops one.
 
 ## Older data
 Data from before there were links opens with nobody linked. Back it up first, since the older program can't open it afterward.

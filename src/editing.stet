@@ -3,7 +3,7 @@
 // A transaction is only a list of edits. Its editor's reads replay them on a copy of the latest
 // saved state, and a commit replays them on the real one. As it keeps no examples of its own, it
 // can't lose one that was added meanwhile, or bring back one that was withdrawn.
-import ./corpus { keeps_meaning }
+import ./corpus { Corpus, keeps_meaning }
 import ./examples { ExampleId, MeaningId, Prose, Speaker }
 import ./people { People, Person }
 import ./rejection { Rejection }
@@ -180,6 +180,17 @@ pub fn Transaction.preview(self, saved: State) -> State {
   var draft = copy saved
   _ = @replay(edit draft)
   draft
+}
+
+// A change of consent goes by the saved links, so this fails if the editor may be seeing others.
+pub fn Transaction.check_not_relinked(self, saved: Corpus, speaker: Speaker) {
+  person = saved.person(speaker)
+  if @edits.any(made => made.speakers().any(named => saved.people.person_of(named) == person)) {
+    fail Rejection(
+      :transaction,
+      "your transaction links or unlinks that person, so commit or roll back, and send it again",
+    )
+  }
 }
 
 // If this fails, discard `state`, since some of the edits may have been made.

@@ -1061,7 +1061,7 @@ test "a person's codes leave the files within an hour, however their last exampl
 test "a withdrawal goes by committed links only, and a link of its code then conflicts" {
   with_field_codes(() => {
     draft("edna", [link("k1", "d7")])
-    expect send("edna", naming("withdraw_speaker", "k1")) == ok
+    expect send("rita", naming("withdraw_speaker", "k1")) == ok
     expect examples_left("rita") == "e2 e3 e4 e5 e6"
     expect refusal("edna", commit) == "conflict"
     expect send("edna", rollback) == ok
@@ -1091,7 +1091,8 @@ test "a restriction hides all of a person's examples, and open cursors follow it
 test "a restriction in a transaction is saved at once, for committed links and earlier examples" {
   with_field_codes(() => {
     draft("edna", [link("k1", "d7")])
-    expect send("edna", naming("restrict_speaker", "k1")) == ok
+    draft("eric", [link("k2", "k3")])
+    expect send("eric", naming("restrict_speaker", "k1")) == ok
     expect ranks("reader") == "coin 2/2, wood 2/2"
     expect send("edna", commit) == ok
     expect send("rita", example_request("e7", "coin", "k1")) == ok
@@ -1144,6 +1145,22 @@ test "an uncommitted unlink of any of a person's codes stops its own editor, and
   })
 }
 
+test "a link that has a conflict still stops a person's change of consent, but not an example's" {
+  op = each("withdraw_speaker", "restrict_speaker")
+  with_three_speakers(() => {
+    draft("edna", [link("k0", "k1")])
+    expect send("edna", `{"op":"set_consent","example":"e0","consent":"research"}`) == ok
+    expect send("edna", withdraw("e0")) == ok
+    expect refusal("edna", commit) == "conflict"
+    expect refusal("edna", naming(op, "k0")) == "missing"
+    expect refusal("edna", naming(op, "k1")) == "transaction"
+    expect examples_left("reader") == "e1 e2"
+
+    for request in [copy rollback, naming(op, "k1")] { expect send("edna", request) == ok }
+    expect examples_left("reader") == "e2"
+  })
+}
+
 // The linked codes a and b have 150 public examples each, and memory is so short that a change of
 // consent takes them 100 at a time.
 fn with_talkative_pair(scenario: fn()) {
@@ -1184,6 +1201,28 @@ test "a person's change of consent that stops partway is finished by the same re
     sign_in("eric")
     expect send("eric", request) == ok
     expect people(send("eric", everyone)) == stages[3] + bystanders
+  })
+}
+
+test "a change of consent stops if a rival links its person partway to a code in the sender's draft" {
+  request = naming(each("withdraw_speaker", "restrict_speaker"), "a")
+  with_talkative_pair(() => {
+    draft("edna", [naming("unlink", "k1")])
+    draft("eric", [link("a", "k1")])
+    set_disk_fault(:slow(500ms))
+    replies = tasks.all(
+      () => send("edna", request),
+      () => {
+        scenarios.wait(100ms)
+        runtime.simulate_memory_shortage(false)  // A commit needs room.
+        send("eric", commit)
+      },
+    )
+
+    expect replies.0 == `{"reply":"unconfirmed"}` and replies.1 == ok
+    expect refusal("edna", request) == "transaction"
+    expect places(send("reader", `{"op":"examples","meaning":"coin","filter":{"from_year":2022}}`))
+      == "e1 kibera 2022, e2 dandora 2024, e3 mathare 2024"
   })
 }
 

@@ -60,7 +60,7 @@ fn Session.check_allowed(self, kind: protocol.Kind) {
     fail Rejection(:forbidden, "that needs the role of {kind.needed_role.name}")
   }
 
-  // An editor would take it to be private. A change of consent isn't refused, as it mustn't wait.
+  // An editor would take it to be private. A change of consent is allowed, as it mustn't wait.
   if kind is :fieldwork and @transaction is not none {
     fail Rejection(:transaction, "fieldwork is saved at once, so it can't be part of a transaction")
   }
@@ -142,11 +142,11 @@ fn Session.run(edit self, request: Request, check_token: fn(Str) -> Member?) -> 
       save_consent((saved, now) => saved.withdraw(given.example, now))
       :ok
     }
-    :withdraw_speaker(given) => save_in_parts(
+    :withdraw_speaker(given) => @save_in_parts(
       given.speaker,
       (saved, now, at_most) => saved.withdraw_speaker(given.speaker, now, at_most),
     )
-    :restrict_speaker(given) => save_in_parts(
+    :restrict_speaker(given) => @save_in_parts(
       given.speaker,
       (saved, _, at_most) => saved.restrict_speaker(given.speaker, at_most),
     )
@@ -258,7 +258,8 @@ fn Session.end_transaction(edit self) -> Reply {
 spec fn is_saved(request: Request) -> Bool {
   if request is :withdraw_speaker(_) | :restrict_speaker(_) {
     // The part that reached their last example was saved, or a part found that none was left.
-    last Database<State>.change<Bool> returned true or save_consent<Bool> failed Rejection(_)
+    last Database<State>.change<Bool> returned true
+      or save_consent<Bool> failed Rejection { code: :missing, .. }
   } else if request is :commit or request.kind() is :fieldwork | :consent {
     Database.change returned _ and Database.change never failed
   } else {
@@ -282,19 +283,16 @@ fn save_consent<T: Copy + Owned>(
   })
 }
 
+// Changes at most that many of a person's examples, and returns whether it has finished.
+type Part = pure fn(edit Corpus, Moment, Size) -> Bool fails Rejection uses nothing
+
 // A change needs memory for each example that it touches, and a full server ends a connection that
 // asks for much. A full disk only takes small changes too. So without room for one change, this
-// makes many small ones. `apply` changes at most that many of the person's examples, and returns
-// whether it has finished.
-fn save_in_parts(
-  speaker: Speaker,
-  apply: pure fn(edit Corpus, Moment, Size) -> Bool fails Rejection uses nothing,
-) -> Reply {
+// makes many small ones.
+fn Session.save_in_parts(self, speaker: Speaker, apply: Part) -> Reply {
   needed = count_examples_by(database.state().corpus, speaker) * bytes_per_example
   if config.has_memory_for_growth(needed) {
-    is_whole = save_consent(
-      (saved, now) => apply(edit saved, now, system.no_limit)
-    ) catch error.Error(failure) {
+    is_whole = @save_part(speaker, system.no_limit, apply) catch error.Error(failure) {
       if not is_lack_of_room(failure) { fail failure }
       false
     }
@@ -302,11 +300,15 @@ fn save_in_parts(
     if is_whole { return :ok }
   }
 
-  var is_done = save_consent((saved, now) => apply(edit saved, now, examples_when_full))
+  var is_done = @save_part(speaker, examples_when_full, apply)
   while not is_done {
-    is_done = save_consent((saved, now) => apply(edit saved, now, examples_when_full)) catch e {
+    is_done = @save_part(speaker, examples_when_full, apply) catch e {
       match e {
-        Rejection(_) => true  // Another client has left the code's person with no example.
+        // Another client has left the code's person with no example.
+        Rejection(reason) if reason.code is :missing => true
+
+        // A refusal would say that nothing has changed.
+        Rejection(_) => return :unconfirmed
         error.Error(failure) => {
           Log.line("can't finish a change of consent: {failure}")
           return :unconfirmed
@@ -316,6 +318,14 @@ fn save_in_parts(
   }
 
   :ok
+}
+
+// The check is inside the change, since a rival may commit a link of this person at any time.
+fn Session.save_part(self, speaker: Speaker, at_most: Size, apply: Part) -> Bool {
+  save_consent((saved, now) => {
+    if @transaction is some(transaction) { transaction.check_not_relinked(saved, speaker) }
+    apply(edit saved, now, at_most)
+  })
 }
 
 fn is_lack_of_room(failure: error.Error) -> Bool {

@@ -133,6 +133,7 @@ The proofs are mostly about the code that changes the data and builds the pages.
 **Consent**
 - Withdrawing an example removes it, and no other. `set_consent` gives its example that consent, and changes no other.
 - Once a person's withdrawal has finished, none of their examples is left under any of their codes. Once their restriction has finished, none is public, and only their consent has changed. Nobody else's examples are touched.
+- If your transaction passes the check for a person's withdrawal or restriction, it gives that person exactly their committed codes. That each part of those requests makes the check is only tested.
 - Fieldwork, `set_consent`, `withdraw` or `commit` gets `ok` only after the store has saved a change for it. `withdraw_speaker` or `restrict_speaker` gets it only once its last part is saved, or no example is left. That it's told correctly which part is the last is only tested.
 - A client who hasn't signed in only gets quotes that are `public` when the page is made. They have no speaker code, and that client never gets a page of `speakers`.
 - The public's lists don't depend on research examples, withdrawn ones, speaker codes or links, apart from which public examples share a speaker (src/privacy.stet). That covers the counts, the order, the quotes, whether there's another page, and a refusal of the list. But a cursor keeps the order that it was opened with, so an example that's withdrawn or restricted later still affects that order.

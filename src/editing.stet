@@ -41,6 +41,30 @@ spec fn Edit.destination(self, id: ExampleId, from: MeaningId) -> MeaningId {
   }
 }
 
+// The edit links or unlinks a code of this code's person.
+spec fn Edit.relinks(self, people: People, speaker: Speaker) -> Bool {
+  match self {
+    :link(given) =>
+      people.are_linked(speaker, given.speakers.0) or people.are_linked(speaker, given.speakers.1)
+    :unlink(given) => people.are_linked(speaker, given.speaker)
+    else => false
+  }
+}
+
+// This code's person has the same codes in both.
+spec fn keeps_person(before: People, after: People, speaker: Speaker) -> Bool {
+  every other: Speaker {
+    after.are_linked(speaker, other) == before.are_linked(speaker, other)
+  }
+}
+
+spec fn Edit.keeps_other_people(self, before: People, after: People) -> Bool {
+  opaque
+  every speaker: Speaker {
+    @relinks(before, speaker) or keeps_person(before, after, speaker)
+  }
+}
+
 fn Edit.apply(self, edit state: State) {
   claim corpus.has_same_examples(old state.corpus, state.corpus)
   claim corpus.strands_no_example(old state.corpus, state.corpus)
@@ -54,6 +78,10 @@ fn Edit.apply(self, edit state: State) {
         state.corpus.is_under(id, @destination(id, was.meaning))
       }
     }
+  }
+
+  claim if succeeds {
+    @keeps_other_people(old state.corpus.people, state.corpus.people)
   }
 
   match self {
@@ -173,9 +201,35 @@ pub fn Transaction.plus(self, next: Edit, saved: State) -> Transaction {
   Transaction { ..self, edits: @edits + [Frozen.of(next)], arrivals: @arrivals + named }
 }
 
+pub spec fn Transaction.relinks(self, people: People, speaker: Speaker) -> Bool {
+  any made in @edits { made.relinks(people, speaker) }
+}
+
+spec fn Transaction.keeps_other_people(self, before: People, after: People) -> Bool {
+  opaque
+  every speaker: Speaker {
+    @relinks(before, speaker) or keeps_person(before, after, speaker)
+  }
+}
+
+proof fn keeps_people_after_edit(
+  transaction: Transaction,
+  next: Frozen<Edit>,
+  saved: People,
+  before: People,
+  after: People,
+) {
+  require any made in transaction.edits { identical(made, next) }
+  require transaction.keeps_other_people(saved, before), next.keeps_other_people(before, after)
+  claim transaction.keeps_other_people(saved, after)
+}
+
 // Returns the state as the editor sees it. A copy of a table shares its rows, so it's cheap.
 pub fn Transaction.preview(self, saved: State) -> State {
   claim if succeeds { corpus.has_same_examples(saved.corpus, result.corpus) }
+  claim if succeeds {
+    @keeps_other_people(saved.corpus.people, result.corpus.people)
+  }
 
   var draft = copy saved
   _ = @replay(edit draft)
@@ -184,6 +238,8 @@ pub fn Transaction.preview(self, saved: State) -> State {
 
 // A change of consent goes by the saved links, so this fails if the editor may be seeing others.
 pub fn Transaction.check_not_relinked(self, saved: Corpus, speaker: Speaker) {
+  claim if succeeds { not @relinks(saved.people, speaker) }
+
   person = saved.person(speaker)
   if @edits.any(made => made.speakers().any(named => saved.people.person_of(named) == person)) {
     fail Rejection(
@@ -263,6 +319,9 @@ fn Transaction.replay(self, edit state: State) -> List<Subject> {
   claim if succeeds { @edited_only(old state, state, result) }
   claim corpus.has_same_examples(old state.corpus, state.corpus)
   claim corpus.strands_no_example(old state.corpus, state.corpus)
+  claim if succeeds {
+    @keeps_other_people(old state.corpus.people, state.corpus.people)
+  }
 
   // A code that was forgotten and then recorded again may be someone else's.
   for (speaker, arrival) in @arrivals {
@@ -273,9 +332,14 @@ fn Transaction.replay(self, edit state: State) -> List<Subject> {
 
   var subjects = List<Subject>()
   for next in @edits {
+    invariant @keeps_other_people(old state.corpus.people, state.corpus.people)
+
+    spec before = state.corpus.people
+
     // Each edit worked when it was added, so only someone else's change can have broken it.
     touched = @make_edit(next, edit state) catch e { fail Rejection(:conflict, e.message) }
     subjects.append(touched)
+    proof keeps_people_after_edit(self, next, old state.corpus.people, before, state.corpus.people)
   }
 
   subjects

@@ -1,73 +1,13 @@
 #!/usr/bin/env python3
-"""Tries the built server on real sockets, with many clients, the largest requests and full memory.
-
-The test runner starts this in an empty folder, and sets PROGRAM and PORT.
-"""
+"""Tries the built server with many clients, the largest requests and full memory."""
 import itertools
-import json
 import os
 import random
-import socket
-import subprocess
-import time
 from concurrent.futures import ThreadPoolExecutor
-from contextlib import contextmanager
 
-PORT = int(os.environ["PORT"])
+from harness import OK, TOKEN, Client, add_meanings, example, server, timed
+
 SIZE = int(os.environ.get("SIZE", 20_000))  # how many spellings to send, and how many examples
-TOKEN = os.urandom(16).hex()
-OK = {"reply": "ok"}
-
-
-class Client:
-    def __init__(self, token=None):
-        self.socket = socket.create_connection(("127.0.0.1", PORT), timeout=120)
-        self.file = self.socket.makefile("rwb")
-        if token:
-            assert self.ask("sign_in", token=token)["role"] == "editor"
-
-    def send(self, data):
-        self.file.write(data)
-        self.file.flush()
-
-    def ask(self, op, **fields):
-        self.send(json.dumps({"op": op, **fields}).encode() + b"\n")
-        return json.loads(self.file.readline())
-
-    def do(self, op, **fields):
-        reply = self.ask(op, **fields)
-        assert reply == OK, (op, reply)
-
-    def hang_up(self):
-        self.socket.shutdown(socket.SHUT_WR)
-        assert self.file.read() == b""
-
-    def ranks(self):
-        meanings = self.ask("meanings")["meanings"]
-        return [(each["id"], each["speakers"], each["examples"]) for each in meanings]
-
-    def example_ids(self, meaning):
-        return [each["id"] for each in self.ask("examples", meaning=meaning)["examples"]]
-
-
-@contextmanager
-def server(**settings):
-    settings |= {"EDITORS": f"edna:{TOKEN}", "RESEARCHERS": f"rita:{os.urandom(16).hex()}"}
-    command = [os.environ["PROGRAM"], "--listen", f"127.0.0.1:{PORT}"]
-    process = subprocess.Popen(command, env={**os.environ, **settings}, stdout=subprocess.PIPE)
-    try:
-        assert process.stdout.readline().startswith(b"listening")
-        yield process
-    finally:
-        process.kill()
-        process.wait()
-
-
-@contextmanager
-def timed(name):
-    start = time.monotonic()
-    yield
-    print(f"{name}: {time.monotonic() - start:.3f} s", flush=True)
 
 
 def send_from_many_clients(op, requests, clients=50):
@@ -105,17 +45,6 @@ def try_searches(editor, reader):
 
 def example_id(number):
     return f"{number:064}"
-
-
-def example(id, meaning, speaker):
-    return dict(id=id, meaning=meaning, spelling="mbao", text="t" * 1000, speaker=speaker,
-                neighborhood="n" * 64, year=2020, consent="public")
-
-
-def add_meanings(editor):
-    editor.do("add_spelling", spelling="mba-o")
-    for meaning in ["coin", "wood"]:
-        editor.do("add_meaning", id=meaning, spelling="mbao", gloss="g" * 1000)
 
 
 def add_examples(editor):
@@ -359,51 +288,6 @@ def try_requests_as_memory_fills():
         assert {"examples", "merge", "commit"} <= refused | try_large_requests()
 
 
-def is_served(reader):
-    return reader.ask("word", spelling="mbao")["reply"] == "word"
-
-
-def can_withdraw():
-    editor = Client()
-    is_admitted = editor.ask("sign_in", token=TOKEN)["reply"] == "signed_in"
-    return is_admitted and editor.ask("withdraw", example="w1") == OK
-
-
-def wait_until(is_true):
-    """The server only notices a closed or silent connection after a while."""
-    deadline = time.monotonic() + 20
-    while not is_true():
-        assert time.monotonic() < deadline
-        time.sleep(0.05)
-
-
-def try_withdrawal_in_a_crowd():
-    lookup = b'{"op":"word","spelling":"mbao"}\n'
-    with server(DATA="crowd", STET_MEMORY="64M"):  # This has room for 32 connections.
-        editor = Client(TOKEN)
-        add_meanings(editor)
-        editor.do("add_example", **example("w1", "wood", "shiku"))
-
-        # The public gets seven eighths of them, and a reader who signs in frees their place.
-        crowd = []
-        while is_served(reader := Client()):
-            crowd.append(reader)
-        assert len(crowd) == 28
-        crowd[0].ask("sign_in", token=TOKEN)
-        assert is_served(Client())
-
-        for sent in [lookup, lookup + b"{", b"\n", b'{"op":"sign_in"}\n', b'{"op":"begin"}\n',
-                     b'{"op":"sign_in","token":"a-guess"}\n', b"HELO\n", b"{", b""]:
-            with timed(f"a withdrawal among strangers who sent {sent}"):
-                crowd = []
-                for _ in range(40):
-                    crowd.append(Client())
-                    crowd[-1].send(sent)
-                wait_until(can_withdraw)
-                crowd.clear()
-                wait_until(lambda: is_served(Client()))
-
-
 def hoard_cursors(op, **fields):
     """Strangers open a list until they're refused. Returns each cursor, with its client."""
     held = []
@@ -473,7 +357,6 @@ def main():
     try_person_when_full()
     try_merge_when_full()
     try_requests_as_memory_fills()
-    try_withdrawal_in_a_crowd()
     try_staff_among_hoarders()
 
 

@@ -109,6 +109,17 @@ test "a line of another protocol closes the connection, and the lines after it a
   })
 }
 
+test "while there's room, a first line may begin late, and has 30 s to arrive" {
+  with_server(() => {
+    for name in ["slow", "stalled"] { expect not write_bytes(name, "", 1m).is_closed() }
+    expect not write_bytes("slow", `{"op":"word",`, 29s).is_closed()
+    expect refusal("slow", `"spelling":"doo"}`) == "missing"
+
+    reply = write_bytes("stalled", `{"op":"word",`, 31s)
+    expect reply.is_closed() and reply.bytes().is_empty()
+  })
+}
+
 test "a shutdown doesn't wait for an idle client" {
   with_server(() => {
     expect refusal("reader", `{"op":"word","spelling":"doo"}`) == "missing"

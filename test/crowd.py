@@ -6,6 +6,10 @@ from contextlib import contextmanager, suppress
 
 from harness import OK, TOKEN, Client, add_meanings, example, server, timed
 
+LOOKUP = b'{"op":"word","spelling":"mbao"}\n'
+OPENINGS = [LOOKUP, LOOKUP + b"{", b"\n", b'{"op":"sign_in"}\n', b'{"op":"begin"}\n',
+            b'{"op":"sign_in","token":"a-guess"}\n', b"HELO\n", b"{", b""]
+
 
 def is_served(reader):
     return reader.ask("word", spelling="mbao")["reply"] == "word"
@@ -36,7 +40,6 @@ def small_server():
 
 
 def try_withdrawal_in_a_crowd():
-    lookup = b'{"op":"word","spelling":"mbao"}\n'
     with small_server():
         # The public gets seven eighths of them, and a reader who signs in frees their place.
         crowd = []
@@ -46,8 +49,7 @@ def try_withdrawal_in_a_crowd():
         crowd[0].ask("sign_in", token=TOKEN)
         assert is_served(Client())
 
-        for sent in [lookup, lookup + b"{", b"\n", b'{"op":"sign_in"}\n', b'{"op":"begin"}\n',
-                     b'{"op":"sign_in","token":"a-guess"}\n', b"HELO\n", b"{", b""]:
+        for sent in OPENINGS:
             with timed(f"a withdrawal among strangers who sent {sent}"):
                 crowd = []
                 for _ in range(40):
@@ -65,20 +67,18 @@ def seated_readers(count):
 
 
 @contextmanager
-def strangers(count, opening):
-    """Each sends the opening, and then 10,000 spaces a second for as long as it's connected."""
-    sockets, has_ended = [Client().socket for _ in range(count)], threading.Event()
-
-    def send_to_all(data):
-        for each in sockets:
-            with suppress(ConnectionError):
-                each.sendall(data)
+def strangers(openings):
+    """Each sends its opening, and then 10,000 spaces a second for as long as it's connected."""
+    clients, has_ended = [Client() for _ in openings], threading.Event()
 
     def keep_sending():
         while not has_ended.wait(0.1):
-            send_to_all(b" " * 1000)
+            for client in clients:
+                with suppress(ConnectionError):
+                    client.socket.sendall(b" " * 1000)
 
-    send_to_all(opening)
+    for client, opening in zip(clients, openings):
+        client.send(opening)
     sender = threading.Thread(target=keep_sending)
     sender.start()
     try:
@@ -93,11 +93,41 @@ def try_lines_that_never_end():
         editor.hang_up()
         readers = seated_readers(28)
         for head_start in [0, 1, 6]:
-            with timed("a withdrawal among lines that never end"), strangers(4, b"{"):
+            with timed("a withdrawal among lines that never end"), strangers([b"{"] * 4):
                 time.sleep(head_start)
                 wait_until(can_withdraw, seconds=10)
         assert all(map(is_served, readers))
 
 
+def expect_room_for_all_staff():
+    """Every connection that's kept for staff has to come free, so one stranger can fail this."""
+    staff = []
+
+    def are_all_in():
+        client = Client()
+        if client.ask("sign_in", token=TOKEN)["reply"] == "signed_in":
+            staff.append(client)
+        return len(staff) == 4
+
+    wait_until(are_all_in, seconds=7)
+
+
+def try_strangers_who_keep_sending():
+    openings = OPENINGS + [b"{" + b" " * 100_000, b"{" + b" " * (1 << 20), b"GET / HTTP/1.1\r\n"]
+
+    # Each has the readers who come first, the strangers, and the readers who come last.
+    crowds = [(28, openings[at:at + 4], 0) for at in range(0, len(openings), 4)]
+    crowds += [(0, [b"{"] * 4, 28), (0, [b"{"] * 32, 0), (0, [b"HELO\n"] * 32, 0)]
+    for early, sent, late in crowds:
+        with small_server() as editor:
+            editor.hang_up()
+            readers = seated_readers(early)
+            with timed(f"staff among {set(each[:20] for each in sent)}"), strangers(sent):
+                readers += seated_readers(late)
+                expect_room_for_all_staff()
+                assert all(map(is_served, readers))
+
+
 try_withdrawal_in_a_crowd()
+try_strangers_who_keep_sending()
 try_lines_that_never_end()

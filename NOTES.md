@@ -46,6 +46,5 @@ None.
 - Sizes: a request has up to 1 MiB, a spelling 48 bytes and 8 syllables, a sound 8 bytes, a neighborhood 64 bytes, and a gloss or an example's text 1,000 bytes.
 - Quotas: 1,000 substitutions, 200 edits in a transaction, 8 open cursors on a connection, and 200,000 rewrites in a search. A search that needs more is refused, and never cut short.
 - A request that runs out of memory gets `unavailable`, or `unconfirmed` if it may have been saved. Its connection keeps its transaction and cursors. But if a full server hasn't room even for the line that it's reading or sending, it resets the connection.
-- An eighth of the connections are kept for staff. Once the public has the rest, a connection whose first line isn't `sign_in` gets `unavailable`, and is closed.
 - All clients' cursors share the server's spare memory. The public's may have half of it, though each connection's first 64 KB (about 1,000 examples) is allowed even beyond that. Without room, a list that needs a cursor gets `unavailable`.
 - There's no quota for each reader, so one can take all of the public's connections, or its memory for long cursors.

@@ -5,11 +5,23 @@ import server/config
 // A seat's cursors can always have this much, so a short list doesn't depend on other readers.
 const own_cursor_bytes = 64 << 10
 
-pub shared port Seats = Hall { admit, release, bytes_at, total_bytes, set_bytes }
+pub shared port Seats = Hall {
+  add_newcomer,
+  remove_newcomer,
+  head_count,
+  admit,
+  release,
+  bytes_at,
+  total_bytes,
+  set_bytes,
+}
 
 default Seats = Hall {}
 
 pub unique type Seat { id: Int } cleanup Seats.release(id)
+
+// A client whose first line hasn't ended yet, and who may turn out to be staff.
+pub unique type Newcomer {} cleanup Seats.remove_newcomer()
 
 // Returns whether the seat's cursors may hold this much, and if so, records that they do. The
 // public's cursors only grow while they'd leave as much memory free as they hold.
@@ -22,7 +34,16 @@ pub fn Seat.hold(self, bytes: Int) -> Bool {
 }
 
 // A panic in a method that edits this would end the server.
-type Hall { cursor_bytes: Map<Int, Int> = Map(), last_id: Int = 0 }
+type Hall { cursor_bytes: Map<Int, Int> = Map(), last_id: Int = 0, newcomers: Int = 0 }
+
+fn Hall.add_newcomer(edit self) -> Newcomer {
+  @newcomers += 1
+  Newcomer {}
+}
+
+fn Hall.remove_newcomer(edit self) { @newcomers -= 1 }
+
+fn Hall.head_count(self) -> Int { @cursor_bytes.size + @newcomers }
 
 fn Hall.admit(edit self, max_seats: Int) -> Seat? {
   claim (result is none) == (old @cursor_bytes.size >= max_seats)

@@ -10,10 +10,12 @@ import ./seats { Seat, Seats }
 import ./session { Session }
 
 const max_line_bytes = 1 << 20
+const time_to_sign_in = 2s
 
 pub const options: listener.Options = listener.Options {
   idle_timeout: 30m,
   request_read_timeout: 30s,
+  close_wait: 500ms,  // A refused client who keeps sending has their place for four times this.
   shutdown_timeout: 4s,
   files_per_connection: 0,
   memory_per_connection: max_line_bytes,
@@ -23,8 +25,14 @@ pub fn handle_connection(edit connection: listener.Connection, staff: Staff) {
   var client = Session(), seat: Seat? = none
   loop {
     connection.mark_idle()  // A shutdown doesn't wait for a connection that is between requests.
-    line = connection.read_line(max_line_bytes)
-    if seat is none and client.is_public() and not protocol.is_sign_in(line) { seat = take_seat() }
+    is_newcomer = seat is none and client.is_public()
+    line = if is_newcomer {
+      read_first_line(edit connection)
+    } else {
+      connection.read_line(max_line_bytes)
+    }
+
+    if is_newcomer and not protocol.is_sign_in(line) { seat = take_seat() }
     if line.trim().is_empty() { continue }
 
     // The client may be speaking another protocol, so its later lines mustn't run as requests.
@@ -34,16 +42,36 @@ pub fn handle_connection(edit connection: listener.Connection, staff: Staff) {
 
     reply = answer(edit client, seat, line, staff, connection.socket)
     if not client.is_public() { seat = none }
+
+    // A sign-in can fail for lack of memory, and that mustn't earn another wait as a newcomer.
+    if seat is none and client.is_public() { seat = take_seat() }
     connection.send(reply.line())
     if reply is :error(Rejection { code: :bad_token, .. }) { return }
   }
 }
 
 // An eighth of the connections are kept for staff.
-fn take_seat() -> Seat {
+fn public_share() -> Int {
   slots = options.effective_max_connections()
-  Seats.admit(slots - slots.ceil_div(8)) else fail listener.EndReason.full
+  slots - slots.ceil_div(8)
 }
+
+fn take_seat() -> Seat {
+  Seats.admit(public_share()) else fail listener.EndReason.full
+}
+
+// Until this line has ended, the client has no seat, and may be in a place that's kept for staff.
+fn read_first_line(edit connection: listener.Connection) -> List<u8> {
+  _newcomer = Seats.add_newcomer()
+  tasks.cancel_when(
+    () => connection.read_line(max_line_bytes) catch reason {
+      fail if tasks.is_canceled() and is_crowded() { listener.EndReason.full } else { reason }
+    },
+    () => while tasks.sleep(time_to_sign_in) is :woke and not is_crowded() {},
+  )
+}
+
+fn is_crowded() -> Bool { Seats.head_count() > public_share() }
 
 // A request runs on a copy of the session, so if it runs out of memory, the client still has its
 // connection, its transaction and its cursors.

@@ -1,5 +1,6 @@
 #!/usr/bin/env python3
 """Tries to keep staff out of the built server, by taking all of its connections."""
+import json
 import threading
 import time
 from contextlib import contextmanager, suppress
@@ -46,6 +47,7 @@ def try_withdrawal_in_a_crowd():
         while is_served(reader := Client()):
             crowd.append(reader)
         assert len(crowd) == 28
+        assert json.loads(Client().file.read())["code"] == "unavailable"  # It has sent nothing.
         crowd[0].ask("sign_in", token=TOKEN)
         assert is_served(Client())
 
@@ -113,11 +115,12 @@ def expect_room_for_all_staff():
 
 
 def try_strangers_who_keep_sending():
-    openings = OPENINGS + [b"{" + b" " * 100_000, b"{" + b" " * (1 << 20), b"GET / HTTP/1.1\r\n"]
+    long = b"{" + b" " * 100_000  # The listener itself wouldn't evict a client who has sent this.
+    openings = OPENINGS + [long, b"{" + b" " * (1 << 20), b"GET / HTTP/1.1\r\n"]
 
     # Each has the readers who come first, the strangers, and the readers who come last.
     crowds = [(28, openings[at:at + 4], 0) for at in range(0, len(openings), 4)]
-    crowds += [(0, [b"{"] * 4, 28), (0, [b"{"] * 32, 0), (0, [b"HELO\n"] * 32, 0)]
+    crowds += [(0, [long] * 4, 28), (0, [long] * 32, 0), (0, [b"HELO\n"] * 32, 0)]
     for early, sent, late in crowds:
         with small_server() as editor:
             editor.hang_up()

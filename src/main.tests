@@ -202,6 +202,51 @@ test "a search explains each match" {
 
 // ## Fieldwork
 
+fn add_spelling(typed: Str) -> Text {
+  json.object().put("op", "add_spelling").put("spelling", typed).finish()
+}
+
+fn breaks_of(spelling: Str) -> Text {
+  request = json.object().put("op", "word").put("spelling", spelling).finish()
+  json.parse(send("reader", request)).at("spellings").item(0).text()
+}
+
+// Returns the spelling and cost of each match in a reply.
+fn costs(reply: Str) -> Text {
+  :matches(found) = json.decode<protocol.Reply>(reply) else panic("it lists matches")
+  found.matches.map(one => "{one.spelling} {one.cost}").join(", ")
+}
+
+const search_omba = `{"op":"search","query":"omba"}`
+
+test "adding a known spelling without hyphens keeps its syllable breaks, even after a restart" {
+  with_mbao(() => {
+    expect send("rita", add_spelling("Mbao")) == ok
+    for _ in 0..2 {
+      expect breaks_of("mbao") == "mba-o"
+      expect costs(send("reader", search_omba)) == "mbao 30"
+      power_loss()
+      scenarios.close("reader")
+      start([])
+    }
+  })
+}
+
+test "hyphens replace the breaks, and a word that ends with its only hyphen is one syllable" {
+  with_mbao(() => {
+    expect send("rita", add_spelling("m-ba-o")) == ok
+    for typed in ["-mbao", "mba-o-", "mbao--"] {
+      expect refusal("rita", add_spelling(typed)) == "invalid"
+    }
+
+    expect breaks_of("mbao") == "m-ba-o"
+    expect send("rita", add_spelling("mbao-")) == ok
+    expect breaks_of("mbao") == "mbao" and costs(send("reader", search_omba)) == ""
+    expect send("rita", add_spelling("doo")) == ok
+    expect breaks_of("doo") == "doo"
+  })
+}
+
 test "an example that's sent twice is recorded once, and a bad one isn't recorded" {
   with_mbao(() => {
     request = example_request("e4", "coin", "kevo")

@@ -44,8 +44,16 @@ pub fn Lexicon.form(self, spelling: Spelling) -> Form {
 
 pub spec fn Lexicon.stored_form(self, spelling: Spelling) -> Form? { @forms.row(spelling) }
 
+spec fn Lexicon.breaks(self, spelling: Spelling) -> Syllables? { @forms.row(spelling)?.syllables }
+
 // Adds a spelling such as "ma-ta-tu", or corrects the syllable breaks of one that's known.
 pub fn Lexicon.add_spelling(edit self, typed: Str) {
+  claim every known: Spelling {
+    if (old self).breaks(known) is some(was) and @breaks(known) != some(was) {
+      typed.has('-') and spellings.read_spelling(typed) returns sent and sent == known
+    }
+  }
+
   spelling = spellings.read_spelling(typed)
   headword = @forms.get(spelling)?.headword else spelling
   @forms.put(spelling, Form { syllables: spellings.read_syllables(typed), headword })
@@ -78,9 +86,14 @@ pub spec fn Lexicon.differs_only_in(self, before: Lexicon, members: [Spelling]) 
   }
 }
 
+spec fn Lexicon.has_same_breaks(self, before: Lexicon) -> Bool {
+  every spelling: Spelling { @breaks(spelling) == before.breaks(spelling) }
+}
+
 // Joins two words, which take the headword of `into`.
 pub fn Lexicon.group(edit self, spelling: Spelling, into: Spelling) {
   claim if succeeds { @differs_only_in(old self, (old self).variants(spelling)) }
+  claim @has_same_breaks(old self)
 
   @set_headword(@variants(spelling), @form(into).headword)
 }
@@ -88,6 +101,7 @@ pub fn Lexicon.group(edit self, spelling: Spelling, into: Spelling) {
 // Makes a spelling a word of its own.
 pub fn Lexicon.ungroup(edit self, spelling: Spelling) {
   claim if succeeds { @differs_only_in(old self, (old self).variants(spelling)) }
+  claim @has_same_breaks(old self)
 
   others = @variants(spelling).filter(other => other != spelling)
   if @form(spelling).headword == spelling and others.first() is some(successor) {
@@ -99,6 +113,7 @@ pub fn Lexicon.ungroup(edit self, spelling: Spelling) {
 
 fn Lexicon.set_headword(edit self, members: [Spelling], headword: Spelling) {
   claim @differs_only_in(old self, members)
+  claim @has_same_breaks(old self)
 
   for member in members { @forms.put(member, Form { ..@form(member), headword }) }
 }

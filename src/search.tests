@@ -97,6 +97,12 @@ table Piece  | letters: Str {
 }
 
 type Pieces = List<Piece> where 1 <= it.size <= 4
+
+// A spelling is sent with its breaks, with none, or as one syllable.
+type Marking = breaks | unmarked | whole
+type Markings = List<Marking> where it.size <= 2
+data Entry { pieces: Pieces, sent_again: Markings }
+
 data Rule { first: Piece, second: Piece?, cost: lexicon.Cost }
 
 // Groups two of the spellings, or with no `into`, ungroups one. The numbers wrap around the list.
@@ -239,17 +245,29 @@ fn swaps_back_to(parts: [Text], pair: (Text, Text), word: Str) -> Bool {
   false
 }
 
-fn lexicon_and_model(
-  typed: [Pieces],
-  regroupings: [Regrouping],
-  given: [Rule],
-) -> (Lexicon, Model) {
+fn add_to_both(edit words: Lexicon, edit model: Model, parts: [Text], marking: Marking) {
+  spelling = parts.join("")
+  sent: Text = match marking {
+    :breaks => parts.join("-")
+    :unmarked => spelling
+    :whole => "{spelling}-"
+  }
+
+  words.add_spelling(retyped(sent))
+  if sent.has('-') or not model.breaks.has(spelling) {
+    model.breaks[spelling] = if marking is :breaks { copy parts } else { [spelling] }
+  }
+
+  model.headwords[spelling] = spelling
+}
+
+fn lexicon_and_model(typed: [Entry], regroupings: [Regrouping], given: [Rule]) -> (Lexicon, Model) {
   var words = Lexicon(), model = Model {}
-  for pieces in typed {
-    parts = pieces.map(piece => copy piece.letters)
-    words.add_spelling(retyped(parts.join("-")))
-    model.breaks[parts.join("")] = parts
-    model.headwords[parts.join("")] = parts.join("")
+  for entry in typed {
+    parts = entry.pieces.map(piece => copy piece.letters)
+    for marking in [Marking.breaks] + entry.sent_again {
+      add_to_both(edit words, edit model, parts, marking)
+    }
   }
 
   known = model.breaks.keys().map(spelling => spellings.read_spelling(spelling))
@@ -281,12 +299,16 @@ fn listed(matches: [(Int, Text)]) -> Text {
 }
 
 test "a search agrees with the model" (
-  typed: List<Pieces>,
+  typed: List<Entry>,
   regroupings: List<Regrouping>,
   given: [Rule; 3],
   heard: Pieces,
 ) {
   (words, model) = lexicon_and_model(typed, regroupings, given)
+  for spelling, breaks in model.breaks {
+    expect words.form(spellings.read_spelling(spelling)).syllables == breaks
+  }
+
   query = spellings.read_spelling(retyped(heard.map(piece => piece.letters).join("")))
   expected = model.matches(query).filter(((cost, _)) => cost <= 1_000)
   for found in find(words, query, 1_000, 1_000) { model.expect_sound_steps(query, found) }

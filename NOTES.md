@@ -1,7 +1,7 @@
 # Notes
 
 ## Open questions
-None.
+- When older spellings that differ only in their apostrophes are joined, should one that has syllable breaks win over one that has none? For now the first in Unicode order wins, so joining ng'ombe and ngʼo-mbe leaves one syllable.
 
 ## Rules that must always hold
 1. Splitting or merging meanings never loses or duplicates an example.
@@ -18,6 +18,7 @@ None.
 12. A correction changes only the neighborhood and year that it gives, of the example that it names. The id, meaning, spelling, text, speaker, links and consent stay as they were.
 13. Nothing else changes an example's neighborhood or year, and nothing at all changes its spelling, text or speaker.
 14. My own uncommitted links and unlinks never lead me to withdraw or restrict other codes than I was shown.
+15. Syllable breaks change only when I send new ones.
 
 ## Other rules
 - Spellings and neighborhoods are kept in lower case. A spelling is one word of letters, digits and apostrophes, and is never removed.

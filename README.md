@@ -55,7 +55,7 @@ A match's steps are substitutions, at their own costs, then up to two swaps of s
 
 | Researchers may also | Fields | |
 |-|-|-|
-| `add_spelling` | spelling | Hyphens mark the syllables. Send it again to correct them. |
+| `add_spelling` | spelling | Hyphens mark the syllables, and replace a known spelling's breaks. With no hyphen, a known spelling keeps its breaks, and a new one is one syllable. To make a word one syllable, end it with its only hyphen, as in `doo-`. |
 | `set_substitution` | sounds, cost | Lets two sounds stand for each other, at a cost of 1 to 100. If one is `""`, the other may be dropped or added. |
 | `remove_substitution` | sounds | |
 | `add_meaning` | id, spelling, gloss | |

@@ -25,7 +25,7 @@ test "grouping joins whole words, and a word outlives its headword" {
   var saved = state_with(["a", "b", "c", "d"])
   commit(edit saved, [group("a", "b"), group("a", "c")])
   expect headwords(saved) == "cccd"
-  saved.lexicon.add_spelling("a")
+  for typed in ["a", "a-"] { saved.lexicon.add_spelling(typed) }
   expect headwords(saved) == "cccd"
   commit(edit saved, [ungroup("c")])
   expect headwords(saved) == "aacd"

@@ -46,7 +46,7 @@ pub spec fn Lexicon.stored_form(self, spelling: Spelling) -> Form? { @forms.row(
 
 spec fn Lexicon.breaks(self, spelling: Spelling) -> Syllables? { @forms.row(spelling)?.syllables }
 
-// Adds a spelling such as "ma-ta-tu", or corrects the syllable breaks of one that's known.
+// Adds a spelling such as "ma-ta-tu". If it's known, any hyphens replace its syllable breaks.
 pub fn Lexicon.add_spelling(edit self, typed: Str) {
   claim every known: Spelling {
     if (old self).breaks(known) is some(was) and @breaks(known) != some(was) {
@@ -55,6 +55,7 @@ pub fn Lexicon.add_spelling(edit self, typed: Str) {
   }
 
   spelling = spellings.read_spelling(typed)
+  if @forms.has(spelling) and not typed.has('-') { return }
   headword = @forms.get(spelling)?.headword else spelling
   @forms.put(spelling, Form { syllables: spellings.read_syllables(typed), headword })
 }

@@ -44,8 +44,12 @@ pub fn read_spelling(typed: Str) -> Spelling {
     else fail Rejection(:invalid, "a spelling has 1 to {max_spelling_bytes} bytes")
 }
 
-// Reads a spelling with hyphens between its syllables, such as "ma-ta-tu".
+// Reads a spelling with hyphens between its syllables, such as "ma-ta-tu". A word of one syllable
+// may end with one, as in "doo-".
 pub fn read_syllables(typed: Str) -> Syllables {
+  (word, rest) = unicode.trim(typed).cut('-')
+  if rest == "" and word == unicode.trim(word) { return [read_spelling(word)] }
+
   parts = typed.trim().split('-').list().map(part => read_letters(part))
   if parts.any(part => part.is_empty()) or parts.join("") != read_spelling(typed) {
     fail Rejection(:invalid, "a syllable break has to come between two letters")

@@ -15,8 +15,12 @@ test "a spelling is one word of a limited size" {
 
 test "syllables can't be empty, or too many" {
   expect read_syllables("a-b-c-d-e-f-g-h").size == 8
-  typed = each("", "-ma", "ma-", "ma--tu", "ma - tu", "a-b-c-d-e-f-g-h-i")
+  typed = each("", "-", "-ma", "ma--", "ma -", "ma-tu-", "ma--tu", "ma - tu", "a-b-c-d-e-f-g-h-i")
   expect read_syllables(typed) fails Rejection { code: :invalid, .. }
+}
+
+test "a word that ends with its only hyphen is one syllable" {
+  expect read_syllables(each("doo-", " Doo- ", "doo-\u{a0}")) == ["doo"]
 }
 
 test "a spelling that's accepted reads back as itself" (typed: Text) {

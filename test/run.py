@@ -43,6 +43,29 @@ def try_searches(editor, reader):
         assert reply["code"] == "limit", reply
 
 
+def costs(reply):
+    assert reply["reply"] == "matches", reply
+    return [(each["spelling"], each["cost"]) for each in reply["matches"]]
+
+
+def try_searches_that_reach_the_quota(**settings):
+    with server(**settings):
+        editor, reader = Client(TOKEN), Client()
+        syllables = [c + v for c in "hwyn" for v in "aiu"]
+        words = ["-".join(each) for each in itertools.product(syllables, repeat=3)]
+        words += ["wa-na-hi-ya-ko", "wa-na-i-ya-ko"]
+        send_from_many_clients("add_spelling", [{"spelling": w} for w in words], clients=10)
+        for sound in "hwyaiun":
+            editor.do("set_substitution", sounds=[sound, ""], cost=10)
+
+        reply = reader.ask("search", query="wanahiyako")
+        assert costs(reply) == [("wanahiyako", 0), ("wanaiyako", 10)]
+        assert reply.pop("partial") is True
+        assert reader.ask("search", query="wanahiyako", max_cost=40) == reply
+        assert reader.ask("search", query="wanahiyako", limit=2) == reply
+        assert reader.ask("search", query="wanahiyazo")["code"] == "limit"
+
+
 def example_id(number):
     return f"{number:064}"
 
@@ -352,6 +375,8 @@ def main():
         process.terminate()
         assert process.wait(30) == 0
 
+    try_searches_that_reach_the_quota(DATA="quota")
+    try_searches_that_reach_the_quota(DATA="small-quota", STET_MEMORY="64M")
     try_people()
     try_consent_when_full()
     try_person_when_full()

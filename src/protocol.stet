@@ -166,7 +166,7 @@ pub type Reply =
   | error(Rejection)
   | unconfirmed  // Saving failed partway, so the change may or may not have been kept.
   | signed_in(SignedIn)
-  | matches(Matches)
+  | matches(search.Matches)
   | word(Word)
   | meanings(MeaningPage)
   | examples(ExamplePage)
@@ -175,7 +175,6 @@ pub type Reply =
 pub Reply is Json { tag = :member("reply") }
 
 pub data SignedIn { role: Role }
-pub data Matches { matches: List<search.Match> }
 
 // The last page has no cursor.
 pub data MeaningPage { meanings: List<Ranked>, cursor: CursorId? }

@@ -28,12 +28,16 @@ pub Step is Json { tag = :member("step") }
 
 pub data Match { spelling: Spelling, cost: Int, steps: List<Step> }
 
+// `partial` is true if the search stopped early, and is otherwise left out.
+pub data Matches { matches: List<Match>, partial: Bool? = none }
+
 // The first `done` bytes of the query have become `written`.
 data Rewrite { done: Size, written: Text, cost: Int, steps: List<Step> }
 
 type Search {
   query: Spelling,
   max_cost: MaxCost,
+  quota: Size,
   substitutions: List<Substitution>,
   rewrites: Heap<Rewrite> = Heap(),
   matches: Heap<Match> = Heap(),
@@ -43,9 +47,15 @@ type Search {
 }
 
 // Returns the cheapest match for each spelling, in order of cost and then of spelling.
-pub fn find(words: Lexicon, query: Spelling, max_cost: MaxCost, limit: Size) -> List<Match> {
+pub fn find(
+  words: Lexicon,
+  query: Spelling,
+  max_cost: MaxCost,
+  limit: Size,
+  quota: Size = max_rewrites,
+) -> Matches {
   substitutions = words.all_substitutions().filter(rule => query.contains(rule.from))
-  var search = Search { query, max_cost, substitutions }, found = Map<Spelling, Match>()
+  var search = Search { query, max_cost, quota, substitutions }, found = Map<Spelling, Match>()
   search.add_rewrite(words, Rewrite { done: 0, written: "", cost: 0, steps: [] })
   while found.size < limit {
     next = search.next_match(words) else break
@@ -54,7 +64,7 @@ pub fn find(words: Lexicon, query: Spelling, max_cost: MaxCost, limit: Size) -> 
     search.add_variants(words, next)
   }
 
-  found.values()
+  Matches { matches: found.values() }
 }
 
 fn is_cheaper(a: Rewrite, b: Rewrite) -> Bool { a.cost < b.cost }
@@ -96,7 +106,7 @@ fn Search.extend(edit self, words: Lexicon, rewrite: Rewrite) {
 
 fn Search.add_rewrite(edit self, words: Lexicon, take rewrite: Rewrite) {
   @rewrites_tried += 1
-  if @rewrites_tried > max_rewrites {
+  if @rewrites_tried > @quota {
     fail Rejection(:limit, "that search is too broad, so try a lower max_cost")
   }
 

@@ -7,14 +7,16 @@ fn lexicon_of(typed: [Str], rules: [(Str, Str, lexicon.Cost)] = []) -> Lexicon {
   words
 }
 
-// Returns each match's spelling and cost.
+// Returns each match's spelling and cost, for a search that's complete.
 fn costs(words: Lexicon, query: Spelling, max_cost: MaxCost = 100, limit: Size = 20) -> Text {
-  find(words, query, max_cost, limit).map(found => "{found.spelling} {found.cost}").join(", ")
+  answer = find(words, query, max_cost, limit)
+  expect answer.partial is none
+  answer.matches.map(found => "{found.spelling} {found.cost}").join(", ")
 }
 
 test "a match lists its substitutions in order, with the word that each gives" {
   words = lexicon_of(["ma-the-ra"], [("dh", "th", 10), ("r", "l", 15)])
-  [found] = find(words, "madhela", 100, 20) else panic("one match")
+  [found] = find(words, "madhela", 100, 20).matches else panic("one match")
   expect found.cost == 25
   expect found.steps == [
     :substitute(Substituted { from: "dh", to: "th", gives: "mathela", cost: 10 }),
@@ -56,7 +58,7 @@ test "a removed substitution no longer applies in either direction" {
 
 test "a swap is explained after the substitutions, with the syllables in their new order" {
   words = lexicon_of(["fe-gi"], [("g", "k", 10)])
-  [found] = find(words, "kife", 100, 20) else panic("one match")
+  [found] = find(words, "kife", 100, 20).matches else panic("one match")
   expect found.cost == 40
   expect found.steps == [
     :substitute(Substituted { from: "k", to: "g", gives: "gife", cost: 10 }),
@@ -81,7 +83,7 @@ test "a match brings the spellings that are grouped with it" {
   words.group("ma3", "matatu")
   expect costs(words, "tamatu") == "matatu 30, ma3 35"
   expect costs(words, "tamatu", max_cost: 34) == "matatu 30"
-  expect find(words, "ma3", 100, 20)[1].steps
+  expect find(words, "ma3", 100, 20).matches[1].steps
     == [:variant(Variant { headword: "matatu", gives: "matatu", cost: 5 })]
 }
 
@@ -311,7 +313,7 @@ test "a search agrees with the model" (
 
   query = spellings.read_spelling(retyped(heard.map(piece => piece.letters).join("")))
   expected = model.matches(query).filter(((cost, _)) => cost <= 1_000)
-  for found in find(words, query, 1_000, 1_000) { model.expect_sound_steps(query, found) }
+  for found in find(words, query, 1_000, 1_000).matches { model.expect_sound_steps(query, found) }
 
   // A `max_cost` or a `limit` can only go wrong at a match, so this cuts at each of them.
   var cuts: List<MaxCost> = [100, 1_000]
@@ -328,5 +330,36 @@ test "a search agrees with the model" (
 
   for limit in 1..=expected.size {
     expect costs(words, query, 1_000, limit) == listed(expected[..limit])
+  }
+}
+
+type Limit = Int where 1 <= it <= 8
+
+test "wherever its quota runs out, a search gives the first matches and says that it stopped" (
+  typed: List<Entry>,
+  regroupings: List<Regrouping>,
+  given: [Rule; 3],
+  heard: Pieces,
+  limit: Limit,
+) {
+  (words, model) = lexicon_and_model(typed, regroupings, given)
+  query = spellings.read_spelling(heard.map(piece => piece.letters).join(""))
+  complete = find(words, query, 1_000, limit)
+
+  // This is enough to try every rule at each place in the query as it was typed.
+  enough_for_itself = (query.size + 1) * (model.rules.size + 1)
+  var quota: Size = 0, sure_of = 0
+  loop {
+    quota += 1 + quota / 20
+    answer = find(words, query, 1_000, limit, quota) catch e {
+      expect e.code is :limit and sure_of == 0
+      expect quota < enough_for_itself or not model.breaks.has(query)
+      continue
+    }
+
+    if answer == complete { break }
+    expect answer.partial == true and answer.matches.size >= max(sure_of, 1)
+    sure_of = answer.matches.size
+    expect answer.matches == complete.matches.first_items(sure_of)
   }
 }

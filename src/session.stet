@@ -110,8 +110,7 @@ fn Session.run(edit self, request: Request, check_token: fn(Str) -> Member?) -> 
     :sign_in(given) => @sign_in(authenticate(given.token, check_token))
     :search(given) => {
       query = read_spelling(given.query)
-      matches = @see(state => search.find(state.lexicon, query, given.max_cost, given.limit))
-      :matches(protocol.Matches { matches })
+      :matches(@see(state => search.find(state.lexicon, query, given.max_cost, given.limit)))
     }
     :word(given) => :word(@see(state => describe_word(state.lexicon, given.spelling)))
     :meanings(given) => @open_view(:meanings(given), given.limit)

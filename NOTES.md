@@ -19,6 +19,7 @@
 13. Nothing else changes an example's neighborhood or year, and nothing at all changes its spelling, text or speaker.
 14. My own uncommitted links and unlinks never lead me to withdraw or restrict other codes than I was shown.
 15. Syllable breaks change only when I send new ones.
+16. A search never leaves out a match without saying so, within my `max_cost` and `limit`.
 
 ## Other rules
 - Spellings and neighborhoods are kept in lower case. A spelling is one word of letters, digits and apostrophes, and is never removed.
@@ -45,7 +46,7 @@
 - Signing in as someone else rolls back a connection's transaction and closes its cursors. A first sign-in keeps them, and so does signing in again under the same name and role.
 - A cursor keeps the role that opened it, and one that was opened in a transaction keeps those edits even after a rollback. `speaker_examples` gives the meaning that each example had when the cursor was opened.
 - Sizes: a request has up to 1 MiB, a spelling 48 bytes and 8 syllables, a sound 8 bytes, a neighborhood 64 bytes, and a gloss or an example's text 1,000 bytes.
-- Quotas: 1,000 substitutions, 200 edits in a transaction, 8 open cursors on a connection, and 200,000 rewrites in a search. A search that needs more is refused, and never cut short.
+- Quotas: 1,000 substitutions, 200 edits in a transaction, 8 open cursors on a connection, and 200,000 rewrites in a search.
 - A request that runs out of memory gets `unavailable`, or `unconfirmed` if it may have been saved. Its connection keeps its transaction and cursors. But if a full server hasn't room even for the line that it's reading or sending, it resets the connection.
 - All clients' cursors share the server's spare memory. The public's may have half of it, though each connection's first 64 KB (about 1,000 examples) is allowed even beyond that. Without room, a list that needs a cursor gets `unavailable`.
 - There's no quota for each reader, so one can take all of the public's connections, or its memory for long cursors.

@@ -53,6 +53,8 @@ A correction moves no example into or out of a cursor that's already open, and c
 
 A match's steps are substitutions, at their own costs, then up to two swaps of syllables, at 30 each, and then perhaps a move to a grouped variant, at 5.
 
+A search that reaches its quota gives the matches that it's sure of, with `"partial":true`. They're the first matches of the complete answer, with none skipped, and a lower `max_cost` may let it finish. It gets `limit` only if it's sure of none, so a stored spelling always finds itself. A complete reply has no `partial`.
+
 | Researchers may also | Fields | |
 |-|-|-|
 | `add_spelling` | spelling | Hyphens mark the syllables, and replace a known spelling's breaks. With no hyphen, a known spelling keeps its breaks, and a new one is one syllable. To make a word one syllable, end it with its only hyphen, as in `doo-`. |
@@ -170,5 +172,7 @@ Nothing checks how long a reply takes.
 
 ## Size
 All the data is held in memory. With 130,000 spellings and 200,000 examples, an ordinary search took under a millisecond, and ranking everything took half a second. A commit that moved all 200,000 examples held up other writes for 5 s. Withdrawals wait too, and nothing limits how long. Each request in a transaction replays its edits, so commit often, and make a very large merge last. 20 merges of 500 examples took 0.3 s in one transaction, and 200 took 38 s. A merge also needs about 2 KB of spare memory for each example that it moves.
+
+A search that reaches its quota took 0.2 s, and up to 50 MB. Without that much to spare it may get `unavailable`, even for a stored spelling, so try a lower `max_cost` or `limit`.
 
 With 200,000 examples, listing everyone took 0.2 s, and restricting one person's 50,000 took 0.3 s. A withdrawal or a restriction needs memory for each of the person's codes, even in parts. A full 64 MB server managed 2,000 of the longest codes, and answered `unavailable` for 3,000.

@@ -13,7 +13,8 @@ import ./swaps
 const swap_cost = 30
 const variant_cost = 5
 
-// The quota of rewrites that one search may try.
+// The quota of rewrites that one search may try. Finding the query itself can take a quarter of it,
+// to try every substitution at each letter of the longest spelling.
 const max_rewrites = 200_000
 
 pub type MaxCost = Int where 0 <= it <= 1_000
@@ -46,7 +47,8 @@ type Search {
   rewrites_tried: Int = 0,
 }
 
-// Returns the cheapest match for each spelling, in order of cost and then of spelling.
+// Returns the cheapest match for each spelling, in order of cost and then of spelling. They're
+// found in that order, so none is skipped if the quota runs out.
 pub fn find(
   words: Lexicon,
   query: Spelling,
@@ -58,7 +60,12 @@ pub fn find(
   var search = Search { query, max_cost, quota, substitutions }, found = Map<Spelling, Match>()
   search.add_rewrite(words, Rewrite { done: 0, written: "", cost: 0, steps: [] })
   while found.size < limit {
-    next = search.next_match(words) else break
+    cheapest = search.next_match(words) catch too_broad {
+      if found.is_empty() { fail too_broad }
+      return Matches { matches: found.values(), partial: true }
+    }
+
+    next = cheapest else break
     if found.has(next.spelling) { continue }
     found[next.spelling] = next
     search.add_variants(words, next)

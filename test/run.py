@@ -40,7 +40,8 @@ def try_searches(editor, reader):
     assert editor.ask("set_substitution", sounds=["zz", "z"], cost=1)["code"] == "limit"
     with timed("the broadest search"):
         reply = reader.ask("search", query="".join(longest), max_cost=1000, limit=100)
-        assert reply["code"] == "limit", reply
+    assert costs(reply) == [("".join(longest), 0)] and reply["partial"] is True
+    assert reader.ask("search", query="z" * 48, max_cost=1000, limit=100)["code"] == "limit"
 
 
 def costs(reply):

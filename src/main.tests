@@ -382,9 +382,9 @@ test "a sound is the same whichever apostrophe is typed" {
 // - the substitutions ng'/ng at 20, and ngʼ/ng at 3
 const older_store = embed "older_store/"
 
-fn with_older_store(scenario: fn()) {
+fn with_store(files: [(Str, [u8])], scenario: fn()) {
   scenarios.run(main, autostart: false, settings: settings, () => {
-    for (name, contents) in older_store { scenarios.write_file("data/{name}", contents) }
+    for (name, contents) in files { scenarios.write_file("data/{name}", contents) }
     scenario()
   })
 }
@@ -409,7 +409,7 @@ fn expect_one_ngombe() {
 }
 
 test "older data is read by the same rules, and a restart changes nothing" {
-  with_older_store(() => {
+  with_store(older_store, () => {
     for _ in 0..2 {
       start([])
       expect_one_ngombe()
@@ -420,7 +420,7 @@ test "older data is read by the same rules, and a restart changes nothing" {
 }
 
 test "whatever fails as older data is opened, the next start finishes converting it" {
-  with_older_store(() => {
+  with_store(older_store, () => {
     simulate(() => start([]))
     start([])
     expect_one_ngombe()
@@ -971,7 +971,7 @@ test "a link is committed if its codes stay known, or were only recorded after i
 }
 
 test "older data opens with nobody linked, and its codes can be linked" {
-  with_older_store(() => {
+  with_store(older_store, () => {
     start([])
     sign_in("rita")
     expect ranks("rita") == "fool 2/2"
@@ -1492,7 +1492,7 @@ test "a correction that races a withdrawal brings nothing back, and neither plac
 }
 
 test "an example in older data can be corrected" {
-  with_older_store(() => {
+  with_store(older_store, () => {
     start([])
     sign_in("rita")
     expect send("rita", correct("e1", to_2024)) == ok
@@ -1500,5 +1500,70 @@ test "an example in older data can be corrected" {
     start([])
     request = `{"op":"examples","meaning":"fool"}`
     expect places(send("reader", request)) == "e1 lang'ata 2024"
+  })
+}
+
+// ## Blank evidence
+
+const add_fare = `{"op":"add_meaning","id":"fare","spelling":"mbao","gloss":"bus fare"}`
+
+// Puts another string in place of one of a request's.
+fn retold(request: Str, was: Str, now: Str) -> Text {
+  request.replace(json.quote(was), json.quote(now))
+}
+
+test "a blank text or gloss is refused by every request that takes one" {
+  blank = each(" ", "\t\n", "\u{a0}", "\u{1}")
+  with_three_speakers(() => {
+    example = example_request("e3", "coin", "k3")
+    expect refusal("rita", retold(example, "words of e3", blank)) == "invalid"
+    expect refusal("rita", retold(add_fare, "bus fare", blank)) == "invalid"
+    draft("edna", [])
+    expect refusal("edna", retold(split_coin, "a note", blank)) == "invalid"
+    expect refusal("edna", retold(reword_wood, "a plank", blank)) == "invalid"
+
+    expect send("rita", retold(example, "words of e3", " Nipe\nmbao ")) == ok
+    expect send("reader", coin_examples).contains(`"text":" Nipe\nmbao "`)
+  })
+}
+
+test "a new neighborhood can't have a control character, unless that's white space" {
+  with_three_speakers(() => {
+    for request in [example_request("e3", "coin", "k3"), correct("e0", to_kibera)] {
+      for place in ["\u{1}", "Kibera\u{1b}"] {
+        expect refusal("rita", retold(request, "Kibera", place)) == "invalid"
+      }
+
+      expect send("rita", retold(request, "Kibera", "Kibera\tDrive")) == ok
+    }
+
+    expect places(send("reader", coin_examples))
+      == "e0 kibera drive 2020, e1 kibera 2020, e2 kibera 2020, e3 kibera drive 2020"
+  })
+}
+
+// The last program that took blank evidence saved these:
+// - the meanings "coin" and "blank" of mba-o, and the gloss of "blank" is one space
+// - the public examples e0 to e3 of "coin", from Kibera in 2020. But e3's text is one space, and
+//   its neighborhood ends with U+001B.
+const blank_store = embed "blank_store/"
+
+test "blank evidence that's already saved opens as it is, and can be found, moved and corrected" {
+  with_store(blank_store, () => {
+    start([])
+    sign_in("rita")
+    in_kibera = `{"op":"examples","meaning":"coin","filter":{"neighborhood":"Kibera"}}`
+    expect send("reader", retold(in_kibera, "Kibera", "Kibera\u{1b}"))
+      == `{"reply":"examples","examples":[{"id":"e3","spelling":"mbao","text":" ",`
+        + `"neighborhood":"kibera\u001b","year":2020,"consent":"public"}]}`
+    expect send("reader", `{"op":"meanings","min_speakers":0}`).contains(`"gloss":" "`)
+
+    expect send("rita", correct("e3", to_2024)) == ok
+    commit_edits("edna", [`{"op":"merge","meaning":"coin","into":"blank"}`])
+    expect counts(meanings_in("Kibera")) == "blank 3/3"
+    expect send("rita", correct("e3", to_kibera)) == ok
+    expect counts(meanings_in("Kibera")) == "blank 4/4"
+    expect send("rita", withdraw("e3")) == ok
+    expect ranks("rita") == "blank 3/3"
   })
 }

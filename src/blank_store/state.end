@@ -1,0 +1,2 @@
+
+777997513 3556 11 2 2665

@@ -1,6 +1,7 @@
 // These tests run the real main on a simulated network, disk and clock.
 import json
 import runtime
+import sim
 import tasks
 import server/scenarios { checkpoint, power_loss, send_sigterm, set_disk_fault, start, write_bytes }
 import ./protocol
@@ -1539,6 +1540,44 @@ test "a new neighborhood can't have a control character, unless that's white spa
 
     expect places(send("reader", coin_examples))
       == "e0 kibera drive 2020, e1 kibera 2020, e2 kibera 2020, e3 kibera drive 2020"
+  })
+}
+
+// A control character that's white space counts as a space.
+table Ink | samples: Str {
+  visible | "K!~\u{a1}\u{169}"
+  space   | " \t\n\u{b}\u{c}\r\u{85}\u{a0}\u{1680}\u{2000}\u{200a}\u{2028}\u{2029}\u{3000}"
+  control | "\u{0}\u{8}\u{e}\u{1c}\u{1f}\u{7f}\u{84}\u{86}\u{9f}"
+}
+
+type Inks = List<Ink> where it.size <= 4
+
+test "prose needs a visible character, and a neighborhood also can't have a control one" (
+  inks: Inks,
+) {
+  typed = inks.map(ink => "{sim.one_of(ink.samples.char_list())}").join("")
+  is_prose = inks.has(:visible)
+  is_place = is_prose and not inks.has(:control)
+  requests: List<(Text, Bool)> = [
+    (retold(example_request("e3", "wood", "k3"), "words of e3", typed), is_prose),
+    (retold(example_request("e4", "wood", "k3"), "Kibera", typed), is_place),
+    (retold(correct("e0", to_kibera), "Kibera", typed), is_place),
+    (retold(add_fare, "bus fare", typed), is_prose),
+    (begin, true),
+    (retold(split_coin, "a note", typed), is_prose),
+    (retold(reword_wood, "a plank", typed), is_prose),
+    (commit, true),
+  ]
+  with_three_speakers(() => {
+    sign_in("edna")
+    for (request, is_valid) in requests {
+      reply = send("edna", request)
+      expect if is_valid { reply == ok } else { reply.contains(`"code":"invalid"`) }
+    }
+
+    listed = send("reader", `{"op":"meanings","min_speakers":0}`)
+    expect listed.count(`"text":` + json.quote(typed)) == if is_prose { 1 } else { 0 }
+    expect listed.count(`"gloss":` + json.quote(typed)) == if is_prose { 3 } else { 0 }
   })
 }
 

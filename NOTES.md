@@ -26,6 +26,7 @@
 - Where older spellings are joined, the first in Unicode order wins. The word takes the first of its old headwords, as they're now read. A spelling keeps the syllable breaks of the first way that it was saved, and ' comes before ʻ and ʼ.
 - A sound that was substituted isn't substituted again in the same match.
 - Matches of equal cost go by spelling, and meanings with equally many speakers go by id. A meaning's quotes are its first three examples by id.
+- A control character is one of U+0000 to U+001F and U+007F to U+009F. Other invisible characters, such as a zero-width space, don't count as blank.
 - A year has four digits, and a filter includes both of its years.
 - An example's spelling has to be known, but needn't be grouped with its meaning's.
 - There are two levels of consent. Anyone may read a `public` example, and only researchers and editors a `research` one. Spellings and glosses are always public.

@@ -47,6 +47,8 @@ A field in brackets can be left out. A `limit` is 1 to 100, and 20 by default.
 
 In a spelling, a query, a sound or a neighborhood, each of these is read as `'`: ’ (U+2019), ‘ (U+2018), ʼ (U+02BC), ʻ (U+02BB) and \` (U+0060). In a neighborhood, any run of white space is read as one space. Sizes are measured after that. Glosses and examples' texts stay exactly as they were typed.
 
+A new text or gloss is `invalid` if it has nothing but white space and control characters. So is a new neighborhood that has a control character other than white space.
+
 A `filter` has any of `neighborhood`, `from_year`, `to_year` and `consent`. Without signing in, you only see and count `public` examples, and never see speaker codes.
 
 A correction moves no example into or out of a cursor that's already open, and changes none of its counts. Its later pages quote the corrected neighborhood and year, even if those are outside its filter.
@@ -106,6 +108,8 @@ A client who keeps sending after being closed holds their place for up to 2 s mo
 
 ## Older data
 Data from before there were links opens with nobody linked. Back it up first, since the older program can't open it afterward.
+
+Blank texts and glosses that are already saved open as they are, and so do neighborhoods with control characters. A filter still finds such a neighborhood, so that you can correct it.
 
 Data that was saved when those apostrophes and spaces were kept apart is read by the same rules. Spellings that now coincide become one, and their words are joined, with all of their meanings and examples. Substitutions that coincide keep the lowest cost, and one whose two sounds become the same is dropped.
 

@@ -4,7 +4,7 @@
 // saved state, and a commit replays them on the real one. As it keeps no examples of its own, it
 // can't lose one that was added meanwhile, or bring back one that was withdrawn.
 import ./corpus { Corpus, keeps_meaning }
-import ./examples { ExampleId, MeaningId, Prose, Speaker }
+import ./examples { ExampleId, MeaningId, NewProse, Speaker }
 import ./people { People, Person }
 import ./rejection { Rejection }
 import ./spellings { read_spelling, Spelling }
@@ -24,10 +24,10 @@ pub type Edit =
 
 pub data Group { spelling: Text, into: Text }
 pub data Ungroup { spelling: Text }
-pub data Split { meaning: MeaningId, into: MeaningId, gloss: Prose, examples: List<ExampleId> }
+pub data Split { meaning: MeaningId, into: MeaningId, gloss: NewProse, examples: List<ExampleId> }
 pub data Merge { meaning: MeaningId, into: MeaningId }
 pub data Reassign { meaning: MeaningId, into: MeaningId, examples: List<ExampleId> }
-pub data Reword { meaning: MeaningId, gloss: Prose }
+pub data Reword { meaning: MeaningId, gloss: NewProse }
 pub data Link { speakers: (Speaker, Speaker) }
 pub data Unlink { speaker: Speaker }
 

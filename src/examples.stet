@@ -21,6 +21,13 @@ pub type Prose = Text where 1 <= it.size <= 1_000
 pub type Neighborhood = Text where 1 <= it.size <= 64
 pub type Year = Int where 1000 <= it <= 9999
 
+// A text or a gloss in a request. One that's already saved may be blank.
+pub type NewProse = Prose
+  where it.char_list().any(c => not c.is_space() and not is_control(c)),
+    "can't be only white space and control characters"
+
+fn is_control(c: Char) -> Bool { unicode.category(c) is :control }
+
 // Who the speaker lets read an example: anyone, or only researchers and editors.
 pub type Consent = public | research
 
@@ -77,6 +84,16 @@ fn plain_place(text: Str) -> Text {
   plain
 }
 
+pub fn read_new_neighborhood(typed: Str) -> Neighborhood {
+  place = read_neighborhood(typed)  // This turns tabs and line breaks into spaces.
+  if place.has_controls() {
+    fail Rejection(:invalid, "a neighborhood can't have a control character")
+  }
+
+  place
+}
+
+// This allows control characters, so that a filter can find any that are already saved.
 pub fn read_neighborhood(typed: Str) -> Neighborhood {
   Neighborhood.of(plain_place(unicode.name_key(typed)))
     else fail Rejection(:invalid, "a neighborhood has 1 to 64 bytes")

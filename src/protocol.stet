@@ -5,7 +5,7 @@ import ./corpus { Corpus, Meaning }
 import ./editing
 import ./evidence { Quote, Scope }
 import ./examples {
-  Consent, Correction, Example, ExampleId, MeaningId, Prose, Speaker, Usage, Year,
+  Consent, Correction, Example, ExampleId, MeaningId, NewProse, Speaker, Usage, Year,
 }
 import ./lexicon
 import ./lookups { Counted }
@@ -113,7 +113,7 @@ pub fn Filter.scope_for(self, role: Role) -> Scope {
 
 pub data SetSubstitution { sounds: (Text, Text), cost: lexicon.Cost }
 pub data RemoveSubstitution { sounds: (Text, Text) }
-pub data AddMeaning { id: MeaningId, spelling: Text, gloss: Prose }
+pub data AddMeaning { id: MeaningId, spelling: Text, gloss: NewProse }
 
 pub fn AddMeaning.to_meaning(self) -> Meaning {
   Meaning { spelling: read_spelling(@spelling), gloss: @gloss }
@@ -123,7 +123,7 @@ pub data AddExample {
   id: ExampleId,
   meaning: MeaningId,
   spelling: Text,
-  text: Prose,
+  text: NewProse,
   speaker: Speaker,
   neighborhood: Text,
   year: Year,
@@ -135,7 +135,7 @@ pub fn AddExample.to_example(self) -> Example {
     spelling: read_spelling(@spelling),
     text: @text,
     speaker: @speaker,
-    neighborhood: examples.read_neighborhood(@neighborhood),
+    neighborhood: examples.read_new_neighborhood(@neighborhood),
     year: @year,
   }
 
@@ -152,7 +152,7 @@ pub fn CorrectExample.to_correction(self) -> Correction {
   }
 
   Correction {
-    neighborhood: @neighborhood.map(typed => examples.read_neighborhood(typed)),
+    neighborhood: @neighborhood.map(typed => examples.read_new_neighborhood(typed)),
     year: @year,
   }
 }

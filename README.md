@@ -134,6 +134,9 @@ The proofs are mostly about the code that changes the data and builds the pages.
 - No request but `correct_example` changes an example's neighborhood or year.
 - A correction doesn't change which examples an open cursor shows and counts. Correcting a research example changes none of the public's lists.
 
+**Syllables**
+- Adding a spelling changes no known spelling's breaks, unless it's that spelling with a hyphen. Grouping and ungrouping change none. That hyphens give the right breaks is only tested.
+
 **Counts and pages**
 - A list has each of a meaning's examples once, if it passed the filter and you could read it when the list was opened.
 - A person counts once toward a meaning, by the links that there were when the list was opened. Only their examples that still exist, and that you may still read, are counted.
@@ -165,12 +168,14 @@ The proofs are mostly about the code that changes the data and builds the pages.
 
 ## What's only tested
 - Search by substitutions, swaps and grouped variants, with every `max_cost` and `limit` that cuts its matches, against a slow model that also follows each explanation step by step.
+- That a search which reaches its quota gives the first matches and says so, and that a stored spelling finds itself.
+- Which texts, glosses and neighborhoods are refused, and that blank ones in saved files still open.
 - Each reply to a reader, a researcher and two rival editors, against a plain model of random histories. They have filters, every kind of cursor, codes from older data, corrections, changes of consent, overlapping transactions with every kind of edit, and colleagues who trade connections. This is what checks that nobody else sees an edit before its commit.
 - That apostrophes and spaces are read alike. Both of those models' words, sounds and places are typed in random ways.
 - Opening older data: files that the older program wrote, and random data against a model, with crashes and disk faults as it's converted.
 - That the public is sent the same bytes, refusals included, by two stores that differ in their research examples, speaker codes, links and open transactions.
 - On a simulated machine: tokens, clients that act at once, what's logged, erasure from the files, that commits, corrections and changes of consent survive crashes, disk faults and retries, even for a withdrawal or a restriction that's saved in parts, and that a change of consent is saved when memory or the disk has no room for new data.
-- On the built server (test/run.py): the largest requests, 50 clients at once, a person with 2,000 codes, thousands of corrections under an open cursor, changes of consent when memory is full, requests that run out of memory, and that staff are served while the public holds all the connections and cursors that it can.
+- On the built server (test/): the largest requests, 50 clients at once, a person with 2,000 codes, thousands of corrections under an open cursor, changes of consent when memory is full, requests that run out of memory, and that staff are served while the public holds all the connections and cursors that it can, or strangers never stop sending.
 
 Nothing checks how long a reply takes.
 

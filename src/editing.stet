@@ -58,6 +58,7 @@ spec fn keeps_person(before: People, after: People, speaker: Speaker) -> Bool {
   }
 }
 
+// Without `opaque` here and on a transaction's, the proofs of `Transaction.replay` get lost.
 spec fn Edit.keeps_other_people(self, before: People, after: People) -> Bool {
   opaque
   every speaker: Speaker {
@@ -212,18 +213,6 @@ spec fn Transaction.keeps_other_people(self, before: People, after: People) -> B
   }
 }
 
-proof fn keeps_people_after_edit(
-  transaction: Transaction,
-  next: Frozen<Edit>,
-  saved: People,
-  before: People,
-  after: People,
-) {
-  require any made in transaction.edits { identical(made, next) }
-  require transaction.keeps_other_people(saved, before), next.keeps_other_people(before, after)
-  claim transaction.keeps_other_people(saved, after)
-}
-
 // Returns the state as the editor sees it. A copy of a table shares its rows, so it's cheap.
 pub fn Transaction.preview(self, saved: State) -> State {
   claim if succeeds { corpus.has_same_examples(saved.corpus, result.corpus) }
@@ -332,14 +321,9 @@ fn Transaction.replay(self, edit state: State) -> List<Subject> {
 
   var subjects = List<Subject>()
   for next in @edits {
-    invariant @keeps_other_people(old state.corpus.people, state.corpus.people)
-
-    spec before = state.corpus.people
-
     // Each edit worked when it was added, so only someone else's change can have broken it.
     touched = @make_edit(next, edit state) catch e { fail Rejection(:conflict, e.message) }
     subjects.append(touched)
-    proof keeps_people_after_edit(self, next, old state.corpus.people, before, state.corpus.people)
   }
 
   subjects

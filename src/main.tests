@@ -1261,7 +1261,7 @@ test "a person's change of consent that stops partway is finished by the same re
   })
 }
 
-test "a change of consent stops if a rival links its person partway to a code in the sender's draft" {
+test "a change of consent stops if its person is linked partway to a code in the sender's draft" {
   request = naming(each("withdraw_speaker", "restrict_speaker"), "a")
   with_talkative_pair(() => {
     draft("edna", [naming("unlink", "k1")])

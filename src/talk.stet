@@ -37,17 +37,27 @@ pub fn handle_connection(edit connection: listener.Connection, staff: Staff) {
 
     // The client may be speaking another protocol, so its later lines mustn't run as requests.
     if not line.trim().starts_with("\{") {
-      return connection.send(error_line(:invalid, "a request is a JSON object on one line"))
+      return send_last(
+        edit connection,
+        error_line(:invalid, "a request is a JSON object on one line"),
+      )
     }
 
     reply = answer(edit client, seat, line, staff, connection.socket)
-    if not client.is_public() { seat = none }
+    if reply is :error(Rejection { code: :bad_token, .. }) {
+      return send_last(edit connection, reply.line())
+    }
 
     // A sign-in can fail for lack of memory, and that mustn't earn another wait as a newcomer.
-    if seat is none and client.is_public() { seat = take_seat() }
+    if not client.is_public() { seat = none } else if seat is none { seat = take_seat() }
     connection.send(reply.line())
-    if reply is :error(Rejection { code: :bad_token, .. }) { return }
   }
+}
+
+// A client who is slow to read this still has their connection, so they keep their seat meanwhile.
+fn send_last(edit connection: listener.Connection, line: Str) {
+  connection.send(line)
+  connection.flush()
 }
 
 // An eighth of the connections are kept for staff.

@@ -48,6 +48,7 @@ def try_withdrawal_in_a_crowd():
             crowd.append(reader)
         assert len(crowd) == 28
         assert json.loads(Client().file.read())["code"] == "unavailable"  # It has sent nothing.
+        assert Client().ask("sign_in", token="a-guess")["code"] == "bad_token"
         crowd[0].ask("sign_in", token=TOKEN)
         assert is_served(Client())
 

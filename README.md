@@ -102,7 +102,7 @@ The counts are of their examples that pass the filter, and the public ones among
 `withdraw_speaker` and `restrict_speaker` go by committed links only. So they get `transaction` while your own open transaction has a `link` or an `unlink` of any of that person's committed codes, even if it has a conflict. Commit or roll back, and send the request again. Nobody else's transaction stops one.
 
 ## Connections
-An eighth of the connections are kept for staff. The rest are the public's share, and every connection that hasn't signed in counts toward it. While the public has more than its share, a new connection has 2 s to send a whole `sign_in` line. Otherwise it gets `unavailable`, and is closed. That's checked every 2 s until its first line has ended. If that line is anything else, it's served unless readers already fill the share, and a reader who has been served keeps their place.
+An eighth of the connections are kept for staff. The rest are the public's share, and every connection that hasn't signed in counts toward it. While the public has more than its share, a connection has 2 s to finish its first line, or it gets `unavailable` and is closed. One that came while there was room is checked again every 2 s. Once readers fill the share, that line also has to be a `sign_in`. A reader who has been served keeps their place.
 
 A client who keeps sending after being closed holds their place for up to 2 s more. Strangers who reconnect at once get those seconds each time, so they can still keep staff from connecting for as long as they go on. Four are enough on a 64 MB server. They can't disconnect staff who have signed in, so stay signed in, or have the proxy limit how often an address may connect.
 

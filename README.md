@@ -49,7 +49,7 @@ In a spelling, a query, a sound or a neighborhood, each of these is read as `'`:
 
 A new text or gloss is `invalid` if it has nothing but white space and control characters. So is a new neighborhood that has a control character other than white space.
 
-A `filter` has any of `neighborhood`, `from_year`, `to_year` and `consent`. Without signing in, you only see and count `public` examples, and never see speaker codes.
+A `filter` has any of `neighborhood`, `from_year`, `to_year` and `consent`, and includes both of its years. Without signing in, you only see and count `public` examples, and never see speaker codes. Spellings and glosses are always public.
 
 A correction moves no example into or out of a cursor that's already open, and changes none of its counts. Its later pages quote the corrected neighborhood and year, even if those are outside its filter.
 
@@ -86,7 +86,27 @@ Ids and speaker codes are 1 to 64 of `a-z`, `0-9`, `.`, `_` and `-`. A public ex
 | `link` | speakers | Takes a pair of different codes, and joins the two people with all of their codes. |
 | `unlink` | speaker | Makes that code a person of its own. The other codes stay linked. |
 
-A write is answered once it's on disk. A refusal is `{"reply":"error","code":…,"message":…}`, and changes nothing (src/rejection.stet lists the codes). After `{"reply":"unconfirmed"}`, or no reply, a write may or may not have been saved, and sending it again can't add anything twice.
+A change of consent is saved at once even inside a transaction, and a rollback doesn't undo it.
+
+## Errors
+A write is answered once it's on disk. After `{"reply":"unconfirmed"}`, or no reply, it may or may not have been saved, and sending it again can't add anything twice.
+
+A refusal is `{"reply":"error","code":…,"message":…}`, and changes nothing.
+
+| Code | What it means |
+|-|-|
+| `invalid` | The request is malformed, or a value is out of range. |
+| `bad_token` | The token isn't known. The server then closes the connection. |
+| `forbidden` | Your role doesn't allow the request. |
+| `missing` | The request names a spelling, substitution, meaning, example, speaker code or cursor that doesn't exist. |
+| `exists` | The id is already in use. |
+| `withdrawn` | The example was withdrawn, which is final. |
+| `transaction` | You sent an edit, `commit` or `rollback` outside a transaction, or `begin` or fieldwork inside one. Or you sent `withdraw_speaker` or `restrict_speaker` while you have an uncommitted `link` or `unlink` of that person. |
+| `conflict` | Since your transaction began, another editor has committed an edit of the same thing, a code that you linked or unlinked was forgotten, or some other change has made one of your edits impossible. |
+| `limit` | The request would go over one of the server's quotas, which NOTES.md lists. |
+| `unavailable` | The server is full or busy, has no room for the request, or couldn't save it. |
+
+If a `conflict` is only about the edit that you just sent, that edit is refused, and the transaction goes on. If it's about an edit that you had already made, your further edits, your commit and any new read all get `conflict` until you roll back. Open cursors and changes of consent still work.
 
 ## People
 Field teams give out their own codes, so one person can have several. A new code is a person of its own until an editor links it. Every count of speakers counts people, and each example keeps the code that it was recorded under. A cursor goes by the links that it saw when it was opened.

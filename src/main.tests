@@ -5,44 +5,9 @@ import sim
 import tasks
 import server/scenarios { checkpoint, power_loss, send_sigterm, set_disk_fault, start, write_bytes }
 import ./protocol
+import ./scenes/server { ok, refusal, send, sign_in, sign_in_on, with_server, with_store }
 
 with scenarios
-
-const ok = `{"reply":"ok"}`
-
-const settings: List<Str> = [
-  "--listen",
-  "127.0.0.1:8090",
-  "RESEARCHERS=rita:the-token-of-rita",
-  "EDITORS=edna:the-token-of-edna,eric:the-token-of-eric,esi:the-token-of-esi",
-]
-
-// Rita the researcher is signed in when the scenario begins.
-fn with_server(scenario: fn()) {
-  scenarios.run(main, settings: settings, () => {
-    sign_in("rita")
-    scenario()
-  })
-}
-
-// Signs in on the connection that has this person's name.
-fn sign_in(name: Str) { sign_in_on(name, name) }
-
-fn sign_in_on(connection: Str, name: Str) {
-  request = json.object().put("op", "sign_in").put("token", "the-token-of-{name}").finish()
-  expect send(connection, request).starts_with(`{"reply":"signed_in"`)
-}
-
-// Sends a request on the named connection, which stays open. Returns the reply, which is empty if
-// there wasn't one.
-fn send(connection: Str, request: Str) -> Text {
-  write_bytes(connection, "{request}\n", 10s).bytes().utf8_lossy().trim_end()
-}
-
-// Sends a request that should be refused, and returns the error's code.
-fn refusal(connection: Str, request: Str) -> Text {
-  json.parse(send(connection, request)).at("code").text()
-}
 
 fn example_request(id: Str, meaning: Str, speaker: Str, consent: Str = "public") -> Text {
   json.object()
@@ -94,43 +59,6 @@ test "a write that can't be saved isn't visible" {
   })
 }
 
-test "a mistake in a request leaves the connection open" {
-  with_server(() => {
-    for request in [`{"op":"sing"}`, `{"op":"word"}`, `{"op":"word","spelling":"a","b":1}`, `{"`] {
-      expect refusal("reader", request) == "invalid"
-    }
-  })
-}
-
-test "a line of another protocol closes the connection, and the lines after it aren't run" {
-  with_server(() => {
-    reply = write_bytes("stranger", "HELO\n" + `{"op":"word","spelling":"doo"}` + "\n", 1s)
-    expect json.parse(reply.bytes()).at("code").text() == "invalid"
-    expect reply.is_closed()
-  })
-}
-
-test "while there's room, a first line may begin late, and has 30 s to arrive" {
-  with_server(() => {
-    for name in ["slow", "stalled"] { expect not write_bytes(name, "", 1m).is_closed() }
-    expect not write_bytes("slow", `{"op":"word",`, 29s).is_closed()
-    expect refusal("slow", `"spelling":"doo"}`) == "missing"
-
-    reply = write_bytes("stalled", `{"op":"word",`, 31s)
-    expect reply.is_closed() and reply.bytes().is_empty()
-  })
-}
-
-test "a shutdown doesn't wait for an idle client" {
-  with_server(() => {
-    expect refusal("reader", `{"op":"word","spelling":"doo"}`) == "missing"
-    since = checkpoint()
-    send_sigterm()
-    expect since.exit_codes() == [0]
-    expect checkpoint().at - since.at < 1000
-  })
-}
-
 // ## Roles
 
 test "a reader can't write until they sign in" {
@@ -175,14 +103,6 @@ test "a token that's in both lists makes an editor" {
     start(["RESEARCHERS=rita:the-token-of-edna"])
     expect send("guest", `{"op":"sign_in","token":"the-token-of-edna"}`)
       == `{"reply":"signed_in","role":"editor"}`
-  })
-}
-
-test "a wrong token closes the connection" {
-  with_server(() => {
-    reply = write_bytes("guest", `{"op":"sign_in","token":"a-guess"}` + "\n", 1s)
-    expect json.parse(reply.bytes()).at("code").text() == "bad_token"
-    expect reply.is_closed()
   })
 }
 
@@ -382,13 +302,6 @@ test "a sound is the same whichever apostrophe is typed" {
 //   from South B with a space and a no-break space, and e3 was withdrawn
 // - the substitutions ng'/ng at 20, and ngʼ/ng at 3
 const older_store = embed "older_store/"
-
-fn with_store(files: [(Str, [u8])], scenario: fn()) {
-  scenarios.run(main, autostart: false, settings: settings, () => {
-    for (name, contents) in files { scenarios.write_file("data/{name}", contents) }
-    scenario()
-  })
-}
 
 fn expect_one_ngombe() {
   sign_in("rita")

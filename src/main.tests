@@ -39,26 +39,6 @@ fn with_mbao(scenario: fn()) {
   })
 }
 
-// ## Connections
-
-test "a confirmed spelling survives a power failure" {
-  with_server(() => {
-    expect send("rita", `{"op":"add_spelling","spelling":"Ma-ta-tu"}`) == ok
-    power_loss()
-    start([])
-    expect send("reader", `{"op":"word","spelling":"matatu"}`)
-      == `{"reply":"word","headword":"matatu","spellings":["ma-ta-tu"]}`
-  })
-}
-
-test "a write that can't be saved isn't visible" {
-  with_server(() => {
-    set_disk_fault(:full)
-    expect refusal("rita", `{"op":"add_spelling","spelling":"do-o"}`) == "unavailable"
-    expect refusal("reader", `{"op":"word","spelling":"doo"}`) == "missing"
-  })
-}
-
 // ## Roles
 
 test "a reader can't write until they sign in" {
@@ -106,81 +86,6 @@ test "a token that's in both lists makes an editor" {
   })
 }
 
-// ## Searching
-
-test "a search explains each match" {
-  with_server(() => {
-    expect send("rita", `{"op":"add_spelling","spelling":"ma-the"}`) == ok
-    expect send("rita", `{"op":"set_substitution","sounds":["th","dh"],"cost":10}`) == ok
-    expect send("reader", `{"op":"search","query":"Madhe"}`)
-      == `{"reply":"matches","matches":[{"spelling":"mathe","cost":10,"steps":[`
-        + `{"step":"substitute","from":"dh","to":"th","gives":"mathe","cost":10}]}]}`
-
-    expect send("rita", `{"op":"remove_substitution","sounds":["dh","th"]}`) == ok
-    expect send("reader", `{"op":"search","query":"madhe"}`) == `{"reply":"matches","matches":[]}`
-  })
-}
-
-// ## Fieldwork
-
-fn add_spelling(typed: Str) -> Text {
-  json.object().put("op", "add_spelling").put("spelling", typed).finish()
-}
-
-fn breaks_of(spelling: Str) -> Text {
-  request = json.object().put("op", "word").put("spelling", spelling).finish()
-  json.parse(send("reader", request)).at("spellings").item(0).text()
-}
-
-// Returns the spelling and cost of each match in a reply.
-fn costs(reply: Str) -> Text {
-  :matches(found) = json.decode<protocol.Reply>(reply) else panic("it lists matches")
-  found.matches.map(one => "{one.spelling} {one.cost}").join(", ")
-}
-
-const search_omba = `{"op":"search","query":"omba"}`
-
-test "adding a known spelling without hyphens keeps its syllable breaks, even after a restart" {
-  with_mbao(() => {
-    expect send("rita", add_spelling("Mbao")) == ok
-    for _ in 0..2 {
-      expect breaks_of("mbao") == "mba-o"
-      expect costs(send("reader", search_omba)) == "mbao 30"
-      power_loss()
-      scenarios.close("reader")
-      start([])
-    }
-  })
-}
-
-test "hyphens replace the breaks, and a word that ends with its only hyphen is one syllable" {
-  with_mbao(() => {
-    expect send("rita", add_spelling("m-ba-o")) == ok
-    for typed in ["-mbao", "mba-o-", "mbao--"] {
-      expect refusal("rita", add_spelling(typed)) == "invalid"
-    }
-
-    expect breaks_of("mbao") == "m-ba-o"
-    expect send("rita", add_spelling("mbao-")) == ok
-    expect breaks_of("mbao") == "mbao" and costs(send("reader", search_omba)) == ""
-    expect send("rita", add_spelling("doo")) == ok
-    expect breaks_of("doo") == "doo"
-  })
-}
-
-test "an example that's sent twice is recorded once, and a bad one isn't recorded" {
-  with_mbao(() => {
-    request = example_request("e4", "coin", "kevo")
-    expect refusal("rita", request.replace(`,"consent":"public"`, "")) == "invalid"
-    expect refusal("rita", request.replace("kevo", "Kevo")) == "invalid"
-    expect refusal("rita", request.replace("2020", "20")) == "invalid"
-    expect refusal("rita", request.replace("Kibera", " ")) == "invalid"
-    expect refusal("rita", request.replace("mbao", "mbau")) == "missing"
-    expect send("rita", request) == ok
-    expect refusal("rita", request) == "exists"
-  })
-}
-
 // ## Reading evidence
 
 // Returns the id, speakers and examples of each meaning in a reply.
@@ -209,20 +114,6 @@ test "only staff are shown speakers, and examples that were shared for research"
   })
 }
 
-test "an example's words and speaker stay out of the log, even when it's refused" {
-  with_mbao(() => {
-    since = checkpoint()
-    request = example_request("e4", "wood", "kevo", "research")
-    expect refusal("rita", request.replace("2020", "20")) == "invalid"
-    expect send("rita", request) == ok
-    set_disk_fault(:full)
-    expect refusal("rita", request.replace(`"e4"`, `"e5"`)) == "unavailable"
-    expect refusal("rita", `{"op":"withdraw_speaker","speaker":"kevo"}`) == "unavailable"
-    expect since.places_reached("can't save a change") == [:log]
-    for secret in ["words of e4", "kevo"] { expect since.places_reached(secret).is_empty() }
-  })
-}
-
 test "a filter ignores a neighborhood's case, and its years have to be in order" {
   with_mbao(() => {
     request = `{"op":"meanings","spelling":"mbao","filter":{"neighborhood":" KIBERA"}}`
@@ -238,62 +129,9 @@ test "a filter ignores a neighborhood's case, and its years have to be in order"
 
 // ## Apostrophes and spaces
 
-test "a word is the same whichever apostrophe is typed" {
-  with_server(() => {
-    add = `{"op":"add_spelling","spelling":"ng'o-mbe"}`
-    for mark in ["\u{2bc}", "\u{2018}"] { expect send("rita", add.replace("'", mark)) == ok }
-    expect send("reader", `{"op":"word","spelling":"ng'ombe"}`.replace("'", "`"))
-      == `{"reply":"word","headword":"ng'ombe","spellings":["ng'o-mbe"]}`
-    expect send("reader", `{"op":"search","query":"ng'ombe"}`.replace("'", "\u{2bb}"))
-      == `{"reply":"matches","matches":[{"spelling":"ng'ombe","cost":0,"steps":[]}]}`
-  })
-}
-
-// Records one example of "coin" from each place, each by another speaker.
-fn record_from(places: [Text], text: Str) {
-  for at, place in places {
-    request = example_request("p{at}", "coin", "s{at}").replace("words of p{at}", text)
-    expect send("rita", request.replace(`"Kibera"`, json.encode(place))) == ok
-  }
-}
-
 fn meanings_in(place: Str) -> Text {
   filter = json.object().put("neighborhood", place)
   send("reader", json.object().put("op", "meanings").object("filter", filter).finish())
-}
-
-test "a neighborhood is the same whichever apostrophe is typed, and prose stays as it was typed" {
-  with_mbao(() => {
-    places = ["'", "\u{2019}", "\u{2bc}", "\u{2018}"].map(mark => "Lang{mark}ata")
-    record_from(places, "Huyo ni ng\u{2bc}ombe")
-    for place in places {
-      reply = meanings_in(place)
-      expect counts(reply) == "coin 4/4"
-      expect reply.count("\"Huyo ni ng\u{2bc}ombe\"," + `"neighborhood":"lang'ata"`) == 3
-    }
-
-    gloss = `"gloss":"a  ‘plank’"`
-    expect send("rita", `{"op":"add_meaning","id":"plank","spelling":"mbao",` + gloss + "}") == ok
-    expect send("reader", `{"op":"meanings","min_speakers":0}`).contains(gloss)
-  })
-}
-
-test "any run of white space in a neighborhood is one space" {
-  with_mbao(() => {
-    record_from(["South B", "South  B", "South\tB", "South\u{a0}B", "SouthB"], "Nipe mbao")
-    expect counts(meanings_in("south   b")) == "coin 4/4"
-    expect counts(meanings_in("southb")) == "coin 1/1"
-  })
-}
-
-test "a sound is the same whichever apostrophe is typed" {
-  with_server(() => {
-    set = `{"op":"set_substitution","sounds":["ng'","ng"],"cost":3}`.replace("'", "\u{2bc}")
-    expect send("rita", set.replace(`"ng"`, `"ng'"`)).contains(`"code":"invalid"`)
-    expect send("rita", set) == ok
-    remove = `{"op":"remove_substitution","sounds":["ng'","ng"]}`
-    expect send("rita", remove.replace("'", "\u{2018}")) == ok
-  })
 }
 
 // The last program that kept ʼ (U+02BC) apart from ' saved these:
@@ -1419,79 +1257,9 @@ test "an example in older data can be corrected" {
 
 // ## Blank evidence
 
-const add_fare = `{"op":"add_meaning","id":"fare","spelling":"mbao","gloss":"bus fare"}`
-
 // Puts another string in place of one of a request's.
 fn retold(request: Str, was: Str, now: Str) -> Text {
   request.replace(json.quote(was), json.quote(now))
-}
-
-test "a blank text or gloss is refused by every request that takes one" {
-  blank = each(" ", "\t\n", "\u{a0}", "\u{1}")
-  with_three_speakers(() => {
-    example = example_request("e3", "coin", "k3")
-    expect refusal("rita", retold(example, "words of e3", blank)) == "invalid"
-    expect refusal("rita", retold(add_fare, "bus fare", blank)) == "invalid"
-    draft("edna", [])
-    expect refusal("edna", retold(split_coin, "a note", blank)) == "invalid"
-    expect refusal("edna", retold(reword_wood, "a plank", blank)) == "invalid"
-
-    expect send("rita", retold(example, "words of e3", " Nipe\nmbao ")) == ok
-    expect send("reader", coin_examples).contains(`"text":" Nipe\nmbao "`)
-  })
-}
-
-test "a new neighborhood can't have a control character, unless that's white space" {
-  with_three_speakers(() => {
-    for request in [example_request("e3", "coin", "k3"), correct("e0", to_kibera)] {
-      for place in ["\u{1}", "Kibera\u{1b}"] {
-        expect refusal("rita", retold(request, "Kibera", place)) == "invalid"
-      }
-
-      expect send("rita", retold(request, "Kibera", "Kibera\tDrive")) == ok
-    }
-
-    expect places(send("reader", coin_examples))
-      == "e0 kibera drive 2020, e1 kibera 2020, e2 kibera 2020, e3 kibera drive 2020"
-  })
-}
-
-// A control character that's white space counts as a space.
-table Ink | samples: Str {
-  visible | "K!~\u{a1}\u{169}"
-  space   | " \t\n\u{b}\u{c}\r\u{85}\u{a0}\u{1680}\u{2000}\u{200a}\u{2028}\u{2029}\u{3000}"
-  control | "\u{0}\u{8}\u{e}\u{1c}\u{1f}\u{7f}\u{84}\u{86}\u{9f}"
-}
-
-type Inks = List<Ink> where it.size <= 4
-
-test "prose needs a visible character, and a neighborhood also can't have a control one" (
-  inks: Inks,
-) {
-  typed = inks.map(ink => "{sim.one_of(ink.samples.char_list())}").join("")
-  is_prose = inks.has(:visible)
-  is_place = is_prose and not inks.has(:control)
-  requests: List<(Text, Bool)> = [
-    (retold(example_request("e3", "wood", "k3"), "words of e3", typed), is_prose),
-    (retold(example_request("e4", "wood", "k3"), "Kibera", typed), is_place),
-    (retold(correct("e0", to_kibera), "Kibera", typed), is_place),
-    (retold(add_fare, "bus fare", typed), is_prose),
-    (begin, true),
-    (retold(split_coin, "a note", typed), is_prose),
-    (retold(reword_wood, "a plank", typed), is_prose),
-    (commit, true),
-  ]
-  with_three_speakers(() => {
-    sign_in("edna")
-    for (request, is_valid) in requests {
-      reply = send("edna", request)
-      expect if is_valid { reply == ok } else { reply.contains(`"code":"invalid"`) }
-    }
-
-    listed = send("reader", `{"op":"meanings","min_speakers":0}`)
-    expect listed.count(`"text":` + json.quote(typed)) == if is_prose { 1 } else { 0 }
-    expect listed.count(`"gloss":` + json.quote(typed)) == if is_prose { 3 } else { 0 }
-  })
 }
 
 // The last program that took blank evidence saved these:

@@ -39,53 +39,6 @@ fn with_mbao(scenario: fn()) {
   })
 }
 
-// ## Roles
-
-test "a reader can't write until they sign in" {
-  with_server(() => {
-    expect refusal("guest", `{"op":"add_spelling","spelling":"do-o"}`) == "forbidden"
-    expect send("guest", `{"op":"sign_in","token":"the-token-of-edna"}`)
-      == `{"reply":"signed_in","role":"editor"}`
-    expect send("guest", `{"op":"add_spelling","spelling":"do-o"}`) == ok
-  })
-}
-
-test "every write needs its role" {
-  with_mbao(() => {
-    fieldwork: List<Text> = [
-      `{"op":"set_substitution","sounds":["r","l"],"cost":1}`,
-      `{"op":"remove_substitution","sounds":["r","l"]}`,
-      `{"op":"add_meaning","id":"fare","spelling":"mbao","gloss":"fare"}`,
-      example_request("e4", "coin", "kevo"),
-    ]
-    edits = [
-      begin,
-      commit,
-      rollback,
-      split_coin,
-      merge_wood,
-      reassign_e2,
-      reword_wood,
-      `{"op":"group","spelling":"mbao","into":"mbao"}`,
-      `{"op":"ungroup","spelling":"mbao"}`,
-      `{"op":"link","speakers":["otis","shiku"]}`,
-      `{"op":"unlink","speaker":"otis"}`,
-    ]
-    for request in fieldwork { expect refusal("guest", request) == "forbidden" }
-    for request in edits {
-      for name in ["guest", "rita"] { expect refusal(name, request) == "forbidden" }
-    }
-  })
-}
-
-test "a token that's in both lists makes an editor" {
-  with_server(() => {
-    start(["RESEARCHERS=rita:the-token-of-edna"])
-    expect send("guest", `{"op":"sign_in","token":"the-token-of-edna"}`)
-      == `{"reply":"signed_in","role":"editor"}`
-  })
-}
-
 // ## Reading evidence
 
 // Returns the id, speakers and examples of each meaning in a reply.
@@ -100,32 +53,6 @@ fn counts(reply: Str) -> Text {
 }
 
 fn ranks(connection: Str) -> Text { counts(send(connection, `{"op":"meanings"}`)) }
-
-test "only staff are shown speakers, and examples that were shared for research" {
-  with_mbao(() => {
-    request = `{"op":"examples","meaning":"wood"}`
-    expect send("rita", example_request("e4", "wood", "kevo", "research")) == ok
-    expect send("reader", request)
-      == `{"reply":"examples","examples":[{"id":"e3","spelling":"mbao","text":"words of e3",`
-        + `"neighborhood":"kibera","year":2020,"consent":"public"}]}`
-    expect send("rita", request).contains(`"text":"words of e4","speaker":"kevo"`)
-    expect ranks("reader") == "coin 2/2, wood 1/1"
-    expect ranks("rita") == "coin 2/2, wood 2/2"
-  })
-}
-
-test "a filter ignores a neighborhood's case, and its years have to be in order" {
-  with_mbao(() => {
-    request = `{"op":"meanings","spelling":"mbao","filter":{"neighborhood":" KIBERA"}}`
-    expect counts(send("reader", request)) == "coin 2/2, wood 1/1"
-    expect counts(send("reader", request.replace("KIBERA", "Dandora"))) == ""
-    expect counts(send("reader", `{"op":"meanings","filter":{"from_year":2021}}`)) == ""
-    expect counts(send("reader", `{"op":"meanings","filter":{"to_year":2019}}`)) == ""
-    expect counts(send("rita", `{"op":"meanings","filter":{"consent":"research"}}`)) == ""
-    backward = `{"op":"meanings","filter":{"from_year":2021,"to_year":2020}}`
-    expect refusal("reader", backward) == "invalid"
-  })
-}
 
 // ## Apostrophes and spaces
 
@@ -183,47 +110,6 @@ test "whatever fails as older data is opened, the next start finishes converting
 
 const first_meaning = `{"op":"meanings","limit":1}`
 const next_page = `{"op":"next","cursor":1}`
-
-test "a cursor keeps its view while new examples change the ranks" {
-  with_mbao(() => {
-    first = send("reader", first_meaning)
-    expect counts(first) == "coin 2/2" and first.ends_with(`"cursor":1}`)
-    expect send("rita", example_request("e4", "wood", "kevo")) == ok
-    expect send("rita", example_request("e5", "wood", "shiku")) == ok
-    expect ranks("reader") == "wood 3/3, coin 2/2"
-
-    last = send("reader", next_page)
-    expect counts(last) == "wood 1/1" and not last.contains("cursor")
-    expect refusal("reader", next_page) == "missing"
-  })
-}
-
-test "a cursor belongs to its connection" {
-  with_mbao(() => {
-    expect counts(send("rita", first_meaning)) == "coin 2/2"
-    expect refusal("reader", next_page) == "missing"
-  })
-}
-
-test "a cursor keeps the role that opened it" {
-  with_mbao(() => {
-    expect send("rita", example_request("e4", "wood", "kevo", "research")) == ok
-    expect counts(send("edna", first_meaning)) == "coin 2/2"
-    sign_in("edna")
-    page = send("edna", next_page)
-    expect counts(page) == "wood 1/1" and not page.contains("otis")
-  })
-}
-
-test "closing a cursor makes room for another" {
-  with_mbao(() => {
-    for _ in 0..8 { expect counts(send("reader", first_meaning)) == "coin 2/2" }
-    expect refusal("reader", first_meaning) == "limit"
-    expect send("reader", `{"op":"close","cursor":1}`) == ok
-    expect send("reader", first_meaning).ends_with(`"cursor":9}`)
-    expect refusal("reader", next_page) == "missing"
-  })
-}
 
 // ## Consent
 
@@ -514,29 +400,6 @@ test "a refused edit leaves the transaction as it was, and a lost connection dis
   })
 }
 
-test "the next person to sign in on a connection can't read or commit an editor's draft" {
-  colleague = each("rita", "eric")
-  with_mbao(() => {
-    draft("edna", [reword_wood])
-    expect counts(send("edna", first_meaning)) == "coin 2/2"
-    sign_in_on("edna", colleague)
-    expect send("edna", `{"op":"meanings"}`).contains("timber")
-    expect refusal("edna", next_page) == "missing"
-    expect refusal("edna", commit) == if colleague == "rita" { "forbidden" } else { "transaction" }
-    expect send("edna", example_request("e4", "coin", "kevo")) == ok
-  })
-}
-
-test "an editor who signs in again keeps their draft and cursors" {
-  with_mbao(() => {
-    draft("edna", [reword_wood])
-    expect counts(send("edna", first_meaning)) == "coin 2/2"
-    sign_in("edna")
-    expect send("edna", next_page).contains("a plank")
-    expect send("edna", commit) == ok
-  })
-}
-
 test "an example disappears from cursors that were opened inside a transaction" {
   withdrawer = each("rita", "edna")
   ending = each("", commit, rollback)
@@ -744,56 +607,6 @@ const everyone = `{"op":"speakers"}`
 fn people(reply: Str) -> Text {
   :speakers(page) = json.decode<protocol.Reply>(reply) else panic("it lists people")
   page.speakers.map(one => "{one.codes.join("+")} {one.examples}/{one.public}").join(", ")
-}
-
-test "staff can list people, with all of their codes, and count the examples that pass a filter" {
-  with_field_codes(() => {
-    link_the_three()
-    expect people(send("rita", everyone)) == "d7+k1+m3 4/3, k2 1/1, k3 1/1"
-    expect send("rita", `{"op":"speakers","filter":{"neighborhood":"Dandora"}}`)
-      == `{"reply":"speakers","speakers":[{"codes":["d7","k1","m3"],"examples":2,"public":1}]}`
-    expect people(send("rita", `{"op":"speakers","speaker":"k2","filter":{"to_year":2022}}`)) == ""
-    expect refusal("reader", everyone) == "forbidden"
-  })
-}
-
-// Returns the id, meaning and code of each quote in a reply.
-fn filings(reply: Str) -> Text {
-  var lines = List<Text>()
-  page = json.parse(reply)
-  for item in page.at("examples").items() {
-    lines.push("{item.at("id").text()} {item.at("meaning").text()} {item.at("speaker").text()}")
-  }
-
-  lines.join(", ")
-}
-
-test "staff can page through a person's examples, under all of their codes and meanings" {
-  with_field_codes(() => {
-    link_the_three()
-    first = send("rita", `{"op":"speaker_examples","speaker":"m3","limit":3}`)
-    expect filings(first) == "e1 coin k1, e2 coin d7, e3 coin m3" and first.ends_with(`"cursor":1}`)
-
-    // The cursor keeps the links and meanings that it saw.
-    commit_edits("edna", [naming("unlink", "d7"), merge_wood])
-    expect send("rita", next_page)
-      == `{"reply":"examples","examples":[{"id":"e6","meaning":"wood","spelling":"mbao",`
-        + `"text":"words of e6","speaker":"d7","neighborhood":"dandora","year":2025,`
-        + `"consent":"research"}]}`
-
-    request = `{"op":"speaker_examples","speaker":"d7","filter":{"from_year":2025}}`
-    expect filings(send("rita", request)) == "e6 coin d7"
-  })
-}
-
-test "the public can't name a speaker, or tell whether a code is known" {
-  op = each("speakers", "speaker_examples", "restrict_speaker")
-  with_field_codes(() => {
-    link_the_three()
-    expect refusal("rita", naming(op, "zz")) == "missing"
-    expect refusal("reader", naming(op, "m3")) == "forbidden"
-    expect send("reader", naming(op, "zz")) == send("reader", naming(op, "m3"))
-  })
 }
 
 // ## A person's consent

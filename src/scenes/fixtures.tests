@@ -1,7 +1,7 @@
 // The data that scenes begin with, and the requests that many of them make of it.
 import ./replies { counts }
 import ./requests as op
-import ./server { ok, send, with_server }
+import ./server { commit_edits, ok, send, with_server }
 
 // Adds "mba-o" with the meanings "coin" and "wood", and then sends these requests for examples.
 pub fn with_fieldwork(examples: [Text], scenario: fn()) {
@@ -31,6 +31,26 @@ pub fn with_three_speakers(scenario: fn()) {
   with_fieldwork(List.filled_by(3, n => op.add_example("e{n}", "coin", "k{n}")), scenario)
 }
 
+// Until an editor links them, k1, d7 and m3 count as three people.
+pub fn with_field_codes(scenario: fn()) {
+  with_fieldwork(
+    [
+      op.add_example("e1", "coin", "k1", "Kibera", 2022),
+      op.add_example("e2", "coin", "d7", "Dandora", 2024),
+      op.add_example("e3", "coin", "m3", "Mathare", 2024),
+      op.add_example("e4", "wood", "k2", "Kibera", 2023),
+      op.add_example("e5", "wood", "k3", "Kibera", 2024),
+      op.add_example("e6", "wood", "d7", "Dandora", 2025, "research"),
+    ],
+    scenario,
+  )
+}
+
+pub fn link_the_three() {
+  commit_edits("edna", [op.link(["k1", "d7"]), op.link(["d7", "m3"])])
+}
+
+pub const first_meaning: Text = op.meanings(limit: 1)
 pub const split_coin: Text = op.split("coin", "note", "a note", ["e2"])
 pub const merge_wood: Text = op.merge("wood", "coin")
 pub const reassign_e2: Text = op.reassign("coin", "wood", ["e2"])

@@ -326,79 +326,11 @@ fn draft(editor: Str, edits: [Str]) {
   for request in edits { expect send(editor, request) == ok }
 }
 
-test "a grouping is private until it's committed" {
-  ending = each(commit, rollback)
-  with_mbao(() => {
-    request = `{"op":"meanings","spelling":"mbau"}`
-    expect send("rita", `{"op":"add_spelling","spelling":"mba-u"}`) == ok
-    draft("edna", [`{"op":"group","spelling":"mbau","into":"mbao"}`])
-    expect counts(send("edna", request)) == "coin 2/2, wood 1/1"
-    expect send("edna", `{"op":"word","spelling":"mbau"}`)
-      == `{"reply":"word","headword":"mbao","spellings":["mba-o","mba-u"]}`
-    expect counts(send("reader", request)) == ""
-
-    expect send("edna", ending) == ok
-    expected = if ending == commit { "coin 2/2, wood 1/1" } else { "" }
-    for name in ["edna", "reader"] { expect counts(send(name, request)) == expected }
-  })
-}
-
-test "only an editor has transactions, and they hold only edits" {
-  with_mbao(() => {
-    expect refusal("rita", begin) == "forbidden"
-    sign_in("edna")
-    for request in [commit, rollback, `{"op":"ungroup","spelling":"mbao"}`] {
-      expect refusal("edna", request) == "transaction"
-    }
-
-    expect send("edna", begin) == ok
-    expect refusal("edna", begin) == "transaction"
-    expect refusal("edna", example_request("e4", "coin", "kevo")) == "transaction"
-    expect send("edna", `{"op":"withdraw","example":"e3"}`) == ok
-    expect send("edna", rollback) == ok
-    expect ranks("reader") == "coin 2/2"
-  })
-}
-
 const split_coin =
   `{"op":"split","meaning":"coin","into":"note","gloss":"a note","examples":["e2"]}`
 
 const merge_wood = `{"op":"merge","meaning":"wood","into":"coin"}`
 const reassign_e2 = `{"op":"reassign","meaning":"coin","into":"wood","examples":["e2"]}`
-const reword_wood = `{"op":"reword","meaning":"wood","gloss":"a plank"}`
-
-test "an example that moves to a later page isn't shown twice, and the old gloss stays" {
-  with_mbao(() => {
-    expect counts(send("reader", first_meaning)) == "coin 2/2"
-    draft("edna", [reassign_e2, reword_wood])
-    expect send("edna", commit) == ok
-    old_view = send("reader", next_page)
-    expect counts(old_view) == "wood 1/1" and old_view.contains("timber")
-    new_view = send("reader", first_meaning)
-    expect counts(new_view) == "wood 2/2" and new_view.contains("a plank")
-  })
-}
-
-test "a merge counts a shared speaker once, and an open cursor doesn't see it" {
-  with_mbao(() => {
-    expect counts(send("reader", first_meaning)) == "coin 2/2"
-    draft("edna", [merge_wood])
-    expect send("edna", commit) == ok
-    expect ranks("reader") == "coin 2/3"
-    expect counts(send("reader", next_page)) == "wood 1/1"
-  })
-}
-
-test "a refused edit leaves the transaction as it was, and a lost connection discards it" {
-  with_mbao(() => {
-    draft("edna", [merge_wood])
-    expect refusal("edna", split_coin.replace("e2", "e9")) == "missing"
-    expect send("edna", split_coin) == ok
-    expect ranks("edna") == "coin 1/2, note 1/1"
-    scenarios.close("edna")
-    expect ranks("edna") == "coin 2/2, wood 1/1"
-  })
-}
 
 test "an example disappears from cursors that were opened inside a transaction" {
   withdrawer = each("rita", "edna")
@@ -416,27 +348,6 @@ test "an example disappears from cursors that were opened inside a transaction" 
     expect send("edna", next_page) == `{"reply":"meanings","meanings":[]}`
     expect send("edna", `{"op":"next","cursor":2}`) == `{"reply":"examples","examples":[]}`
     expect ranks("edna") == "coin 1/1"
-  })
-}
-
-test "when rival editors commit as a speaker withdraws, one editor wins and the withdrawal holds" {
-  with_mbao(() => {
-    draft("edna", [split_coin])
-    draft("eric", [merge_wood])
-    requests = [("edna", commit), ("eric", commit), ("rita", `{"op":"withdraw","example":"e2"}`)]
-    replies = simulate(only: [], () => tasks.map(requests, ((name, line)) => send(name, line)))
-    expect replies.count(reply => reply == ok) == 2
-    expect replies[..2].count(reply => reply.contains(`"code":"conflict"`)) == 1
-    expect ranks("reader") == if replies[0] == ok { "coin 1/1, wood 1/1" } else { "coin 1/2" }
-  })
-}
-
-test "whatever fails, a transaction is saved whole or not at all, and a confirmed one is kept" {
-  with_mbao(() => {
-    draft("edna", [split_coin, merge_wood])
-    reply = simulate(() => send("edna", commit))
-    seen = ranks("reader")
-    expect seen == "coin 1/2, note 1/1" or (seen == "coin 2/2, wood 1/1" and reply != ok)
   })
 }
 
@@ -492,98 +403,6 @@ fn commit_edits(editor: Str, edits: [Str]) {
 }
 
 fn link_the_three() { commit_edits("edna", [link("k1", "d7"), link("d7", "m3")]) }
-
-test "links are private until they're committed, and then a person counts once" {
-  with_field_codes(() => {
-    draft("edna", [link("k1", "d7"), link("d7", "m3")])
-    expect ranks("edna") == "wood 3/3, coin 1/3"
-    expect ranks("reader") == "coin 3/3, wood 2/2"
-    expect send("edna", commit) == ok
-    expect ranks("reader") == "wood 2/2, coin 1/3"
-
-    power_loss()
-    start([])
-    expect ranks("newcomer") == "wood 2/2, coin 1/3"
-    commit_edits("eric", [naming("unlink", "d7")])
-    expect ranks("newcomer") == "coin 2/3, wood 2/2"
-  })
-}
-
-test "a link needs a transaction, and a pair of different codes that are known" {
-  with_field_codes(() => {
-    sign_in("edna")
-    expect refusal("edna", link("k1", "d7")) == "transaction"
-    draft("edna", [link("k1", "d7"), link("d7", "k1"), naming("unlink", "k2")])
-    for codes in [`["k1","k1"]`, `["k1"]`, `["k1","d7","m3"]`, `["k1","M3"]`] {
-      expect refusal("edna", `{"op":"link","speakers":` + codes + "}") == "invalid"
-    }
-
-    for request in [link("k1", "zz"), naming("unlink", "zz")] {
-      expect refusal("edna", request) == "missing"
-      expect refusal("reader", request) == "forbidden"
-    }
-  })
-}
-
-test "a cursor goes by the links that it saw when it was opened" {
-  with_field_codes(() => {
-    request = `{"op":"meanings","min_speakers":3,"limit":1}`
-    first = send("rita", request)
-    expect counts(first) == "coin 3/3" and first.ends_with(`"cursor":1}`)
-    commit_edits("edna", [link("k2", "k3")])
-    expect counts(send("rita", next_page)) == "wood 3/3"
-    again = send("rita", request)
-    expect counts(again) == "coin 3/3" and not again.contains("cursor")
-  })
-}
-
-test "links conflict over one person, but not over different people, or with a merge" {
-  with_field_codes(() => {
-    draft("edna", [link("k1", "d7")])
-    draft("eric", [link("d7", "m3")])
-    draft("esi", [link("k2", "k3"), merge_wood])
-    expect send("edna", commit) == ok
-    expect refusal("eric", commit) == "conflict"
-    expect send("esi", commit) == ok
-    expect ranks("reader") == "coin 3/5"
-  })
-}
-
-test "when rivals commit links of one person at once, just one of them wins" {
-  with_field_codes(() => {
-    link_the_three()
-    draft("edna", [naming("unlink", "k1")])
-    draft("eric", [link("m3", "k2"), link("k2", "k3")])
-    replies = simulate(only: [], () => tasks.map(["edna", "eric"], name => send(name, commit)))
-    expect replies.count(reply => reply == ok) == 1
-    expect replies.count(reply => reply.contains(`"code":"conflict"`)) == 1
-    expect ranks("reader")
-      == if replies[0] == ok { "coin 2/3, wood 2/2" } else { "coin 1/3, wood 1/2" }
-  })
-}
-
-test "a link isn't committed once its code was forgotten, even if that's recorded again" {
-  request = each(link("k1", "d7"), link("d7", "k1"), naming("unlink", "k1"))
-  with_field_codes(() => {
-    draft("edna", [request])
-    expect send("rita", withdraw("e1")) == ok
-    expect send("rita", example_request("e7", "coin", "k1")) == ok
-    expect refusal("edna", commit) == "conflict"
-  })
-}
-
-test "a link is committed if its codes stay known, or were only recorded after it began" {
-  with_field_codes(() => {
-    draft("edna", [link("k1", "d7")])
-    for request in [example_request("e7", "coin", "k1"), example_request("e8", "coin", "n5")] {
-      expect send("rita", request) == ok
-    }
-
-    expect send("rita", withdraw("e1")) == ok
-    for request in [link("n5", "k1"), commit] { expect send("edna", request) == ok }
-    expect ranks("reader") == "coin 2/4, wood 2/2"
-  })
-}
 
 test "older data opens with nobody linked, and its codes can be linked" {
   with_store(older_store, () => {

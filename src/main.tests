@@ -108,30 +108,9 @@ test "whatever fails as older data is opened, the next start finishes converting
 
 // ## Cursors
 
-const first_meaning = `{"op":"meanings","limit":1}`
 const next_page = `{"op":"next","cursor":1}`
 
 // ## Consent
-
-test "an example disappears from open cursors, however its consent is taken away" {
-  change_of_mind = each(
-    `{"op":"withdraw","example":"e4"}`,
-    `{"op":"withdraw_speaker","speaker":"kevo"}`,
-    `{"op":"restrict_speaker","speaker":"kevo"}`,
-    `{"op":"set_consent","example":"e4","consent":"research"}`,
-  )
-  with_mbao(() => {
-    expect send("rita", example_request("e4", "wood", "kevo")) == ok
-    expect counts(send("browser", first_meaning)) == "coin 2/2"
-    expect send("quoter", `{"op":"examples","meaning":"wood","limit":1}`).ends_with(`"cursor":1}`)
-    expect refusal("browser", change_of_mind) == "forbidden"
-    expect send("rita", change_of_mind) == ok
-
-    page = send("browser", next_page)
-    expect counts(page) == "wood 1/1" and not page.contains("e4")
-    expect send("quoter", next_page) == `{"reply":"examples","examples":[]}`
-  })
-}
 
 test "whatever fails, a confirmed withdrawal is kept" {
   with_mbao(() => {
@@ -239,30 +218,6 @@ test "a change of consent isn't confirmed while the disk fails every write" {
   })
 }
 
-test "withdrawn words and their speaker are erased from the files within an hour" {
-  with_mbao(() => {
-    expect scenarios.count_files_containing("words of e2") > 0
-    expect send("rita", `{"op":"withdraw","example":"e2"}`) == ok
-    scenarios.wait(1h)
-    for remnant in ["words of e2", "shiku"] {
-      expect scenarios.count_files_containing(remnant) == 0
-    }
-  })
-}
-
-test "withdrawn words are erased from the files even if the server keeps restarting" {
-  with_mbao(() => {
-    expect send("rita", `{"op":"withdraw","example":"e2"}`) == ok
-    for _ in 0..6 {
-      power_loss()
-      start([])
-      scenarios.wait(10m)
-    }
-
-    expect scenarios.count_files_containing("words of e2") == 0
-  })
-}
-
 // ## A speaker's withdrawal that's saved in parts
 
 const withdraw_kevo = `{"op":"withdraw_speaker","speaker":"kevo"}`
@@ -317,7 +272,6 @@ test "whatever fails, once a withdrawal in parts is confirmed to anyone, no exam
 
 const begin = `{"op":"begin"}`
 const commit = `{"op":"commit"}`
-const rollback = `{"op":"rollback"}`
 
 // Signs in an editor, who makes these edits in a transaction and leaves it open.
 fn draft(editor: Str, edits: [Str]) {
@@ -326,30 +280,7 @@ fn draft(editor: Str, edits: [Str]) {
   for request in edits { expect send(editor, request) == ok }
 }
 
-const split_coin =
-  `{"op":"split","meaning":"coin","into":"note","gloss":"a note","examples":["e2"]}`
-
-const merge_wood = `{"op":"merge","meaning":"wood","into":"coin"}`
 const reassign_e2 = `{"op":"reassign","meaning":"coin","into":"wood","examples":["e2"]}`
-
-test "an example disappears from cursors that were opened inside a transaction" {
-  withdrawer = each("rita", "edna")
-  ending = each("", commit, rollback)
-  with_mbao(() => {
-    draft("edna", [split_coin, merge_wood])
-    expect counts(send("edna", first_meaning)) == "coin 1/2"
-    expect send("edna", `{"op":"examples","meaning":"coin","limit":1}`).ends_with(`"cursor":2}`)
-    for id in ["e2", "e3"] {
-      request = json.object().put("op", "withdraw").put("example", id).finish()
-      expect send(withdrawer, request) == ok
-    }
-
-    if ending != "" { expect send("edna", ending) == ok }
-    expect send("edna", next_page) == `{"reply":"meanings","meanings":[]}`
-    expect send("edna", `{"op":"next","cursor":2}`) == `{"reply":"examples","examples":[]}`
-    expect ranks("edna") == "coin 1/1"
-  })
-}
 
 // ## People with several codes
 
@@ -402,8 +333,6 @@ fn commit_edits(editor: Str, edits: [Str]) {
   expect send(editor, commit) == ok
 }
 
-fn link_the_three() { commit_edits("edna", [link("k1", "d7"), link("d7", "m3")]) }
-
 test "older data opens with nobody linked, and its codes can be linked" {
   with_store(older_store, () => {
     start([])
@@ -440,165 +369,6 @@ fn examples_left(connection: Str) -> Text {
   }
 
   ids.join(" ")
-}
-
-test "a person withdraws by a code that has no example left, and their codes start afresh" {
-  with_field_codes(() => {
-    link_the_three()
-    expect send("rita", withdraw("e1")) == ok
-    expect people(send("rita", naming("speakers", "k1"))) == "d7+k1+m3 3/2"
-    expect send("rita", naming("withdraw_speaker", "k1")) == ok
-    expect examples_left("rita") == "e4 e5"
-    for code in ["k1", "d7", "m3"] {
-      for op in ["speakers", "speaker_examples", "withdraw_speaker", "restrict_speaker"] {
-        expect refusal("rita", naming(op, code)) == "missing"
-      }
-    }
-
-    for (id, code) in [("e7", "k1"), ("e8", "d7")] {
-      expect send("rita", example_request(id, "coin", code)) == ok
-    }
-
-    expect ranks("reader") == "coin 2/2, wood 2/2"
-  })
-}
-
-// The codes are long, since two bytes could turn up in a file by chance.
-test "a person's codes leave the files within an hour, however their last example goes" {
-  ending = each("withdraw_speaker", "withdraw", "unlink")
-  codes = ["team-k1", "team-d7", "team-m3"]
-  with_mbao(() => {
-    for at, code in codes {
-      expect send("rita", example_request("t{at}", "coin", code)) == ok
-    }
-
-    commit_edits("edna", [
-      link("team-k1", "team-d7"),
-      link("team-d7", "team-m3"),
-      link("team-m3", "otis"),
-    ])
-    commit_edits("edna", [naming("unlink", "otis")])
-    if ending == "unlink" { commit_edits("edna", [link("team-k1", "shiku")]) }
-    expect send("rita", withdraw("t0")) == ok
-    scenarios.wait(1h)
-    for code in codes { expect scenarios.count_files_containing(code) > 0 }
-
-    for name in ["rita", "edna"] { scenarios.close(name) }
-    sign_in("rita")
-    last: List<Text> = if ending == "withdraw_speaker" {
-      [naming(ending, "team-k1")]
-    } else {
-      [withdraw("t1"), withdraw("t2")]
-    }
-
-    for request in last { expect send("rita", request) == ok }
-    if ending == "unlink" { commit_edits("edna", [naming("unlink", "shiku")]) }
-    scenarios.wait(1h)
-    for code in codes { expect scenarios.count_files_containing(code) == 0 }
-  })
-}
-
-test "a withdrawal goes by committed links only, and a link of its code then conflicts" {
-  with_field_codes(() => {
-    draft("edna", [link("k1", "d7")])
-    expect send("rita", naming("withdraw_speaker", "k1")) == ok
-    expect examples_left("rita") == "e2 e3 e4 e5 e6"
-    expect refusal("edna", commit) == "conflict"
-    expect send("edna", rollback) == ok
-    expect people(send("edna", naming("speakers", "d7"))) == "d7 2/1"
-  })
-}
-
-test "a restriction hides all of a person's examples, and open cursors follow it" {
-  with_field_codes(() => {
-    link_the_three()
-    first = send("reader", first_meaning)
-    expect counts(first) == "wood 2/2" and first.ends_with(`"cursor":1}`)
-    listed = send("rita", `{"op":"speakers","limit":1}`)
-    expect people(listed) == "d7+k1+m3 4/3" and listed.ends_with(`"cursor":1}`)
-
-    for _ in 0..2 { expect send("rita", naming("restrict_speaker", "m3")) == ok }
-    expect send("reader", next_page) == `{"reply":"meanings","meanings":[]}`
-    expect people(send("rita", naming("speakers", "k1"))) == "d7+k1+m3 4/0"
-
-    expect send("rita", naming("restrict_speaker", "k2")) == ok
-    expect send("rita", naming("withdraw_speaker", "k3")) == ok
-    expect send("rita", next_page)
-      == `{"reply":"speakers","speakers":[{"codes":["k2"],"examples":1,"public":0}]}`
-  })
-}
-
-test "a restriction in a transaction is saved at once, for committed links and earlier examples" {
-  with_field_codes(() => {
-    draft("edna", [link("k1", "d7")])
-    draft("eric", [link("k2", "k3")])
-    expect send("eric", naming("restrict_speaker", "k1")) == ok
-    expect ranks("reader") == "coin 2/2, wood 2/2"
-    expect send("edna", commit) == ok
-    expect send("rita", example_request("e7", "coin", "k1")) == ok
-    expect people(send("rita", naming("speakers", "k1"))) == "d7+k1 4/2"
-  })
-}
-
-// The public examples e0, e1 and e2 of "coin" are by k0, k1 and k2, who aren't linked.
-fn with_three_speakers(scenario: fn()) {
-  with_fieldwork(
-    [
-      ("e0", "coin", "k0", "Kibera", "2020", "public"),
-      ("e1", "coin", "k1", "Kibera", "2020", "public"),
-      ("e2", "coin", "k2", "Kibera", "2020", "public"),
-    ],
-    scenario,
-  )
-}
-
-test "a person's change of consent is refused until the sender's link of them is committed" {
-  with_three_speakers(() => {
-    draft("edna", [link("k0", "k1")])
-    expect refusal("edna", naming("withdraw_speaker", "k0")) == "transaction"
-    expect refusal("edna", naming("restrict_speaker", "k1")) == "transaction"
-    expect send("edna", naming("withdraw_speaker", "k0"))
-      .contains("commit or roll back, and send it again")
-    expect examples_left("reader") == "e0 e1 e2"
-
-    expect send("edna", naming("restrict_speaker", "k2")) == ok
-    expect refusal("edna", naming("restrict_speaker", "zz")) == "missing"
-    expect examples_left("reader") == "e0 e1"
-
-    expect send("edna", commit) == ok
-    expect send("edna", naming("withdraw_speaker", "k0")) == ok
-    expect examples_left("rita") == "e2"
-  })
-}
-
-test "an uncommitted unlink of any of a person's codes stops its own editor, and nobody else" {
-  with_three_speakers(() => {
-    commit_edits("edna", [link("k0", "k1")])
-    draft("edna", [naming("unlink", "k1")])
-    expect refusal("edna", naming("withdraw_speaker", "k0")) == "transaction"
-    expect send("rita", naming("restrict_speaker", "k0")) == ok
-    expect examples_left("reader") == "e2"
-
-    expect send("edna", commit) == ok
-    expect send("edna", naming("withdraw_speaker", "k0")) == ok
-    expect examples_left("rita") == "e1 e2"
-  })
-}
-
-test "a link that has a conflict still stops a person's change of consent, but not an example's" {
-  op = each("withdraw_speaker", "restrict_speaker")
-  with_three_speakers(() => {
-    draft("edna", [link("k0", "k1")])
-    expect send("edna", `{"op":"set_consent","example":"e0","consent":"research"}`) == ok
-    expect send("edna", withdraw("e0")) == ok
-    expect refusal("edna", commit) == "conflict"
-    expect refusal("edna", naming(op, "k0")) == "missing"
-    expect refusal("edna", naming(op, "k1")) == "transaction"
-    expect examples_left("reader") == "e1 e2"
-
-    for request in [copy rollback, naming(op, "k1")] { expect send("edna", request) == ok }
-    expect examples_left("reader") == "e2"
-  })
 }
 
 // The linked codes a and b have 150 public examples each, and memory is so short that a change of

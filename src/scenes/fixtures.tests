@@ -1,5 +1,5 @@
 // The data that scenes begin with, and the requests that many of them make of it.
-import ./replies { counts }
+import ./replies { counts, ids }
 import ./requests as op
 import ./server { commit_edits, ok, send, with_server }
 
@@ -62,4 +62,10 @@ pub fn ranks(connection: Str) -> Text { counts(send(connection, op.meanings())) 
 // What the public is sent for the ranking in one neighborhood.
 pub fn meanings_in(neighborhood: Str) -> Text {
   send("reader", op.meanings(filter: op.Filter { neighborhood }))
+}
+
+// The ids of all the examples that this connection can read.
+pub fn examples_left(connection: Str) -> Text {
+  lists = ["coin", "wood"].map(meaning => ids(send(connection, op.examples(meaning))))
+  lists.filter(list => not list.is_empty()).join(", ")
 }

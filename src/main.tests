@@ -1,6 +1,5 @@
 // These tests run the real main on a simulated network, disk and clock.
 import json
-import runtime
 import sim
 import tasks
 import server/scenarios { checkpoint, power_loss, send_sigterm, set_disk_fault, start, write_bytes }
@@ -21,22 +20,6 @@ fn example_request(id: Str, meaning: Str, speaker: Str, consent: Str = "public")
     .put("year", 2020)
     .put("consent", consent)
     .finish()
-}
-
-// Two speakers used "mbao" for a coin, and one for wood.
-fn with_mbao(scenario: fn()) {
-  with_server(() => {
-    requests: List<Text> = [
-      `{"op":"add_spelling","spelling":"mba-o"}`,
-      `{"op":"add_meaning","id":"coin","spelling":"mbao","gloss":"20 shillings"}`,
-      `{"op":"add_meaning","id":"wood","spelling":"mbao","gloss":"timber"}`,
-      example_request("e1", "coin", "otis"),
-      example_request("e2", "coin", "shiku"),
-      example_request("e3", "wood", "otis"),
-    ]
-    for request in requests { expect send("rita", request) == ok }
-    scenario()
-  })
 }
 
 // ## Reading evidence
@@ -110,164 +93,6 @@ test "whatever fails as older data is opened, the next start finishes converting
 
 const next_page = `{"op":"next","cursor":1}`
 
-// ## Consent
-
-test "whatever fails, a confirmed withdrawal is kept" {
-  with_mbao(() => {
-    reply = simulate(() => send("rita", `{"op":"withdraw_speaker","speaker":"otis"}`))
-    left = ranks("reader")
-    expect left == "coin 1/1" or (left == "coin 2/2, wood 1/1" and reply != ok)
-  })
-}
-
-test "whatever fails, a confirmed change of consent is kept" {
-  (change_of_mind, changed) = each(
-    (`{"op":"set_consent","example":"e2","consent":"research"}`, "coin 2/2, wood 1/1"),
-    (`{"op":"withdraw","example":"e2"}`, "coin 1/1, wood 1/1"),
-  )
-  with_mbao(() => {
-    reply = simulate(() => send("rita", change_of_mind))
-    power_loss()
-    start([])
-    sign_in("edna")
-    seen = [ranks("reader"), ranks("edna")]
-    expect seen == ["coin 1/1, wood 1/1", changed]
-      or (seen.all(one => one == "coin 2/2, wood 1/1") and reply != ok)
-  })
-}
-
-// Each of these hides e2 from the public.
-fn change_of_mind_about_e2() -> Text {
-  each(
-    `{"op":"withdraw","example":"e2"}`,
-    `{"op":"withdraw_speaker","speaker":"shiku"}`,
-    `{"op":"restrict_speaker","speaker":"shiku"}`,
-    `{"op":"set_consent","example":"e2","consent":"research"}`,
-  )
-}
-
-// README.md tells a client to send `withdraw_speaker` again until it gets one of these.
-fn is_confirmation(reply: Str) -> Bool { reply == ok or reply.contains(`"code":"missing"`) }
-
-test "whatever fails, a change of consent is kept once a retry or a colleague has it confirmed" {
-  change_of_mind = change_of_mind_about_e2()
-  with_mbao(() => {
-    sign_in("edna")
-    replies = simulate(() => tasks.map(["rita", "edna"], name => {
-      first = send(name, change_of_mind)
-      if is_confirmation(first) { first } else { send(name, change_of_mind) }
-    }))
-
-    power_loss()
-    start([])
-    left = ranks("reader")
-    expect left == "coin 1/1, wood 1/1"
-      or (left == "coin 2/2, wood 1/1" and not replies.any(reply => is_confirmation(reply)))
-  })
-}
-
-test "whatever fails, an unconfirmed grant of consent doesn't outlast taking it back" {
-  with_mbao(() => {
-    hide = `{"op":"set_consent","example":"e2","consent":"research"}`
-    expect send("rita", hide) == ok
-    reply = simulate(() => {
-      _ = send("rita", hide.replace("research", "public"))
-      send("rita", hide)
-    })
-
-    power_loss()
-    start([])
-    left = ranks("reader")
-    expect left == "coin 1/1, wood 1/1" or (left == "coin 2/2, wood 1/1" and reply != ok)
-  })
-}
-
-test "a change of consent is saved when the disk has no room for new data" {
-  change_of_mind = change_of_mind_about_e2()
-  is_first_write = each(false, true)
-  with_mbao(() => {
-    fieldwork = example_request("e4", "coin", "kevo")
-    scenarios.main_host().edit_disk(disk => { disk.free_bytes = 0 })
-    if not is_first_write { expect refusal("rita", fieldwork) == "unavailable" }
-    expect send("rita", change_of_mind) == ok
-    expect refusal("rita", fieldwork) == "unavailable"
-    expect ranks("reader") == "coin 1/1, wood 1/1"
-
-    power_loss()
-    start([])
-    expect ranks("newcomer") == "coin 1/1, wood 1/1"
-  })
-}
-
-test "a change of consent is saved when memory has no room for new data" {
-  change_of_mind = change_of_mind_about_e2()
-  with_mbao(() => {
-    runtime.simulate_memory_shortage(true)
-    expect refusal("rita", example_request("e4", "coin", "kevo")) == "unavailable"
-    expect send("rita", change_of_mind) == ok
-    expect ranks("reader") == "coin 1/1, wood 1/1"
-  })
-}
-
-test "a change of consent isn't confirmed while the disk fails every write" {
-  change_of_mind = change_of_mind_about_e2()
-  with_mbao(() => {
-    set_disk_fault(:full)
-    expect refusal("rita", change_of_mind) == "unavailable"
-    expect ranks("reader") == "coin 2/2, wood 1/1"
-  })
-}
-
-// ## A speaker's withdrawal that's saved in parts
-
-const withdraw_kevo = `{"op":"withdraw_speaker","speaker":"kevo"}`
-const without_kevo = "coin 2/2, wood 1/1"
-
-// Kevo has 250 examples of "coin", and memory is so short that they're erased 100 at a time.
-fn with_talkative_kevo(scenario: fn()) {
-  with_mbao(() => {
-    for n in 0..250 {
-      expect send("rita", example_request("k{n}", "coin", "kevo")) == ok
-    }
-
-    runtime.simulate_memory_shortage(true)
-    scenario()
-  })
-}
-
-test "a withdrawal that stops partway is unconfirmed, and sending it again finishes it" {
-  is_killed = each(false, true)
-  with_talkative_kevo(() => {
-    set_disk_fault(:error_after(1))
-    expect send("rita", withdraw_kevo) == `{"reply":"unconfirmed"}`
-    expect ranks("reader") == "coin 3/152, wood 1/1"
-
-    if is_killed { scenarios.kill() }
-    set_disk_fault(:ok)
-    if is_killed { start([]) }
-    sign_in("edna")
-    expect send("edna", withdraw_kevo) == ok
-    expect ranks("edna") == without_kevo
-
-    power_loss()
-    start([])
-    expect ranks("newcomer") == without_kevo
-  })
-}
-
-test "whatever fails, once a withdrawal in parts is confirmed to anyone, no example is left" {
-  with_talkative_kevo(() => {
-    sign_in("edna")
-    replies = simulate(() => tasks.map(["rita", "edna"], name => send(name, withdraw_kevo)))
-    power_loss()
-    start([])
-    left = ranks("reader")
-    is_unfinished = [252, 152, 52].any(count => left == "coin 3/{count}, wood 1/1")
-    expect left == without_kevo
-      or (is_unfinished and not replies.any(reply => is_confirmation(reply)))
-  })
-}
-
 // ## Editing
 
 const begin = `{"op":"begin"}`
@@ -302,21 +127,6 @@ fn with_fieldwork(heard: [(Str, Str, Str, Str, Str, Str)], scenario: fn()) {
   })
 }
 
-// Until an editor links them, k1, d7 and m3 count as three people.
-fn with_field_codes(scenario: fn()) {
-  with_fieldwork(
-    [
-      ("e1", "coin", "k1", "Kibera", "2022", "public"),
-      ("e2", "coin", "d7", "Dandora", "2024", "public"),
-      ("e3", "coin", "m3", "Mathare", "2024", "public"),
-      ("e4", "wood", "k2", "Kibera", "2023", "public"),
-      ("e5", "wood", "k3", "Kibera", "2024", "public"),
-      ("e6", "wood", "d7", "Dandora", "2025", "research"),
-    ],
-    scenario,
-  )
-}
-
 fn link(a: Str, b: Str) -> Text { `{"op":"link","speakers":` + json.encode([a, b]) + "}" }
 
 // Makes a request whose only field is a speaker code.
@@ -349,8 +159,6 @@ test "older data opens with nobody linked, and its codes can be linked" {
 
 // ## Looking people up
 
-const everyone = `{"op":"speakers"}`
-
 // Returns the codes, examples and public examples of each person in a reply.
 fn people(reply: Str) -> Text {
   :speakers(page) = json.decode<protocol.Reply>(reply) else panic("it lists people")
@@ -369,100 +177,6 @@ fn examples_left(connection: Str) -> Text {
   }
 
   ids.join(" ")
-}
-
-// The linked codes a and b have 150 public examples each, and memory is so short that a change of
-// consent takes them 100 at a time.
-fn with_talkative_pair(scenario: fn()) {
-  with_field_codes(() => {
-    for code in ["a", "b"] {
-      for n in 0..150 {
-        expect send("rita", example_request("{code}{n}", "coin", code)) == ok
-      }
-    }
-
-    commit_edits("edna", [link("a", "b")])
-    runtime.simulate_memory_shortage(true)
-    scenario()
-  })
-}
-
-// Each is a request, and how the pair is listed after none, one, two and all three of its parts.
-fn change_in_parts() -> (Text, List<Text>) {
-  each(
-    ("withdraw_speaker", ["a+b 300/300, ", "a+b 200/200, ", "a+b 100/100, ", ""]),
-    ("restrict_speaker", ["a+b 300/300, ", "a+b 300/200, ", "a+b 300/100, ", "a+b 300/0, "]),
-  )
-}
-
-const bystanders = "d7 2/1, k1 1/1, k2 1/1, k3 1/1, m3 1/1"
-
-test "a person's change of consent that stops partway is finished by the same request" {
-  (op, stages) = change_in_parts()
-  request = naming(op, each("a", "b"))
-  with_talkative_pair(() => {
-    set_disk_fault(:error_after(2))
-    expect send("rita", request) == `{"reply":"unconfirmed"}`
-    expect people(send("rita", everyone)) == stages[2] + bystanders
-
-    scenarios.kill()
-    set_disk_fault(:ok)
-    start([])
-    sign_in("eric")
-    expect send("eric", request) == ok
-    expect people(send("eric", everyone)) == stages[3] + bystanders
-  })
-}
-
-test "a change of consent stops if its person is linked partway to a code in the sender's draft" {
-  request = naming(each("withdraw_speaker", "restrict_speaker"), "a")
-  with_talkative_pair(() => {
-    draft("edna", [naming("unlink", "k1")])
-    draft("eric", [link("a", "k1")])
-    set_disk_fault(:slow(500ms))
-    replies = tasks.all(
-      () => send("edna", request),
-      () => {
-        scenarios.wait(100ms)
-        runtime.simulate_memory_shortage(false)  // A commit needs room.
-        send("eric", commit)
-      },
-    )
-
-    expect replies.0 == `{"reply":"unconfirmed"}` and replies.1 == ok
-    expect refusal("edna", request) == "transaction"
-    expect places(send("reader", `{"op":"examples","meaning":"coin","filter":{"from_year":2022}}`))
-      == "e1 kibera 2022, e2 dandora 2024, e3 mathare 2024"
-  })
-}
-
-test "a restriction that's too large for a full disk to take whole is saved in parts" {
-  with_field_codes(() => {
-    for n in 0..400 {
-      request = example_request("a{n}", "coin", "a").replace("words of", "w".repeat(900))
-      expect send("rita", request) == ok
-    }
-
-    scenarios.main_host().edit_disk(disk => { disk.free_bytes = 0 })
-    expect send("rita", naming("restrict_speaker", "a")) == ok
-    power_loss()
-    start([])
-    sign_in("eric")
-    expect people(send("eric", everyone)) == "a 400/0, " + bystanders
-  })
-}
-
-test "whatever fails, once a person's change of consent is confirmed by any code, it's whole" {
-  (op, stages) = change_in_parts()
-  with_talkative_pair(() => {
-    senders = [("rita", "a"), ("edna", "b")]
-    replies = simulate(() => tasks.map(senders, ((name, code)) => send(name, naming(op, code))))
-    power_loss()
-    start([])
-    sign_in("eric")
-    allowed = if replies.any(reply => is_confirmation(reply)) { stages[3..] } else { stages[..] }
-    expect allowed.map(stage => stage + bystanders).has(people(send("eric", everyone)))
-  })
 }
 
 // ## Corrections

@@ -1,93 +1,93 @@
-// Runs random histories of fieldwork, edits and paging, and compares them with a plain model.
+// Checks one open ranking against a plain model, through a long random history.
+//
+// session.tests has many more kinds of request, but its histories have a fixed length, it reads
+// each page of a cursor just once, and it only sees what's in a reply. This needs no store or
+// session, so its histories can be any length. After every event it reads the same ranking again
+// from the start, at three page sizes, and checks which meaning each example is stored under.
 import ./access { Role }
 import ./editing { Edit, Merge, Split, Transaction }
 import ./evidence { Scope }
 import ./examples { Consent }
+import ./model { Heard, Sense, Speaker, Tape }
 import ./samples { corpus_of, example }
 import ./state { State }
 import ./views { Ranking }
 
-// With so few of each, the steps often meet.
-type Sense = coin | fare | wood | note
-type Person = otis | shiku | kevo
-type Tape = t0 | t1 | t2 | t3 | t4 | t5 | t6 | t7
-
-data Heard { tape: Tape, sense: Sense, person: Person, consent: Consent }
-
 type Event =
-  | record(Heard)
+  | record(Tape, Heard)
   | withdraw(Tape)
   | set_consent(Tape, Consent)
-  | split(Sense, Sense, Person)  // This moves that person's examples.
+  | split(Sense, Sense, Speaker)  // This moves that speaker's examples.
   | merge(Sense, Sense)
 
-data Model { senses: List<Sense>, heard: List<Heard> = [], withdrawn: List<Tape> = [] }
+// ## The model
 
-fn Model.has(self, tape: Tape) -> Bool { @heard.any(row => row.tape == tape) }
+data Model { senses: List<Sense>, heard: Map<Tape, Heard> = Map(), withdrawn: List<Tape> = [] }
 
 fn Model.apply(edit self, event: Event) {
   match event {
-    :record(row) => {
-      if @has(row.tape) or @withdrawn.has(row.tape) or not @senses.has(row.sense) { return }
-      @heard.push(row)
+    :record(tape, row) => {
+      if @heard.has(tape) or @withdrawn.has(tape) or not @senses.has(row.sense) { return }
+      @heard[tape] = row
     }
-    :withdraw(tape) => {
-      if @has(tape) { @withdrawn.push(tape) }
-      @heard.retain(row => row.tape != tape)
-    }
-    :set_consent(tape, consent) => for edit row in @heard {
-      if row.tape == tape { row.consent = consent }
-    }
-    :split(from, into, person) => {
+    :withdraw(tape) => if @heard.swap_remove(tape) is not none { @withdrawn.push(tape) }
+    :set_consent(tape, consent) => if edit @heard.get(tape) is some(row) { row.consent = consent }
+    :split(from, into, speaker) => {
       if not @senses.has(from) or @senses.has(into) { return }
       @senses.push(into)
-      for edit row in @heard {
-        if row.sense == from and row.person == person { row.sense = into }
+      for _, edit row in @heard {
+        if row.sense == from and row.speaker == speaker { row.sense = into }
       }
     }
     :merge(from, into) => {
       if from == into or not @senses.has(from) or not @senses.has(into) { return }
       @senses.retain(sense => sense != from)
-      for edit row in @heard {
+      for _, edit row in @heard {
         if row.sense == from { row.sense = into }
       }
     }
   }
 }
 
-fn Model.readable(self, role: Role) -> List<Heard> {
-  @heard.filter(row => row.consent is :public or role is not :reader)
+fn Model.readable(self, role: Role) -> Map<Tape, Heard> {
+  @heard.filter((_, row) => row.consent is :public or role is not :reader)
 }
 
-fn people_in(rows: [Heard], sense: Sense) -> Int {
-  Person.all.count(person => rows.any(row => row.sense == sense and row.person == person))
+fn speakers_in(rows: Map<Tape, Heard>, sense: Sense) -> Int {
+  Speaker.all.count(speaker => rows.any((_, row) => row.sense == sense and row.speaker == speaker))
 }
 
 // What a view that was opened on `then` should show now.
 fn expected_lines(then: Model, now: Model, role: Role) -> List<Text> {
   at_first = then.readable(role)
-  left = at_first.filter(row => now.readable(role).any(other => other.tape == row.tape))
+  left = at_first.filter((tape, _) => now.readable(role).has(tape))
   var lines = List<Text>()
-  for sense in then.senses.sorted_by(sense => (-people_in(at_first, sense), sense.name)) {
-    tapes = left.filter(row => row.sense == sense).map(row => row.tape.name).sorted()
+  for sense in then.senses.sorted_by(sense => (-speakers_in(at_first, sense), sense.name)) {
+    tapes = left.filter((_, row) => row.sense == sense).map((tape, _) => tape.name).sorted()
     if tapes.is_empty() { continue }
     quoted = tapes.first_items(3).join(" ")
-    lines.push("{sense.name} {people_in(left, sense)}/{tapes.size} {quoted}")
+    lines.push("{sense.name} {speakers_in(left, sense)}/{tapes.size} {quoted}")
   }
 
   lines
 }
 
+// ## The code beside the model
+
 fn apply(edit saved: State, event: Event, model: Model) {
   match event {
-    :record(row) =>
-      saved.add_example(row.tape.name, example(row.sense.name, row.person.name, row.consent))
+    :record(tape, row) => saved.add_example(
+      tape.name,
+      example(
+        row.sense.name, row.speaker.name, row.consent, row.place.neighborhood, row.season.year,
+      ),
+    )
     :withdraw(tape) => saved.corpus.withdraw(tape.name, Moment.epoch())
     :set_consent(tape, consent) => saved.corpus.set_consent(tape.name, consent)
-    :split(from, into, person) => {
+    :split(from, into, speaker) => {
       var given = Split { meaning: from.name, into: into.name, gloss: "new", examples: [] }
-      for row in model.heard {
-        if row.sense == from and row.person == person { given.examples.push(row.tape.name) }
+      for tape, row in model.heard {
+        if row.sense == from and row.speaker == speaker { given.examples.push(tape.name) }
       }
 
       commit(edit saved, :split(given))
@@ -103,7 +103,7 @@ fn apply_to_both(edit saved: State, edit model: Model, event: Event) {
   apply(edit saved, event, model) catch _ {}
   model.apply(event)
   expect saved.corpus.examples.all().map(row => "{row.key()} {row.value().meaning}")
-    == model.heard.map(row => "{row.tape.name} {row.sense.name}").sorted()
+    == model.heard.map((tape, row) => "{tape.name} {row.sense.name}").sorted()
 }
 
 fn paged_lines(ranking: Ranking, saved: State, page_size: Size) -> List<Text> {
@@ -120,14 +120,14 @@ fn paged_lines(ranking: Ranking, saved: State, page_size: Size) -> List<Text> {
 }
 
 test "an open view agrees with the model after every event" (
-  fieldwork: [Heard; 8],
+  fieldwork: [(Tape, Heard); 10],
   earlier: List<Event>,
   later: List<Event>,
   role: Role,
 ) {
   var saved = State { corpus: corpus_of([]) }, model = Model { senses: [:coin, :fare, :wood] }
   saved.lexicon.add_spelling("mba-o")
-  for row in fieldwork { apply_to_both(edit saved, edit model, :record(row)) }
+  for (tape, row) in fieldwork { apply_to_both(edit saved, edit model, :record(tape, row)) }
   for event in earlier { apply_to_both(edit saved, edit model, event) }
 
   then = copy model

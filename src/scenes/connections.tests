@@ -2,10 +2,20 @@
 // all taken.
 import json
 import server/scenarios { checkpoint, send_sigterm, write_bytes }
+import ./fixtures { with_coin_and_wood }
 import ./requests as op
 import ./server { refusal, with_server }
 
 with scenarios
+
+test "a blank line gets no reply, and a request may have CR LF after it or spaces before it" {
+  with_coin_and_wood(() => {
+    reply = write_bytes("guest", "\n \r\n{op.sign_in("the-token-of-rita")}\r\n", 10s)
+    expect reply.bytes().utf8_lossy() == `{"reply":"signed_in","role":"researcher"}` + "\n"
+    expect write_bytes("guest", "\n  {op.word("mbao")}\n", 10s).bytes().utf8_lossy()
+      == `{"reply":"word","headword":"mbao","spellings":["mba-o"]}` + "\n"
+  })
+}
 
 test "a mistake in a request leaves the connection open" {
   with_server(() => {

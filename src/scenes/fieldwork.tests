@@ -2,7 +2,7 @@
 import json
 import sim
 import server/scenarios { checkpoint, set_disk_fault }
-import ./fixtures { meanings_in, with_mbao, with_three_speakers }
+import ./fixtures { meanings_in, with_coin_and_wood, with_mbao, with_three_speakers }
 import ./replies { counts, places }
 import ./requests as op
 import ./server { draft, ok, refusal, send, sign_in }
@@ -85,6 +85,14 @@ test "a blank text or gloss is refused by every request that takes one" {
 
     expect send("rita", op.add_example("e3", "coin", "k3", text: " Nipe\nmbao ")) == ok
     expect send("reader", op.examples("coin")).contains(`"text":" Nipe\nmbao "`)
+  })
+}
+
+test "a zero-width space isn't blank, and is quoted exactly" {
+  with_coin_and_wood(() => {
+    expect send("rita", op.add_example("e3", "wood", "k3", text: "\u{200b}")) == ok
+    page = json.parse(send("reader", op.examples("wood")))
+    expect page.at("examples").item(1).at("text").text() == "\u{200b}"
   })
 }
 

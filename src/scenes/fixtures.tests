@@ -31,6 +31,18 @@ pub fn with_three_speakers(scenario: fn()) {
   with_fieldwork(List.filled_by(3, n => op.add_example("e{n}", "coin", "k{n}")), scenario)
 }
 
+// The same, but e2 is under "wood".
+pub fn with_coin_and_wood(scenario: fn()) {
+  with_fieldwork(
+    [
+      op.add_example("e0", "coin", "k0"),
+      op.add_example("e1", "coin", "k1"),
+      op.add_example("e2", "wood", "k2"),
+    ],
+    scenario,
+  )
+}
+
 // Until an editor links them, k1, d7 and m3 count as three people.
 pub fn with_field_codes(scenario: fn()) {
   with_fieldwork(

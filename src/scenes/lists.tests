@@ -1,7 +1,9 @@
 // The four kinds of list, their filters and their cursors.
 import server/scenarios
-import ./fixtures { first_meaning, link_the_three, merge_wood, ranks, with_field_codes, with_mbao }
-import ./replies { counts, filings, people }
+import ./fixtures {
+  first_meaning, link_the_three, merge_wood, ranks, with_coin_and_wood, with_field_codes, with_mbao,
+}
+import ./replies { counts, filings, ids, people }
 import ./requests as op { Filter }
 import ./server { commit_edits, ok, refusal, send }
 
@@ -23,7 +25,30 @@ test "a filter ignores a neighborhood's case, and its years have to be in order"
   })
 }
 
+test "a null spelling or part of a filter is as if it were left out, but a null filter is invalid" {
+  with_coin_and_wood(() => {
+    expect counts(send("reader", `{"op":"meanings","spelling":null}`)) == "coin 2/2, wood 1/1"
+    expect counts(send("reader", `{"op":"meanings","filter":{"neighborhood":null}}`))
+      == "coin 2/2, wood 1/1"
+    expect refusal("reader", `{"op":"meanings","filter":null}`) == "invalid"
+  })
+}
+
 // ## Cursors
+
+test "a page has 20 items by default, and a bad limit doesn't move the cursor" {
+  with_coin_and_wood(() => {
+    added = List.filled_by(21, n => "x{n.zero_pad(2)}")
+    for id in added { expect send("rita", op.add_example(id, "wood", "k2")) == ok }
+    first = send("reader", op.examples("wood"))
+    expect ids(first) == "e2, {added[..19].join(", ")}" and first.ends_with(`"cursor":1}`)
+    for limit in [0, 101] { expect refusal("reader", op.next(1, limit)) == "invalid" }
+
+    last = send("reader", op.next(1))
+    expect ids(last) == "x19, x20" and not last.contains("cursor")
+    expect refusal("reader", op.next(1)) == "missing"
+  })
+}
 
 test "a cursor keeps its view while new examples change the ranks" {
   with_mbao(() => {

@@ -2,9 +2,9 @@
 import server/scenarios { start }
 import ./fixtures {
   first_meaning, link_the_three, merge_wood, ranks, reassign_e2, reword_wood, split_coin,
-  with_field_codes, with_mbao,
+  with_coin_and_wood, with_field_codes, with_mbao,
 }
-import ./replies { counts }
+import ./replies { counts, people }
 import ./requests as op
 import ./server { draft, ok, refusal, send, sign_in, sign_in_on, with_server }
 
@@ -102,6 +102,18 @@ test "the next person to sign in on a connection can't read or commit an editor'
     expect refusal("edna", op.commit())
       == if colleague == "rita" { "forbidden" } else { "transaction" }
     expect send("edna", op.add_example("e4", "coin", "kevo")) == ok
+  })
+}
+
+test "the numbers of a colleague's cursors aren't used again" {
+  with_coin_and_wood(() => {
+    sign_in("edna")
+    ednas = send("edna", op.speakers(limit: 1))
+    expect people(ednas) == "k0 1/1" and ednas.ends_with(`"cursor":1}`)
+    sign_in_on("edna", "rita")
+    expect refusal("edna", op.next(1)) == "missing"
+    ritas = send("edna", op.speakers(limit: 1))
+    expect people(ritas) == "k0 1/1" and ritas.ends_with(`"cursor":2}`)
   })
 }
 

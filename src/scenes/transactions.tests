@@ -2,9 +2,10 @@
 import tasks
 import server/scenarios
 import ./fixtures {
-  first_meaning, merge_wood, ranks, reassign_e2, reword_wood, split_coin, with_mbao,
+  first_meaning, merge_wood, ranks, reassign_e2, reword_wood, split_coin, with_coin_and_wood,
+  with_mbao,
 }
-import ./replies { counts }
+import ./replies { costs, counts, ids }
 import ./requests as op
 import ./server { commit_edits, draft, ok, refusal, send, sign_in }
 
@@ -42,6 +43,25 @@ test "a grouping is private until it's committed" {
     expect send("edna", ending) == ok
     expected = if ending == op.commit() { "coin 2/2, wood 1/1" } else { "" }
     for name in ["edna", "reader"] { expect counts(send(name, op.meanings("mbau"))) == expected }
+  })
+}
+
+test "only its editor's search finds a variant that's grouped in a transaction" {
+  with_coin_and_wood(() => {
+    expect send("rita", op.add_spelling("bla-u")) == ok
+    draft("edna", [op.group("blau", "mbao")])
+    swap = `{"step":"swap","syllables":["o","mba"],"gives":"mba-o","cost":30}`
+    expect send("edna", op.search("omba"))
+      == `{"reply":"matches","matches":[{"spelling":"mbao","cost":30,"steps":[`
+        + swap
+        + `]},`
+        + `{"spelling":"blau","cost":35,"steps":[`
+        + swap
+        + `,{"step":"variant","headword":"mbao","gives":"blau","cost":5}]}]}`
+    expect costs(send("reader", op.search("omba"))) == "mbao 30"
+
+    expect send("edna", op.rollback()) == ok
+    expect costs(send("edna", op.search("omba"))) == "mbao 30"
   })
 }
 
@@ -88,6 +108,25 @@ test "a merge counts a shared speaker once, and an open cursor doesn't see it" {
 }
 
 // ## Rivals
+
+test "a conflict stops an editor's new reads, but not their cursors or a change of consent" {
+  with_coin_and_wood(() => {
+    commit_edits("eric", [op.reword("wood", "some wood")])  // Only the draft will say "timber".
+    draft("edna", [op.reword("wood", "timber")])
+    first = send("edna", first_meaning)
+    expect counts(first) == "coin 2/2" and first.ends_with(`"cursor":1}`)
+
+    commit_edits("eric", [op.reword("wood", "plank")])
+    for request in [op.search("mbao"), op.word("mbao")] {
+      expect refusal("edna", request) == "conflict"
+    }
+
+    last = send("edna", op.next(1))
+    expect counts(last) == "wood 1/1" and last.contains(`"gloss":"timber"`)
+    expect send("edna", op.restrict_speaker("k0")) == ok
+    expect ids(send("reader", op.examples("coin"))) == "e1"
+  })
+}
 
 test "when rival editors commit as a speaker withdraws, one editor wins and the withdrawal holds" {
   with_mbao(() => {

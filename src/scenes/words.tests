@@ -1,6 +1,6 @@
 // Spellings, their syllables, substitutions and search.
 import server/scenarios { power_loss, set_disk_fault, start }
-import ./fixtures { with_mbao }
+import ./fixtures { with_coin_and_wood, with_mbao }
 import ./replies { breaks, costs }
 import ./requests as op
 import ./server { ok, refusal, send, with_server }
@@ -56,6 +56,19 @@ test "hyphens replace the breaks, and a word that ends with its only hyphen is o
     expect breaks_of("mbao") == "mbao" and costs(send("reader", op.search("omba"))) == ""
     expect send("rita", op.add_spelling("doo")) == ok
     expect breaks_of("doo") == "doo"
+  })
+}
+
+test "white space may come around a spelling but not before its hyphen, and reads ignore hyphens" {
+  with_coin_and_wood(() => {
+    expect send("rita", op.add_spelling("\u{a0}m-ba-o\u{a0}")) == ok
+    expect breaks_of("mbao") == "m-ba-o"
+    expect refusal("rita", op.add_spelling("mbao\u{a0}-")) == "invalid"
+    expect send("rita", op.add_spelling("\u{a0}mbao-\u{a0}")) == ok
+    expect breaks_of("mbao") == "mbao"
+
+    expect breaks_of("-m--bao-") == "mbao"
+    expect costs(send("reader", op.search("-m--bao-"))) == "mbao 0"
   })
 }
 

@@ -10,6 +10,7 @@ import tasks
 import server/listener
 import server/saved_state
 import ./access { Staff }
+import ./admission
 import ./session
 import ./state { database }
 import ./talk
@@ -31,7 +32,7 @@ fn serve(address: net.Address, staff: Staff) {
   has_listened = listener.serve(
     address.host,
     address.port,
-    talk.options,
+    admission.options,
     port => Console.line("listening on {address.line_with_port(port)}"),
     connection => talk.handle_connection(edit connection, staff),
     talk.send_goodbye,

@@ -14,6 +14,8 @@ import ./search
 import ./spellings { read_spelling }
 import ./views { Ranked }
 
+pub const max_line_bytes = 1 << 20
+
 pub type Request =
   // Reading
   | sign_in(SignIn)

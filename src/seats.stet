@@ -1,5 +1,4 @@
-// The public's share of the server. Each client who hasn't signed in needs a seat. There are too
-// few seats, with too little memory, to crowd out a researcher who has a withdrawal to record.
+// Counts the public's connections for admission.stet, and the memory that their cursors hold.
 import server/config
 
 // A seat's cursors can always have this much, so a short list doesn't depend on other readers.
@@ -18,9 +17,12 @@ pub shared port Seats = Hall {
 
 default Seats = Hall {}
 
-pub unique type Seat { id: Int } cleanup Seats.release(id)
+type SeatId = Int
 
-// A client whose first line hasn't ended yet, and who may turn out to be staff.
+// A reader's place in the public's share. Dropping it frees the place.
+pub unique type Seat { id: SeatId } cleanup Seats.release(id)
+
+// A client who has no seat yet, and who is in the head count until this is dropped.
 pub unique type Newcomer {} cleanup Seats.remove_newcomer()
 
 // Returns whether the seat's cursors may hold this much, and if so, records that they do. The
@@ -33,8 +35,10 @@ pub fn Seat.hold(self, bytes: Int) -> Bool {
   true
 }
 
+data Reader { cursor_bytes: Int = 0 }
+
 // A panic in a method that edits this would end the server.
-type Hall { cursor_bytes: Map<Int, Int> = Map(), last_id: Int = 0, newcomers: Int = 0 }
+type Hall { seated: Map<SeatId, Reader> = Map(), last_id: SeatId = 0, newcomers: Int = 0 }
 
 fn Hall.add_newcomer(edit self) -> Newcomer {
   @newcomers += 1
@@ -43,21 +47,25 @@ fn Hall.add_newcomer(edit self) -> Newcomer {
 
 fn Hall.remove_newcomer(edit self) { @newcomers -= 1 }
 
-fn Hall.head_count(self) -> Int { @cursor_bytes.size + @newcomers }
+fn Hall.head_count(self) -> Int { @seated.size + @newcomers }
 
 fn Hall.admit(edit self, max_seats: Int) -> Seat? {
-  claim (result is none) == (old @cursor_bytes.size >= max_seats)
+  claim (result is none) == (old @seated.size >= max_seats)
 
-  if @cursor_bytes.size >= max_seats { return none }
+  if @seated.size >= max_seats { return none }
   @last_id += 1
-  @cursor_bytes[@last_id] = 0
+  @seated[@last_id] = Reader {}
   Seat { id: @last_id }
 }
 
-fn Hall.release(edit self, id: Int) { _ = @cursor_bytes.swap_remove(id) }
+fn Hall.release(edit self, id: SeatId) { _ = @seated.swap_remove(id) }
 
-fn Hall.bytes_at(self, id: Int) -> Int { @cursor_bytes.get(id) else panic("the seat is taken") }
+fn Hall.bytes_at(self, id: SeatId) -> Int {
+  @seated.get(id)?.cursor_bytes else panic("the seat is taken")
+}
 
-fn Hall.total_bytes(self) -> Int { @cursor_bytes.values().sum() }
+fn Hall.total_bytes(self) -> Int { @seated.values().sum(reader => reader.cursor_bytes) }
 
-fn Hall.set_bytes(edit self, id: Int, bytes: Int) { @cursor_bytes[id] = bytes }
+fn Hall.set_bytes(edit self, id: SeatId, bytes: Int) {
+  @seated[id] = Reader { cursor_bytes: bytes }
+}

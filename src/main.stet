@@ -11,13 +11,14 @@ import server/listener
 import server/saved_state
 import ./access { Staff }
 import ./admission
+import ./saving
 import ./session
 import ./state { database }
 import ./talk
 
 // Nothing else saves a change, and only a request can make a correction.
-claim never uses saved_state.Database.change except [state.save_change, state.save_correction]
-claim never uses state.save_correction except [session.Session.run]
+claim never uses saved_state.Database.change except [saving.save_change, saving.save_correction]
+claim never uses saving.save_correction except [session.Session.run]
 
 const store_options: saved_state.Options = saved_state.Options {
   erase_within: 1h,  // A withdrawn example's words can stay in the store's files for this long.
@@ -46,7 +47,7 @@ fn main() {
   staff = Staff.from_env()
   with saved_state.Store = database.open(store_options) {
     database.upkeep().run(() => {
-      state.convert_older_lexicon()
+      saving.convert_older_lexicon()
       serve(options.listen, staff)
     })
   }

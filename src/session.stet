@@ -1,24 +1,17 @@
 // Carries out one client's requests. A write is answered only once it's on disk.
 import error
-import system
-import server/config
 import server/saved_state { Database }
 import ./access { Member, Role }
-import ./corpus { Corpus }
 import ./cursors { Cursors, View }
 import ./editing { Edit, Transaction }
 import ./examples { Speaker }
 import ./lexicon { Lexicon }
 import ./protocol { Reply, Request }
 import ./rejection { Rejection }
+import ./saving { save_consent, save_correction, save_for_person, save_work }
 import ./search
 import ./spellings { read_spelling }
-import ./state { database, look_up, Query, save_change, save_correction, State }
-
-// Erasing or restricting an example was measured to take about 2 KB until the change is saved. A
-// full server with 64 MB allows a request 900 KB.
-const bytes_per_example = 5_000
-const examples_when_full = 100
+import ./state { database, look_up, Query, State }
 
 pub type Session {
   role: Role = :reader,
@@ -46,12 +39,26 @@ pub fn Session.respond(edit self, line: [u8], check_token: fn(Str) -> Member?) -
   @run(protocol.parse(line), check_token) catch e {
     match e {
       Rejection(reason) => :error(reason)
+      saving.Unfinished(_) => :unconfirmed
       error.Error(failure) => {
         Log.line("can't save a change: {failure}")
         if not failure.had_no_effect() { return :unconfirmed }
         :error(Rejection(:unavailable, "the change couldn't be saved"))
       }
     }
+  }
+}
+
+// What the store has to have said before a request gets `ok`.
+spec fn is_saved(request: Request) -> Bool {
+  if request is :withdraw_speaker(_) | :restrict_speaker(_) {
+    // The part that reached their last example was saved, or a part found that none was left.
+    last Database<State>.change<Bool> returned true
+      or save_consent<Bool> failed Rejection { code: :missing, .. }
+  } else if request is :commit or request.kind() is :fieldwork | :consent {
+    Database.change returned _ and Database.change never failed
+  } else {
+    true
   }
 }
 
@@ -107,45 +114,34 @@ fn Session.run(edit self, request: Request, check_token: fn(Str) -> Member?) -> 
 
   @check_allowed(request.kind())
   match request {
-    :sign_in(given) => @sign_in(authenticate(given.token, check_token))
+    :sign_in(given) => return @sign_in(authenticate(given.token, check_token))
     :search(given) => {
       query = read_spelling(given.query)
-      :matches(@see(state => search.find(state.lexicon, query, given.max_cost, given.limit)))
+      return :matches(@see(state => search.find(state.lexicon, query, given.max_cost, given.limit)))
     }
-    :word(given) => :word(@see(state => describe_word(state.lexicon, given.spelling)))
-    :meanings(given) => @open_view(:meanings(given), given.limit)
-    :examples(given) => @open_view(:examples(given), given.limit)
-    :speakers(given) => @open_view(:speakers(given), given.limit)
-    :speaker_examples(given) => @open_view(:speaker_examples(given), given.limit)
-    :next(given) => @cursors.next(given.cursor, given.limit)
-    :close(given) => {
-      @cursors.close(given.cursor)
-      :ok
-    }
-    :add_spelling(given) => save(state => state.lexicon.add_spelling(given.spelling))
+    :word(given) => return :word(@see(state => describe_word(state.lexicon, given.spelling)))
+    :meanings(given) => return @open_view(:meanings(given), given.limit)
+    :examples(given) => return @open_view(:examples(given), given.limit)
+    :speakers(given) => return @open_view(:speakers(given), given.limit)
+    :speaker_examples(given) => return @open_view(:speaker_examples(given), given.limit)
+    :next(given) => return @cursors.next(given.cursor, given.limit)
+    :close(given) => @cursors.close(given.cursor)
+    :add_spelling(given) => save_work(state => state.lexicon.add_spelling(given.spelling))
     :set_substitution(given) =>
-      save(state => state.lexicon.set_substitution(given.sounds.0, given.sounds.1, given.cost))
+      save_work(state => state.lexicon.set_substitution(given.sounds.0, given.sounds.1, given.cost))
     :remove_substitution(given) =>
-      save(state => state.lexicon.remove_substitution(given.sounds.0, given.sounds.1))
-    :add_meaning(given) => save(state => state.add_meaning(given.id, given.to_meaning()))
-    :add_example(given) => save(state => state.add_example(given.id, given.to_example()))
-    :correct_example(given) => {
-      save_correction(given.example, given.to_correction())
-      :ok
-    }
-    :set_consent(given) => {
+      save_work(state => state.lexicon.remove_substitution(given.sounds.0, given.sounds.1))
+    :add_meaning(given) => save_work(state => state.add_meaning(given.id, given.to_meaning()))
+    :add_example(given) => save_work(state => state.add_example(given.id, given.to_example()))
+    :correct_example(given) => save_correction(given.example, given.to_correction())
+    :set_consent(given) =>
       save_consent((saved, _) => saved.set_consent(given.example, given.consent))
-      :ok
-    }
-    :withdraw(given) => {
-      save_consent((saved, now) => saved.withdraw(given.example, now))
-      :ok
-    }
-    :withdraw_speaker(given) => @save_in_parts(
+    :withdraw(given) => save_consent((saved, now) => saved.withdraw(given.example, now))
+    :withdraw_speaker(given) => @take_back_consent(
       given.speaker,
       (saved, now, at_most) => saved.withdraw_speaker(given.speaker, now, at_most),
     )
-    :restrict_speaker(given) => @save_in_parts(
+    :restrict_speaker(given) => @take_back_consent(
       given.speaker,
       (saved, _, at_most) => saved.restrict_speaker(given.speaker, at_most),
     )
@@ -161,6 +157,8 @@ fn Session.run(edit self, request: Request, check_token: fn(Str) -> Member?) -> 
     :commit => @commit()
     :rollback => @end_transaction()
   }
+
+  :ok
 }
 
 // ## Signing in
@@ -214,9 +212,19 @@ fn Session.open_view(edit self, listing: cursors.Listing, limit: Size) -> Reply 
   @cursors.open(view, limit)
 }
 
+// ## Consent
+
+// The check is inside each part, since a rival may commit a link of this person at any time.
+fn Session.take_back_consent(self, speaker: Speaker, apply: saving.Part) {
+  save_for_person(speaker, (saved, now, at_most) => {
+    if @transaction is some(transaction) { transaction.check_not_relinked(saved, speaker) }
+    apply(edit saved, now, at_most)
+  })
+}
+
 // ## Editing
 
-fn Session.begin(edit self) -> Reply {
+fn Session.begin(edit self) {
   proved require @role is :editor
 
   if @transaction is not none {
@@ -224,113 +232,26 @@ fn Session.begin(edit self) -> Reply {
   }
 
   @transaction = Transaction(database.state())
-  :ok
 }
 
 fn Session.open_transaction(self) -> read Transaction {
   @transaction else fail Rejection(:transaction, "no transaction is open")
 }
 
-fn Session.add_edit(edit self, next: Edit) -> Reply {
+fn Session.add_edit(edit self, next: Edit) {
   transaction = @open_transaction()
   @transaction = look_up(saved => transaction.plus(next, saved))
-  :ok
 }
 
 // If this fails, the transaction stays open. Committing it again can't make its edits twice, since
 // it would conflict with itself.
-fn Session.commit(edit self) -> Reply {
+fn Session.commit(edit self) {
   transaction = @open_transaction()
-  _ = save(state => transaction.commit(edit state))
+  save_work(state => transaction.commit(edit state))
   @end_transaction()
 }
 
-fn Session.end_transaction(edit self) -> Reply {
+fn Session.end_transaction(edit self) {
   _ = @open_transaction()
   @transaction = none
-  :ok
-}
-
-// ## Saving
-
-// What the store has to have said before a request gets `ok`.
-spec fn is_saved(request: Request) -> Bool {
-  if request is :withdraw_speaker(_) | :restrict_speaker(_) {
-    // The part that reached their last example was saved, or a part found that none was left.
-    last Database<State>.change<Bool> returned true
-      or save_consent<Bool> failed Rejection { code: :missing, .. }
-  } else if request is :commit or request.kind() is :fieldwork | :consent {
-    Database.change returned _ and Database.change never failed
-  } else {
-    true
-  }
-}
-
-// If `apply` fails, none of its edits are kept.
-fn save(apply: pure fn(edit State) fails Rejection uses nothing) -> Reply {
-  save_change((state, _) => apply(edit state))
-  :ok
-}
-
-// A speaker can change their mind even when the server has no room for new data.
-fn save_consent<T: Copy + Owned>(
-  apply: pure fn(edit Corpus, Moment) -> T fails Rejection uses nothing,
-) -> T {
-  save_change((state, tx) => {
-    tx.allow_when_full()
-    apply(edit state.corpus, tx.now)
-  })
-}
-
-// Changes at most that many of a person's examples, and returns whether it has finished.
-type Part = pure fn(edit Corpus, Moment, Size) -> Bool fails Rejection uses nothing
-
-// A change needs memory for each example that it touches, and a full server ends a connection that
-// asks for much. A full disk only takes small changes too. So without room for one change, this
-// makes many small ones.
-fn Session.save_in_parts(self, speaker: Speaker, apply: Part) -> Reply {
-  needed = count_examples_by(database.state().corpus, speaker) * bytes_per_example
-  if config.has_memory_for_growth(needed) {
-    is_whole = @save_part(speaker, system.no_limit, apply) catch error.Error(failure) {
-      if not is_lack_of_room(failure) { fail failure }
-      false
-    }
-
-    if is_whole { return :ok }
-  }
-
-  var is_done = @save_part(speaker, examples_when_full, apply)
-  while not is_done {
-    is_done = @save_part(speaker, examples_when_full, apply) catch e {
-      match e {
-        // Another client has left the code's person with no example.
-        Rejection(reason) if reason.code is :missing => true
-
-        // A refusal would say that nothing has changed.
-        Rejection(_) => return :unconfirmed
-        error.Error(failure) => {
-          Log.line("can't finish a change of consent: {failure}")
-          return :unconfirmed
-        }
-      }
-    }
-  }
-
-  :ok
-}
-
-// The check is inside the change, since a rival may commit a link of this person at any time.
-fn Session.save_part(self, speaker: Speaker, at_most: Size, apply: Part) -> Bool {
-  save_consent((saved, now) => {
-    if @transaction is some(transaction) { transaction.check_not_relinked(saved, speaker) }
-    apply(edit saved, now, at_most)
-  })
-}
-
-fn is_lack_of_room(failure: error.Error) -> Bool {
-  failure.status == 507 and failure.had_no_effect()
-}
-
-fn count_examples_by(saved: Corpus, speaker: Speaker) -> Int {
-  saved.count_examples_by(saved.people.person_of(speaker))
 }

@@ -1,10 +1,9 @@
-// The stored data, and the rules that every change to it has to follow.
+// The stored data, and the rules that every change to it has to follow. saving.stet saves those.
 import cores
-import server/rules
 import server/saved_state
 import server/store
-import ./corpus { Corpus, Examples, Meaning }
-import ./examples { Correction, Example, ExampleId, MeaningId, Usage }
+import ./corpus { Corpus, Meaning }
+import ./examples { Example, ExampleId, MeaningId, Usage }
 import ./lexicon { Lexicon }
 import ./rejection { Rejection }
 import ./spellings { Spelling }
@@ -81,46 +80,6 @@ fn is_kept_or_corrected(earlier: Example, later: Example) -> Bool {
   }
 
   later.usage == earlier.usage or later == Example { ..earlier, usage: corrected }
-}
-
-// The store's rules can't tell which request made a change. So every change but a correction is
-// saved by this, which leaves each example's neighborhood and year as they were.
-pub fn save_change<T: Copy + Owned>(
-  apply: pure fn(edit State, edit saved_state.Tx) -> T fails Rejection uses nothing,
-) -> T {
-  database.change(rules.no_caller(), (state, tx) => {
-    before = copy state.corpus.examples
-    outcome = apply(edit state, edit tx)
-    require_same_usages(before, state.corpus.examples)
-    outcome
-  })
-}
-
-// This is proved of each change, and costs nothing as it runs. A closure can't state it itself.
-fn require_same_usages(before: Examples, after: Examples) {
-  proved require every id: ExampleId {
-    if before.row(id) is some(was) and after.row(id) is some(now) { now.usage == was.usage }
-  }
-}
-
-pub fn save_correction(id: ExampleId, correction: Correction) {
-  database.change(rules.no_caller(), (state, _) => state.corpus.correct_example(id, correction))
-}
-
-// A long spelling has 20 KB of index keys, and a full server with 64 MB had no room to move 100.
-const conversions_per_change = 10
-
-// The store upgrades older meanings and examples as it reads them, but it can't join rows whose
-// keys now coincide. Call this before serving anyone. If it's cut short, the next start does the
-// rest.
-pub fn convert_older_lexicon() {
-  keys = database.state().lexicon.older_keys()
-  for batch in keys.chunks(conversions_per_change) {
-    save_change((state, tx) => {
-      tx.allow_when_full()
-      for key in batch { state.lexicon.convert(key) }
-    })
-  }
 }
 
 pub type Query<T: Any> = pure fn(State) -> T fails Rejection uses nothing

@@ -50,22 +50,23 @@ pub fn Corpus.withdraw_speaker(
   now: Moment,
   at_most: Size = system.no_limit,
 ) -> Bool {
+  spec owner = (old @people).owner(speaker)
   claim every id: ExampleId {
     identical(@examples.row(id), (old @examples).row(id))
-      or ((old self).is_by(id, speaker) and @is_erased(id))
+      or ((old self).said_by(id) == some(owner) and @is_erased(id))
   }
 
   claim if fails or result or at_most == system.no_limit {
     every id: ExampleId {
-      if (old self).is_by(id, speaker) { @is_erased(id) }
+      if (old self).said_by(id) == some(owner) { @is_erased(id) }
     }
   }
 
   claim keeps_withdrawals(old self, self)
-  claim if succeeds { @forgets_if_unheard(old self, (old @people).owner(speaker)) }
+  claim if succeeds { @forgets_if_unheard(old self, owner) }
 
   person = @person(speaker)
-  ids = @examples_by(person, none, at_most)
+  ids = @examples_by(person, :any_consent, at_most)
   for done, id in ids {
     invariant every other: ExampleId {
       if ids[..done].has(other) {
@@ -90,20 +91,21 @@ pub fn Corpus.restrict_speaker(
   speaker: Speaker,
   at_most: Size = system.no_limit,
 ) -> Bool {
+  spec owner = (old @people).owner(speaker)
   claim identical(self, Corpus { ..old self, examples: @examples })
   claim every id: ExampleId {
     identical(@examples.row(id), (old @examples).row(id))
-      or ((old self).is_by(id, speaker) and @is_restricted(old self, id))
+      or ((old self).said_by(id) == some(owner) and @is_restricted(old self, id))
   }
 
   claim if fails or result or at_most == system.no_limit {
     every id: ExampleId {
-      if @is_by(id, speaker) { @examples.row(id)?.consent == :research }
+      if @said_by(id) == some(owner) { @examples.row(id)?.consent == :research }
     }
   }
 
   person = @person(speaker)
-  ids = @examples_by(person, :public, at_most)
+  ids = @examples_by(person, :only(:public), at_most)
   for done, id in ids {
     invariant every other: ExampleId {
       if ids[..done].has(other) {
@@ -116,7 +118,7 @@ pub fn Corpus.restrict_speaker(
     _ = @examples.update(id, example => { example.consent = :research })
   }
 
-  not @has_examples_by(person, :public)
+  not @has_examples_by(person, :only(:public))
 }
 
 // The example is for research, and otherwise as it was.

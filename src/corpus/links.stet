@@ -53,13 +53,13 @@ pub fn Corpus.unlink(edit self, speaker: Speaker) {
 }
 
 spec fn Corpus.is_heard(self, person: Person) -> Bool {
-  any id: ExampleId { @is_from(id, person, none) }
+  any id: ExampleId { @said_by(id) == some(person) }
 }
 
 // The person's codes are all kept if they still have an example, and otherwise none is.
 spec fn Corpus.forgets_if_unheard(self, before: Corpus, person: Person) -> Bool {
   if any id: ExampleId {
-    before.is_from(id, person, none) and @examples.row(id) is not none
+    before.said_by(id) == some(person) and @examples.row(id) is not none
   } {
     identical(@people, before.people)
   } else {

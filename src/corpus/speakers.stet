@@ -1,11 +1,12 @@
 // Whose each example is, and the index that finds a person's examples.
 part of corpus
 
-// A code, and whether the example is public, so that each part of a restriction goes straight to
-// what's left. Both consents have to give keys of one size, as a full store refuses any growth.
-type SpeakerKey = (Speaker, Bool)
+// ## People
 
-fn speaker_key(speaker: Speaker, consent: Consent) -> SpeakerKey { (speaker, consent is :public) }
+// Whose example this is, by the links that there are now. It's none if there's no such example.
+pub spec fn Corpus.said_by(self, id: ExampleId) -> Person? {
+  @examples.row(id).map(example => @people.owner(example.usage.speaker))
+}
 
 // A code is known for as long as its person has an example.
 fn Corpus.knows(self, speaker: Speaker) -> Bool {
@@ -31,55 +32,31 @@ pub fn Corpus.everyone(self) -> List<Person> {
   found.keys()
 }
 
-// This is none if there's no such example.
-pub spec fn Corpus.said_by(self, id: ExampleId) -> Person? {
-  @examples.row(id).map(example => @people.owner(example.usage.speaker))
+// ## A person's examples
+
+// Which of a person's examples are wanted.
+pub type Wanted = any_consent | only(Consent)
+
+spec fn Wanted.covers(self, consent: Consent) -> Bool {
+  self is :any_consent or self == :only(consent)
 }
 
-// The example was recorded under this code, or under one that's linked to it.
-spec fn Corpus.is_by(self, id: ExampleId, speaker: Speaker) -> Bool {
-  @examples.row(id) is some(example) and @people.are_linked(example.usage.speaker, speaker)
-}
-
-// The example is the person's, and has this consent unless that's none.
-spec fn Corpus.is_from(self, id: ExampleId, person: Person, consent: Consent?) -> Bool {
-  @examples.row(id) is some(example)
-    and @people.owner(example.usage.speaker) == person
-    and (consent is none or consent == some(example.consent))
-}
-
-// Returns the index's keys for the person's examples that have this consent, or with none, any.
-fn Corpus.keys_of(self, person: Person, consent: Consent?) -> List<SpeakerKey> {
-  claim every key: SpeakerKey {
-    result.has(key)
-      == (@people.owner(key.0) == person and consent != if key.1 { :research } else { :public })
-  }
-
-  var keys = List<SpeakerKey>()
-  codes = @people.codes_of(person)
-  for done, speaker in codes {
-    invariant every key: SpeakerKey {
-      keys.has(key)
-        == (codes[..done].has(key.0) and consent != if key.1 { :research } else { :public })
-    }
-
-    if consent != :research { keys.push(speaker_key(speaker, :public)) }
-    if consent != :public { keys.push(speaker_key(speaker, :research)) }
-  }
-
-  keys
+spec fn Corpus.is_wanted(self, id: ExampleId, wanted: Wanted) -> Bool {
+  @examples.row(id) is some(example) and wanted.covers(example.consent)
 }
 
 pub fn Corpus.count_examples_by(self, person: Person) -> Int {
-  @keys_of(person, none).sum(key => @examples.count_by(it => it.speaker, key))
+  @keys_of(person, :any_consent).sum(key => @examples.count_by(it => it.speaker, key))
 }
 
-fn Corpus.has_examples_by(self, person: Person, consent: Consent? = none) -> Bool {
-  claim result == any id: ExampleId { @is_from(id, person, consent) }
+fn Corpus.has_examples_by(self, person: Person, wanted: Wanted = :any_consent) -> Bool {
+  claim result == any id: ExampleId { @said_by(id) == some(person) and @is_wanted(id, wanted) }
 
-  keys = @keys_of(person, consent)
+  keys = @keys_of(person, wanted)
   prove every id: ExampleId {
-    if @is_from(id, person, consent) and @examples.row(id) is some(example) {
+    if @said_by(id) == some(person)
+        and @is_wanted(id, wanted)
+        and @examples.row(id) is some(example) {
       key = speaker_key(example.usage.speaker, example.consent)
       keys.has(key) and @is_at(id, key)
     }
@@ -88,31 +65,21 @@ fn Corpus.has_examples_by(self, person: Person, consent: Consent? = none) -> Boo
   keys.any(key => @has_examples_at(key))
 }
 
-spec fn Corpus.is_at(self, id: ExampleId, key: SpeakerKey) -> Bool {
-  @examples.row(id) is some(example) and speaker_key(example.usage.speaker, example.consent) == key
-}
-
-fn Corpus.has_examples_at(self, key: SpeakerKey) -> Bool {
-  claim result == any id: ExampleId { @is_at(id, key) }
-
-  @examples.count_by(it => it.speaker, key) > 0
-}
-
 pub fn Corpus.examples_by(
   self,
   person: Person,
-  consent: Consent? = none,
+  wanted: Wanted = :any_consent,
   at_most: Size = system.no_limit,
 ) -> List<ExampleId> {
-  claim every id in result { @is_from(id, person, consent) }
+  claim every id in result { @said_by(id) == some(person) and @is_wanted(id, wanted) }
   claim if at_most == system.no_limit {
     every id: ExampleId {
-      if @is_from(id, person, consent) { result.has(id) }
+      if @said_by(id) == some(person) and @is_wanted(id, wanted) { result.has(id) }
     }
   }
 
   var ids = List<ExampleId>()
-  keys = @keys_of(person, consent)
+  keys = @keys_of(person, wanted)
   for done, key in keys {
     invariant if at_most == system.no_limit {
       every id: ExampleId {
@@ -127,4 +94,54 @@ pub fn Corpus.examples_by(
   }
 
   ids
+}
+
+// ## The index
+
+// The index has each example under its code and its consent, so that each part of a restriction
+// goes straight to what's left. The consent is a Bool here because both have to give keys of one
+// size, as a full store refuses any growth. Only `speaker_key` knows which is which.
+type SpeakerKey = (Speaker, Bool)
+
+fn speaker_key(speaker: Speaker, consent: Consent) -> SpeakerKey { (speaker, consent is :public) }
+
+// Returns the keys that the person's wanted examples are under.
+fn Corpus.keys_of(self, person: Person, wanted: Wanted) -> List<SpeakerKey> {
+  claim every speaker: Speaker {
+    every consent: Consent {
+      result.has(speaker_key(speaker, consent))
+        == (@people.owner(speaker) == person and wanted.covers(consent))
+    }
+  }
+
+  var keys = List<SpeakerKey>()
+  codes = @people.codes_of(person)
+  for done, code in codes {
+    invariant every speaker: Speaker {
+      every consent: Consent {
+        keys.has(speaker_key(speaker, consent))
+          == (codes[..done].has(speaker) and wanted.covers(consent))
+      }
+    }
+
+    match wanted {
+      :any_consent => {
+        keys.push(speaker_key(code, :public))
+        keys.push(speaker_key(code, :research))
+      }
+      :only(consent) => keys.push(speaker_key(code, consent))
+    }
+  }
+
+  keys
+}
+
+spec fn Corpus.is_at(self, id: ExampleId, key: SpeakerKey) -> Bool {
+  @examples.row(id) is some(example) and speaker_key(example.usage.speaker, example.consent) == key
+}
+
+fn Corpus.has_examples_at(self, key: SpeakerKey) -> Bool {
+  claim result == any id: ExampleId { @is_at(id, key) }
+
+  @examples.count_by(it => it.speaker, key) > 0
 }

@@ -4,20 +4,19 @@ import server/saved_state { Database }
 import ./access { Role }
 import ./corpus { Corpus }
 import ./evidence { Quote }
-import ./lookups { PersonView, Roster }
 import ./protocol { CursorId, ExamplePage, ListExamples, ListMeanings, MeaningPage, Reply }
 import ./rejection { Rejection }
 import ./spellings { read_spelling }
 import ./state { look_up, State }
-import ./views { ExampleView, Page, Ranking }
+import ./views { ExampleView, MeaningView, Page, SpeakerExampleView, SpeakerView }
 
 const max_open_cursors = 8
 
 pub type View =
-  | meanings(Ranking)
+  | meanings(MeaningView)
   | examples(ExampleView)
-  | speakers(Roster)
-  | speaker_examples(PersonView)
+  | speakers(SpeakerView)
+  | speaker_examples(SpeakerExampleView)
 
 pub type Listing =
   | meanings(ListMeanings)
@@ -32,31 +31,33 @@ pub fn View.new(state: State, listing: Listing, role: Role) -> View {
     :meanings(given) => {
       scope = given.filter.scope_for(role)
       ids = state.meanings_of(given.spelling.map(typed => read_spelling(typed)))
-      :meanings(Ranking(state.corpus, ids, scope, given.min_speakers))
+      :meanings(MeaningView(state.corpus, ids, scope, given.min_speakers))
     }
     :examples(given) =>
       :examples(ExampleView(state.corpus, given.meaning, given.filter.scope_for(role)))
-    :speakers(given) => :speakers(Roster(state.corpus, given.speaker, given.filter.scope_for(role)))
-    :speaker_examples(given) =>
-      :speaker_examples(PersonView(state.corpus, given.speaker, given.filter.scope_for(role)))
+    :speakers(given) =>
+      :speakers(SpeakerView(state.corpus, given.speaker, given.filter.scope_for(role)))
+    :speaker_examples(given) => :speaker_examples(
+      SpeakerExampleView(state.corpus, given.speaker, given.filter.scope_for(role))
+    )
   }
 }
 
 pub spec fn View.role(self) -> Role {
   match self {
-    :meanings(ranking) => ranking.scope.role
-    :examples(listing) => listing.scope.role
-    :speakers(roster) => roster.scope.role
-    :speaker_examples(listing) => listing.scope.role
+    :meanings(view) => view.scope.role
+    :examples(view) => view.scope.role
+    :speakers(view) => view.scope.role
+    :speaker_examples(view) => view.scope.role
   }
 }
 
 fn View.bytes(self) -> Int {
   match self {
-    :meanings(ranking) => ranking.bytes()
-    :examples(listing) => listing.bytes()
-    :speakers(roster) => roster.bytes()
-    :speaker_examples(listing) => listing.bytes()
+    :meanings(view) => view.bytes()
+    :examples(view) => view.bytes()
+    :speakers(view) => view.bytes()
+    :speaker_examples(view) => view.bytes()
   }
 }
 
@@ -170,31 +171,31 @@ pub fn View.page(self, current: Corpus, id: CursorId, start: Size, limit: Size) 
   // The reply has the whole page, and names the cursor unless that's the last.
   spec cursor = result.1.map(_ => id)
   claim match (self, result.0) {
-    (:meanings(ranking), :meanings(sent)) => sent.cursor == cursor
-      and ranking.page(current, start, limit) == Page { items: sent.meanings, next: result.1 }
-    (:examples(listing), :examples(sent)) => sent.cursor == cursor
-      and listing.page(current, start, limit) == Page { items: sent.examples, next: result.1 }
-    (:speakers(roster), :speakers(sent)) => sent.cursor == cursor
-      and roster.page(current, start, limit) == Page { items: sent.speakers, next: result.1 }
-    (:speaker_examples(listing), :examples(sent)) => sent.cursor == cursor
-      and listing.page(current, start, limit) == Page { items: sent.examples, next: result.1 }
+    (:meanings(view), :meanings(sent)) => sent.cursor == cursor
+      and view.page(current, start, limit) == Page { items: sent.meanings, next: result.1 }
+    (:examples(view), :examples(sent)) => sent.cursor == cursor
+      and view.page(current, start, limit) == Page { items: sent.examples, next: result.1 }
+    (:speakers(view), :speakers(sent)) => sent.cursor == cursor
+      and view.page(current, start, limit) == Page { items: sent.speakers, next: result.1 }
+    (:speaker_examples(view), :examples(sent)) => sent.cursor == cursor
+      and view.page(current, start, limit) == Page { items: sent.examples, next: result.1 }
     else => false
   }
 
   match self {
-    :meanings(ranking) => {
-      page = ranking.page(current, start, limit)
+    :meanings(view) => {
+      page = view.page(current, start, limit)
       (:meanings(MeaningPage { meanings: page.items, cursor: page.next.map(_ => id) }), page.next)
     }
-    :examples(listing) => example_reply(listing.page(current, start, limit), id)
-    :speakers(roster) => {
-      page = roster.page(current, start, limit)
+    :examples(view) => example_reply(view.page(current, start, limit), id)
+    :speakers(view) => {
+      page = view.page(current, start, limit)
       (
         :speakers(protocol.SpeakerPage { speakers: page.items, cursor: page.next.map(_ => id) }),
         page.next,
       )
     }
-    :speaker_examples(listing) => example_reply(listing.page(current, start, limit), id)
+    :speaker_examples(view) => example_reply(view.page(current, start, limit), id)
   }
 }
 

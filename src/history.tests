@@ -11,7 +11,7 @@ import ./examples { Consent }
 import ./model { Heard, Sense, Speaker, Tape }
 import ./samples { corpus_of, example }
 import ./state { State }
-import ./views { Ranking }
+import ./views { MeaningView }
 
 type Event =
   | record(Tape, Heard)
@@ -106,7 +106,7 @@ fn apply_to_both(edit saved: State, edit model: Model, event: Event) {
     == model.heard.map((tape, row) => "{tape.name} {row.sense.name}").sorted()
 }
 
-fn paged_lines(ranking: Ranking, saved: State, page_size: Size) -> List<Text> {
+fn paged_lines(ranking: MeaningView, saved: State, page_size: Size) -> List<Text> {
   var lines = List<Text>(), start: Size = 0
   loop {
     page = ranking.page(saved.corpus, start, page_size)
@@ -131,7 +131,7 @@ test "an open view agrees with the model after every event" (
   for event in earlier { apply_to_both(edit saved, edit model, event) }
 
   then = copy model
-  ranking = Ranking(saved.corpus, saved.meanings_of("mbao"), Scope { role }, 1)
+  ranking = MeaningView(saved.corpus, saved.meanings_of("mbao"), Scope { role }, 1)
   for event in later {
     apply_to_both(edit saved, edit model, event)
     for page_size in 1..=3 {

@@ -3,10 +3,9 @@
 import ./access { Role }
 import ./evidence { Quote }
 import ./examples { Consent, Year }
-import ./lookups { Counted }
 import ./protocol { ExamplePage, MeaningPage, Reply, SpeakerPage }
 import ./rejection { Code }
-import ./views { Ranked }
+import ./views { Counted, Ranked }
 
 // With so few of each, the steps often meet.
 pub type Sense = coin | fare | note | wood

@@ -66,8 +66,8 @@ pub proof fn public_view_hides_secrets(a: State, b: State, listing: Listing) {
   match listing {
     :meanings(given) => if given.filter.scope_for(:reader) returns scope {
       prove every ids: List<MeaningId> {
-        if views.Ranking(a.corpus, ids, scope, given.min_speakers) returns x
-            and views.Ranking(b.corpus, ids, scope, given.min_speakers) returns y {
+        if views.MeaningView(a.corpus, ids, scope, given.min_speakers) returns x
+            and views.MeaningView(b.corpus, ids, scope, given.min_speakers) returns y {
           identical(x, y)
         }
       } by {

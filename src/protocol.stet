@@ -8,11 +8,10 @@ import ./examples {
   Consent, Correction, Example, ExampleId, MeaningId, NewProse, Speaker, Usage, Year,
 }
 import ./lexicon
-import ./lookups { Counted }
 import ./rejection { Rejection }
 import ./search
 import ./spellings { read_spelling }
-import ./views { Ranked }
+import ./views { Counted, Ranked }
 
 pub const max_line_bytes = 1 << 20
 

@@ -4,8 +4,8 @@ import ./samples { corpus_of, example }
 
 const anyone: Scope = Scope { role: :reader }
 
-fn ranking_of(sample: Corpus, scope: Scope = anyone, min_speakers: Size = 1) -> Ranking {
-  Ranking(sample, ["wood", "fare", "coin"], scope, min_speakers)
+fn ranking_of(sample: Corpus, scope: Scope = anyone, min_speakers: Size = 1) -> MeaningView {
+  MeaningView(sample, ["wood", "fare", "coin"], scope, min_speakers)
 }
 
 // Returns each meaning's id, speakers and examples.

@@ -41,7 +41,7 @@ pub proof fn same_example_page(a: Corpus, b: Corpus, view: ExampleView, start: S
   x = view.page(a, start, limit)
   y = view.page(b, start, limit)
   same_page(
-    view.ids,
+    view.rows,
     start,
     limit,
     x.items,
@@ -53,37 +53,37 @@ pub proof fn same_example_page(a: Corpus, b: Corpus, view: ExampleView, start: S
   )
 }
 
-proof fn same_item(a: Corpus, b: Corpus, view: Ranking, entry: Entry) {
+proof fn same_item(a: Corpus, b: Corpus, view: MeaningView, row: MeaningRow) {
   require look_alike(a, b), view.scope.role is :reader
 
-  claim identical(view.shown(entry, a), view.shown(entry, b))
+  claim identical(view.shown(row, a), view.shown(row, b))
 
-  prove every cited in entry.evidence {
+  prove every cited in row.evidence {
     identical(view.scope.quote(a, cited.id), view.scope.quote(b, cited.id))
   }
 }
 
-pub proof fn same_ranking_page(a: Corpus, b: Corpus, view: Ranking, start: Size, limit: Size) {
+pub proof fn same_ranking_page(a: Corpus, b: Corpus, view: MeaningView, start: Size, limit: Size) {
   require look_alike(a, b), view.scope.role is :reader
 
   claim identical(view.page(a, start, limit), view.page(b, start, limit))
 
-  prove every entry in view.entries { identical(view.shown(entry, a), view.shown(entry, b)) } by {
-    same_item(a, b, view, entry)
+  prove every row in view.rows { identical(view.shown(row, a), view.shown(row, b)) } by {
+    same_item(a, b, view, row)
   }
 
   x = view.page(a, start, limit)
   y = view.page(b, start, limit)
   same_page(
-    view.entries,
+    view.rows,
     start,
     limit,
     x.items,
     x.next,
-    entry => view.shown(entry, a),
+    row => view.shown(row, a),
     y.items,
     y.next,
-    entry => view.shown(entry, b),
+    row => view.shown(row, b),
   )
 }
 
@@ -102,11 +102,11 @@ pub proof fn same_evidence_found(a: Corpus, b: Corpus, meaning: MeaningId, scope
   )
 }
 
-proof fn same_entry(a: Corpus, b: Corpus, id: MeaningId, scope: Scope, min_speakers: Size) {
+proof fn same_meaning_row(a: Corpus, b: Corpus, id: MeaningId, scope: Scope, min_speakers: Size) {
   require look_alike(a, b), scope.role is :reader
 
-  claim if Entry.of(a, id, scope, min_speakers) returns x
-      and Entry.of(b, id, scope, min_speakers) returns y {
+  claim if MeaningRow.of(a, id, scope, min_speakers) returns x
+      and MeaningRow.of(b, id, scope, min_speakers) returns y {
     identical(x, y)
   }
 
@@ -126,18 +126,21 @@ pub proof fn same_ranking(
 ) {
   require look_alike(a, b), scope.role is :reader
 
-  claim identical(Ranking(a, ids, scope, min_speakers), Ranking(b, ids, scope, min_speakers))
+  claim identical(
+    MeaningView(a, ids, scope, min_speakers),
+    MeaningView(b, ids, scope, min_speakers),
+  )
 
-  x = Ranking(a, ids, scope, min_speakers)
-  y = Ranking(b, ids, scope, min_speakers)
+  x = MeaningView(a, ids, scope, min_speakers)
+  y = MeaningView(b, ids, scope, min_speakers)
   prove every id in ids {
-    identical(Entry.of(a, id, scope, min_speakers), Entry.of(b, id, scope, min_speakers))
+    identical(MeaningRow.of(a, id, scope, min_speakers), MeaningRow.of(b, id, scope, min_speakers))
   } by {
-    same_entry(a, b, id, scope, min_speakers)
+    same_meaning_row(a, b, id, scope, min_speakers)
   }
 
   prove identical(
-    ids.filter_map(id => Entry.of(a, id, scope, min_speakers)),
-    ids.filter_map(id => Entry.of(b, id, scope, min_speakers)),
+    ids.filter_map(id => MeaningRow.of(a, id, scope, min_speakers)),
+    ids.filter_map(id => MeaningRow.of(b, id, scope, min_speakers)),
   )
 }

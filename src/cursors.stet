@@ -4,7 +4,10 @@ import server/saved_state { Database }
 import ./access { Role }
 import ./corpus { Corpus }
 import ./evidence { Quote }
-import ./protocol { CursorId, ExamplePage, ListExamples, ListMeanings, MeaningPage, Reply }
+import ./protocol {
+  CursorId, ExamplePage, ListExamples, ListMeanings, ListSpeakerExamples, ListSpeakers, MeaningPage,
+  Reply, SpeakerPage,
+}
 import ./rejection { Rejection }
 import ./spellings { read_spelling }
 import ./state { look_up, State }
@@ -21,8 +24,8 @@ pub type View =
 pub type Listing =
   | meanings(ListMeanings)
   | examples(ListExamples)
-  | speakers(protocol.ListSpeakers)
-  | speaker_examples(protocol.ListSpeakerExamples)
+  | speakers(ListSpeakers)
+  | speaker_examples(ListSpeakerExamples)
 
 pub fn View.new(state: State, listing: Listing, role: Role) -> View {
   claim if succeeds { result.role() == role }
@@ -183,22 +186,21 @@ pub fn View.page(self, current: Corpus, id: CursorId, start: Size, limit: Size) 
   }
 
   match self {
-    :meanings(view) => {
-      page = view.page(current, start, limit)
-      (:meanings(MeaningPage { meanings: page.items, cursor: page.next.map(_ => id) }), page.next)
-    }
+    :meanings(view) => meaning_reply(view.page(current, start, limit), id)
     :examples(view) => example_reply(view.page(current, start, limit), id)
-    :speakers(view) => {
-      page = view.page(current, start, limit)
-      (
-        :speakers(protocol.SpeakerPage { speakers: page.items, cursor: page.next.map(_ => id) }),
-        page.next,
-      )
-    }
+    :speakers(view) => speaker_reply(view.page(current, start, limit), id)
     :speaker_examples(view) => example_reply(view.page(current, start, limit), id)
   }
 }
 
+fn meaning_reply(take page: Page<views.Ranked>, id: CursorId) -> (Reply, Size?) {
+  (:meanings(MeaningPage { meanings: page.items, cursor: page.next.map(_ => id) }), page.next)
+}
+
 fn example_reply(take page: Page<Quote>, id: CursorId) -> (Reply, Size?) {
   (:examples(ExamplePage { examples: page.items, cursor: page.next.map(_ => id) }), page.next)
+}
+
+fn speaker_reply(take page: Page<views.Counted>, id: CursorId) -> (Reply, Size?) {
+  (:speakers(SpeakerPage { speakers: page.items, cursor: page.next.map(_ => id) }), page.next)
 }

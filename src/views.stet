@@ -54,14 +54,28 @@ spec fn is_page_of<R: Exact, T: Exact + Equal>(
 fn page_of<R, T: Equal + Owned>(rows: [R], start: Size, limit: Size, show: fn(R) -> T?) -> Page<T> {
   claim is_page_of(result.items, result.next, rows, start, limit, show)
 
+  // `show` returned for each row that was looked at. MeaningView's proof needs that, to put a spec
+  // function in its place.
+  claim every row in rows[min(start, rows.size)..(result.next else rows.size)] {
+    show_row(row, show) returns _
+  }
+
+  claim if result.next is some(end) { show_row(rows[end], show) returns _ }
+
   var items = List<T>()
   for at in start..rows.size {
     invariant items == rows[min(start, rows.size)..min(at, rows.size)].filter_map(show)
+    invariant every row in rows[min(start, rows.size)..min(at, rows.size)] {
+      show_row(row, show) returns _
+    }
 
-    item = show(rows[at]) else continue
+    item = show_row(rows[at], show) else continue
     if items.size == limit { return Page { items, next: at } }
     items.push(item)
   }
 
   Page { items, next: none }
 }
+
+// A claim can't ask whether a function parameter returns, but it can ask that of this.
+fn show_row<R, T>(row: R, show: fn(R) -> T?) -> T? { show(row) }

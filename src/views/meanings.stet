@@ -83,17 +83,7 @@ pub fn MeaningView.page(self, current: Corpus, start: Size, limit: Size) -> Page
 
   claim is_page_of(result.items, result.next, @rows, start, limit, row => @shown(row, current))
 
-  var items = List<Ranked>()
-  for at in start..@rows.size {
-    invariant items
-      == @rows[min(start, @rows.size)..min(at, @rows.size)].filter_map(row => @shown(row, current))
-
-    ranked = @show(@rows[at], current) else continue
-    if items.size == limit { return Page { items, next: at } }
-    items.push(ranked)
-  }
-
-  Page { items, next: none }
+  page_of(@rows, start, limit, row => @show(row, current))
 }
 
 // What a page has for a row, which is none if too few of its speakers are left.

@@ -44,18 +44,22 @@ pub fn read_spelling(typed: Str) -> Spelling {
     else fail Rejection(:invalid, "a spelling has 1 to {max_spelling_bytes} bytes")
 }
 
-// Reads a spelling with hyphens between its syllables, such as "ma-ta-tu". A word of one syllable
-// may end with one, as in "doo-".
+// Reads a spelling with hyphens between its syllables, such as "ma-ta-tu".
 pub fn read_syllables(typed: Str) -> Syllables {
-  (word, rest) = unicode.trim(typed).cut('-')
-  if rest == "" and word == unicode.trim(word) { return [read_spelling(word)] }
-
-  parts = typed.trim().split('-').list().map(part => read_letters(part))
+  parts = split_at_breaks(unicode.trim(typed)).map(part => read_letters(part))
   if parts.any(part => part.is_empty()) or parts.join("") != read_spelling(typed) {
     fail Rejection(:invalid, "a syllable break has to come between two letters")
   }
 
   Syllables.of(parts) else fail Rejection(:invalid, "a spelling has 1 to {max_syllables} syllables")
+}
+
+// With no hyphen, a known spelling keeps its breaks. So a word is made one syllable by ending it
+// with its only hyphen, as in "doo-". Like any other, that hyphen can't follow white space.
+fn split_at_breaks(word: Str) -> List<Str> {
+  parts = word.split('-').list()
+  [syllable, ""] = parts else return parts
+  if syllable.char_list().last() is some(last) and not last.is_space() { [syllable] } else { parts }
 }
 
 pub fn read_sound(typed: Str) -> Sound {

@@ -1,4 +1,5 @@
-// Why a request was refused. A refused request changes nothing.
+// Why a request was refused. A refused request changes nothing. README.md tells users what each
+// code means, under "Errors", so keep the two alike.
 import json { Json }
 
 pub type Code =
@@ -8,10 +9,10 @@ pub type Code =
   | missing      // It names something that doesn't exist.
   | exists       // The id is already in use.
   | withdrawn    // The example's consent was withdrawn, which is final.
-  | transaction  // It needs a transaction and none is open, or the other way around.
-  | conflict     // Another editor committed first. Roll back, and begin again.
+  | transaction  // It needs a transaction or can't be in one, or an uncommitted link stops it.
+  | conflict     // A rival's commit, a forgotten code or another change has overtaken an edit.
   | limit        // It would go over one of the server's quotas.
-  | unavailable  // The server has no room for it, or couldn't save it.
+  | unavailable  // The server is full or busy, has no room for it, or couldn't save it.
 
 pub data Rejection is Json { code: Code, message: Text }
 

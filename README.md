@@ -238,7 +238,7 @@ These rules hold for every input, given that the library's store works as it say
 - **Signing in.** The check of a token is right, and a sign-in gives the connection the name and role of the token's owner.
 - **Rival editors.** A transaction records when it really began, an edited person is still recognized after further links, and a forgotten code makes a conflict.
 
-**Nothing is proved** of search, apostrophes and spaces, blank text, opening older data, surviving a crash, or who keeps a connection.
+**Whole jobs.** Search, reading apostrophes and spaces alike, refusing blank text, opening older data, surviving a crash and deciding who keeps a connection are only tested.
 
 **How it's tested**
 - Search is compared with a slow model that also follows each explanation step by step, at every `max_cost` and `limit` that cuts its matches. A search that reaches its quota has to give the first matches and say so, and a stored spelling has to find itself (src/search.tests).

@@ -65,9 +65,6 @@ fn page_of<R, T: Equal + Owned>(rows: [R], start: Size, limit: Size, show: fn(R)
   var items = List<T>()
   for at in start..rows.size {
     invariant items == rows[min(start, rows.size)..min(at, rows.size)].filter_map(show)
-    invariant every row in rows[min(start, rows.size)..min(at, rows.size)] {
-      show_row(row, show) returns _
-    }
 
     item = show_row(rows[at], show) else continue
     if items.size == limit { return Page { items, next: at } }

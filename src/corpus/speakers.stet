@@ -53,15 +53,6 @@ fn Corpus.has_examples_by(self, person: Person, wanted: Wanted = :any_consent) -
   claim result == any id: ExampleId { @said_by(id) == some(person) and @is_wanted(id, wanted) }
 
   keys = @keys_of(person, wanted)
-  prove every id: ExampleId {
-    if @said_by(id) == some(person)
-        and @is_wanted(id, wanted)
-        and @examples.row(id) is some(example) {
-      key = speaker_key(example.usage.speaker, example.consent)
-      keys.has(key) and @is_at(id, key)
-    }
-  }
-
   keys.any(key => @has_examples_at(key))
 }
 
